@@ -1,0 +1,142 @@
+// A round: each zebra is flicked once, and then the lion makes its inspections.
+import ./contact
+import ./flick { Flick }
+import ./floor { bounds }
+import ./geometry { Pose, Vector }
+import ./lion { Sighting, inspections_per_round }
+import ./room { Room }
+import ./slide { Slide, simulate_flick }
+import ./tile
+
+pub const starting_spot = Pose { position: Vector { x: 600.0, y: 780.0 } }
+
+// `home` is where the coat was copied from, and `perfect_flick` is a way to get there.
+pub data Zebra { name: Text, home: Pose, perfect_flick: Flick }
+
+// There's a different zebra for each inspection.
+pub type Herd = List<Zebra> where it.size >= inspections_per_round
+pub type Percent = Int where 0 <= it <= 100
+
+// A zebra fools the lion if at least `needed` percent of its outline is hidden.
+pub data Puzzle { room: Room, herd: Herd, needed: Percent }
+
+// A zebra goes by its place in the herd. `poses` has those that have been flicked.
+pub type Round {
+  pub readonly puzzle: Puzzle,
+  pub readonly poses: List<Pose>,
+  pub readonly inspected: List<Int>,
+}
+  claim @poses.size <= @puzzle.herd.size
+  // The lion waits for the whole herd, and never makes a fourth inspection.
+  claim @inspected.is_empty() or @poses.size == @puzzle.herd.size
+  claim @inspected.size <= 3
+  // Each inspection is of a new zebra, and none that's still unchecked has a worse mismatch.
+  claim every turn, suspect in @inspected {
+    0 <= suspect < @poses.size and not @inspected[..turn].has(suspect)
+  }
+  claim every turn, suspect in @inspected {
+    every other in 0..@poses.size {
+      @inspected[..turn].has(other)
+        or mismatch(@puzzle, @poses, other) <= mismatch(@puzzle, @poses, suspect)
+    }
+  }
+
+fn mismatch(puzzle: Puzzle, poses: [Pose], zebra: Int) -> Int {
+  lion.look(puzzle.room, puzzle.herd[zebra].home, poses[zebra]).mismatch()
+}
+
+pub fn Round.new(take puzzle: Puzzle) -> Round { Round { puzzle, poses: [], inspected: [] } }
+
+pub fn Round.next_zebra(self) -> Int? {
+  if @poses.size < @puzzle.herd.size { @poses.size } else { none }
+}
+
+// The next zebra starts on the usual spot, or as near as it can if another has stopped there.
+pub fn Round.start(self) -> Pose {
+  planters = @puzzle.room.planters
+  if contact.is_clear(starting_spot, planters, @poses) { return starting_spot }
+  spare_spots.first_where(spot => contact.is_clear(spot, planters, @poses))
+    else panic("no herd is large enough to fill the room")
+}
+
+const spare_spots: List<Pose> = spots_by_distance()
+
+fn spots_by_distance() -> List<Pose> {
+  var spots = List<Pose>()
+  for row in 0..20 {
+    for column in -14..=14 {
+      position = starting_spot.position + Vector { x: F64(column), y: F64(-row) } * 35.0
+      if bounds.grown_by(-tile.reach).has(position) { spots.push(Pose { position }) }
+    }
+  }
+
+  spots.sorted_by(spot => spot.position.distance_to(starting_spot.position))
+}
+
+// Returns what a flick would do, without making it.
+pub fn Round.foresee(self, flick: Flick) -> Slide {
+  simulate_flick(@puzzle.room.planters, @poses, @start(), flick)
+}
+
+// Returns none if there's no zebra left to flick.
+pub fn Round.flick(edit self, flick: Flick) -> Slide? {
+  claim (result is none) == (old @poses.size == @puzzle.herd.size)
+  claim if result is none { identical(self, old self) } else { @poses.size == old @poses.size + 1 }
+
+  if @next_zebra() is none { return none }
+  slide = @foresee(flick)
+  @poses = slide.rest
+  slide
+}
+
+pub fn Round.sighting(self, zebra: Int) -> Sighting {
+  lion.look(@puzzle.room, @puzzle.herd[zebra].home, @poses[zebra])
+}
+
+pub fn Round.is_hidden(self, zebra: Int) -> Bool {
+  @sighting(zebra).percent_hidden() >= @puzzle.needed
+}
+
+// Returns the zebra that the lion would inspect now.
+pub fn Round.suspect(self) -> Int? {
+  claim (result is none) == (@poses.size < @puzzle.herd.size or @inspected.size == 3)
+
+  if @next_zebra() is not none or @is_over() { return none }
+  mismatches = List.filled_by(@poses.size, zebra => mismatch(@puzzle, @poses, zebra))
+  lion.next_suspect(mismatches, @inspected)
+}
+
+pub fn Round.inspect(edit self) {
+  // Once the herd is down, there's always another inspection until three have been made.
+  claim if @poses.size == @puzzle.herd.size { @inspected.size == min(3, old @inspected.size + 1) }
+  claim identical(@poses, old @poses)
+
+  if @suspect() is some(zebra) { @inspected.push(zebra) }
+}
+
+pub fn Round.is_over(self) -> Bool {
+  claim result == (@inspected.size == 3)
+
+  @inspected.size == inspections_per_round
+}
+
+pub fn Round.is_caught(self, zebra: Int) -> Bool { @inspected.has(zebra) and not @is_hidden(zebra) }
+
+// Each inspection that finds nothing earns a star.
+pub fn Round.stars(self) -> Int { @inspected.count(zebra => @is_hidden(zebra)) }
+
+// These are the things that would make a player feel cheated.
+pub proof fn the_lion_is_fair(round: Round, zebra: Int, other: Int) {
+  require 0 <= zebra < round.poses.size and 0 <= other < round.poses.size
+
+  // A zebra that lies where its coat came from is never caught.
+  claim if identical(round.poses[zebra], round.puzzle.herd[zebra].home) {
+    not round.is_caught(zebra)
+  }
+
+  // No zebra is caught while one that's worse hidden goes free.
+  claim if round.is_caught(zebra)
+      and round.sighting(other).mismatch() > round.sighting(zebra).mismatch() {
+    round.is_caught(other)
+  }
+}

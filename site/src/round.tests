@@ -1,0 +1,95 @@
+import ./helpers { striped }
+
+const flicks = [
+  Flick { direction: -330, strength: 740 },
+  Flick { direction: 330, strength: 740 },
+  Flick { direction: 0, strength: 600 },
+  Flick { direction: -700, strength: 460 },
+  Flick { direction: 700, strength: 460 },
+]
+
+// Each zebra's flick leaves it this far to one side of its home, on stripes that are 20 wide.
+fn puzzle_missed_by(misses: [F64]) -> Puzzle {
+  var herd = List<Zebra>()
+  for i, miss in misses {
+    home = Pose { position: flicks[i].target(starting_spot).position + Vector { x: miss } }
+    herd.push(Zebra { name: "Zebra {i}", home, perfect_flick: flicks[i] })
+  }
+
+  Puzzle { room: striped, herd, needed: 75 }
+}
+
+fn played_out(misses: [F64]) -> Round {
+  var round = Round(puzzle_missed_by(misses))
+  for i in 0..misses.size { _ = round.flick(flicks[i]) }
+  for _ in 0..10 { round.inspect() }
+  round
+}
+
+test "the lion inspects the three worst, in order, and catches those that show" {
+  round = played_out([2.0, 12.0, 0.0, 20.0, 1.0])
+  expect round.inspected == [3, 1, 0] and round.is_over()
+  expect [0, 1, 2, 3, 4].filter(zebra => round.is_caught(zebra)) == [1, 3]
+  expect round.stars() == 1
+}
+
+test "the lion makes three inspections even if there's nothing to see" {
+  round = played_out([0.0, 0.0, 0.0, 0.0])
+  expect round.inspected == [0, 1, 2] and round.stars() == 3
+}
+
+test "a zebra that shows gets away if three others are worse" {
+  round = played_out([10.0, 20.0, 18.0, 16.0])
+  expect not round.is_hidden(0) and not round.is_caught(0) and round.stars() == 0
+}
+
+test "a zebra that's hidden by just as much as is needed fools the lion" {
+  percent = played_out([6.0, 0.0, 0.0]).sighting(0).percent_hidden()
+  for (needed, is_hidden) in [(percent, true), (percent + 1, false)] {
+    var round = Round(Puzzle { ..puzzle_missed_by([6.0, 0.0, 0.0]), needed })
+    _ = round.flick(flicks[0])
+    expect round.is_hidden(0) == is_hidden
+  }
+}
+
+test "the lion waits for the last zebra, and no zebra is flicked twice" {
+  var round = Round(puzzle_missed_by([0.0, 0.0, 0.0]))
+  for i in 0..3 {
+    round.inspect()
+    expect round.inspected.is_empty() and round.next_zebra() == i
+    expect round.flick(flicks[i]) is not none
+  }
+
+  expect round.flick(flicks[3]) is none
+}
+
+// Returns whether the first zebra is hidden, and then whether it is after each of a fan of flicks.
+fn after_nudges(miss: F64) -> (Bool, List<Bool>) {
+  var round = Round(puzzle_missed_by([miss, 0.0, 0.0]))
+  _ = round.flick(flicks[0])
+  outcomes = List.filled_by(100, i => {
+    var nudged = copy round
+    _ = nudged.flick(Flick { direction: -450 + 25 * (i / 10), strength: 620 + 15 * (i % 10) })
+    nudged.is_hidden(0)
+  })
+
+  (round.is_hidden(0), outcomes)
+}
+
+test "a later tile can nudge an earlier one out of hiding, or into it" {
+  (was_hidden, knocked) = after_nudges(0.0)
+  expect was_hidden and knocked.has(false)
+  (was_already_hidden, mended) = after_nudges(-7.0)
+  expect not was_already_hidden and mended.has(true)
+}
+
+test "however the herd is flicked, each zebra starts somewhere clear" (
+  shots: [Flick; 5],
+  is_feeble: Bool,
+) {
+  var round = Round(puzzle_missed_by([0.0; 5]))
+  for shot in shots {
+    expect contact.is_clear(round.start(), [], round.poses)
+    _ = round.flick(if is_feeble { Flick { ..shot, strength: shot.strength / 10 } } else { shot })
+  }
+}

@@ -1,4 +1,6 @@
-import ./geometry { Polygon, Vector }
+import ./floor { Floor }
+import ./geometry { Polygon, Pose, Vector }
+import ./room { Room }
 
 // A point is inside if a ray from it crosses the sides an odd number of times, as SVG's even-odd
 // rule has it.
@@ -13,4 +15,15 @@ pub fn is_inside(point: Vector, polygons: [Polygon]) -> Bool {
   }
 
   crossings % 2 == 1
+}
+
+pub fn at(x: F64, y: F64) -> Pose { Pose { position: Vector { x, y } } }
+
+// A bare room with upright stripes, each 20 wide.
+pub const striped = Room {
+  floor: Floor {
+    weave: :stripes(0.0),
+    edges: List.filled_by(62, i => F64(i) * 20.0 - 600.0),
+    stirs: [],
+  },
 }

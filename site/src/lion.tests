@@ -1,17 +1,6 @@
 import math { pi }
-import ./floor { Floor }
 import ./geometry { Area }
-
-// Upright stripes, each 20 wide.
-const striped = Room {
-  floor: Floor {
-    weave: :stripes(0.0),
-    edges: List.filled_by(62, i => F64(i) * 20.0 - 600.0),
-    stirs: [],
-  },
-}
-
-fn at(x: F64, y: F64) -> Pose { Pose { position: Vector { x, y } } }
+import ./helpers { at, striped }
 
 const home = at(600.0, 400.0)
 

@@ -1,8 +1,6 @@
 import ./floor { bounds }
-import ./helpers { is_inside }
+import ./helpers { at, is_inside }
 import ./tile { outline }
-
-fn at(x: F64, y: F64) -> Pose { Pose { position: Vector { x, y } } }
 
 const start = at(600.0, 770.0)
 

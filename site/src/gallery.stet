@@ -1,0 +1,215 @@
+// The galleries that can be played, and how each is furnished and given its herd.
+import random { Rng }
+import ./flick { Flick }
+import ./floor { bounds }
+import ./geometry { Area, Disc, Pose, Vector }
+import ./marbling { Style, marble, point_in }
+import ./room { Room }
+import ./round { Percent, Puzzle, Zebra, starting_spot }
+import ./slide { simulate_flick }
+import ./tile
+
+// How much the player is shown while aiming: the ghost and its hiding spot, the ghost alone, or
+// just the ghost's outline.
+pub type Guide = chalk | ghost | outline
+
+pub data Gallery {
+  key id: Text,
+  title: Text,
+  motto: Text,
+  seed: Int,
+  style: Style,
+  zebras: Int,
+  needed: Percent,
+  guide: Guide = :ghost,
+  peeks: Int = 2,
+  benches: Int = 0,
+  planters: Int = 0,
+}
+
+pub const tour: List<Gallery> = [
+  Gallery {
+    id: "foyer",
+    title: "The Foyer",
+    motto: "A kind curator has chalked each hiding spot on the floor.",
+    seed: 1,
+    style: Style { band_width: 30.0 },
+    zebras: 3,
+    needed: 70,
+    guide: :chalk,
+    peeks: 0,
+  },
+  Gallery {
+    id: "river",
+    title: "The River Room",
+    motto: "No more chalk. Anywhere that the stripes carry on will do.",
+    seed: 2,
+    style: Style { band_width: 28.0 },
+    zebras: 3,
+    needed: 72,
+  },
+  Gallery {
+    id: "rotunda",
+    title: "The Rotunda",
+    motto: "Four zebras, and still three inspections. The best hidden one is never checked.",
+    seed: 3,
+    style: Style { band_width: 26.0, has_rings: true },
+    zebras: 4,
+    needed: 74,
+  },
+  Gallery {
+    id: "benches",
+    title: "The Long Benches",
+    motto: "The lion can't see under a bench. Tuck your worst side beneath one.",
+    seed: 4,
+    style: Style { band_width: 25.0, whirls: 1 },
+    zebras: 4,
+    needed: 80,
+    benches: 3,
+  },
+  Gallery {
+    id: "palms",
+    title: "The Palm Court",
+    motto: "Tiles bounce off the planters, and off each other.",
+    seed: 5,
+    style: Style { band_width: 24.0, waves: 3 },
+    zebras: 4,
+    needed: 80,
+    planters: 2,
+  },
+  Gallery {
+    id: "whirlpools",
+    title: "The Whirlpools",
+    motto: "A curl in a coat tells you where to look.",
+    seed: 6,
+    style: Style { band_width: 24.0, whirls: 3 },
+    zebras: 5,
+    needed: 80,
+    peeks: 3,
+    benches: 1,
+  },
+  Gallery {
+    id: "thumbprint",
+    title: "The Thumbprint",
+    motto: "Fine lines, a crowded floor and a wide-awake lion.",
+    seed: 7,
+    style: Style { band_width: 19.0, has_rings: true, waves: 3, whirls: 2 },
+    zebras: 5,
+    needed: 84,
+    benches: 1,
+    planters: 1,
+  },
+  Gallery {
+    id: "closing",
+    title: "Closing Time",
+    motto: "The ghost has lost its stripes. Match the floor to the close-up by eye.",
+    seed: 8,
+    style: Style { band_width: 27.0, waves: 3, whirls: 2 },
+    zebras: 4,
+    needed: 78,
+    guide: :outline,
+    benches: 2,
+    planters: 1,
+  },
+]
+
+const names: List<Text> = ["Zuri", "Ziggy", "Zola", "Zeb", "Zinnia"]
+
+pub fn Gallery.room(self) -> Room {
+  var rng = random.stream(@seed, 0)
+  var room = Room { floor: marble(@style, edit rng) }
+  while room.planters.size < @planters { try_planter(edit room, edit rng) }
+  while room.benches.size < @benches { try_bench(edit room, edit rng) }
+  room
+}
+
+pub fn Gallery.puzzle(self) -> Puzzle {
+  var rng = random.stream(@seed, 1)
+  room = @room()
+  loop {
+    if try_herd(room, @zebras, edit rng) is some(herd) {
+      return Puzzle { room, herd, needed: @needed }
+    }
+  }
+}
+
+// Furniture keeps this far from the start, and from other furniture.
+const elbow_room = 290.0
+
+fn has_space_at(room: Room, point: Vector) -> Bool {
+  point.distance_to(starting_spot.position) > elbow_room
+    and room.planters.all(planter => point.distance_to(planter.center) > elbow_room)
+    and room.benches.all(bench => point.distance_to(bench.center()) > elbow_room)
+}
+
+fn try_planter(edit room: Room, edit rng: Rng) {
+  center = point_in(edit rng, bounds.grown_by(-220.0))
+  if has_space_at(room, center) { room.planters.push(Disc { center, radius: 42.0 }) }
+}
+
+fn try_bench(edit room: Room, edit rng: Rng) {
+  center = point_in(edit rng, bounds.grown_by(-160.0))
+  (across, down) = if rng.chance(0.6) { (125.0, 32.0) } else { (32.0, 125.0) }
+  if not has_space_at(room, center) { return }
+  room.benches.push(Area {
+    left: center.x - across,
+    top: center.y - down,
+    right: center.x + across,
+    bottom: center.y + down,
+  })
+}
+
+// Each coat is copied from where a real flick stops, with the earlier zebras in their own spots. So
+// every hiding spot can be reached. Returns none if the earlier zebras leave no way through.
+fn try_herd(room: Room, size: Int, edit rng: Rng) -> List<Zebra>? {
+  var herd = List<Zebra>()
+  for _ in 0..200 {
+    homes = herd.map(zebra => zebra.home)
+
+    // The far spots are filled first, so that they aren't walled off.
+    lowest = 300.0 + 400.0 * F64(herd.size) / F64(size - 1)
+    target = point_in(edit rng, Area { ..bounds.grown_by(-tile.reach), bottom: lowest })
+    flick = Flick { spin: rng.between(-179, 180) }.with_travel(target - starting_spot.position)
+    if not is_fair(room, homes, flick) { continue }
+
+    home = simulate_flick(room.planters, homes, starting_spot, flick).rest[homes.size]
+    herd.push(Zebra { name: names[herd.size], home, perfect_flick: flick })
+    if herd.size == size { return herd }
+  }
+
+  none
+}
+
+// A fair flick stops well away from the start and the other zebras, and touches nothing on the way,
+// even if it's a degree out.
+fn is_fair(room: Room, homes: [Pose], flick: Flick) -> Bool {
+  target = flick.target(starting_spot).position
+  target.distance_to(starting_spot.position) > elbow_room
+    and homes.all(home => target.distance_to(home.position) > 2.0 * tile.reach)
+    and [0, -10, 10].all(error => {
+      simulate_flick(room.planters, homes, starting_spot, flick.adjusted(direction: error)).bumps
+        .is_empty()
+    })
+}
+
+// Everyone gets the same gallery on the same date.
+pub fn of_the_day(year: Int, month: Int, day: Int) -> Gallery {
+  seed = year * 10_000 + month * 100 + day
+  var rng = random.new(seed)
+  Gallery {
+    id: "day-{seed}",
+    title: "Today's Exhibition",
+    motto: "A new floor is laid every day, and it's the same for everyone.",
+    seed,
+    style: Style {
+      band_width: F64(rng.between(22, 27)),
+      has_rings: rng.chance(0.4),
+      waves: rng.between(2, 3),
+      whirls: rng.between(1, 3),
+    },
+    zebras: rng.between(4, 5),
+    needed: 80,
+    benches: rng.between(0, 2),
+    planters: rng.between(0, 1),
+  }
+}

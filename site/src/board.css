@@ -1,0 +1,11 @@
+.board {
+  position: relative;
+  border-radius: 12px;
+  overflow: hidden;
+  box-shadow: 0 18px 50px rgb(0 0 0 / 0.55);
+  user-select: none;
+}
+.board > svg { display: block; width: 100%; height: auto }
+#room { position: absolute; inset: 0; will-change: transform }
+
+.mat { fill: var(--aim); stroke: #8a4d0b; stroke-width: 4 }

@@ -1,0 +1,22 @@
+.white { fill: var(--white-band) }
+.black { fill: var(--black-band); fill-rule: evenodd }
+
+.edge {
+  fill: none;
+  stroke: transparent;
+  stroke-width: 3;
+  stroke-linejoin: round;
+  transition: stroke 0.7s;
+}
+.edge.dark { stroke: var(--black-band) }
+.edge.aim { stroke: var(--aim) }
+.edge.chalk { fill: rgb(40 170 255 / 0.22); stroke: var(--chalk); stroke-width: 4; stroke-dasharray: 11 5 }
+.edge.good { stroke: var(--good) }
+.edge.bad { stroke: var(--bad) }
+
+.eye { transition: scale 0.25s }
+.eye.shut { scale: 1 0 }
+.eyeball { fill: white; stroke: var(--black-band); stroke-width: 1.6 }
+.pupil { fill: var(--black-band) }
+
+.portrait { width: 2.6rem; flex: none }

@@ -1,0 +1,50 @@
+// Drawings of a zebra tile. Each is drawn about the origin, for its caller to put in place.
+import ./floor
+import ./geometry { Area, Polygon }
+import ./round { Zebra }
+import ./svg
+import ./tile
+
+// The other drawings refer to these, so they're drawn once on the page.
+pub view Definitions(herd: [Zebra], bands: [Polygon]) {
+  <path id="zebra-shape" d={svg.shapes([tile.outline])}/>
+  <clipPath id="zebra-clip"><use href="#zebra-shape"/></clipPath>
+  for i, zebra in herd key i {
+    <g id="coat-{i}" clip-path="url(#zebra-clip)">
+      <circle class="white" r={tile.reach}/>
+      <path
+        class="black"
+        transform={svg.lifted_from(zebra.home)}
+        d={svg.shapes(floor.crop(bands, Area.around(zebra.home.position, tile.reach)))}
+      />
+    </g>
+  }
+}
+
+pub view Coat(zebra: Int) {
+  <use class="coat" href="#coat-{zebra}"/>
+}
+
+pub type Ink = unseen | dark | aim | chalk | good | bad
+
+pub view Edge(ink: Ink) {
+  <use class="edge {ink.name}" href="#zebra-shape"/>
+}
+
+pub view Eye(is_shut: Bool = false) {
+  <g transform="translate(70 -50)">
+    <g class="eye" class.shut={is_shut}>
+      <circle class="eyeball" r="6.5"/>
+      <circle class="pupil" cx="1.5" r="3.4"/>
+    </g>
+  </g>
+}
+
+// A zebra on its own, as large as will fit.
+pub view Portrait(zebra: Int) {
+  <svg class="portrait" viewBox="-100 -90 204 164" aria-hidden="true">
+    <Coat zebra={zebra}/>
+    <Edge ink={:aim}/>
+    <Eye/>
+  </svg>
+}

@@ -1,5 +1,7 @@
 // Hide the Zebra. README.md says how the files fit together.
 import ./board { Board }
+import ./controls { Controls }
+import ./herd { Roster }
 import ./play
 
 view Page() {
@@ -13,6 +15,10 @@ view Page() {
     </header>
     <main>
       <div class="stage"><Board/></div>
+      <aside>
+        <Controls/>
+        <Roster/>
+      </aside>
     </main>
   </div>
 }

@@ -7,5 +7,3 @@
 }
 .board > svg { display: block; width: 100%; height: auto }
 #room { position: absolute; inset: 0; will-change: transform }
-
-.mat { fill: var(--aim); stroke: #8a4d0b; stroke-width: 4 }

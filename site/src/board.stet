@@ -1,11 +1,11 @@
 // The room, with everything that's in it.
 import ./floor { bounds }
-import ./geometry { Pose }
+import ./guides
+import ./herd
 import ./play
 import ./scenery
 import ./svg
-import ./tile
-import ./zebra_art { Coat, Edge, Eye }
+import ./zebra_art
 
 const wall_thickness = 24.0
 const picture = bounds.grown_by(wall_thickness)
@@ -19,19 +19,12 @@ pub view Board() {
       <scenery.Walls thickness={wall_thickness}/>
     </svg>
     <svg id="room" viewBox={svg.view_box(picture)} role="img" aria-label="The gallery floor">
-      if play.round.next_zebra() is some(zebra) {
-        <Waiting zebra={zebra} start={play.round.start()}/>
+      <herd.Tiles/>
+      if play.waiting is some(zebra) {
+        <guides.Forecast zebra={zebra}/>
+        <guides.Waiting zebra={zebra}/>
       }
       <scenery.Furniture room={play.puzzle.room}/>
     </svg>
   </div>
-}
-
-view Waiting(zebra: Int, start: Pose) {
-  <g class="waiting" transform={svg.placed_at(start)}>
-    <circle class="mat" r={tile.reach}/>
-    <Coat zebra={zebra}/>
-    <Edge ink={:dark}/>
-    <Eye/>
-  </g>
 }

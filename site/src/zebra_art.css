@@ -6,8 +6,9 @@
   stroke: transparent;
   stroke-width: 3;
   stroke-linejoin: round;
-  transition: stroke 0.7s;
+  transition: stroke 0.7s, stroke-width 0.7s;
 }
+.edge.faint { stroke-width: 1.6 }
 .edge.dark { stroke: var(--black-band) }
 .edge.aim { stroke: var(--aim) }
 .edge.chalk { fill: rgb(40 170 255 / 0.22); stroke: var(--chalk); stroke-width: 4; stroke-dasharray: 11 5 }

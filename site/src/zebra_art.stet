@@ -27,8 +27,8 @@ pub view Coat(zebra: Int) {
 
 pub type Ink = unseen | dark | aim | chalk | good | bad
 
-pub view Edge(ink: Ink) {
-  <use class="edge {ink.name}" href="#zebra-shape"/>
+pub view Edge(ink: Ink, is_faint: Bool = false) {
+  <use class="edge {ink.name}" class.faint={is_faint} href="#zebra-shape"/>
 }
 
 pub view Eye(is_shut: Bool = false) {

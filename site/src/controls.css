@@ -1,0 +1,19 @@
+.controls { display: grid; gap: 0.6rem; margin: 0; padding: 0; border: 0 }
+
+.close-up {
+  justify-self: center;
+  width: clamp(7rem, 100dvh - 36rem, 15rem);
+  aspect-ratio: 1;
+  border: 4px solid #c9974f;
+  border-radius: 50%;
+  background: var(--aim);
+}
+
+fieldset { display: grid; gap: 0.3rem; min-width: 0; margin: 0; padding: 0; border: 0 }
+.slider { display: grid; grid-template-columns: auto 1fr; gap: 0; margin: 0; font-size: 0.875rem }
+.slider input { grid-column: 1 / -1; width: 100%; height: 1.4rem; min-height: 0; margin: 0 }
+.reading { color: var(--muted-foreground); font-weight: 400; text-align: right; font-variant-numeric: tabular-nums }
+
+.buttons { display: flex; gap: 0.5rem }
+.buttons button { min-height: 2.75rem }
+.buttons .primary { flex: 1; font-size: 1.1rem }

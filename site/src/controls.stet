@@ -1,0 +1,85 @@
+// The panel in which a flick is tuned and let go.
+import ./aim
+import ./flick { Flick, most_direction, most_spin, most_strength }
+import ./geometry { Area }
+import ./play
+import ./scenery
+import ./svg
+import ./tile
+import ./wording
+import ./zebra_art { Coat, Edge, Eye }
+
+pub view Controls() {
+  <section class="controls" aria-label="The flick">
+    <CloseUp/>
+    <fieldset disabled={play.waiting is none}>
+      <Slider
+        label="Direction"
+        reading={wording.direction(aim.flick)}
+        amount={aim.flick.direction}
+        least={-most_direction}
+        most={most_direction}
+        on.slide={aim.set(Flick { ..aim.flick, direction: value })}
+      />
+      <Slider
+        label="Strength"
+        reading={wording.strength(aim.flick)}
+        amount={aim.flick.strength}
+        least={0}
+        most={most_strength}
+        on.slide={aim.set(Flick { ..aim.flick, strength: value })}
+      />
+      <Slider
+        label="Spin"
+        reading={wording.spin(aim.flick)}
+        amount={aim.flick.spin}
+        least={-most_spin}
+        most={most_spin}
+        on.slide={aim.set(Flick { ..aim.flick, spin: value })}
+      />
+    </fieldset>
+    <div class="buttons">
+      <button class="primary" disabled={play.waiting is none} on.click={aim.release()}>
+        "Flick"
+      </button>
+    </div>
+  </section>
+}
+
+view Slider(label: Str, reading: Str, amount: Int, least: Int, most: Int, on.slide: Int) {
+  <label class="slider">
+    <span>{label}</span>
+    <span class="reading">{reading}</span>
+    <input
+      type="range"
+      aria-label={label}
+      aria-valuetext={reading}
+      min={least}
+      max={most}
+      value={amount}
+      on.input={on.slide(value)}
+    />
+  </label>
+}
+
+// Shows the ghost without its outline, as the lion would see it, and follows it as it slides.
+view CloseUp() {
+  live zebra = min(play.round.poses.size, play.puzzle.herd.size - 1)
+  live pose = play.poses.get(@zebra) else aim.ghost
+  live shows_floor = play.gallery.guide != :outline or play.waiting is none
+
+  <svg
+    class="close-up"
+    viewBox={svg.view_box(Area.around(@pose.position, tile.reach))}
+    role="img"
+    aria-label="A close-up of the zebra"
+  >
+    if @shows_floor { <use href="#floor"/> }
+    <g transform={svg.placed_at(@pose)}>
+      <Coat zebra={@zebra}/>
+      if not @shows_floor { <Edge ink={:dark}/> }
+      <Eye/>
+    </g>
+    if @shows_floor { <scenery.Furniture room={play.puzzle.room}/> }
+  </svg>
+}

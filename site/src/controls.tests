@@ -1,0 +1,53 @@
+import test_tabs { css, open_tab, wait }
+import ./playing { line_up, make, perfect_flick, placement, readings, roster }
+
+with test_tabs
+
+test "the sliders move the ghost, and the zebra stops just where the ghost was" {
+  tab = open_tab("/")
+  expect readings(tab) == ["straight ahead", "30.0%", "none"]
+  line_up(tab, Flick { direction: -300, strength: 400, spin: -90 })
+  expect readings(tab) == ["30.0° left", "40.0%", "90° counterclockwise"]
+  expect placement(tab, ".ghost-tile") == "translate(400 433.59) rotate(-90)"
+  expect tab.attribute(css(".close-up"), "viewBox") == "288 321.59 224 224"
+
+  tab.click("Flick")
+  wait(2s)
+  expect placement(tab, ".tile") == "translate(400 433.59) rotate(-90)"
+  expect tab.attribute(css(".waiting .coat"), "href") == "#coat-1"
+  expect readings(tab) == ["straight ahead", "30.0%", "none"]
+}
+
+test "nothing can be flicked during a slide, and the roster waits for it to end" {
+  tab = open_tab("/")
+  line_up(tab, perfect_flick(0))
+  tab.click("Flick")
+  wait(500ms)
+  expect tab.is_disabled("Flick") and tab.is_disabled("Spin")
+  expect roster(tab) == ["up now", "waiting", "waiting"]
+  wait(2s)
+  expect roster(tab) == ["100%", "up now", "waiting"]
+  expect tab.count(css(".tile .edge.good")) == 1
+}
+
+test "the forecast shows a nudge, and the nudge comes true" {
+  tab = open_tab("/")
+  make(tab, Flick { strength: 350 })
+  line_up(tab, Flick { strength: 50, direction: 900 })
+  expect tab.count(css(".ghost-tile")) == 1 and tab.count(css(".bump")) == 0
+
+  line_up(tab, Flick { strength: 400 })
+  expect tab.count(css(".ghost-tile")) == 2 and tab.count(css(".bump")) > 0
+  foreseen = placement(tab, ".ghost-tile:has([href='#coat-0'])")
+  expect foreseen != placement(tab, ".tile")
+  tab.click("Flick")
+  wait(2s)
+  expect placement(tab, ".tile:has([href='#coat-0'])") == foreseen
+}
+
+test "a flick with no strength leaves the zebra on the start, and the next starts beside it" {
+  tab = open_tab("/")
+  make(tab, Flick { strength: 0 })
+  expect placement(tab, ".tile") == "translate(600 780) rotate(0)"
+  expect placement(tab, ".waiting") != placement(tab, ".tile")
+}

@@ -1,0 +1,23 @@
+.roster { margin: 0; padding: 0; border: 0 }
+.needed { margin: 0 0 0.25rem; font-size: 0.85rem; color: var(--muted-foreground) }
+.needed strong { color: var(--foreground) }
+
+ul { margin: 0; padding: 0; list-style: none }
+li {
+  display: flex;
+  align-items: center;
+  gap: 0.6rem;
+  margin: 0;
+  padding: 0.1rem 0.5rem;
+  border-radius: 0.5rem;
+}
+li[aria-current="true"] { background: rgb(245 165 36 / 0.16) }
+.name { width: 3.2rem; font-weight: 600 }
+.state { min-width: 2.5rem; margin-left: auto; font-size: 0.9rem; text-align: right; font-variant-numeric: tabular-nums }
+.meter + .state { color: #ff8a80 }
+.meter + .state.safe { color: var(--good) }
+
+.meter { position: relative; flex: 1; height: 0.45rem; border-radius: 1rem; background: rgb(255 255 255 / 0.12) }
+.fill { display: block; height: 100%; border-radius: inherit; background: var(--bad); transition: width 0.4s }
+.safe > .fill { background: var(--good) }
+.mark { position: absolute; top: -0.2rem; bottom: -0.2rem; width: 2px; background: var(--white-band) }

@@ -1,0 +1,27 @@
+// Steps that the page tests share.
+import test_tabs { BrowserTab, css, wait }
+import ./flick { Flick }
+import ./gallery { tour }
+
+pub fn perfect_flick(zebra: Int, gallery: Int = 0) -> Flick {
+  tour[gallery].puzzle().herd[zebra].perfect_flick
+}
+
+pub fn line_up(tab: BrowserTab, flick: Flick) {
+  tab.type("Direction", "{flick.direction}")
+  tab.type("Strength", "{flick.strength}")
+  tab.type("Spin", "{flick.spin}")
+}
+
+pub fn make(tab: BrowserTab, flick: Flick) {
+  line_up(tab, flick)
+  tab.click("Flick")
+  wait(2200ms)
+}
+
+pub fn readings(tab: BrowserTab) -> List<Text> { tab.texts(css(".reading")) }
+pub fn roster(tab: BrowserTab) -> List<Text> { tab.texts(css(".roster .state")) }
+
+pub fn placement(tab: BrowserTab, selector: Str) -> Text {
+  tab.attribute(css(selector), "transform") else panic("it has no transform")
+}

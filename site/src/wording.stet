@@ -1,0 +1,18 @@
+// How the game's numbers and events are put into words.
+import ./flick { Flick }
+
+fn tenths(count: Int) -> Text { "{count / 10}.{count % 10}" }
+
+pub fn direction(flick: Flick) -> Text {
+  if flick.direction == 0 { return "straight ahead" }
+  side = if flick.direction < 0 { "left" } else { "right" }
+  "{tenths(flick.direction.abs())}° {side}"
+}
+
+pub fn strength(flick: Flick) -> Text { "{tenths(flick.strength)}%" }
+
+pub fn spin(flick: Flick) -> Text {
+  if flick.spin == 0 { return "none" }
+  way = if flick.spin < 0 { "counterclockwise" } else { "clockwise" }
+  "{flick.spin.abs()}° {way}"
+}

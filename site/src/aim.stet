@@ -1,8 +1,18 @@
 // The flick that the player is lining up.
 import ./flick { Flick }
+import ./geometry { Vector }
+import ./gesture { Gesture }
 import ./play
 
-pub var flick = Flick {}
+data Drag { pointer_id: Int, gesture: Gesture }
+
+// A drag's aim is kept apart until it ends, so that calling it off leaves the aim as it was.
+var settled = Flick {}
+var drag: Drag? = none
+
+pub live flick = @drag?.gesture.flick else @settled
+pub live hold = @drag?.gesture.hold
+pub live pull: Vector? = if @drag is some(drag) { drag.gesture.pull() } else { none }
 
 pub live start = play.round.start()
 pub live target = @flick.target(@start)
@@ -12,11 +22,51 @@ pub live forecast = play.round.foresee(@flick)
 pub live ghost = @forecast.rest[play.round.poses.size]
 
 pub fn set(chosen: Flick) {
-  if play.waiting is not none { @flick = chosen }
+  if play.waiting is none { return }
+  @settled = chosen
+  @drag = none
+}
+
+pub fn spin_by(degrees: Int) {
+  if edit @drag is some(drag) { drag.gesture.spin_by(degrees) }
+  if play.waiting is not none { @settled = @settled.spun_by(degrees) }
+}
+
+pub fn reset() {
+  @settled = Flick {}
+  @drag = none
 }
 
 pub fn release() {
   if play.waiting is none { return }
   play.launch(@flick)
-  @flick = Flick {}
+  reset()
+}
+
+// Only the first pointer counts, so a second finger doesn't spoil the aim.
+pub fn press(pointer_id: Int, point: Vector, is_finger: Bool) {
+  if play.waiting is none or (@drag is some(drag) and drag.pointer_id != pointer_id) { return }
+  @drag = Drag {
+    pointer_id,
+    gesture: Gesture(point, @start.position, @settled, is_finger: is_finger),
+  }
+}
+
+pub fn move(pointer_id: Int, point: Vector) {
+  if edit @drag is some(drag) and drag.pointer_id == pointer_id { drag.gesture.move_to(point) }
+}
+
+pub fn lift(pointer_id: Int) {
+  if @drag?.pointer_id != pointer_id { return }
+  if @pull is none { set(@flick) } else { release() }
+}
+
+pub fn cancel_drag() { @drag = none }
+
+// A button that's let go in another window is never reported.
+task cancel_on_blur {
+  loop {
+    await Window.wait_for(["blur"])
+    cancel_drag()
+  }
 }

@@ -2,10 +2,11 @@
 import ./board { Board }
 import ./controls { Controls }
 import ./herd { Roster }
+import ./keys
 import ./play
 
 view Page() {
-  <div class="game dark">
+  <div class="game dark" on.keydown={keys.press(event)}>
     <header>
       <h1>"Hide the " <span class="striped">"Zebra"</span></h1>
       <hgroup>

@@ -7,3 +7,5 @@
 }
 .board > svg { display: block; width: 100%; height: auto }
 #room { position: absolute; inset: 0; will-change: transform }
+#room.aiming { cursor: crosshair; touch-action: none }
+#room.dragging, #room.dragging :global(*) { cursor: grabbing }

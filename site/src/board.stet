@@ -1,5 +1,7 @@
 // The room, with everything that's in it.
+import ./aim
 import ./floor { bounds }
+import ./geometry { Vector }
 import ./guides
 import ./herd
 import ./play
@@ -10,6 +12,20 @@ import ./zebra_art
 const wall_thickness = 24.0
 const picture = bounds.grown_by(wall_thickness)
 
+// The event gives pixels on the screen, and the picture may be drawn at any size.
+fn point_of(event: PointerEvent) -> Vector {
+  Vector { x: picture.left, y: picture.top }
+    + Vector { x: event.x, y: event.y } * (picture.width() / event.width)
+}
+
+// A mouse's notch spins the zebra by four degrees or so, and a trackpad's smallest step by one.
+fn turn_wheel(event: PointerEvent) {
+  if play.waiting is none or event.ctrl or event.dy == 0.0 { return }
+  event.prevent_default()
+  degrees = (event.dy.abs() / 30.0).ceil().to_int_clamped(1, 15)
+  aim.spin_by(if event.dy < 0.0 { -degrees } else { degrees })
+}
+
 pub view Board() {
   <div class="board">
     // The floor has a layer to itself, so that it isn't painted again whenever something moves.
@@ -18,13 +34,26 @@ pub view Board() {
       <g id="floor"><scenery.Floor bands={play.bands}/></g>
       <scenery.Walls thickness={wall_thickness}/>
     </svg>
-    <svg id="room" viewBox={svg.view_box(picture)} role="img" aria-label="The gallery floor">
+    <svg
+      id="room"
+      class.aiming={play.waiting is not none}
+      class.dragging={aim.hold is not none}
+      viewBox={svg.view_box(picture)}
+      role="img"
+      aria-label="The gallery floor"
+      on.pointerdown={if event.button == 0 { aim.press(event.id, point_of(event), event.touch) }}
+      on.pointermove={aim.move(event.id, point_of(event))}
+      on.pointerup={aim.lift(event.id)}
+      on.pointercancel={aim.cancel_drag()}
+      on.wheel={turn_wheel(event)}
+    >
       <herd.Tiles/>
       if play.waiting is some(zebra) {
         <guides.Forecast zebra={zebra}/>
         <guides.Waiting zebra={zebra}/>
       }
       <scenery.Furniture room={play.puzzle.room}/>
+      if play.waiting is not none and aim.pull is none { <guides.Ring/> }
     </svg>
   </div>
 }

@@ -58,6 +58,8 @@ view Slider(label: Str, reading: Str, amount: Int, least: Int, most: Int, on.sli
       max={most}
       value={amount}
       on.input={on.slide(value)}
+      // A slider that has the focus keeps the arrow keys for itself.
+      on.keydown={if event.key.starts_with("Arrow") { event.stop_propagation() }}
     />
   </label>
 }

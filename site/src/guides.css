@@ -5,3 +5,15 @@
 .trail { fill: none; stroke: var(--aim); stroke-width: 9; stroke-linecap: round; stroke-dasharray: 0 20 }
 .trail.casing { stroke: #6b3a06; stroke-width: 13 }
 .bump { fill: var(--bad); stroke: white; stroke-width: 2; stroke-linejoin: round }
+
+.waiting, .ring .grip, .knob { cursor: grab }
+.elastic { fill: none; stroke: #b3321f; stroke-width: 8; stroke-linecap: round; stroke-linejoin: round }
+
+.ring > circle { fill: none }
+.ring > .inside { fill: transparent; cursor: move }
+.ring .grip { stroke: transparent; stroke-width: 72 }
+.ring .casing { stroke: #6b3a06; stroke-width: 7 }
+.ring .track { stroke: var(--aim); stroke-width: 4 }
+.ring .arc { stroke: var(--aim); stroke-width: 11 }
+.knob circle { fill: var(--aim); stroke: #6b3a06; stroke-width: 3 }
+.knob path { fill: none; stroke: #3d2003; stroke-width: 3; stroke-linecap: round; stroke-linejoin: round }

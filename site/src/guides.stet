@@ -1,17 +1,55 @@
 // What's drawn on the floor to help with the aim.
 import ./aim
-import ./geometry { Pose }
+import ./geometry { Pose, Vector }
+import ./gesture { ring_radius }
 import ./play
 import ./svg
 import ./tile
 import ./zebra_art { Coat, Edge, Eye }
 
+// A zebra that's pulled back moves by this share of the pull.
+const give = 0.3
+
 pub view Waiting(zebra: Int) {
   <g class="waiting" transform={svg.placed_at(aim.start)}>
     <circle class="mat" r={tile.reach + 4.0}/>
-    <Coat zebra={zebra}/>
-    <Edge ink={:dark}/>
-    <Eye/>
+    if aim.pull is some(pull) {
+      <path class="elastic" d={elastic(pull)}/>
+    }
+    <g transform={svg.moved_to((aim.pull else Vector {}) * give)}>
+      <Coat zebra={zebra}/>
+      <Edge ink={:dark}/>
+      <Eye/>
+    </g>
+  </g>
+}
+
+// Returns a sling that's stretched from the sides of the mat to behind the zebra.
+fn elastic(pull: Vector) -> Text {
+  side = pull.quarter_turned() * (tile.reach / pull.length())
+  svg.line_through([side, pull, side * -1.0])
+}
+
+// The ring marks the target. Its knob is over the zebra's nose, and its arc shows the spin.
+pub view Ring() {
+  live turn = F64(aim.flick.spin)
+
+  <g class="ring" transform={svg.moved_to(aim.target.position)}>
+    <circle class="inside" r={ring_radius}/>
+    <circle class="grip" r={ring_radius}/>
+    <circle class="casing" r={ring_radius}/>
+    <circle class="track" r={ring_radius}/>
+    <circle
+      class="arc"
+      r={ring_radius}
+      pathLength="360"
+      stroke-dasharray="{@turn.abs()} 360"
+      transform="rotate({min(@turn, 0.0)})"
+    />
+    <g class="knob" transform="rotate({@turn}) translate({ring_radius} 0)">
+      <circle r="21"/>
+      <path d="M-2-12Q3 0-2 12M-6-6-2-12 4-8M-6 6-2 12 4 8"/>
+    </g>
   </g>
 }
 

@@ -1,0 +1,110 @@
+import test_tabs { BrowserTab, css, open_blank_tab, open_tab, wait }
+import ./playing { placement, readings, roster }
+
+with test_tabs
+
+const untouched: List<Text> = ["straight ahead", "30.0%", "none"]
+
+fn press_at(tab: BrowserTab, x: F64, y: F64) {
+  tab.point_at(css("#room"), x, y)
+  tab.pointer_down()
+}
+
+fn pull_back(tab: BrowserTab) {
+  press_at(tab, 600.0, 780.0)
+  tab.point_at(css("#room"), 600.0, 860.0)
+}
+
+test "a click on the floor moves the ghost there, and the ring spins it" {
+  tab = open_tab("/")
+  press_at(tab, 900.0, 380.0)
+  tab.pointer_up()
+  expect readings(tab) == ["36.9° right", "50.0%", "none"]
+
+  press_at(tab, 1040.2, 380.2)
+  tab.point_at(css("#room"), 900.2, 520.2)
+  tab.pointer_up()
+  expect readings(tab) == ["36.9° right", "50.0%", "90° clockwise"]
+  expect tab.count(css(".tile")) == 0
+}
+
+test "pulling the zebra back and letting go flicks it" {
+  tab = open_tab("/")
+  pull_back(tab)
+  expect tab.count(css(".elastic")) == 1
+  tab.pointer_up()
+  wait(2s)
+  expect placement(tab, ".tile") == "translate(600 300) rotate(0)"
+}
+
+test "Escape calls off a pull, and puts the aim back" {
+  tab = open_tab("/")
+  pull_back(tab)
+  tab.press("escape")
+  tab.pointer_up()
+  wait(2s)
+  expect tab.count(css(".tile")) == 0 and readings(tab) == untouched
+}
+
+test "a flick by key in the middle of a pull doesn't also flick the next zebra" {
+  tab = open_tab("/")
+  pull_back(tab)
+  tab.press("f")
+  wait(2s)
+  tab.pointer_up()
+  wait(2s)
+  expect tab.count(css(".tile")) == 1 and readings(tab) == untouched
+}
+
+test "the floor can't be aimed at during a slide" {
+  tab = open_tab("/")
+  tab.click("Flick")
+  press_at(tab, 200.0, 200.0)
+  tab.press("e")
+  tab.press("f")
+  wait(2s)
+  tab.pointer_up()
+  expect tab.count(css(".tile")) == 1 and readings(tab) == untouched
+}
+
+test "a second finger is ignored, and a touch that's taken away changes nothing" {
+  tab = open_blank_tab()
+  tab.add_touch_screen()
+  tab.visit("/")
+  tab.finger_down(css("#room"), 900.0, 380.0)
+  tab.finger_down(css("#room"), 200.0, 200.0, finger: 2)
+  tab.finger_up(finger: 2)
+  expect readings(tab) == ["36.9° right", "50.0%", "none"]
+  tab.cancel_touch()
+  expect readings(tab) == untouched
+}
+
+test "the wheel spins the ghost, even in the middle of a drag" {
+  tab = open_tab("/")
+  tab.scroll_by(css("#room"), 0.0, -120.0)
+  expect readings(tab) == ["straight ahead", "30.0%", "4° counterclockwise"]
+  press_at(tab, 200.0, 200.0)
+  tab.press("shift+e")
+  tab.point_at(css("#room"), 900.0, 380.0)
+  tab.pointer_up()
+  expect readings(tab) == ["36.9° right", "50.0%", "11° clockwise"]
+}
+
+test "the keys aim and flick" {
+  tab = open_tab("/")
+  for key in ["shift+left", "right", "shift+up", "down", "shift+q", "e"] { tab.press(key) }
+  expect readings(tab) == ["2.8° left", "33.7%", "14° counterclockwise"]
+  tab.key_down("e")
+  tab.key_repeat("e")
+  tab.key_up("e")
+  expect readings(tab)[2] == "12° counterclockwise"
+  tab.press("f")
+  wait(2s)
+  expect roster(tab)[1] == "up now"
+}
+
+test "an arrow key on a slider moves only that slider" {
+  tab = open_tab("/")
+  tab.press_in("Spin", "right")
+  expect readings(tab) == ["straight ahead", "30.0%", "1° clockwise"]
+}

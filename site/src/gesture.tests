@@ -1,0 +1,41 @@
+const start = Vector { x: 600.0, y: 780.0 }
+
+// This aims at (600, 380).
+const aimed = Flick { strength: 400, spin: 20 }
+
+fn dragged(path: [(F64, F64)], is_finger: Bool = false) -> Gesture {
+  var gesture = Gesture(Vector { x: path[0].0, y: path[0].1 }, start, aimed, is_finger: is_finger)
+  for (x, y) in path[1..] { gesture.move_to(Vector { x, y }) }
+  gesture
+}
+
+test "a press on the floor aims there, and keeps the spin" {
+  expect dragged([(900.0, 380.0)]).flick == Flick { direction: 369, strength: 500, spin: 20 }
+}
+
+test "the ghost doesn't jump when it's taken hold of, and follows a finger at half speed" {
+  expect dragged([(650.0, 400.0)]).flick == aimed
+  expect dragged([(650.0, 400.0), (650.0, 360.0)]).flick.strength == 440
+  expect dragged([(650.0, 400.0), (650.0, 360.0)], is_finger: true).flick.strength == 420
+}
+
+test "the ring winds on past half a turn" {
+  three_quarters = [(740.0, 380.0), (600.0, 520.0), (460.0, 380.0), (600.0, 240.0)]
+  expect dragged(three_quarters).flick == Flick { ..aimed, spin: 290 }
+}
+
+test "pulling the zebra back aims the other way" {
+  gesture = dragged([(600.0, 780.0), (630.0, 820.0)])
+  expect gesture.flick == Flick { direction: -369, strength: 300, spin: 20 }
+  expect gesture.pull() is not none
+}
+
+test "a pull that's brought back to where it began is called off" {
+  gesture = dragged([(600.0, 780.0), (630.0, 820.0), (603.0, 784.0)])
+  expect gesture.flick == aimed and gesture.pull() is none
+}
+
+test "dragging the zebra forward only aims it" {
+  gesture = dragged([(600.0, 780.0), (600.0, 280.0)])
+  expect gesture.flick.strength == 500 and gesture.pull() is none
+}

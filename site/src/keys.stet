@@ -1,0 +1,40 @@
+// The keyboard's shortcuts.
+import widgets/shortcuts { Command, Keys }
+import ./aim
+
+pub type Move = steer(Int) | push(Int) | spin(Int) | flick | cancel
+
+fn command(id: Move, label: Str, keys: Keys) -> Command<Move> { Command { id, label, keys } }
+
+pub const commands: List<Command<Move>> = [
+  command(:steer(-2), "Aim left", "left"),
+  command(:steer(2), "Aim right", "right"),
+  command(:push(3), "Stronger", "up"),
+  command(:push(-3), "Gentler", "down"),
+  command(:spin(-1), "Spin counterclockwise", "q"),
+  command(:spin(1), "Spin clockwise", "e"),
+  command(:flick, "Flick", "f"),
+  command(:cancel, "Call off a drag", "escape"),
+]
+
+const strides: List<Command<Move>> = [
+  command(:steer(-30), "Aim far left", "shift+left"),
+  command(:steer(30), "Aim far right", "shift+right"),
+  command(:push(40), "Much stronger", "shift+up"),
+  command(:push(-40), "Much gentler", "shift+down"),
+  command(:spin(-15), "Spin far counterclockwise", "shift+q"),
+  command(:spin(15), "Spin far clockwise", "shift+e"),
+]
+
+var listener = shortcuts.Listener()
+
+pub fn press(event: KeyEvent) {
+  move = @listener.press(event, commands + strides) else return
+  match move {
+    :steer(tenths) => aim.set(aim.flick.adjusted(direction: tenths))
+    :push(amount) => aim.set(aim.flick.adjusted(strength: amount))
+    :spin(degrees) => aim.spin_by(degrees)
+    :flick => if not event.repeat { aim.release() }
+    :cancel => aim.cancel_drag()
+  }
+}

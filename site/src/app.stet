@@ -4,6 +4,7 @@ import ./controls { Controls }
 import ./herd { Roster }
 import ./keys
 import ./play
+import ./report { Report }
 
 view Page() {
   <div class="game dark" on.keydown={keys.press(event)}>
@@ -17,7 +18,7 @@ view Page() {
     <main>
       <div class="stage"><Board/></div>
       <aside>
-        <Controls/>
+        if play.stage is :aiming | :sliding { <Controls/> } else { <Report/> }
         <Roster/>
       </aside>
     </main>

@@ -4,6 +4,7 @@ import ./floor { bounds }
 import ./geometry { Vector }
 import ./guides
 import ./herd
+import ./inspection
 import ./play
 import ./scenery
 import ./svg
@@ -54,6 +55,7 @@ pub view Board() {
       }
       <scenery.Furniture room={play.puzzle.room}/>
       if play.waiting is not none and aim.pull is none { <guides.Ring/> }
+      if play.stage == :inspecting { <inspection.Visit/> }
     </svg>
   </div>
 }

@@ -1,3 +1,10 @@
+.seams { fill: none; stroke: var(--bad); stroke-width: 5; stroke-linecap: round; stroke-linejoin: round }
+.caught .body { filter: drop-shadow(0 0 10px rgb(255 40 40 / 0.9)) }
+@media (prefers-reduced-motion: no-preference) {
+  .caught .body { animation: startle 0.7s ease-out }
+}
+@keyframes startle { 25% { scale: 1.22; rotate: -9deg } 55% { rotate: 7deg } }
+
 .roster { margin: 0; padding: 0; border: 0 }
 .needed { margin: 0 0 0.25rem; font-size: 0.85rem; color: var(--muted-foreground) }
 .needed strong { color: var(--foreground) }

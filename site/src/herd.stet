@@ -1,22 +1,44 @@
 // The zebras that have been flicked, on the floor and in the panel's list.
+import ./geometry { Pose }
+import ./hunt
 import ./play
 import ./svg
 import ./zebra_art { Coat, Edge, Eye, Ink, Portrait }
 
 fn is_moving(zebra: Int) -> Bool { play.round.poses.get(zebra) != play.poses.get(zebra) }
 
+// While the lion is about, a zebra that hasn't been caught has no outline and shuts its eye.
+fn is_lying_low(zebra: Int) -> Bool { play.stage == :inspecting and not play.round.is_caught(zebra) }
+
 fn ink_of(zebra: Int) -> Ink {
-  if is_moving(zebra) { :aim } else if play.round.is_hidden(zebra) { :good } else { :bad }
+  if is_moving(zebra) { return :aim }
+  if is_lying_low(zebra) { return :unseen }
+  if play.round.is_hidden(zebra) { :good } else { :bad }
+}
+
+fn shows_seams(zebra: Int) -> Bool {
+  is_under_the_nose = hunt.suspect == zebra and hunt.mood != :walking
+  not is_moving(zebra) and (is_under_the_nose or not is_lying_low(zebra))
 }
 
 pub view Tiles() {
-  for zebra, pose in play.poses key zebra {
-    <g class="tile" transform={svg.placed_at(pose)}>
+  for zebra, pose in play.poses key zebra { <Tile zebra={zebra} pose={pose}/> }
+}
+
+view Tile(zebra: Int, pose: Pose) {
+  live is_caught = play.round.is_caught(zebra)
+  live is_outlined = @is_caught or is_moving(zebra) or play.stage == :over
+
+  <g class="tile" class.caught={@is_caught} transform={svg.placed_at(pose)}>
+    <g class="body">
       <Coat zebra={zebra}/>
-      <Edge ink={ink_of(zebra)} is_faint={not is_moving(zebra)}/>
-      <Eye/>
+      <Edge ink={ink_of(zebra)} is_faint={not @is_outlined}/>
+      if shows_seams(zebra) and play.sightings.get(zebra) is some(sighting) {
+        <path class="seams" d={sighting.seams().map(seam => svg.line_through(seam) + "h0").join("")}/>
+      }
+      <Eye is_shut={is_lying_low(zebra)}/>
     </g>
-  }
+  </g>
 }
 
 pub view Roster() {

@@ -1,26 +1,49 @@
 // The round that's being played.
+import ./aim
 import ./flick { Flick }
-import ./gallery { tour }
+import ./gallery { Gallery, tour }
 import ./geometry { Pose }
 import ./round { Round }
 import ./timing { animate }
+
+pub type Stage = aiming | sliding | inspecting | over
 
 pub var gallery = tour[0]
 pub var round = Round(tour[0].puzzle())
 
 // The round takes a flick's outcome only once it has been shown. Until then, the tiles are here.
 var sliding: List<Pose>? = none
+var has_lion_left = false
 
 // These follow the gallery and not the round, so that a flick doesn't work them out again.
 pub live puzzle = @gallery.puzzle()
 pub live bands = @puzzle.room.floor.black_bands()
 
 pub live poses = @sliding else @round.poses
-pub live is_sliding = @sliding is not none
 pub live sightings = List.filled_by(@round.poses.size, zebra => @round.sighting(zebra))
 
+pub live stage: Stage = if @sliding is not none {
+  :sliding
+} else if @round.next_zebra() is not none {
+  :aiming
+} else if @has_lion_left {
+  :over
+} else {
+  :inspecting
+}
+
 // The zebra that can be flicked now.
-pub live waiting: Int? = if @is_sliding { none } else { @round.next_zebra() }
+pub live waiting: Int? = if @stage == :aiming { @round.next_zebra() } else { none }
+
+// Starts a new round, whatever is going on.
+pub fn enter(chosen: Gallery) {
+  launch.stop()
+  aim.reset()
+  @gallery = chosen
+  @round = Round(@puzzle)
+  @sliding = none
+  @has_lion_left = false
+}
 
 pub action launch(flick: Flick) {
   skip if running
@@ -30,4 +53,13 @@ pub action launch(flick: Flick) {
   await animate(slide.seconds(), seconds => @sliding = slide.poses_at(seconds))
   @sliding = none
   @round = after
+}
+
+pub fn inspect() { @round.inspect() }
+
+// Ends the lion's visit. If that's cut short, the inspections that are left are still made.
+pub fn finish() {
+  if @stage != :inspecting { return }
+  while not @round.is_over() { @round.inspect() }
+  @has_lion_left = true
 }

@@ -25,3 +25,10 @@ pub fn roster(tab: BrowserTab) -> List<Text> { tab.texts(css(".roster .state")) 
 pub fn placement(tab: BrowserTab, selector: Str) -> Text {
   tab.attribute(css(selector), "transform") else panic("it has no transform")
 }
+
+// Plays the first gallery with each zebra's spin out by so many degrees.
+pub fn play_with_errors(tab: BrowserTab, errors: [Int]) {
+  for zebra, error in errors { make(tab, perfect_flick(zebra).spun_by(error)) }
+}
+
+pub fn inspections(tab: BrowserTab) -> List<Text> { tab.texts(css(".report li")) }

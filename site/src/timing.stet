@@ -12,3 +12,6 @@ pub fn animate(duration: F64, draw: fn(F64)) {
     draw(seconds)
   }
 }
+
+// Turns steady progress from 0 to 1 into progress that starts and ends gently.
+pub fn eased(share: F64) -> F64 { share * share * (3.0 - 2.0 * share) }

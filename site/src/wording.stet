@@ -16,3 +16,10 @@ pub fn spin(flick: Flick) -> Text {
   way = if flick.spin < 0 { "counterclockwise" } else { "clockwise" }
   "{flick.spin.abs()}° {way}"
 }
+
+pub table headline(stars: Int) -> Str {
+  0    => "A feast for the lion"
+  1    => "One got past it"
+  2    => "A near thing"
+  else => "Not a zebra in sight"
+}

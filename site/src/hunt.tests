@@ -1,0 +1,63 @@
+import test_tabs { BrowserTab, becomes_true, css, open_tab, role, wait }
+import ./gallery { tour }
+import ./playing { inspections, perfect_flick, placement, play_with_errors, roster }
+
+with test_tabs
+
+fn slow_tab() -> BrowserTab {
+  tab = open_tab("/")
+  tab.set_frame_rate(10)
+  tab
+}
+
+fn lion_position(tab: BrowserTab) -> Vector {
+  words = placement(tab, ".lion").replace("translate(", "").replace(")", "").split(' ').list()
+  Vector { x: words[0].to_float() else panic("no x"), y: words[1].to_float() else panic("no y") }
+}
+
+test "the lion walks to the worst zebra first, and leaves after three inspections" {
+  tab = slow_tab()
+  play_with_errors(tab, [3, 90, 0])
+  expect inspections(tab)[2] == "Still to come"
+  for (zebra, remark) in [(1, "ROAR!"), (0, "Just floor."), (2, "Just floor.")] {
+    expect becomes_true(10s, () => tab.is_visible("sniff sniff…"))
+    expect lion_position(tab).distance_to(tour[0].puzzle().herd[zebra].home.position) < 175.0
+    expect becomes_true(2s, () => tab.is_visible(remark))
+  }
+
+  expect becomes_true(10s, () => tab.is_visible("A near thing"))
+  expect inspections(tab) == ["Ziggy was spotted", "Zuri fooled the lion", "Zola fooled the lion"]
+  expect tab.is_visible(role(:img, "2 of 3 stars"))
+  expect tab.count(css(".lion")) == 0 and tab.count(css(".tile.caught")) == 1
+}
+
+test "a perfect herd vanishes while the lion is about, and comes out afterward" {
+  tab = slow_tab()
+  play_with_errors(tab, [0, 0, 0])
+  expect tab.count(css(".tile .edge.unseen")) == 3 and tab.count(css(".tile .eye.shut")) == 3
+  tab.click("Skip to the result")
+  expect tab.count(css(".tile .edge.good")) == 3 and tab.is_visible("Not a zebra in sight")
+  expect roster(tab) == ["100%", "100%", "100%"]
+}
+
+test "skipping at any moment gives the same three inspections" {
+  tab = slow_tab()
+  play_with_errors(tab, [3, 90, 0])
+  wait(each(0s, 3s, 6s, 9s))
+  tab.click("Skip to the result")
+  wait(20s)
+  expect inspections(tab) == ["Ziggy was spotted", "Zuri fooled the lion", "Zola fooled the lion"]
+}
+
+test "trying again clears the floor, and the lion starts afresh" {
+  tab = slow_tab()
+  play_with_errors(tab, [90, 90, 90])
+  wait(5s)
+  tab.click("Skip to the result")
+  expect tab.is_visible("A feast for the lion")
+  tab.click("Try again")
+  expect tab.count(css(".tile")) == 0 and roster(tab) == ["up now", "waiting", "waiting"]
+  play_with_errors(tab, [0, 0, 0])
+  expect inspections(tab) == ["Still to come", "Still to come", "Still to come"]
+  expect placement(tab, ".lion") == "translate(600 -110) rotate(90)"
+}

@@ -1,0 +1,26 @@
+.report {
+  display: grid;
+  gap: 0.6rem;
+  margin: 0;
+  padding: 1rem;
+  border: 1px solid #5d3b27;
+  border-radius: 12px;
+  background: rgb(0 0 0 / 0.22);
+}
+.report > .stars { justify-content: center; font-size: 2.6rem }
+h3 { margin: 0; font: 700 1.35rem var(--font-heading); text-align: center }
+ol { margin: 0 0 0.3rem; padding-left: 1.6rem }
+li { margin: 0.2rem 0 }
+.caught { color: #ff8a80 }
+.fooled { color: var(--good) }
+.primary { min-height: 2.75rem; font-size: 1.05rem }
+
+.stars { display: flex; gap: 0.12em; color: #7a5b43 }
+.stars span { display: flex }
+.stars :global(svg) { width: 1em; height: 1em; stroke-width: 1.5 }
+.earned { color: var(--aim) }
+.earned :global(svg) { fill: currentColor }
+@media (prefers-reduced-motion: no-preference) {
+  .report .earned { animation: earn 0.5s ease-out }
+}
+@keyframes earn { 40% { scale: 1.4; rotate: 15deg } }

@@ -1,0 +1,46 @@
+// The panel that lists the lion's inspections, and how the round went.
+import icons { Icon }
+import ./hunt
+import ./lion { inspections_per_round }
+import ./play
+import ./wording
+
+pub view Report() {
+  <section class="report" aria-label="The lion's inspections">
+    <Stars count={play.round.stars()}/>
+    <h3>if play.stage == :over { {wording.headline(play.round.stars())} } else { "The lion inspects…" }</h3>
+    <ol>
+      for turn in 0..inspections_per_round { <Inspection turn={turn}/> }
+    </ol>
+    if play.stage == :over {
+      <button class="primary" autofocus on.click={play.enter(play.gallery)}>"Try again"</button>
+    } else {
+      <button on.click={play.finish()}>"Skip to the result"</button>
+    }
+  </section>
+}
+
+view Inspection(turn: Int) {
+  <li>
+    if play.round.inspected.get(turn) is some(zebra) {
+      <strong>{play.puzzle.herd[zebra].name}</strong>
+      if play.round.is_caught(zebra) {
+        <span class="caught">" was spotted"</span>
+      } else {
+        <span class="fooled">" fooled the lion"</span>
+      }
+    } else if turn == play.round.inspected.size and hunt.suspect == play.round.suspect() {
+      <span>"On the scent…"</span>
+    } else {
+      <span class="muted">"Still to come"</span>
+    }
+  </li>
+}
+
+pub view Stars(count: Int) {
+  <span class="stars" role="img" aria-label="{count} of {inspections_per_round} stars">
+    for i in 0..inspections_per_round {
+      <span class.earned={i < count}><Icon name={icons.star}/></span>
+    }
+  </span>
+}

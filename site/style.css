@@ -47,4 +47,4 @@ body { min-height: 100dvh; background: radial-gradient(120% 90% at 40% 30%, #332
   align-items: start;
   gap: 1.25rem;
 }
-.game aside { display: grid; gap: 0.9rem }
+.game aside { position: relative; display: grid; gap: 0.9rem }

@@ -33,7 +33,7 @@ pub const tour: List<Gallery> = [
     title: "The Foyer",
     motto: "A kind curator has chalked each hiding spot on the floor.",
     seed: 1,
-    style: Style { band_width: 30.0 },
+    style: Style { band_width: 26.0 },
     zebras: 3,
     needed: 70,
     guide: :chalk,
@@ -44,7 +44,7 @@ pub const tour: List<Gallery> = [
     title: "The River Room",
     motto: "No more chalk. Anywhere that the stripes carry on will do.",
     seed: 2,
-    style: Style { band_width: 28.0 },
+    style: Style { band_width: 25.0 },
     zebras: 3,
     needed: 72,
   },
@@ -53,7 +53,7 @@ pub const tour: List<Gallery> = [
     title: "The Rotunda",
     motto: "Four zebras, and still three inspections. The best hidden one is never checked.",
     seed: 3,
-    style: Style { band_width: 26.0, has_rings: true },
+    style: Style { band_width: 24.0, has_rings: true },
     zebras: 4,
     needed: 74,
   },
@@ -62,7 +62,7 @@ pub const tour: List<Gallery> = [
     title: "The Long Benches",
     motto: "The lion can't see under a bench. Tuck your worst side beneath one.",
     seed: 4,
-    style: Style { band_width: 25.0, whirls: 1 },
+    style: Style { band_width: 23.0, whirls: 1 },
     zebras: 4,
     needed: 80,
     benches: 3,
@@ -72,7 +72,7 @@ pub const tour: List<Gallery> = [
     title: "The Palm Court",
     motto: "Tiles bounce off the planters, and off each other.",
     seed: 5,
-    style: Style { band_width: 24.0, waves: 3 },
+    style: Style { band_width: 23.0, waves: 3 },
     zebras: 4,
     needed: 80,
     planters: 2,
@@ -82,9 +82,9 @@ pub const tour: List<Gallery> = [
     title: "The Whirlpools",
     motto: "A curl in a coat tells you where to look.",
     seed: 6,
-    style: Style { band_width: 24.0, whirls: 3 },
+    style: Style { band_width: 23.0, whirls: 3 },
     zebras: 5,
-    needed: 80,
+    needed: 78,
     peeks: 3,
     benches: 1,
   },
@@ -95,7 +95,8 @@ pub const tour: List<Gallery> = [
     seed: 7,
     style: Style { band_width: 19.0, has_rings: true, waves: 3, whirls: 2 },
     zebras: 5,
-    needed: 84,
+    needed: 80,
+    peeks: 3,
     benches: 1,
     planters: 1,
   },
@@ -104,7 +105,7 @@ pub const tour: List<Gallery> = [
     title: "Closing Time",
     motto: "The ghost has lost its stripes. Match the floor to the close-up by eye.",
     seed: 8,
-    style: Style { band_width: 27.0, waves: 3, whirls: 2 },
+    style: Style { band_width: 25.0, waves: 3, whirls: 2 },
     zebras: 4,
     needed: 78,
     guide: :outline,
@@ -163,13 +164,14 @@ fn try_bench(edit room: Room, edit rng: Rng) {
 // every hiding spot can be reached. Returns none if the earlier zebras leave no way through.
 fn try_herd(room: Room, size: Int, edit rng: Rng) -> List<Zebra>? {
   var herd = List<Zebra>()
-  for _ in 0..200 {
+  for _ in 0..600 {
     homes = herd.map(zebra => zebra.home)
 
     // The far spots are filled first, so that they aren't walled off.
     lowest = 300.0 + 400.0 * F64(herd.size) / F64(size - 1)
     target = point_in(edit rng, Area { ..bounds.grown_by(-tile.reach), bottom: lowest })
     flick = Flick { spin: rng.between(-179, 180) }.with_travel(target - starting_spot.position)
+    if not has_upright_stripes(room, flick.target(starting_spot)) { continue }
     if not is_fair(room, homes, flick) { continue }
 
     home = simulate_flick(room.planters, homes, starting_spot, flick).rest[homes.size]
@@ -178,6 +180,17 @@ fn try_herd(room: Room, size: Int, edit rng: Rng) -> List<Zebra>? {
   }
 
   none
+}
+
+// A coat looks like a zebra's if its stripes run down the body, and not along it.
+fn has_upright_stripes(room: Room, home: Pose) -> Bool {
+  along = color_changes(room, home, Vector { x: 1.0 })
+  along >= 4 and along >= 2 * color_changes(room, home, Vector { y: 1.0 })
+}
+
+fn color_changes(room: Room, home: Pose, direction: Vector) -> Int {
+  shades = List.filled_by(29, i => room.coat_at(home, direction * (F64(i) * 5.0 - 70.0)))
+  List.filled_by(shades.size - 1, i => shades[i] != shades[i + 1]).count(is_change => is_change)
 }
 
 // A fair flick stops well away from the start and the other zebras, and touches nothing on the way,
@@ -202,13 +215,13 @@ pub fn of_the_day(year: Int, month: Int, day: Int) -> Gallery {
     motto: "A new floor is laid every day, and it's the same for everyone.",
     seed,
     style: Style {
-      band_width: F64(rng.between(22, 27)),
+      band_width: F64(rng.between(21, 25)),
       has_rings: rng.chance(0.4),
       waves: rng.between(2, 3),
       whirls: rng.between(1, 3),
     },
     zebras: rng.between(4, 5),
-    needed: 80,
+    needed: 78,
     benches: rng.between(0, 2),
     planters: rng.between(0, 1),
   }

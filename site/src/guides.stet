@@ -63,7 +63,11 @@ pub view Forecast(zebra: Int) {
     if play.round.poses.get(other) != pose { <Ghost zebra={other} pose={pose}/> }
   }
   for i, bump in aim.forecast.bumps key i {
-    <path class="bump" transform={svg.moved_to(bump.point)} d="M0-17 4-6 15-9 8 0 15 9 4 6 0 17-4 6-15 9-8 0-15-9-4-6Z"/>
+    <path
+      class="bump"
+      transform={svg.moved_to(bump.point)}
+      d="M0-17 4-6 15-9 8 0 15 9 4 6 0 17-4 6-15 9-8 0-15-9-4-6Z"
+    />
   }
 }
 

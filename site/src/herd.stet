@@ -8,7 +8,9 @@ import ./zebra_art { Coat, Edge, Eye, Ink, Portrait }
 fn is_moving(zebra: Int) -> Bool { play.round.poses.get(zebra) != play.poses.get(zebra) }
 
 // While the lion is about, a zebra that hasn't been caught has no outline and shuts its eye.
-fn is_lying_low(zebra: Int) -> Bool { play.stage == :inspecting and not play.round.is_caught(zebra) }
+fn is_lying_low(zebra: Int) -> Bool {
+  play.stage == :inspecting and not play.round.is_caught(zebra)
+}
 
 fn ink_of(zebra: Int) -> Ink {
   if is_moving(zebra) { return :aim }
@@ -34,7 +36,10 @@ view Tile(zebra: Int, pose: Pose) {
       <Coat zebra={zebra}/>
       <Edge ink={ink_of(zebra)} is_faint={not @is_outlined}/>
       if shows_seams(zebra) and play.sightings.get(zebra) is some(sighting) {
-        <path class="seams" d={sighting.seams().map(seam => svg.line_through(seam) + "h0").join("")}/>
+        <path
+          class="seams"
+          d={sighting.seams().map(seam => svg.line_through(seam) + "h0").join("")}
+        />
       }
       <Eye is_shut={is_lying_low(zebra)}/>
     </g>
@@ -52,7 +57,9 @@ pub view Roster() {
           if play.sightings.get(zebra) is some(sighting) {
             <Meter percent={sighting.percent_hidden()} is_safe={play.round.is_hidden(zebra)}/>
           } else {
-            <span class="state muted">if play.round.next_zebra() == zebra { "up now" } else { "waiting" }</span>
+            <span class="state muted">
+              if play.round.next_zebra() == zebra { "up now" } else { "waiting" }
+            </span>
           }
         </li>
       }

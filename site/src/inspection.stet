@@ -27,6 +27,7 @@ fn remark() -> Text? {
 
 // The words go over the lion's back, where they won't cover the zebra, and stay inside the room.
 fn beside_the_lion() -> Vector {
-  Area { ..bounds.grown_by(-140.0), top: 50.0, bottom: bounds.bottom - 30.0 }
-    .nearest_to(hunt.lion.place(Vector { x: -170.0 }))
+  Area { ..bounds.grown_by(-140.0), top: 50.0, bottom: bounds.bottom - 30.0 }.nearest_to(
+    hunt.lion.place(Vector { x: -170.0 })
+  )
 }

@@ -19,7 +19,10 @@ pub view Lion(pose: Pose, mood: Mood, walked: F64) {
         <path class="mane" d="M-62 6C-70 20-92 10-96-8-82-12-64-8-62 6Z"/>
       </g>
     </g>
-    <path class="fur" d="M-10-40C-50-54-80-34-112-35-150-48-186-36-186 0S-150 48-112 35C-80 34-50 54-10 40Z"/>
+    <path
+      class="fur"
+      d="M-10-40C-50-54-80-34-112-35-150-48-186-36-186 0S-150 48-112 35C-80 34-50 54-10 40Z"
+    />
     <path class="spine" d="M-70 0H-164"/>
     <g class="head"><Head mood={mood}/></g>
   </g>
@@ -34,7 +37,11 @@ view Paw(x: F64, y: F64) {
 
 view Head(mood: Mood) {
   for i in 0..14 {
-    <path class="mane" transform="translate(-10 0) rotate({i * 360 / 14})" d="M30-20Q62-22 72 4 52 22 30 20Z"/>
+    <path
+      class="mane"
+      transform="translate(-10 0) rotate({i * 360 / 14})"
+      d="M30-20Q62-22 72 4 52 22 30 20Z"
+    />
   }
   <circle class="inner-mane" cx="-8" r="52"/>
   for side in [-1, 1] {
@@ -54,7 +61,10 @@ view Head(mood: Mood) {
       <path class="whisker" d="M35 17 32 44M39 17 44 42"/>
       <ellipse class="eyeball" cx="6" cy="17" rx="6.5" ry="7.5"/>
       <circle class="nose" cx="8" cy="16" r="4"/>
-      <path class="line brow" d={if mood == :puzzled { "M-10 9Q-11 19-4 27" } else { "M1 8-7 27" }}/>
+      <path
+        class="line brow"
+        d={if mood == :puzzled { "M-10 9Q-11 19-4 27" } else { "M1 8-7 27" }}
+      />
     </g>
   }
   <path class="nose" d="M21-10Q17 0 21 10 33 6 34 0 33-6 21-10Z"/>

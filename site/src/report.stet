@@ -8,7 +8,13 @@ import ./wording
 pub view Report() {
   <section class="report" aria-label="The lion's inspections">
     <Stars count={play.round.stars()}/>
-    <h3>if play.stage == :over { {wording.headline(play.round.stars())} } else { "The lion inspects…" }</h3>
+    <h3>
+      if play.stage == :over {
+        {wording.headline(play.round.stars())}
+      } else {
+        "The lion inspects…"
+      }
+    </h3>
     <ol>
       for turn in 0..inspections_per_round { <Inspection turn={turn}/> }
     </ol>

@@ -35,10 +35,31 @@ view Bench(seat: Area) {
   live depth = min(seat.width(), seat.height())
   live turn = if seat.width() < seat.height() { 90 } else { 0 }
 
-  <rect class="shadow" x={seat.left + 5.0} y={seat.top + 8.0} width={seat.width()} height={seat.height()} rx="8"/>
-  <rect class="bench" x={seat.left} y={seat.top} width={seat.width()} height={seat.height()} rx="3"/>
+  <rect
+    class="shadow"
+    x={seat.left + 5.0}
+    y={seat.top + 8.0}
+    width={seat.width()}
+    height={seat.height()}
+    rx="8"
+  />
+  <rect
+    class="bench"
+    x={seat.left}
+    y={seat.top}
+    width={seat.width()}
+    height={seat.height()}
+    rx="3"
+  />
   <g transform="{svg.moved_to(seat.center())} rotate({@turn})">
-    <rect class="cushion" x={6.0 - @length / 2.0} y={6.0 - @depth / 2.0} width={@length - 12.0} height={@depth - 12.0} rx="12"/>
+    <rect
+      class="cushion"
+      x={6.0 - @length / 2.0}
+      y={6.0 - @depth / 2.0}
+      width={@length - 12.0}
+      height={@depth - 12.0}
+      rx="12"
+    />
     for i in -2..=2 {
       <path class="crease" d="M{i * 44 - 22} -20 l44 40 m0 -40 l-44 40"/>
       <circle class="stud" cx={i * 44} r="3.5"/>

@@ -1,6 +1,9 @@
 .white { fill: var(--white-band) }
 .black { fill: var(--black-band); fill-rule: evenodd }
 
+/* If the two colors were clipped separately, a pale hairline would give a perfect zebra away. */
+.flattened { opacity: 0.999 }
+
 .edge {
   fill: none;
   stroke: transparent;

@@ -11,12 +11,14 @@ pub view Definitions(herd: [Zebra], bands: [Polygon]) {
   <clipPath id="zebra-clip"><use href="#zebra-shape"/></clipPath>
   for i, zebra in herd key i {
     <g id="coat-{i}" clip-path="url(#zebra-clip)">
-      <circle class="white" r={tile.reach}/>
-      <path
-        class="black"
-        transform={svg.lifted_from(zebra.home)}
-        d={svg.shapes(floor.crop(bands, Area.around(zebra.home.position, tile.reach)))}
-      />
+      <g class="flattened">
+        <circle class="white" r={tile.reach}/>
+        <path
+          class="black"
+          transform={svg.lifted_from(zebra.home)}
+          d={svg.shapes(floor.crop(bands, Area.around(zebra.home.position, tile.reach)))}
+        />
+      </g>
     </g>
   }
 }

@@ -1,5 +1,6 @@
 // Hide the Zebra. README.md says how the files fit together.
 import ./board { Board }
+import ./caption { Caption }
 import ./controls { Controls }
 import ./herd { Roster }
 import ./keys
@@ -16,7 +17,10 @@ view Page() {
       </hgroup>
     </header>
     <main>
-      <div class="stage"><Board/></div>
+      <div class="stage">
+        <Board/>
+        <Caption/>
+      </div>
       <aside>
         if play.stage is :aiming | :sliding { <Controls/> } else { <Report/> }
         <Roster/>

@@ -49,6 +49,7 @@ pub view Board() {
       on.wheel={turn_wheel(event)}
     >
       <herd.Tiles/>
+      <guides.Chalk/>
       if play.waiting is some(zebra) {
         <guides.Forecast zebra={zebra}/>
         <guides.Waiting zebra={zebra}/>

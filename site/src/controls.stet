@@ -1,7 +1,9 @@
 // The panel in which a flick is tuned and let go.
+import icons { Icon }
 import ./aim
 import ./flick { Flick, most_direction, most_spin, most_strength }
 import ./geometry { Area }
+import ./hints
 import ./play
 import ./scenery
 import ./svg
@@ -39,9 +41,16 @@ pub view Controls() {
       />
     </fieldset>
     <div class="buttons">
-      <button class="primary" disabled={play.waiting is none} on.click={aim.release()}>
+      // These are never really disabled, since a button that is loses the keyboard's focus.
+      <button class="primary" aria-disabled={play.waiting is none} on.click={aim.release()}>
         "Flick"
       </button>
+      if play.gallery.peeks > 0 {
+        <button aria-disabled={not hints.can_peek} on.click={hints.peek()}>
+          <Icon name={icons.eye}/>
+          "Peek ({hints.peeks_left} left)"
+        </button>
+      }
     </div>
   </section>
 }

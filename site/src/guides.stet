@@ -2,6 +2,7 @@
 import ./aim
 import ./geometry { Pose, Vector }
 import ./gesture { ring_radius }
+import ./hints
 import ./play
 import ./svg
 import ./tile
@@ -51,6 +52,12 @@ pub view Ring() {
       <path d="M-2-12Q3 0-2 12M-6-6-2-12 4-8M-6 6-2 12 4 8"/>
     </g>
   </g>
+}
+
+pub view Chalk() {
+  if hints.is_chalked and play.waiting is some(zebra) {
+    <g class="chalk-mark" transform={svg.placed_at(play.puzzle.herd[zebra].home)}><Edge ink={:chalk}/></g>
+  }
 }
 
 // Shows where the flick would leave its zebra, and any others that it would move.

@@ -1,5 +1,6 @@
 // The zebras that have been flicked, on the floor and in the panel's list.
 import ./geometry { Pose }
+import ./hints
 import ./hunt
 import ./play
 import ./svg
@@ -14,21 +15,24 @@ fn is_lying_low(zebra: Int) -> Bool {
 
 fn ink_of(zebra: Int) -> Ink {
   if is_moving(zebra) { return :aim }
+  if hints.glide > 0.0 { return :found }
   if is_lying_low(zebra) { return :unseen }
   if play.round.is_hidden(zebra) { :good } else { :bad }
 }
 
 fn shows_seams(zebra: Int) -> Bool {
   is_under_the_nose = hunt.suspect == zebra and hunt.mood != :walking
-  not is_moving(zebra) and (is_under_the_nose or not is_lying_low(zebra))
+  hints.glide == 0.0 and not is_moving(zebra) and (is_under_the_nose or not is_lying_low(zebra))
 }
 
 pub view Tiles() {
-  for zebra, pose in play.poses key zebra { <Tile zebra={zebra} pose={pose}/> }
+  for zebra, pose in play.poses key zebra {
+    <Tile zebra={zebra} pose={pose.toward(play.puzzle.herd[zebra].home, hints.glide)}/>
+  }
 }
 
 view Tile(zebra: Int, pose: Pose) {
-  live is_caught = play.round.is_caught(zebra)
+  live is_caught = play.round.is_caught(zebra) and not hints.shows_spots
   live is_outlined = @is_caught or is_moving(zebra) or play.stage == :over
 
   <g class="tile" class.caught={@is_caught} transform={svg.placed_at(pose)}>

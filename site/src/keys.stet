@@ -1,8 +1,9 @@
 // The keyboard's shortcuts.
 import widgets/shortcuts { Command, Keys }
 import ./aim
+import ./hints
 
-pub type Move = steer(Int) | push(Int) | spin(Int) | flick | cancel
+pub type Move = steer(Int) | push(Int) | spin(Int) | flick | peek | cancel
 
 fn command(id: Move, label: Str, keys: Keys) -> Command<Move> { Command { id, label, keys } }
 
@@ -14,6 +15,7 @@ pub const commands: List<Command<Move>> = [
   command(:spin(-1), "Spin counterclockwise", "q"),
   command(:spin(1), "Spin clockwise", "e"),
   command(:flick, "Flick", "f"),
+  command(:peek, "Peek", "p"),
   command(:cancel, "Call off a drag", "escape"),
 ]
 
@@ -35,6 +37,7 @@ pub fn press(event: KeyEvent) {
     :push(amount) => aim.set(aim.flick.adjusted(strength: amount))
     :spin(degrees) => aim.spin_by(degrees)
     :flick => if not event.repeat { aim.release() }
+    :peek => hints.peek()
     :cancel => aim.cancel_drag()
   }
 }

@@ -3,8 +3,10 @@ import ./aim
 import ./flick { Flick }
 import ./gallery { Gallery, tour }
 import ./geometry { Pose }
+import ./hints
 import ./round { Round }
 import ./timing { animate }
+import ./wording
 
 pub type Stage = aiming | sliding | inspecting | over
 
@@ -14,6 +16,9 @@ pub var round = Round(tour[0].puzzle())
 // The round takes a flick's outcome only once it has been shown. Until then, the tiles are here.
 var sliding: List<Pose>? = none
 var has_lion_left = false
+
+// What the last flick did.
+pub var news: Text? = none
 
 // These follow the gallery and not the round, so that a flick doesn't work them out again.
 pub live puzzle = @gallery.puzzle()
@@ -39,10 +44,12 @@ pub live waiting: Int? = if @stage == :aiming { @round.next_zebra() } else { non
 pub fn enter(chosen: Gallery) {
   launch.stop()
   aim.reset()
+  hints.reset()
   @gallery = chosen
   @round = Round(@puzzle)
   @sliding = none
   @has_lion_left = false
+  @news = none
 }
 
 pub action launch(flick: Flick) {
@@ -52,6 +59,7 @@ pub action launch(flick: Flick) {
   slide = after.flick(flick) else return
   await animate(slide.seconds(), seconds => @sliding = slide.poses_at(seconds))
   @sliding = none
+  @news = wording.news(@round, after)
   @round = after
 }
 

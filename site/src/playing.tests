@@ -32,3 +32,4 @@ pub fn play_with_errors(tab: BrowserTab, errors: [Int]) {
 }
 
 pub fn inspections(tab: BrowserTab) -> List<Text> { tab.texts(css(".report li")) }
+pub fn caption(tab: BrowserTab) -> Text { tab.texts(css(".caption"))[0] }

@@ -1,5 +1,6 @@
 // The panel that lists the lion's inspections, and how the round went.
 import icons { Icon }
+import ./hints
 import ./hunt
 import ./lion { inspections_per_round }
 import ./play
@@ -20,6 +21,9 @@ pub view Report() {
     </ol>
     if play.stage == :over {
       <button class="primary" autofocus on.click={play.enter(play.gallery)}>"Try again"</button>
+      <button class="ghost" on.click={hints.toggle_spots()}>
+        if hints.shows_spots { "Show where they stopped" } else { "Show the perfect spots" }
+      </button>
     } else {
       <button on.click={play.finish()}>"Skip to the result"</button>
     }

@@ -97,6 +97,11 @@ pub fn Round.is_hidden(self, zebra: Int) -> Bool {
   @sighting(zebra).percent_hidden() >= @puzzle.needed
 }
 
+// This is the average over the herd, in which a zebra that hasn't been flicked counts as in full view.
+pub fn Round.percent_hidden(self) -> Int {
+  List.filled_by(@poses.size, zebra => @sighting(zebra).percent_hidden()).sum() / @puzzle.herd.size
+}
+
 // Returns the zebra that the lion would inspect now.
 pub fn Round.suspect(self) -> Int? {
   claim (result is none) == (@poses.size < @puzzle.herd.size or @inspected.size == 3)

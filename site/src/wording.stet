@@ -1,5 +1,6 @@
 // How the game's numbers and events are put into words.
 import ./flick { Flick }
+import ./round { Round }
 
 fn tenths(count: Int) -> Text { "{count / 10}.{count % 10}" }
 
@@ -22,4 +23,40 @@ pub table headline(stars: Int) -> Str {
   1    => "One got past it"
   2    => "A near thing"
   else => "Not a zebra in sight"
+}
+
+// Says where a flick left its own zebra, and what it did to each of the others that it moved.
+pub fn news(before: Round, after: Round) -> Text {
+  flicked = before.poses.size
+  var sentences: List<Text> = ["{after.puzzle.herd[flicked].name} {landing(after, flicked)}"]
+  for zebra, pose in before.poses {
+    if after.poses[zebra] == pose { continue }
+    nudge = nudge_words(before.is_hidden(zebra), after.is_hidden(zebra))
+    sentences.push("{after.puzzle.herd[zebra].name} {nudge}")
+  }
+
+  sentences.join(" ")
+}
+
+fn landing(round: Round, zebra: Int) -> Text {
+  percent = round.sighting(zebra).percent_hidden()
+  if percent == 100 { return "has vanished completely!" }
+  if round.is_hidden(zebra) {
+    "blends in, at {percent}% hidden."
+  } else {
+    "sticks out, at only {percent}% hidden."
+  }
+}
+
+table nudge_words(was_hidden: Bool, is_hidden: Bool) -> Str {
+  false | true  => "was nudged into hiding!"
+  true  | false => "was knocked out of hiding!"
+  true  | true  => "was nudged, but is still hidden."
+  false | false => "was nudged, and still shows."
+}
+
+pub fn summary(round: Round) -> Text {
+  herd = round.puzzle.herd.size
+  free = herd - round.inspected.count(zebra => round.is_caught(zebra))
+  "{free} of {herd} zebras got away. On average, the herd was {round.percent_hidden()}% hidden."
 }

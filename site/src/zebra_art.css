@@ -15,6 +15,7 @@
 .edge.dark { stroke: var(--black-band) }
 .edge.aim { stroke: var(--aim) }
 .edge.chalk { fill: rgb(40 170 255 / 0.22); stroke: var(--chalk); stroke-width: 4; stroke-dasharray: 11 5 }
+.edge.found { stroke: var(--chalk) }
 .edge.good { stroke: var(--good) }
 .edge.bad { stroke: var(--bad) }
 

@@ -27,7 +27,7 @@ pub view Coat(zebra: Int) {
   <use class="coat" href="#coat-{zebra}"/>
 }
 
-pub type Ink = unseen | dark | aim | chalk | good | bad
+pub type Ink = unseen | dark | aim | chalk | found | good | bad
 
 pub view Edge(ink: Ink, is_faint: Bool = false) {
   <use class="edge {ink.name}" class.faint={is_faint} href="#zebra-shape"/>

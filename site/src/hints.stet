@@ -1,0 +1,37 @@
+// The help that a player can ask for: a peek at a hiding spot, and afterward a look at them all.
+import ./play
+import ./timing { animate, eased }
+
+var peeked = Set<Int>()
+
+pub live peeks_left = play.gallery.peeks - @peeked.size
+
+// Whether the waiting zebra's hiding spot is chalked on the floor.
+pub live is_chalked =
+  play.waiting is some(zebra) and (play.gallery.guide == :chalk or @peeked.has(zebra))
+
+pub live can_peek = play.waiting is not none and not @is_chalked and @peeks_left > 0
+
+pub fn peek() {
+  if @can_peek and play.waiting is some(zebra) { @peeked.add(zebra) }
+}
+
+pub var shows_spots = false
+
+// How far the zebras have glided from where they stopped to their perfect spots, from 0 to 1.
+pub var glide = 0.0
+
+pub action toggle_spots() {
+  restart if running
+
+  @shows_spots = not @shows_spots
+  (from, to) = (@glide, if @shows_spots { 1.0 } else { 0.0 })
+  await animate(1.0, seconds => @glide = from + (to - from) * eased(seconds))
+}
+
+pub fn reset() {
+  toggle_spots.stop()
+  @peeked = Set<Int>()
+  @shows_spots = false
+  @glide = 0.0
+}

@@ -10,7 +10,8 @@ pub view Caption() {
 
 fn words() -> Text {
   match play.stage {
-    :aiming if aim.pull is not none => "Let go to flick, or bring the zebra back to the middle to call it off."
+    :aiming if aim.pull is not none =>
+      "Let go to flick, or bring the zebra back to the middle to call it off."
     :aiming => play.news else first_advice()
     :sliding => ""
     :inspecting => "{play.news else ""} Hush! Here comes the lion."

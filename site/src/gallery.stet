@@ -114,6 +114,10 @@ pub const tour: List<Gallery> = [
   },
 ]
 
+pub fn Gallery.next_in_tour(self) -> Gallery? {
+  tour.get((try tour.find_where(gallery => gallery.id == @id)) + 1)
+}
+
 const names: List<Text> = ["Zuri", "Ziggy", "Zola", "Zeb", "Zinnia"]
 
 pub fn Gallery.room(self) -> Room {

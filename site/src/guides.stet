@@ -56,7 +56,9 @@ pub view Ring() {
 
 pub view Chalk() {
   if hints.is_chalked and play.waiting is some(zebra) {
-    <g class="chalk-mark" transform={svg.placed_at(play.puzzle.herd[zebra].home)}><Edge ink={:chalk}/></g>
+    <g class="chalk-mark" transform={svg.placed_at(play.puzzle.herd[zebra].home)}>
+      <Edge ink={:chalk}/>
+    </g>
   }
 }
 

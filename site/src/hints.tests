@@ -1,6 +1,6 @@
 import test_tabs { css, open_tab, wait }
 import ./gallery { tour }
-import ./playing { caption, make, perfect_flick, placement, play_with_errors }
+import ./playing { caption, enter, make, perfect_flick, placement, play_with_errors }
 import ./svg
 import ./flick
 
@@ -41,4 +41,33 @@ test "a new round that's begun in the middle of that glide isn't moved by it" {
   tab.click("Try again")
   make(tab, flick.Flick {})
   expect placement(tab, ".tile") == "translate(600 480) rotate(0)"
+}
+
+test "a peek chalks one zebra's spot, is paid for once, and comes back with a new round" {
+  tab = open_tab("/")
+  enter(tab, "The River Room")
+  expect tab.count(css(".chalk-mark")) == 0
+  tab.click("Peek (2 left)")
+  tab.press("p")
+  expect tab.is_disabled("Peek (1 left)")
+  expect placement(tab, ".chalk-mark") == svg.placed_at(tour[1].puzzle().herd[0].home)
+
+  make(tab, perfect_flick(0, gallery: 1))
+  expect tab.count(css(".chalk-mark")) == 0
+  tab.press("p")
+  make(tab, perfect_flick(1, gallery: 1))
+  tab.press("p")
+  expect tab.count(css(".chalk-mark")) == 0 and tab.is_disabled("Peek (0 left)")
+
+  tab.click("Start over")
+  expect tab.is_enabled("Peek (2 left)")
+}
+
+test "at closing time the ghost has no stripes, and the close-up has no floor" {
+  tab = open_tab("/")
+  expect tab.count(css(".ghost-tile .coat")) == 1
+    and tab.count(css(".close-up [href='#floor']")) == 1
+  enter(tab, "Closing Time")
+  expect tab.count(css(".ghost-tile .coat")) == 0
+    and tab.count(css(".close-up [href='#floor']")) == 0
 }

@@ -1,17 +1,24 @@
 // The round that's being played.
 import ./aim
 import ./flick { Flick }
-import ./gallery { Gallery, tour }
+import ./gallery { Gallery }
 import ./geometry { Pose }
 import ./hints
+import ./records { Score }
 import ./round { Round }
+import ./saved
 import ./timing { animate }
 import ./wording
 
 pub type Stage = aiming | sliding | inspecting | over
 
-pub var gallery = tour[0]
-pub var round = Round(tour[0].puzzle())
+pub var gallery = saved.records.place_in_tour()
+
+// These follow the gallery and not the round, so that a flick doesn't work them out again.
+pub live puzzle = @gallery.puzzle()
+pub live bands = @puzzle.room.floor.black_bands()
+
+pub var round = Round(@puzzle)
 
 // The round takes a flick's outcome only once it has been shown. Until then, the tiles are here.
 var sliding: List<Pose>? = none
@@ -19,10 +26,6 @@ var has_lion_left = false
 
 // What the last flick did.
 pub var news: Text? = none
-
-// These follow the gallery and not the round, so that a flick doesn't work them out again.
-pub live puzzle = @gallery.puzzle()
-pub live bands = @puzzle.room.floor.black_bands()
 
 pub live poses = @sliding else @round.poses
 pub live sightings = List.filled_by(@round.poses.size, zebra => @round.sighting(zebra))
@@ -63,11 +66,19 @@ pub action launch(flick: Flick) {
   @round = after
 }
 
-pub fn inspect() { @round.inspect() }
+pub fn inspect() {
+  @round.inspect()
+  if @round.is_over() {
+    saved.note(@gallery.id, Score {
+      stars: @round.stars(),
+      percent_hidden: @round.percent_hidden(),
+    })
+  }
+}
 
 // Ends the lion's visit. If that's cut short, the inspections that are left are still made.
 pub fn finish() {
   if @stage != :inspecting { return }
-  while not @round.is_over() { @round.inspect() }
+  while not @round.is_over() { inspect() }
   @has_lion_left = true
 }

@@ -33,3 +33,8 @@ pub fn play_with_errors(tab: BrowserTab, errors: [Int]) {
 
 pub fn inspections(tab: BrowserTab) -> List<Text> { tab.texts(css(".report li")) }
 pub fn caption(tab: BrowserTab) -> Text { tab.texts(css(".caption"))[0] }
+
+pub fn enter(tab: BrowserTab, title: Str) {
+  tab.click("Galleries")
+  tab.click(css(".picker strong", text: title))
+}

@@ -13,7 +13,8 @@ ol { margin: 0 0 0.3rem; padding-left: 1.6rem }
 li { margin: 0.2rem 0 }
 .caught { color: #ff8a80 }
 .fooled { color: var(--good) }
-.primary { min-height: 2.75rem; font-size: 1.05rem }
+.choices { display: grid; grid-template-columns: 1fr 1fr; gap: 0.5rem }
+.choices button { min-height: 2.75rem }
 
 .stars { display: flex; gap: 0.12em; color: #7a5b43 }
 .stars span { display: flex }

@@ -6,7 +6,7 @@ import ./lion { inspections_per_round }
 import ./play
 import ./wording
 
-pub view Report() {
+pub view Report(on.browse) {
   <section class="report" aria-label="The lion's inspections">
     <Stars count={play.round.stars()}/>
     <h3>
@@ -20,14 +20,38 @@ pub view Report() {
       for turn in 0..inspections_per_round { <Inspection turn={turn}/> }
     </ol>
     if play.stage == :over {
-      <button class="primary" autofocus on.click={play.enter(play.gallery)}>"Try again"</button>
-      <button class="ghost" on.click={hints.toggle_spots()}>
-        if hints.shows_spots { "Show where they stopped" } else { "Show the perfect spots" }
-      </button>
+      <WhatNext on.browse={on.browse()}/>
     } else {
       <button on.click={play.finish()}>"Skip to the result"</button>
     }
   </section>
+}
+
+// With a star, the way forward is the next gallery, and without one it's another try.
+view WhatNext(on.browse) {
+  live has_star = play.round.stars() > 0
+
+  <div class="choices">
+    <button
+      class.primary={not @has_star}
+      autofocus={not @has_star}
+      on.click={play.enter(play.gallery)}
+    >
+      "Try again"
+    </button>
+    <button
+      class.primary={@has_star}
+      autofocus={@has_star}
+      on.click={
+        if play.gallery.next_in_tour() is some(next) { play.enter(next) } else { on.browse() }
+      }
+    >
+      if play.gallery.next_in_tour() is none { "Pick a gallery" } else { "Next gallery" }
+    </button>
+  </div>
+  <button class="ghost" on.click={hints.toggle_spots()}>
+    if hints.shows_spots { "Show where they stopped" } else { "Show the perfect spots" }
+  </button>
 }
 
 view Inspection(turn: Int) {

@@ -97,7 +97,8 @@ pub fn Round.is_hidden(self, zebra: Int) -> Bool {
   @sighting(zebra).percent_hidden() >= @puzzle.needed
 }
 
-// This is the average over the herd, in which a zebra that hasn't been flicked counts as in full view.
+// This is the average over the herd, in which a zebra that hasn't been flicked counts as in full
+// view.
 pub fn Round.percent_hidden(self) -> Int {
   List.filled_by(@poses.size, zebra => @sighting(zebra).percent_hidden()).sum() / @puzzle.herd.size
 }

@@ -1,0 +1,71 @@
+// The dialog in which a gallery is chosen.
+import icons { Icon }
+import time
+import widgets/dialog
+import ./floor { bounds }
+import ./gallery { Gallery, of_the_day, tour }
+import ./play
+import ./report { Stars }
+import ./saved
+import ./scenery
+import ./svg
+
+// The day turns over at the player's own midnight.
+fn todays_gallery() -> Gallery {
+  date = time.date(Clock.now() + 1m * Window.utc_offset_minutes())
+  of_the_day(date.year, date.month, date.day)
+}
+
+pub view Picker(on.close) {
+  var today = todays_gallery()
+
+  <dialog.Dialog class="picker" aria-label="Galleries" on.close={on.close()}>
+    <header>
+      <h2>"Galleries"</h2>
+      <button class="ghost icon" aria-label="Close" on.click={on.close()}>
+        <Icon name={icons.x}/>
+      </button>
+    </header>
+    <ul>
+      for gallery in tour + [@today] {
+        <li>
+          <Card
+            gallery={gallery}
+            on.choose={
+              play.enter(gallery)
+              on.close()
+            }
+          />
+        </li>
+      }
+    </ul>
+  </dialog.Dialog>
+}
+
+view Card(gallery: Gallery, on.choose) {
+  live room = gallery.room()
+  live is_current = gallery.id == play.gallery.id
+
+  <button class="plain" aria-current={@is_current} autofocus={@is_current} on.click={on.choose()}>
+    <svg
+      class="plan"
+      viewBox={svg.view_box(bounds)}
+      preserveAspectRatio="xMidYMid slice"
+      aria-hidden="true"
+    >
+      <scenery.Floor bands={@room.floor.black_bands()}/>
+      <scenery.Furniture room={@room}/>
+    </svg>
+    <strong>{gallery.title}</strong>
+    <span class="best">
+      <Stars count={saved.records.stars_in(gallery.id)}/>
+      <small>
+        if saved.records.best.get(gallery.id) is some(best) {
+          "{best.percent_hidden}% hidden"
+        } else {
+          "{gallery.zebras} zebras"
+        }
+      </small>
+    </span>
+  </button>
+}

@@ -1,0 +1,73 @@
+import test_tabs { BrowserTab, css, open_tab, role, wait }
+import ./playing { enter, make, perfect_flick, play_with_errors, roster }
+
+with test_tabs
+
+fn title(tab: BrowserTab) -> Text { tab.texts(css("hgroup h2"))[0] }
+
+test "the best score is kept, and the next visit carries on from there" {
+  tab = open_tab("/")
+  play_with_errors(tab, [0, 0, 0])
+  tab.click("Skip to the result")
+  tab.click("Try again")
+  play_with_errors(tab, [90, 0, 0])
+  tab.click("Skip to the result")
+
+  tab.reload()
+  expect title(tab) == "The River Room"
+  tab.click("Galleries")
+  expect tab.texts(css(".best small"))[..3] == ["100% hidden", "3 zebras", "4 zebras"]
+  expect tab.count(role(:img, "3 of 3 stars")) == 1 and tab.count(role(:img, "0 of 3 stars")) == 8
+}
+
+test "a larger herd still gets just three inspections, and the tour goes on" {
+  tab = open_tab("/")
+  enter(tab, "The Rotunda")
+  for zebra in 0..4 { make(tab, perfect_flick(zebra, gallery: 2)) }
+  tab.click("Skip to the result")
+  expect tab.count(css(".report .fooled")) == 3
+  expect tab.is_visible("4 of 4 zebras got away. On average, the herd was 100% hidden.")
+  expect tab.is_focused("Next gallery")
+  tab.click("Next gallery")
+  expect title(tab) == "The Long Benches" and tab.count(css("#room .bench")) == 3
+}
+
+test "leaving in the middle of a slide leaves that zebra behind" {
+  tab = open_tab("/")
+  tab.click("Flick")
+  wait(300ms)
+  enter(tab, "The Rotunda")
+  wait(3s)
+  expect tab.count(css(".tile")) == 0 and roster(tab) == ["up now", "waiting", "waiting", "waiting"]
+}
+
+test "starting over while the lion is about sends it away, and scores nothing" {
+  tab = open_tab("/")
+  play_with_errors(tab, [0, 0, 0])
+  wait(3s)
+  expect tab.count(css(".lion")) == 1
+  tab.click("Start over")
+  wait(30s)
+  expect tab.count(css(".lion")) == 0 and roster(tab) == ["up now", "waiting", "waiting"]
+  tab.reload()
+  expect title(tab) == "The Foyer"
+}
+
+test "today's floor lasts the day, and tomorrow has another" {
+  tab = open_tab("/")
+  enter(tab, "Today's Exhibition")
+  floor = tab.attribute(css("#floor path"), "d")
+  tab.reload()
+  enter(tab, "Today's Exhibition")
+  expect tab.attribute(css("#floor path"), "d") == floor
+  wait(24h)
+  enter(tab, "Today's Exhibition")
+  expect tab.attribute(css("#floor path"), "d") != floor
+}
+
+test "records that can't be read don't stop the game" {
+  tab = open_tab("/")
+  tab.store(:local, "hide-the-zebra.records", "nonsense")
+  tab.reload()
+  expect title(tab) == "The Foyer"
+}

@@ -50,7 +50,3 @@ body { min-height: 100dvh; background: radial-gradient(120% 90% at 40% 30%, #332
 .game aside { position: relative; display: grid; gap: 0.9rem }
 
 .tools { display: flex; gap: 0.25rem }
-
-dialog { background: #241913 }
-dialog > header { display: flex; align-items: center; justify-content: space-between; margin-bottom: 0.5rem }
-dialog h2 { margin: 0; font: 700 1.5rem var(--font-heading) }

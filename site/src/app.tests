@@ -1,4 +1,6 @@
-import test_tabs { css, open_tab }
+import test_tabs { css, open_tab, wait }
+import ./flick { Flick }
+import ./playing { inspections, make }
 
 with test_tabs
 
@@ -7,4 +9,39 @@ test "the page opens on the first gallery, with a zebra waiting" {
   expect tab.title() == "Hide the Zebra" and tab.is_visible("The Foyer")
   expect tab.attribute(css(".waiting"), "transform") == "translate(600 780) rotate(0)"
   expect tab.attribute(css(".waiting .coat"), "href") == "#coat-0"
+}
+
+test "the sound stays off after a reload" {
+  tab = open_tab("/")
+  tab.click("Turn the sound off")
+  tab.reload()
+  tab.click("Turn the sound on")
+  expect tab.is_visible("Turn the sound off")
+}
+
+test "keys that are pressed while the help is open don't reach the game" {
+  tab = open_tab("/")
+  tab.click("How to play")
+  expect tab.is_visible("Spin clockwise")
+  tab.press("f")
+  tab.press("escape")
+  expect not tab.is_visible("Spin clockwise") and tab.count(css(".tile")) == 0
+  tab.press("f")
+  expect tab.count(css(".tile")) == 1
+}
+
+test "clicking and typing at random breaks nothing" {
+  set_time_limit(2m)
+  tab = open_tab("/")
+  tab.set_frame_rate(10)
+  tab.run_random_steps(60)
+}
+
+test "a round with bumps and a roar plays through with the sound on" {
+  set_time_limit(2m)
+  tab = open_tab("/")
+  tab.set_frame_rate(10)
+  for _ in 0..3 { make(tab, Flick { strength: 600 }) }
+  wait(7s)
+  expect inspections(tab)[0].ends_with("was spotted") and tab.browser_messages().is_empty()
 }

@@ -1,5 +1,5 @@
-import test_tabs { BrowserTab, css, open_blank_tab, open_tab, wait }
-import ./playing { placement, readings, roster }
+import test_tabs { BrowserTab, css, open_blank_tab, wait }
+import ./playing { open_game, placement, readings, roster }
 
 with test_tabs
 
@@ -16,7 +16,7 @@ fn pull_back(tab: BrowserTab) {
 }
 
 test "a click on the floor moves the ghost there, and the ring spins it" {
-  tab = open_tab("/")
+  tab = open_game()
   press_at(tab, 900.0, 380.0)
   tab.pointer_up()
   expect readings(tab) == ["36.9° right", "50.0%", "none"]
@@ -29,7 +29,7 @@ test "a click on the floor moves the ghost there, and the ring spins it" {
 }
 
 test "pulling the zebra back and letting go flicks it" {
-  tab = open_tab("/")
+  tab = open_game()
   pull_back(tab)
   expect tab.count(css(".elastic")) == 1
   tab.pointer_up()
@@ -38,7 +38,7 @@ test "pulling the zebra back and letting go flicks it" {
 }
 
 test "Escape calls off a pull, and puts the aim back" {
-  tab = open_tab("/")
+  tab = open_game()
   pull_back(tab)
   tab.press("escape")
   tab.pointer_up()
@@ -47,7 +47,7 @@ test "Escape calls off a pull, and puts the aim back" {
 }
 
 test "a flick by key in the middle of a pull doesn't also flick the next zebra" {
-  tab = open_tab("/")
+  tab = open_game()
   pull_back(tab)
   tab.press("f")
   wait(2s)
@@ -57,7 +57,7 @@ test "a flick by key in the middle of a pull doesn't also flick the next zebra" 
 }
 
 test "the floor can't be aimed at during a slide" {
-  tab = open_tab("/")
+  tab = open_game()
   tab.click("Flick")
   press_at(tab, 200.0, 200.0)
   tab.press("e")
@@ -80,7 +80,7 @@ test "a second finger is ignored, and a touch that's taken away changes nothing"
 }
 
 test "the wheel spins the ghost, even in the middle of a drag" {
-  tab = open_tab("/")
+  tab = open_game()
   tab.scroll_by(css("#room"), 0.0, -120.0)
   expect readings(tab) == ["straight ahead", "30.0%", "4° counterclockwise"]
   press_at(tab, 200.0, 200.0)
@@ -91,7 +91,7 @@ test "the wheel spins the ghost, even in the middle of a drag" {
 }
 
 test "the keys aim and flick" {
-  tab = open_tab("/")
+  tab = open_game()
   for key in ["shift+left", "right", "shift+up", "down", "shift+q", "e"] { tab.press(key) }
   expect readings(tab) == ["2.8° left", "33.7%", "14° counterclockwise"]
   tab.key_down("e")
@@ -104,7 +104,7 @@ test "the keys aim and flick" {
 }
 
 test "an arrow key on a slider moves only that slider" {
-  tab = open_tab("/")
+  tab = open_game()
   tab.press_in("Spin", "right")
   expect readings(tab) == ["straight ahead", "30.0%", "1° clockwise"]
 }

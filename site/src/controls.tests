@@ -1,10 +1,10 @@
-import test_tabs { css, open_tab, wait }
-import ./playing { line_up, make, perfect_flick, placement, readings, roster }
+import test_tabs { css, wait }
+import ./playing { line_up, make, open_game, perfect_flick, placement, readings, roster }
 
 with test_tabs
 
 test "the sliders move the ghost, and the zebra stops just where the ghost was" {
-  tab = open_tab("/")
+  tab = open_game()
   expect readings(tab) == ["straight ahead", "30.0%", "none"]
   line_up(tab, Flick { direction: -300, strength: 400, spin: -90 })
   expect readings(tab) == ["30.0° left", "40.0%", "90° counterclockwise"]
@@ -19,7 +19,7 @@ test "the sliders move the ghost, and the zebra stops just where the ghost was" 
 }
 
 test "nothing can be flicked during a slide, and the roster waits for it to end" {
-  tab = open_tab("/")
+  tab = open_game()
   line_up(tab, perfect_flick(0))
   tab.click("Flick")
   wait(500ms)
@@ -31,7 +31,7 @@ test "nothing can be flicked during a slide, and the roster waits for it to end"
 }
 
 test "the forecast shows a nudge, and the nudge comes true" {
-  tab = open_tab("/")
+  tab = open_game()
   make(tab, Flick { strength: 350 })
   line_up(tab, Flick { strength: 50, direction: 900 })
   expect tab.count(css(".ghost-tile")) == 1 and tab.count(css(".bump")) == 0
@@ -46,7 +46,7 @@ test "the forecast shows a nudge, and the nudge comes true" {
 }
 
 test "a flick with no strength leaves the zebra on the start, and the next starts beside it" {
-  tab = open_tab("/")
+  tab = open_game()
   make(tab, Flick { strength: 0 })
   expect placement(tab, ".tile") == "translate(600 780) rotate(0)"
   expect placement(tab, ".waiting") != placement(tab, ".tile")

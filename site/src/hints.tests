@@ -1,6 +1,6 @@
-import test_tabs { css, open_tab, wait }
+import test_tabs { css, wait }
 import ./gallery { tour }
-import ./playing { caption, enter, make, perfect_flick, placement, play_with_errors }
+import ./playing { caption, enter, make, open_game, perfect_flick, placement, play_with_errors }
 import ./svg
 import ./flick
 
@@ -9,7 +9,7 @@ with test_tabs
 const herd = tour[0].puzzle().herd
 
 test "the first gallery chalks each zebra's own spot, and its perfect flick stops there" {
-  tab = open_tab("/")
+  tab = open_game()
   for zebra in 0..2 {
     chalked = placement(tab, ".chalk-mark")
     make(tab, perfect_flick(zebra))
@@ -19,7 +19,7 @@ test "the first gallery chalks each zebra's own spot, and its perfect flick stop
 }
 
 test "after a round, the zebras glide to their perfect spots and back" {
-  tab = open_tab("/")
+  tab = open_game()
   play_with_errors(tab, [90, 0, 0])
   tab.click("Skip to the result")
   zuri = ".tile:has([href='#coat-0'])"
@@ -33,7 +33,7 @@ test "after a round, the zebras glide to their perfect spots and back" {
 }
 
 test "a new round that's begun in the middle of that glide isn't moved by it" {
-  tab = open_tab("/")
+  tab = open_game()
   play_with_errors(tab, [90, 0, 0])
   tab.click("Skip to the result")
   tab.click("Show the perfect spots")
@@ -44,7 +44,7 @@ test "a new round that's begun in the middle of that glide isn't moved by it" {
 }
 
 test "a peek chalks one zebra's spot, is paid for once, and comes back with a new round" {
-  tab = open_tab("/")
+  tab = open_game()
   enter(tab, "The River Room")
   expect tab.count(css(".chalk-mark")) == 0
   tab.click("Peek (2 left)")
@@ -64,7 +64,7 @@ test "a peek chalks one zebra's spot, is paid for once, and comes back with a ne
 }
 
 test "at closing time the ghost has no stripes, and the close-up has no floor" {
-  tab = open_tab("/")
+  tab = open_game()
   expect tab.count(css(".ghost-tile .coat")) == 1
     and tab.count(css(".close-up [href='#floor']")) == 1
   enter(tab, "Closing Time")

@@ -2,6 +2,7 @@
 import ./geometry { Pose, Vector }
 import ./play
 import ./prowl
+import ./sound
 import ./timing { animate, eased }
 
 const walking_speed = 420.0
@@ -40,6 +41,7 @@ fn inspect(zebra: Int) {
   await sleep(1100ms)
   play.inspect()
   @mood = if play.round.is_caught(zebra) { :roaring } else { :puzzled }
+  if @mood == :roaring { sound.roar() } else { sound.fooled() }
   await sleep(1500ms)
 }
 

@@ -1,14 +1,8 @@
-import test_tabs { BrowserTab, becomes_true, css, open_tab, role, wait }
+import test_tabs { BrowserTab, becomes_true, css, role, wait }
 import ./gallery { tour }
-import ./playing { inspections, perfect_flick, placement, play_with_errors, roster }
+import ./playing { inspections, open_game, perfect_flick, placement, play_with_errors, roster }
 
 with test_tabs
-
-fn slow_tab() -> BrowserTab {
-  tab = open_tab("/")
-  tab.set_frame_rate(10)
-  tab
-}
 
 fn lion_position(tab: BrowserTab) -> Vector {
   words = placement(tab, ".lion").replace("translate(", "").replace(")", "").split(' ').list()
@@ -16,7 +10,7 @@ fn lion_position(tab: BrowserTab) -> Vector {
 }
 
 test "the lion walks to the worst zebra first, and leaves after three inspections" {
-  tab = slow_tab()
+  tab = open_game()
   play_with_errors(tab, [3, 90, 0])
   expect inspections(tab)[2] == "Still to come"
   for (zebra, remark) in [(1, "ROAR!"), (0, "Just floor."), (2, "Just floor.")] {
@@ -32,7 +26,7 @@ test "the lion walks to the worst zebra first, and leaves after three inspection
 }
 
 test "a perfect herd vanishes while the lion is about, and comes out afterward" {
-  tab = slow_tab()
+  tab = open_game()
   play_with_errors(tab, [0, 0, 0])
   expect tab.count(css(".tile .edge.unseen")) == 3 and tab.count(css(".tile .eye.shut")) == 3
   tab.click("Skip to the result")
@@ -41,7 +35,7 @@ test "a perfect herd vanishes while the lion is about, and comes out afterward" 
 }
 
 test "skipping at any moment gives the same three inspections" {
-  tab = slow_tab()
+  tab = open_game()
   play_with_errors(tab, [3, 90, 0])
   wait(each(0s, 3s, 6s, 9s))
   tab.click("Skip to the result")
@@ -50,7 +44,7 @@ test "skipping at any moment gives the same three inspections" {
 }
 
 test "trying again clears the floor, and the lion starts afresh" {
-  tab = slow_tab()
+  tab = open_game()
   play_with_errors(tab, [90, 90, 90])
   wait(5s)
   tab.click("Skip to the result")

@@ -1,6 +1,4 @@
-.picker { width: 48rem; max-width: calc(100vw - 1.5rem) }
-
-ul {
+.picker {
   display: grid;
   grid-template-columns: repeat(auto-fill, minmax(clamp(8.5rem, 30%, 14rem), 1fr));
   gap: 0.5rem;

@@ -1,9 +1,8 @@
 // The dialog in which a gallery is chosen.
-import icons { Icon }
 import time
-import widgets/dialog
 import ./floor { bounds }
 import ./gallery { Gallery, of_the_day, tour }
+import ./placard { Placard }
 import ./play
 import ./report { Stars }
 import ./saved
@@ -19,14 +18,8 @@ fn todays_gallery() -> Gallery {
 pub view Picker(on.close) {
   var today = todays_gallery()
 
-  <dialog.Dialog class="picker" aria-label="Galleries" on.close={on.close()}>
-    <header>
-      <h2>"Galleries"</h2>
-      <button class="ghost icon" aria-label="Close" on.click={on.close()}>
-        <Icon name={icons.x}/>
-      </button>
-    </header>
-    <ul>
+  <Placard title="Galleries" on.close={on.close()}>
+    <ul class="picker">
       for gallery in tour + [@today] {
         <li>
           <Card
@@ -39,7 +32,7 @@ pub view Picker(on.close) {
         </li>
       }
     </ul>
-  </dialog.Dialog>
+  </Placard>
 }
 
 view Card(gallery: Gallery, on.choose) {

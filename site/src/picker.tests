@@ -1,12 +1,12 @@
-import test_tabs { BrowserTab, css, open_tab, role, wait }
-import ./playing { enter, make, perfect_flick, play_with_errors, roster }
+import test_tabs { BrowserTab, css, role, wait }
+import ./playing { enter, make, open_game, perfect_flick, play_with_errors, roster }
 
 with test_tabs
 
 fn title(tab: BrowserTab) -> Text { tab.texts(css("hgroup h2"))[0] }
 
 test "the best score is kept, and the next visit carries on from there" {
-  tab = open_tab("/")
+  tab = open_game()
   play_with_errors(tab, [0, 0, 0])
   tab.click("Skip to the result")
   tab.click("Try again")
@@ -21,7 +21,7 @@ test "the best score is kept, and the next visit carries on from there" {
 }
 
 test "a larger herd still gets just three inspections, and the tour goes on" {
-  tab = open_tab("/")
+  tab = open_game()
   enter(tab, "The Rotunda")
   for zebra in 0..4 { make(tab, perfect_flick(zebra, gallery: 2)) }
   tab.click("Skip to the result")
@@ -33,7 +33,7 @@ test "a larger herd still gets just three inspections, and the tour goes on" {
 }
 
 test "leaving in the middle of a slide leaves that zebra behind" {
-  tab = open_tab("/")
+  tab = open_game()
   tab.click("Flick")
   wait(300ms)
   enter(tab, "The Rotunda")
@@ -42,7 +42,7 @@ test "leaving in the middle of a slide leaves that zebra behind" {
 }
 
 test "starting over while the lion is about sends it away, and scores nothing" {
-  tab = open_tab("/")
+  tab = open_game()
   play_with_errors(tab, [0, 0, 0])
   wait(3s)
   expect tab.count(css(".lion")) == 1
@@ -54,7 +54,7 @@ test "starting over while the lion is about sends it away, and scores nothing" {
 }
 
 test "today's floor lasts the day, and tomorrow has another" {
-  tab = open_tab("/")
+  tab = open_game()
   enter(tab, "Today's Exhibition")
   floor = tab.attribute(css("#floor path"), "d")
   tab.reload()
@@ -66,7 +66,7 @@ test "today's floor lasts the day, and tomorrow has another" {
 }
 
 test "records that can't be read don't stop the game" {
-  tab = open_tab("/")
+  tab = open_game()
   tab.store(:local, "hide-the-zebra.records", "nonsense")
   tab.reload()
   expect title(tab) == "The Foyer"

@@ -7,6 +7,8 @@ import ./hints
 import ./records { Score }
 import ./round { Round }
 import ./saved
+import ./slide { Slide }
+import ./sound
 import ./timing { animate }
 import ./wording
 
@@ -60,10 +62,24 @@ pub action launch(flick: Flick) {
 
   var after = copy @round
   slide = after.flick(flick) else return
-  await animate(slide.seconds(), seconds => @sliding = slide.poses_at(seconds))
+  await show(slide)
+  sound.landing(after.is_hidden(@round.poses.size))
   @sliding = none
   @news = wording.news(@round, after)
   @round = after
+}
+
+fn show(slide: Slide) {
+  sound.flick()
+  var heard_until = 0.0
+  await animate(slide.seconds(), seconds => {
+    @sliding = slide.poses_at(seconds)
+    if slide.bumps.first_where(bump => heard_until < bump.seconds <= seconds) is some(bump) {
+      sound.bump(bump.speed)
+    }
+
+    heard_until = seconds
+  })
 }
 
 pub fn inspect() {

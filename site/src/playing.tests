@@ -1,7 +1,15 @@
 // Steps that the page tests share.
-import test_tabs { BrowserTab, css, wait }
+import test_tabs { BrowserTab, css, open_tab, wait }
 import ./flick { Flick }
 import ./gallery { tour }
+
+// Sound needs a real browser, which is slow, so most tests play without it.
+pub fn open_game() -> BrowserTab {
+  tab = open_tab("/")
+  tab.click("Turn the sound off")
+  tab.set_frame_rate(20)
+  tab
+}
 
 pub fn perfect_flick(zebra: Int, gallery: Int = 0) -> Flick {
   tour[gallery].puzzle().herd[zebra].perfect_flick

@@ -1,0 +1,47 @@
+// The dialog that explains the game.
+import widgets/shortcuts
+import ./keys
+import ./placard { Placard }
+
+pub view Help(on.close) {
+  <Placard title="How to play" on.close={on.close()}>
+    <p>
+      "A lion is coming to inspect the gallery. Flick each zebra so that it stops with its stripes "
+      "carrying on the floor's. Every coat was copied from somewhere on this floor, so there's "
+      "always a perfect spot, but anywhere that looks right will do."
+    </p>
+    <div class="columns">
+      <div class="wide">
+        <h3>"Flicking"</h3>
+        <ul>
+          <li>
+            <strong>"Drag the ghost"</strong>
+            ", or press on the floor, to set the direction and the strength."
+          </li>
+          <li>
+            <strong>"Turn its ring"</strong>
+            ", or the mouse's wheel, to set the spin. Then press Flick."
+          </li>
+          <li><strong>"Or pull the zebra back"</strong> " and let go, to flick it at once."</li>
+          <li>
+            "A zebra can nudge an earlier one into hiding, or out of it. The ghosts show where each would stop."
+          </li>
+        </ul>
+        <h3>"The lion"</h3>
+        <ul>
+          <li>
+            "It looks only along outlines, for places where black meets white. Those are marked in red. It can't see under a bench."
+          </li>
+          <li>
+            "It makes exactly three inspections, worst first. Each one that it's fooled by earns you a star."
+          </li>
+        </ul>
+      </div>
+      <div>
+        <h3>"Keys"</h3>
+        <shortcuts.Sheet commands={keys.commands}/>
+        <p class="muted">"Hold Shift for larger steps."</p>
+      </div>
+    </div>
+  </Placard>
+}

@@ -50,3 +50,23 @@ body { min-height: 100dvh; background: radial-gradient(120% 90% at 40% 30%, #332
 .game aside { position: relative; display: grid; gap: 0.9rem }
 
 .tools { display: flex; gap: 0.25rem }
+
+/* On a phone or an upright tablet, the panel goes under the board. */
+@media (max-width: 50rem), (orientation: portrait) {
+  .game { --board-width: min(100vw - 0.75rem, 72dvh); padding-bottom: 1rem }
+  .game > header { flex-wrap: wrap; gap: 0 0.5rem; height: auto; padding: 0.4rem 0.25rem 0.5rem }
+  .game h1 { flex: 1; font-size: 1.35rem }
+  .game > header hgroup { order: 1; flex-basis: 100%; padding: 0; border: 0 }
+  .tools { gap: 0 }
+  .game > main { grid-template-columns: var(--board-width); gap: 0.4rem }
+  .game aside { padding: 0 0.4rem }
+}
+
+/* On a phone that's held sideways, the board stays in view while the panel scrolls beside it. */
+@media (max-height: 30rem) and (orientation: landscape) {
+  .game { --board-width: min(100vw - 18rem, (100dvh - 3.5rem) * 1248 / 948) }
+  .game > header { height: 3rem }
+  .game > header p { display: none }
+  .game > main { grid-template-columns: var(--board-width) min(100vw - var(--board-width) - 2rem, 24rem) }
+  .stage { position: sticky; top: 0.5rem }
+}

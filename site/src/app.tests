@@ -1,6 +1,6 @@
 import test_tabs { css, open_tab, wait }
 import ./flick { Flick }
-import ./playing { inspections, make }
+import ./playing { inspections, make, open_game }
 
 with test_tabs
 
@@ -44,4 +44,15 @@ test "a round with bumps and a roar plays through with the sound on" {
   for _ in 0..3 { make(tab, Flick { strength: 600 }) }
   wait(7s)
   expect inspections(tab)[0].ends_with("was spotted") and tab.browser_messages().is_empty()
+}
+
+test "the board and the Flick button both fit on the screen" {
+  (width, height) = each((360, 700), (844, 390), (820, 1180), (1280, 650), (1920, 1080))
+  tab = open_game()
+  tab.resize(width, height)
+  expect not tab.overflows_horizontally(css("html"))
+  for target in [css(".board"), "Flick"] {
+    box = tab.bounding_box(target)
+    expect box.x >= 0.0 and box.y >= 0.0 and box.y + box.height <= F64(height)
+  }
 }

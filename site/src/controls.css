@@ -17,3 +17,11 @@ fieldset { display: grid; gap: 0.3rem; min-width: 0; margin: 0; padding: 0; bord
 .buttons { display: flex; gap: 0.5rem }
 .buttons button { min-height: 2.75rem }
 .buttons .primary { flex: 1; font-size: 1.1rem }
+
+@media (max-width: 50rem), (orientation: portrait), (max-height: 30rem) {
+  .controls { grid-template-columns: min(38%, 11rem) 1fr; align-items: center; column-gap: 0.8rem }
+  .close-up { width: 100% }
+  .slider { font-size: 0.8rem }
+  .slider input { height: 1.8rem }
+  .buttons { grid-column: 1 / -1 }
+}

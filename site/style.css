@@ -27,7 +27,7 @@ body { min-height: 100dvh; background: radial-gradient(120% 90% at 40% 30%, #332
   display: flex;
   align-items: center;
   gap: 1.25rem;
-  height: 4.25rem;
+  min-height: 4.25rem;
   contain: inline-size;
 }
 .game h1 { margin: 0; font-size: 1.75rem; white-space: nowrap }
@@ -36,7 +36,7 @@ body { min-height: 100dvh; background: radial-gradient(120% 90% at 40% 30%, #332
 .game > header p { margin: 0; font-size: 0.85rem; line-height: 1.2 }
 
 .striped {
-  background: repeating-linear-gradient(115deg, var(--white-band) 0 5px, #8d8173 5px 8px);
+  background: repeating-linear-gradient(115deg, var(--white-band) 0 5px, #c2b4a0 5px 8px);
   background-clip: text;
   color: transparent;
 }
@@ -54,7 +54,7 @@ body { min-height: 100dvh; background: radial-gradient(120% 90% at 40% 30%, #332
 /* On a phone or an upright tablet, the panel goes under the board. */
 @media (max-width: 50rem), (orientation: portrait) {
   .game { --board-width: min(100vw - 0.75rem, 72dvh); padding-bottom: 1rem }
-  .game > header { flex-wrap: wrap; gap: 0 0.5rem; height: auto; padding: 0.4rem 0.25rem 0.5rem }
+  .game > header { flex-wrap: wrap; gap: 0 0.5rem; padding: 0.4rem 0.25rem 0.5rem }
   .game h1 { flex: 1; font-size: 1.35rem }
   .game > header hgroup { order: 1; flex-basis: 100%; padding: 0; border: 0 }
   .tools { gap: 0 }
@@ -65,7 +65,7 @@ body { min-height: 100dvh; background: radial-gradient(120% 90% at 40% 30%, #332
 /* On a phone that's held sideways, the board stays in view while the panel scrolls beside it. */
 @media (max-height: 30rem) and (orientation: landscape) {
   .game { --board-width: min(100vw - 18rem, (100dvh - 3.5rem) * 1248 / 948) }
-  .game > header { height: 3rem }
+  .game > header { min-height: 3rem }
   .game > header p { display: none }
   .game > main { grid-template-columns: var(--board-width) min(100vw - var(--board-width) - 2rem, 24rem) }
   .stage { position: sticky; top: 0.5rem }

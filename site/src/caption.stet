@@ -14,6 +14,7 @@ fn words() -> Text {
       "Let go to flick, or bring the zebra back to the middle to call it off."
     :aiming => play.news else first_advice()
     :sliding => ""
+    :inspecting if play.round.inspected.last() is some(zebra) => wording.verdict(play.round, zebra)
     :inspecting => "{play.news else ""} Hush! Here comes the lion."
     :over if hints.shows_spots => "This is where each coat was copied from."
     :over => wording.summary(play.round)
@@ -22,8 +23,8 @@ fn words() -> Text {
 
 fn first_advice() -> Text {
   if hints.is_chalked {
-    "Drag the ghost onto the blue chalk, turn its ring until the stripes join up, and press Flick."
+    "Drag the gold ghost onto the blue chalk, turn its ring until the stripes join up, and press Flick."
   } else {
-    "Drag the ghost and turn its ring until the zebra's stripes would carry on the floor's. Then Flick."
+    "Drag the gold ghost and turn its ring until the zebra's stripes would carry on the floor's. Then Flick."
   }
 }

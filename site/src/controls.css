@@ -2,7 +2,7 @@
 
 .close-up {
   justify-self: center;
-  width: clamp(7rem, 100dvh - 36rem, 15rem);
+  width: clamp(7rem, 100dvh - 37rem, 15rem);
   aspect-ratio: 1;
   border: 4px solid #c9974f;
   border-radius: 50%;

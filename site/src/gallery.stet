@@ -31,8 +31,8 @@ pub const tour: List<Gallery> = [
   Gallery {
     id: "foyer",
     title: "The Foyer",
-    motto: "A kind curator has chalked each hiding spot on the floor.",
-    seed: 1,
+    motto: "A lion is on its way! Luckily, a kind curator has chalked each hiding spot on the floor.",
+    seed: 40,
     style: Style { band_width: 26.0 },
     zebras: 3,
     needed: 70,

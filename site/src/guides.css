@@ -17,3 +17,4 @@
 .ring .arc { stroke: var(--aim); stroke-width: 11 }
 .knob circle { fill: var(--aim); stroke: #6b3a06; stroke-width: 3 }
 .knob path { fill: none; stroke: #3d2003; stroke-width: 3; stroke-linecap: round; stroke-linejoin: round }
+.chalk-eye { fill: white; stroke: var(--chalk); stroke-width: 3 }

@@ -31,7 +31,7 @@ fn elastic(pull: Vector) -> Text {
   svg.line_through([side, pull, side * -1.0])
 }
 
-// The ring marks the target. Its knob is over the zebra's nose, and its arc shows the spin.
+// The ring marks the target. Its knob turns with the zebra, and its arc shows the spin.
 pub view Ring() {
   live turn = F64(aim.flick.spin)
 
@@ -58,6 +58,7 @@ pub view Chalk() {
   if hints.is_chalked and play.waiting is some(zebra) {
     <g class="chalk-mark" transform={svg.placed_at(play.puzzle.herd[zebra].home)}>
       <Edge ink={:chalk}/>
+      <circle class="chalk-eye" cx="70" cy="-50" r="5"/>
     </g>
   }
 }

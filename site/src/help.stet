@@ -10,8 +10,8 @@ pub view Help(on.close) {
       "carrying on the floor's. Every coat was copied from somewhere on this floor, so there's "
       "always a perfect spot, but anywhere that looks right will do."
     </p>
-    <div class="columns">
-      <div class="wide">
+    <div class="topics">
+      <div>
         <h3>"Flicking"</h3>
         <ul>
           <li>

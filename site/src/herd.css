@@ -1,4 +1,18 @@
 .seams { fill: none; stroke: var(--bad); stroke-width: 5; stroke-linecap: round; stroke-linejoin: round }
+.name-tag {
+  fill: var(--white-band);
+  stroke: #4a2c1c;
+  stroke-width: 7;
+  stroke-linejoin: round;
+  paint-order: stroke;
+  font-size: 21px;
+  font-weight: 700;
+  text-anchor: middle;
+  dominant-baseline: central;
+  animation: appear 1.5s;
+}
+@keyframes appear { 0%, 60% { opacity: 0 } }
+
 .caught .body { filter: drop-shadow(0 0 10px rgb(255 40 40 / 0.9)) }
 @media (prefers-reduced-motion: no-preference) {
   .caught .body { animation: startle 0.7s ease-out }
@@ -6,7 +20,7 @@
 @keyframes startle { 25% { scale: 1.22; rotate: -9deg } 55% { rotate: 7deg } }
 
 .roster { margin: 0; padding: 0; border: 0 }
-.needed { margin: 0 0 0.25rem; font-size: 0.85rem; color: var(--muted-foreground) }
+.needed { display: flex; align-items: center; gap: 0.6rem; margin: 0 0.5rem 0.25rem; font-size: 0.85rem; line-height: 1.25; color: var(--muted-foreground) }
 .needed strong { color: var(--foreground) }
 
 ul { margin: 0; padding: 0; list-style: none }

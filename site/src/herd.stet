@@ -2,6 +2,7 @@
 import ./geometry { Pose }
 import ./hints
 import ./hunt
+import ./lion_art
 import ./play
 import ./svg
 import ./zebra_art { Coat, Edge, Eye, Ink, Portrait }
@@ -47,12 +48,23 @@ view Tile(zebra: Int, pose: Pose) {
       }
       <Eye is_shut={is_lying_low(zebra)}/>
     </g>
+    if not is_lying_low(zebra) and not is_moving(zebra) {
+      <text class="name-tag" transform="rotate({-pose.angle.to_degrees()})">
+        {play.puzzle.herd[zebra].name}
+      </text>
+    }
   </g>
 }
 
 pub view Roster() {
   <section class="roster" aria-label="The herd">
-    <p class="needed">"A zebra is safe at " <strong>"{play.puzzle.needed}% hidden"</strong></p>
+    <p class="needed">
+      <lion_art.Face/>
+      <span>
+        "The lion is fooled by a zebra whose outline is "
+        <strong>"{play.puzzle.needed}% hidden"</strong> "."
+      </span>
+    </p>
     <ul>
       for zebra, animal in play.puzzle.herd key zebra {
         <li aria-current={play.waiting == zebra}>

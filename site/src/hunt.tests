@@ -19,7 +19,7 @@ test "the lion walks to the worst zebra first, and leaves after three inspection
     expect becomes_true(2s, () => tab.is_visible(remark))
   }
 
-  expect becomes_true(10s, () => tab.is_visible("A near thing"))
+  expect becomes_true(10s, () => tab.is_visible("Fooled twice"))
   expect inspections(tab) == ["Ziggy was spotted", "Zuri fooled the lion", "Zola fooled the lion"]
   expect tab.is_visible(role(:img, "2 of 3 stars"))
   expect tab.count(css(".lion")) == 0 and tab.count(css(".tile.caught")) == 1

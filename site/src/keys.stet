@@ -2,6 +2,7 @@
 import widgets/shortcuts { Command, Keys }
 import ./aim
 import ./hints
+import ./play
 
 pub type Move = steer(Int) | push(Int) | spin(Int) | flick | peek | cancel
 
@@ -31,6 +32,8 @@ const strides: List<Command<Move>> = [
 var listener = shortcuts.Listener()
 
 pub fn press(event: KeyEvent) {
+  // Once the herd is down, the arrow keys go back to scrolling the page.
+  if play.round.next_zebra() is none { return }
   move = @listener.press(event, commands + strides) else return
   match move {
     :steer(tenths) => aim.set(aim.flick.adjusted(direction: tenths))

@@ -1,4 +1,5 @@
-.lion { stroke-linecap: round; stroke-linejoin: round }
+.lion, .face { stroke-linecap: round; stroke-linejoin: round }
+.face { width: 2.6rem; flex: none }
 .shadow { fill: rgb(40 20 5 / 0.3) }
 .fur { fill: #e9ac4f; stroke: #6e3a12; stroke-width: 2.5 }
 .spine { stroke: #d9943a; stroke-width: 16 }

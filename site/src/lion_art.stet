@@ -28,6 +28,12 @@ pub view Lion(pose: Pose, mood: Mood, walked: F64) {
   </g>
 }
 
+pub view Face() {
+  <svg class="face" viewBox="-76 -86 152 152" aria-hidden="true">
+    <g transform="rotate(90)"><Head mood={:walking}/></g>
+  </svg>
+}
+
 view Paw(x: F64, y: F64) {
   <g transform="translate({x.round_to(1)} {y})">
     <rect class="fur" x="-30" y="-15" width="54" height="30" rx="15"/>

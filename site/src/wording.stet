@@ -20,8 +20,8 @@ pub fn spin(flick: Flick) -> Text {
 
 pub table headline(stars: Int) -> Str {
   0    => "A feast for the lion"
-  1    => "One got past it"
-  2    => "A near thing"
+  1    => "Fooled once"
+  2    => "Fooled twice"
   else => "Not a zebra in sight"
 }
 
@@ -53,6 +53,12 @@ table nudge_words(was_hidden: Bool, is_hidden: Bool) -> Str {
   true  | false => "was knocked out of hiding!"
   true  | true  => "was nudged, but is still hidden."
   false | false => "was nudged, and still shows."
+}
+
+pub fn verdict(round: Round, zebra: Int) -> Text {
+  (name, percent) = (round.puzzle.herd[zebra].name, round.sighting(zebra).percent_hidden())
+  outcome = if round.is_caught(zebra) { "wasn't enough" } else { "fooled the lion" }
+  "{name} was {percent}% hidden, which {outcome}."
 }
 
 pub fn summary(round: Round) -> Text {

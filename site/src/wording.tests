@@ -33,3 +33,10 @@ test "the summary counts a zebra that was never inspected as having got away" {
   for _ in 0..3 { round.inspect() }
   expect summary(round) == "2 of 4 zebras got away. On average, the herd was 50% hidden."
 }
+
+test "a verdict gives the zebra's own figure" {
+  var round = round_after([sideways(460), sideways(-440), sideways(240), sideways(-240)])
+  for _ in 0..2 { round.inspect() }
+  expect verdict(round, 0) == "Ann was 0% hidden, which wasn't enough."
+  expect verdict(round, 1) == "Bo was 100% hidden, which fooled the lion."
+}

@@ -11,10 +11,10 @@
   stroke-linejoin: round;
   transition: stroke 0.7s, stroke-width 0.7s;
 }
-.edge.faint { stroke-width: 1.6 }
+.edge.faint { stroke-width: 2 }
 .edge.dark { stroke: var(--black-band) }
 .edge.aim { stroke: var(--aim) }
-.edge.chalk { fill: rgb(40 170 255 / 0.22); stroke: var(--chalk); stroke-width: 4; stroke-dasharray: 11 5 }
+.edge.chalk { fill: rgb(40 170 255 / 0.38); stroke: var(--chalk); stroke-width: 4 }
 .edge.found { stroke: var(--chalk) }
 .edge.good { stroke: var(--good) }
 .edge.bad { stroke: var(--bad) }

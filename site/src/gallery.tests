@@ -1,3 +1,4 @@
+import ./helpers { expect_no_overlaps }
 import ./round { Round }
 
 fn expect_a_perfect_round(gallery: Gallery) {
@@ -34,3 +35,11 @@ test "a gallery is the same each time, and each day has its own" {
 }
 
 expect Set.of(tour.map(gallery => gallery.id)).size == tour.size
+
+const palm_court = Puzzle { ..tour[5].puzzle(), room: tour[4].room() }
+
+test "five wild flicks among the planters leave nothing overlapping" (flicks: [Flick; 5]) {
+  var round = Round(palm_court)
+  for flick in flicks { _ = round.flick(flick) }
+  expect_no_overlaps(round.poses, palm_court.room.planters)
+}

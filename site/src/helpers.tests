@@ -1,6 +1,7 @@
-import ./floor { Floor }
-import ./geometry { Polygon, Pose, Vector }
+import ./floor { Floor, bounds }
+import ./geometry { Disc, Polygon, Pose, Vector }
 import ./room { Room }
+import ./tile { outline }
 
 // A point is inside if a ray from it crosses the sides an odd number of times, as SVG's even-odd
 // rule has it.
@@ -26,4 +27,20 @@ pub const striped = Room {
     edges: List.filled_by(62, i => F64(i) * 20.0 - 600.0),
     stirs: [],
   },
+}
+
+// This goes by the outlines that are drawn, and not by the discs that the tiles bump with.
+pub fn expect_no_overlaps(poses: [Pose], planters: [Disc]) {
+  outlines = poses.map(pose => outline.map(point => pose.place(point)))
+  for i, points in outlines {
+    expect points.all(point => bounds.has(point))
+    for pot in planters {
+      expect points.all(point => point.distance_to(pot.center) > pot.radius)
+    }
+
+    for j in 0..i {
+      if poses[i].position.distance_to(poses[j].position) > 230.0 { continue }
+      expect not points.any(point => is_inside(point, [outlines[j]]))
+    }
+  }
 }

@@ -1,6 +1,4 @@
-import ./floor { bounds }
-import ./helpers { at, is_inside }
-import ./tile { outline }
+import ./helpers { at, expect_no_overlaps }
 
 const start = at(600.0, 770.0)
 
@@ -49,13 +47,5 @@ test "tiles come to rest inside the room, and on top of nothing" (shot: Flick) {
   crowd = [at(600.0, 480.0), at(400.0, 420.0), at(620.0, 110.0), at(1090.0, 640.0)]
   slide = simulate_flick([planter], crowd, start, shot)
   expect slide.frames.size < most_frames
-
-  outlines = slide.rest.map(pose => outline.map(point => pose.place(point)))
-  for i, points in outlines {
-    expect points.all(point => bounds.has(point) and point.distance_to(planter.center) > 40.0)
-    for j in 0..i {
-      if slide.rest[i].position.distance_to(slide.rest[j].position) > 230.0 { continue }
-      expect not points.any(point => is_inside(point, [outlines[j]]))
-    }
-  }
+  expect_no_overlaps(slide.rest, [planter])
 }

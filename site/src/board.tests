@@ -108,3 +108,12 @@ test "an arrow key on a slider moves only that slider" {
   tab.press_in("Spin", "right")
   expect readings(tab) == ["straight ahead", "30.0%", "1° clockwise"]
 }
+
+test "leaving for another tab calls off a pull" {
+  tab = open_game()
+  pull_back(tab)
+  tab.hide()
+  tab.show()
+  tab.pointer_up()
+  expect tab.count(css(".tile")) == 0 and readings(tab) == untouched
+}

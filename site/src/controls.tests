@@ -51,3 +51,10 @@ test "a flick with no strength leaves the zebra on the start, and the next start
   expect placement(tab, ".tile") == "translate(600 780) rotate(0)"
   expect placement(tab, ".waiting") != placement(tab, ".tile")
 }
+
+test "starting over puts the aim back" {
+  tab = open_game()
+  line_up(tab, Flick { direction: 100, strength: 700, spin: 45 })
+  tab.click("Start over")
+  expect readings(tab) == ["straight ahead", "30.0%", "none"]
+}

@@ -1,12 +1,15 @@
 import test_tabs { BrowserTab, becomes_true, css, role, wait }
 import ./gallery { tour }
-import ./playing { inspections, open_game, perfect_flick, placement, play_with_errors, roster }
+import ./geometry { Pose, Vector }
+import ./playing {
+  inspections, numbers_in, open_game, perfect_flick, placement, play_with_errors, roster,
+}
 
 with test_tabs
 
-fn lion_position(tab: BrowserTab) -> Vector {
-  words = placement(tab, ".lion").replace("translate(", "").replace(")", "").split(' ').list()
-  Vector { x: words[0].to_float() else panic("no x"), y: words[1].to_float() else panic("no y") }
+fn pose_of(tab: BrowserTab, selector: Str) -> Pose {
+  [x, y, degrees] = numbers_in(placement(tab, selector)) else panic("it isn't placed")
+  Pose { position: Vector { x, y }, angle: degrees.to_radians() }
 }
 
 test "the lion walks to the worst zebra first, and leaves after three inspections" {
@@ -15,13 +18,14 @@ test "the lion walks to the worst zebra first, and leaves after three inspection
   expect inspections(tab)[2] == "Still to come"
   for (zebra, remark) in [(1, "ROAR!"), (0, "Just floor."), (2, "Just floor.")] {
     expect becomes_true(10s, () => tab.is_visible("sniff sniff…"))
-    expect lion_position(tab).distance_to(tour[0].puzzle().herd[zebra].home.position) < 175.0
+    expect pose_of(tab, ".lion").position.distance_to(tour[0].puzzle().herd[zebra].home.position)
+      < 175.0
     expect becomes_true(2s, () => tab.is_visible(remark))
   }
 
   expect becomes_true(10s, () => tab.is_visible("Fooled twice"))
   expect inspections(tab) == ["Ziggy was spotted", "Zuri fooled the lion", "Zola fooled the lion"]
-  expect tab.is_visible(role(:img, "2 of 3 stars"))
+  expect tab.is_visible(role(:img, "2 of 3 stars")) and tab.count(css(".earned")) == 2
   expect tab.count(css(".lion")) == 0 and tab.count(css(".tile.caught")) == 1
 }
 
@@ -54,4 +58,17 @@ test "trying again clears the floor, and the lion starts afresh" {
   play_with_errors(tab, [0, 0, 0])
   expect inspections(tab) == ["Still to come", "Still to come", "Still to come"]
   expect placement(tab, ".lion") == "translate(600 -110) rotate(90)"
+}
+
+test "the lion puts its nose in the middle of the longest red mark" {
+  tab = open_game()
+  play_with_errors(tab, [0, 20, 0])
+  expect becomes_true(10s, () => tab.is_visible("sniff sniff…"))
+  marks = tab.attribute(css(".seams"), "d") else panic("nothing is marked")
+  seams = marks.replace("h0", "").split('M').list().map(numbers_in)
+  longest = seams.max_by(numbers => numbers.size) else panic("there's no seam")
+  middle = longest.size / 4 * 2
+  spot =
+    pose_of(tab, ".tile:has(.seams)").place(Vector { x: longest[middle], y: longest[middle + 1] })
+  expect pose_of(tab, ".lion").place(Vector { x: prowl.nose_length }).distance_to(spot) < 0.1
 }

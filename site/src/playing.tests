@@ -46,3 +46,13 @@ pub fn enter(tab: BrowserTab, title: Str) {
   tab.click("Galleries")
   tab.click(css(".picker strong", text: title))
 }
+
+pub fn numbers_in(text: Str) -> List<F64> {
+  text
+    .replace("(", " ")
+    .replace(")", " ")
+    .replace("M", " ")
+    .words()
+    .list()
+    .filter_map(word => word.to_float())
+}

@@ -2,19 +2,9 @@ import test_tabs { BrowserTab, css }
 import ./gallery { tour }
 import ./geometry { Pose, Vector }
 import ./helpers { is_inside }
-import ./playing { enter, make, open_game, perfect_flick, placement, roster }
+import ./playing { enter, make, numbers_in, open_game, perfect_flick, placement, roster }
 
 with test_tabs
-
-fn numbers_in(text: Str) -> List<F64> {
-  text
-    .replace("(", " ")
-    .replace(")", " ")
-    .replace("M", " ")
-    .words()
-    .list()
-    .filter_map(word => word.to_float())
-}
 
 fn polygons_of(tab: BrowserTab, selector: Str) -> List<Polygon> {
   path = tab.attribute(css(selector), "d") else panic("it isn't a path")
@@ -22,6 +12,10 @@ fn polygons_of(tab: BrowserTab, selector: Str) -> List<Polygon> {
     numbers = numbers_in(part)
     List.filled_by(numbers.size / 2, i => Vector { x: numbers[2 * i], y: numbers[2 * i + 1] })
   })
+}
+
+fn style_of(tab: BrowserTab, selector: Str) -> Text {
+  (tab.attribute(css(selector), "style") else "").replace(":", " ").replace("%", " ")
 }
 
 // This goes by the page's shapes and transforms, and asks the lion nothing.
@@ -48,4 +42,6 @@ test "the figure in the roster agrees with the stripes that are drawn" {
   make(tab, perfect_flick(0, gallery: 3).spun_by(each(0, 6, 70)))
   shown = numbers_in(roster(tab)[0].replace("%", ""))[0]
   expect shown.is_near(percent_that_looks_hidden(tab), 1.5)
+  expect numbers_in(style_of(tab, ".meter .fill")) == [shown]
+  expect numbers_in(style_of(tab, ".meter .mark")) == [80.0]
 }

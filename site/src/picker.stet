@@ -53,7 +53,7 @@ view Card(gallery: Gallery, on.choose) {
     <span class="best">
       <Stars count={saved.records.stars_in(gallery.id)}/>
       <small>
-        if saved.records.best.get(gallery.id) is some(best) {
+        if saved.records.best_in(gallery.id) is some(best) {
           "{best.percent_hidden}% hidden"
         } else {
           "{gallery.zebras} zebras"

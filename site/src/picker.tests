@@ -1,4 +1,4 @@
-import test_tabs { BrowserTab, css, role, wait }
+import test_tabs { BrowserTab, css, open_tab, role, wait }
 import ./playing { enter, make, open_game, perfect_flick, play_with_errors, roster }
 
 with test_tabs
@@ -70,4 +70,38 @@ test "records that can't be read don't stop the game" {
   tab.store(:local, "hide-the-zebra.records", "nonsense")
   tab.reload()
   expect title(tab) == "The Foyer"
+}
+
+test "an impossible score isn't shown, gives way to a real one, and spoils no other" {
+  tab = open_game()
+  tab.store(
+    :local,
+    "hide-the-zebra.records",
+    `{"best":{"foyer":{"stars":99,"percent_hidden":-4},"river":{"stars":1,"percent_hidden":61}}}`,
+  )
+  tab.reload()
+  tab.click("Galleries")
+  expect tab.texts(css(".best small"))[..2] == ["3 zebras", "61% hidden"]
+  expect tab.count(role(:img, "1 of 3 stars")) == 1 and tab.count(role(:img, "0 of 3 stars")) == 8
+  tab.click("Close")
+
+  play_with_errors(tab, [0, 0, 0])
+  tab.click("Skip to the result")
+  expect tab.stored(:local, "hide-the-zebra.records")
+    == `{"best":{"foyer":{"stars":3,"percent_hidden":100},"river":{"stars":1,"percent_hidden":61}}}`
+}
+
+test "two tabs that are played side by side keep each other's scores" {
+  first = open_game()
+  second = open_tab("/")
+  second.set_frame_rate(20)
+  enter(second, "The River Room")
+  for zebra in 0..3 {
+    make(first, perfect_flick(zebra))
+    make(second, perfect_flick(zebra, gallery: 1))
+  }
+
+  for tab in [first, second] { tab.click("Skip to the result") }
+  first.click("Galleries")
+  expect first.texts(css(".best small"))[..3] == ["100% hidden", "100% hidden", "4 zebras"]
 }

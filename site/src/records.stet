@@ -1,27 +1,65 @@
 // The best that the player has done in each gallery.
 import json { Json }
 import ./gallery { Gallery, tour }
+import ./lion { inspections_per_round }
+import ./round { Percent }
 
-pub data Score { stars: Int, percent_hidden: Int }
-pub Score is Json
+pub type StarCount = Int where 0 <= it <= inspections_per_round
+pub data Score { stars: StarCount, percent_hidden: Percent }
 
-pub data Records { best: Map<Text, Score> = Map() }
+// What the browser holds may have been written by hand, so it could be any two numbers. If their
+// ranges were checked as they're read, one bad entry would lose every gallery's score.
+data Entry { stars: Int, percent_hidden: Int }
+pub Entry is Json
+
+pub type Records { best: Map<Text, Entry> = Map() }
 pub Records is Json
+
+pub fn Records.new() -> Records { Records {} }
 
 // Stars come first, and how well the herd was hidden breaks a tie.
 fn Score.beats(self, other: Score) -> Bool {
   (@stars, @percent_hidden) > (other.stars, other.percent_hidden)
 }
 
-pub fn Records.stars_in(self, id: Str) -> Int { @best.get(id)?.stars else 0 }
+// An entry that's out of range counts as no score.
+pub fn Records.best_in(self, id: Str) -> Score? {
+  claim match @best.get(id) {
+    some(saved) if 0 <= saved.stars <= 3 and 0 <= saved.percent_hidden <= 100 => result
+      == Score { stars: saved.stars, percent_hidden: saved.percent_hidden }
+    else => result is none
+  }
+
+  entry = try @best.get(id)
+  Score {
+    stars: try StarCount.of(entry.stars),
+    percent_hidden: try Percent.of(entry.percent_hidden),
+  }
+}
+
+pub fn Records.stars_in(self, id: Str) -> StarCount { @best_in(id)?.stars else 0 }
 
 pub fn Records.note(edit self, id: Str, score: Score) {
-  // Playing again never costs a star, here or in any other gallery.
-  claim @best.get(id) is some(kept) and kept.stars >= score.stars
-  claim every other, earlier in old @best { @stars_in(other) >= earlier.stars }
+  // The better score is kept, and no other gallery's is touched.
+  claim match old @best_in(id) {
+    some(earlier)
+      if earlier.stars > score.stars
+        or (earlier.stars == score.stars and earlier.percent_hidden > score.percent_hidden) =>
+          @best_in(id) == earlier
+    else => @best_in(id) == score
+  }
 
-  if @best.get(id) is some(earlier) and not score.beats(earlier) { return }
-  @best[id] = score
+  claim every other: Text { other == id or @best_in(other) == (old self).best_in(other) }
+
+  // Playing again never costs a star, here or in any other gallery.
+  claim @stars_in(id) >= score.stars
+  claim every other: Text { @stars_in(other) >= (old self).stars_in(other) }
+
+  // Nothing that was saved can keep a perfect round off the record.
+  claim if score.stars == 3 and score.percent_hidden == 100 { @best_in(id) == score }
+
+  if @best_in(id) is some(earlier) and not score.beats(earlier) { return }
+  @best[id] = Entry { stars: score.stars, percent_hidden: score.percent_hidden }
 }
 
 // A visit carries on from the first gallery that has no star yet.

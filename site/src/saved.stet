@@ -2,7 +2,7 @@
 import storage
 import ./records { Records, Score }
 
-live slot = storage.slot("hide-the-zebra.records", Records {})
+live slot = storage.slot("hide-the-zebra.records", Records())
 live muting = storage.slot("hide-the-zebra.muted", false)
 
 pub live records = @slot.value

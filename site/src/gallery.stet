@@ -3,9 +3,10 @@ import random { Rng }
 import ./flick { Flick }
 import ./floor { bounds }
 import ./geometry { Area, Disc, Pose, Vector }
+import ./lion { Percent }
 import ./marbling { Style, marble, point_in }
 import ./room { Room }
-import ./round { Percent, Puzzle, Zebra, starting_spot }
+import ./round { Puzzle, Zebra, starting_spot }
 import ./slide { simulate_flick }
 import ./tile
 

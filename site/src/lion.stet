@@ -5,18 +5,25 @@ import ./tile { rim, rim_size }
 
 pub const inspections_per_round = 3
 
+pub type Percent = Int where 0 <= it <= 100
+
 // Says for each place on a zebra's rim whether the lion sees the stripes break there.
-pub data Sighting { breaks: List<Bool> }
+pub data Sighting { breaks: List<Bool> } where breaks.size == rim_size
+
+// This is README.md's rule: a place on the outline that's in view, where the coat isn't the floor's
+// color. It goes by the floor and the benches, and by none of the code below.
+pub spec fn is_mismatch(room: Room, home: Pose, pose: Pose, point: Vector) -> Bool {
+  place = pose.place(point)
+  is_under_a_bench = any bench in room.benches {
+    bench.left <= place.x <= bench.right and bench.top <= place.y <= bench.bottom
+  }
+
+  not is_under_a_bench and room.floor.shade_at(home.place(point)) != room.floor.shade_at(place)
+}
 
 pub fn look(room: Room, home: Pose, pose: Pose) -> Sighting {
-  claim result.breaks.size == rim.size
-
-  // A break is a place on the outline that's in view, where the coat isn't the floor's color.
-  claim every i, point in rim {
-    result.breaks[i]
-      == (not room.benches.any(bench => bench.has(pose.place(point)))
-        and room.floor.shade_at(home.place(point)) != room.floor.shade_at(pose.place(point)))
-  }
+  claim every i, point in rim { result.breaks[i] == is_mismatch(room, home, pose, point) }
+  claim result.mismatch() == rim.count(point => is_mismatch(room, home, pose, point))
 
   // The place that the coat was copied from is a perfect hiding spot.
   claim if identical(pose, home) { result.mismatch() == 0 }
@@ -32,7 +39,7 @@ fn is_break(room: Room, home: Pose, pose: Pose, point: Vector) -> Bool {
 pub fn Sighting.mismatch(self) -> Int { @breaks.count(is_broken => is_broken) }
 
 // This rounds down, so that a zebra that gets caught is never said to be hidden well enough.
-pub fn Sighting.percent_hidden(self) -> Int { (rim_size - @mismatch()) * 100 / rim_size }
+pub fn Sighting.percent_hidden(self) -> Percent { (rim_size - @mismatch()) * 100 / rim_size }
 
 // Returns each unbroken run of breaks, as points of the rim.
 pub fn Sighting.seams(self) -> List<List<Vector>> {
@@ -67,6 +74,12 @@ pub fn next_suspect(mismatches: [Int], inspected: [Int]) -> Int? {
 
   claim if result is some(suspect) {
     every zebra, mismatch in mismatches { inspected.has(zebra) or mismatch <= mismatches[suspect] }
+  }
+
+  claim if result is some(suspect) {
+    every zebra in 0..suspect {
+      inspected.has(zebra) or mismatches[zebra] < mismatches[suspect]
+    }
   }
 
   var worst: Int? = none

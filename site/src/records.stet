@@ -1,10 +1,9 @@
 // The best that the player has done in each gallery.
 import json { Json }
 import ./gallery { Gallery, tour }
-import ./lion { inspections_per_round }
-import ./round { Percent }
+import ./lion { Percent }
+import ./round { StarCount }
 
-pub type StarCount = Int where 0 <= it <= inspections_per_round
 pub data Score { stars: StarCount, percent_hidden: Percent }
 
 // What the browser holds may have been written by hand, so it could be any two numbers. If their

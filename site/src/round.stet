@@ -3,7 +3,7 @@ import ./contact
 import ./flick { Flick }
 import ./floor { bounds }
 import ./geometry { Pose, Vector }
-import ./lion { Sighting, inspections_per_round }
+import ./lion { Percent, Sighting, inspections_per_round }
 import ./room { Room }
 import ./slide { Slide, simulate_flick }
 import ./tile
@@ -15,7 +15,8 @@ pub data Zebra { name: Text, home: Pose, perfect_flick: Flick }
 
 // There's a different zebra for each inspection.
 pub type Herd = List<Zebra> where it.size >= inspections_per_round
-pub type Percent = Int where 0 <= it <= 100
+
+pub type StarCount = Int where 0 <= it <= inspections_per_round
 
 // A zebra fools the lion if at least `needed` percent of its outline is hidden.
 pub data Puzzle { room: Room, herd: Herd, needed: Percent }
@@ -40,6 +41,13 @@ pub type Round {
         or mismatch(@puzzle, @poses, other) <= mismatch(@puzzle, @poses, suspect)
     }
   }
+  // A tie goes to the zebra that was flicked first.
+  claim every turn, suspect in @inspected {
+    every earlier in 0..suspect {
+      @inspected[..turn].has(earlier)
+        or mismatch(@puzzle, @poses, earlier) < mismatch(@puzzle, @poses, suspect)
+    }
+  }
 
 fn mismatch(puzzle: Puzzle, poses: [Pose], zebra: Int) -> Int {
   lion.look(puzzle.room, puzzle.herd[zebra].home, poses[zebra]).mismatch()
@@ -53,6 +61,8 @@ pub fn Round.next_zebra(self) -> Int? {
 
 // The next zebra starts on the usual spot, or as near as it can if another has stopped there.
 pub fn Round.start(self) -> Pose {
+  claim contact.is_clear(result, @puzzle.room.planters, @poses)
+
   planters = @puzzle.room.planters
   if contact.is_clear(starting_spot, planters, @poses) { return starting_spot }
   spare_spots.first_where(spot => contact.is_clear(spot, planters, @poses))
@@ -82,6 +92,12 @@ pub fn Round.foresee(self, flick: Flick) -> Slide {
 pub fn Round.flick(edit self, flick: Flick) -> Slide? {
   claim (result is none) == (old @poses.size == @puzzle.herd.size)
   claim if result is none { identical(self, old self) } else { @poses.size == old @poses.size + 1 }
+  claim identical(@puzzle, old @puzzle) and @inspected == old @inspected
+
+  // Every tile stops where its ghost was.
+  claim if result is some(slide) {
+    identical(slide, (old self).foresee(flick)) and identical(@poses, slide.rest)
+  }
 
   if @next_zebra() is none { return none }
   slide = @foresee(flick)
@@ -90,6 +106,10 @@ pub fn Round.flick(edit self, flick: Flick) -> Slide? {
 }
 
 pub fn Round.sighting(self, zebra: Int) -> Sighting {
+  require 0 <= zebra < @poses.size
+
+  claim result.mismatch() == mismatches_of(self, zebra)
+
   lion.look(@puzzle.room, @puzzle.herd[zebra].home, @poses[zebra])
 }
 
@@ -99,8 +119,13 @@ pub fn Round.is_hidden(self, zebra: Int) -> Bool {
 
 // This is the average over the herd, in which a zebra that hasn't been flicked counts as in full
 // view.
-pub fn Round.percent_hidden(self) -> Int {
-  List.filled_by(@poses.size, zebra => @sighting(zebra).percent_hidden()).sum() / @puzzle.herd.size
+pub fn Round.percent_hidden(self) -> Percent {
+  spec total = range_list(0, @poses.size).sum(zebra => (300 - mismatches_of(self, zebra)) / 3)
+  claim result == total / @puzzle.herd.size
+
+  percents = List.filled_by(@poses.size, zebra => @sighting(zebra).percent_hidden())
+  prove percents == range_list(0, @poses.size).map(zebra => (300 - mismatches_of(self, zebra)) / 3)
+  percents.sum() / @puzzle.herd.size
 }
 
 // Returns the zebra that the lion would inspect now.
@@ -115,7 +140,14 @@ pub fn Round.suspect(self) -> Int? {
 pub fn Round.inspect(edit self) {
   // Once the herd is down, there's always another inspection until three have been made.
   claim if @poses.size == @puzzle.herd.size { @inspected.size == min(3, old @inspected.size + 1) }
-  claim identical(@poses, old @poses)
+
+  // It inspects the zebra that it set out for, takes back no inspection, and moves nothing.
+  claim match (old self).suspect() {
+    some(zebra) => @inspected == old @inspected + [zebra]
+    none => @inspected == old @inspected
+  }
+
+  claim identical(@poses, old @poses) and identical(@puzzle, old @puzzle)
 
   if @suspect() is some(zebra) { @inspected.push(zebra) }
 }
@@ -129,7 +161,31 @@ pub fn Round.is_over(self) -> Bool {
 pub fn Round.is_caught(self, zebra: Int) -> Bool { @inspected.has(zebra) and not @is_hidden(zebra) }
 
 // Each inspection that finds nothing earns a star.
-pub fn Round.stars(self) -> Int { @inspected.count(zebra => @is_hidden(zebra)) }
+pub fn Round.stars(self) -> StarCount {
+  claim result == @inspected.count(zebra => not @is_caught(zebra))
+
+  @inspected.count(zebra => @is_hidden(zebra))
+}
+
+spec fn mismatches_of(round: Round, zebra: Int) -> Int {
+  (room, home, pose) = (round.puzzle.room, round.puzzle.herd[zebra].home, round.poses[zebra])
+  tile.rim.count(point => lion.is_mismatch(room, home, pose, point))
+}
+
+pub proof fn the_verdict_follows_the_outline(round: Round, zebra: Int) {
+  require 0 <= zebra < round.poses.size
+
+  spec hidden_places = 300 - mismatches_of(round, zebra)
+  claim tile.rim.size == 300
+
+  // Each three places that are hidden make one percent.
+  claim round.sighting(zebra).percent_hidden() == hidden_places / 3
+
+  // A zebra is caught just when it's inspected and its exact share is under the gallery's figure.
+  claim round.is_hidden(zebra) == (hidden_places * 100 >= round.puzzle.needed * 300)
+  claim round.is_caught(zebra)
+    == (round.inspected.has(zebra) and hidden_places * 100 < round.puzzle.needed * 300)
+}
 
 // These are the things that would make a player feel cheated.
 pub proof fn the_lion_is_fair(round: Round, zebra: Int, other: Int) {
@@ -145,4 +201,14 @@ pub proof fn the_lion_is_fair(round: Round, zebra: Int, other: Int) {
       and round.sighting(other).mismatch() > round.sighting(zebra).mismatch() {
     round.is_caught(other)
   }
+
+  // A zebra with any mismatch is never said to have vanished.
+  claim if round.sighting(zebra).mismatch() > 0 { round.sighting(zebra).percent_hidden() < 100 }
+}
+
+// Three stars go to a herd that's all hidden, and to no other, however many go uninspected.
+pub proof fn three_stars_are_earned(round: Round) {
+  require round.is_over()
+
+  claim (round.stars() == 3) == every zebra in 0..round.poses.size { round.is_hidden(zebra) }
 }

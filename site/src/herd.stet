@@ -43,7 +43,7 @@ view Tile(zebra: Int, pose: Pose) {
       if shows_seams(zebra) and play.sightings.get(zebra) is some(sighting) {
         <path
           class="seams"
-          d={sighting.seams().map(seam => svg.line_through(seam) + "h0").join("")}
+          d={sighting.seams().map(seam => svg.line_through(seam.points()) + "h0").join("")}
         />
       }
       <Eye is_shut={is_lying_low(zebra)}/>

@@ -1,5 +1,5 @@
 // The lion's visit, which plays the round's inspections out one at a time.
-import ./geometry { Pose, Vector }
+import ./geometry { Pose }
 import ./play
 import ./prowl
 import ./sound
@@ -32,11 +32,9 @@ task visit {
 }
 
 fn inspect(zebra: Int) {
-  // A zebra with no seam at all is sniffed at the rump.
-  place = play.sightings[zebra].most_obvious_place() else Vector { x: -45.0, y: -30.0 }
-  pose = play.round.poses[zebra]
+  (spot, middle) = (play.round.spot_to_sniff(zebra), play.round.poses[zebra].position)
   @suspect = zebra
-  await walk_to(prowl.stand_at(pose.place(place), pose.position, play.puzzle.room.planters))
+  await walk_to(prowl.stand_at(spot, middle, play.puzzle.room.planters))
   @mood = :sniffing
   await sleep(1100ms)
   play.inspect()

@@ -2,15 +2,16 @@ import test_tabs { BrowserTab, becomes_true, css, role, wait }
 import ./gallery { tour }
 import ./geometry { Pose, Vector }
 import ./playing {
-  inspections, numbers_in, open_game, perfect_flick, placement, play_with_errors, roster,
+  enter, inspections, make, numbers_in, open_game, placement, play_with_errors, points_in, pose_of,
+  roster,
 }
+import ./flick { Flick }
+import ./floor { bounds }
+import ./round { Round }
+import ./svg
+import ./tile { rim }
 
 with test_tabs
-
-fn pose_of(tab: BrowserTab, selector: Str) -> Pose {
-  [x, y, degrees] = numbers_in(placement(tab, selector)) else panic("it isn't placed")
-  Pose { position: Vector { x, y }, angle: degrees.to_radians() }
-}
 
 test "the lion walks to the worst zebra first, and leaves after three inspections" {
   tab = open_game()
@@ -71,4 +72,55 @@ test "the lion puts its nose in the middle of the longest red mark" {
   spot =
     pose_of(tab, ".tile:has(.seams)").place(Vector { x: longest[middle], y: longest[middle + 1] })
   expect pose_of(tab, ".lion").place(Vector { x: prowl.nose_length }).distance_to(spot) < 0.1
+}
+
+// In Closing Time, these leave the worst zebra beside the planter. The next worst is near a wall,
+// with a bench over what would have been its longest run of mismatches.
+const awkward_flicks = [
+  Flick { direction: -300, strength: 600, spin: 120 },
+  Flick { direction: -600, strength: 650, spin: -90 },
+  Flick { direction: 500, strength: 400, spin: -150 },
+  Flick { direction: 800, strength: 450, spin: 90 },
+]
+
+// This counts on from every place, and asks the lion nothing.
+fn middle_of_longest_run(breaks: [Bool]) -> Int {
+  twice_round = breaks + breaks
+  lengths = List.filled_by(300, first => twice_round[first..].find(false) else 300)
+  longest = lengths.max() else 0
+  ((lengths.find(longest) else 0) + longest / 2) % 300
+}
+
+test "beside a planter, a bench and a wall, the nose and the red marks are on real mismatches" {
+  tab = open_game()
+  enter(tab, "Closing Time")
+  var round = Round(tour[7].puzzle())
+  for flick in awkward_flicks {
+    make(tab, flick)
+    _ = round.flick(flick)
+  }
+
+  room = round.puzzle.room
+  for zebra in [2, 3, 1] {
+    expect becomes_true(10s, () => tab.is_visible("sniff sniff…"))
+    (home, pose) = (round.puzzle.herd[zebra].home, round.poses[zebra])
+    differs = rim.map(point => {
+      room.floor.shade_at(home.place(point)) != room.floor.shade_at(pose.place(point))
+    })
+
+    breaks = List.filled_by(300, i => differs[i] and room.is_in_view(pose.place(rim[i])))
+    middle = middle_of_longest_run(breaks)
+    expect (middle != middle_of_longest_run(differs)) == (zebra == 3)
+
+    stance = pose_of(tab, ".lion")
+    expect stance.place(Vector { x: prowl.nose_length }).distance_to(pose.place(rim[middle])) < 0.1
+    for part in [stance.position, stance.place(Vector { x: -150.0 })] {
+      expect bounds.has(part) and part.distance_to(room.planters[0].center) > 100.0
+    }
+
+    expect placement(tab, ".spotlight") == svg.moved_to(pose.position)
+    marks = points_in(tab.attribute(css(".tile:has([href='#coat-{zebra}']) .seams"), "d") else "")
+    expect rim.map(point => marks.any(mark => mark.distance_to(point) < 0.01)) == breaks
+    expect becomes_true(2s, () => tab.is_visible("ROAR!"))
+  }
 }

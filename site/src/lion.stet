@@ -41,27 +41,107 @@ pub fn Sighting.mismatch(self) -> Int { @breaks.count(is_broken => is_broken) }
 // This rounds down, so that a zebra that gets caught is never said to be hidden well enough.
 pub fn Sighting.percent_hidden(self) -> Percent { (rim_size - @mismatch()) * 100 / rim_size }
 
-// Returns each unbroken run of breaks, as points of the rim.
-pub fn Sighting.seams(self) -> List<List<Vector>> {
-  // Starting at a match keeps a seam that crosses the rim's first place in one piece.
-  first = @breaks.find(false) else return [rim]
-  var seams = List<List<Vector>>(), seam = List<Vector>()
-  for step in 1..=@breaks.size {
-    i = (first + step) % @breaks.size
-    if @breaks[i] {
-      seam.push(rim[i])
-    } else if not seam.is_empty() {
-      seams.push(replace(edit seam, []))
+// A run of places along the rim, which may go on past the last place and round to the first.
+pub data Run { first: Int, size: Int } where 0 <= first < rim_size and 0 <= size <= rim_size
+
+pub fn Run.points(self) -> List<Vector> {
+  List.filled_by(@size, step => rim[(@first + step) % rim_size])
+}
+
+pub spec fn Run.has(self, place: Int) -> Bool {
+  @first <= place < @first + @size or place + 300 < @first + @size
+}
+
+pub spec fn Sighting.is_broken_along(self, run: Run) -> Bool {
+  every place in 0..300 { not run.has(place) or @breaks[place] }
+}
+
+// Returns each run of breaks, from one match to the next.
+pub fn Sighting.seams(self) -> List<Run> {
+  // No seam has a place that matches, and no run of breaks is left out or cut in two.
+  claim every seam in result { seam.size > 0 and @is_broken_along(seam) }
+  claim every place in 0..300 {
+    @breaks[place] == any seam in result { seam.has(place) }
+  }
+
+  claim every run: Run {
+    if run.size > 0 and @is_broken_along(run) {
+      any seam in result { seam.size >= run.size }
+    }
+  }
+
+  if not @breaks.has(false) { return [Run { first: 0, size: rim_size }] }
+  var seams = List<Run>()
+  for first in 0..rim_size {
+    invariant every earlier in 0..first {
+      not @begins_a_seam(earlier) or seams.has(@run_from(earlier))
+    }
+
+    if @begins_a_seam(first) { seams.push(@run_from(first)) }
+  }
+
+  // Each run of breaks lies in the seam that's found by going back from its first place.
+  spec gap = @breaks.find(false) else 0
+  prove every place in 0..300 {
+    if @breaks[place] {
+      seams.has(@seam_at(place, gap)) and @seam_at(place, gap).has(place)
+    }
+  }
+
+  prove every run: Run {
+    if run.size > 0 and @is_broken_along(run) {
+      @breaks[run.first] and @seam_at(run.first, gap).size >= run.size
     }
   }
 
   seams
 }
 
+// Returns the seam that a break is in. `gap` is any place that matches, so going back has an end.
+spec fn Sighting.seam_at(self, place: Int, gap: Int) -> Run {
+  require 0 <= place < 300 and 0 <= gap < 300 and @breaks[place] and not @breaks[gap]
+  decreases (place - gap + 300) % 300
+
+  claim @begins_a_seam(result.first) and result == @run_from(result.first) and result.has(place)
+
+  if @begins_a_seam(place) { @run_from(place) } else { @seam_at((place + 299) % 300, gap) }
+}
+
+fn Sighting.begins_a_seam(self, place: Int) -> Bool {
+  @breaks[place] and not @breaks[(place + rim_size - 1) % rim_size]
+}
+
+fn Sighting.run_from(self, first: Int) -> Run {
+  require 0 <= first < rim_size
+
+  claim result.first == first and @is_broken_along(result)
+  claim result.size == 300 or not @breaks[(first + result.size) % 300]
+
+  var size = 0
+  while size < rim_size and @breaks[(first + size) % rim_size] { size += 1 }
+  Run { first, size }
+}
+
+pub spec fn Sighting.is_amid_the_longest_run(self, point: Vector) -> Bool {
+  any longest: Run {
+    @is_broken_along(longest)
+      and identical(point, rim[(longest.first + longest.size / 2) % 300])
+      and every run: Run { not @is_broken_along(run) or run.size <= longest.size }
+  }
+}
+
 // Returns the middle of the longest seam, which is where the lion puts its nose.
 pub fn Sighting.most_obvious_place(self) -> Vector? {
+  claim (result is none) == (@mismatch() == 0)
+  claim if result is some(point) { @is_amid_the_longest_run(point) }
+
+  // The lion never points at a place that matches.
+  claim if result is some(point) {
+    any place in 0..300 { @breaks[place] and identical(point, rim[place]) }
+  }
+
   longest = try @seams().max_by(seam => seam.size)
-  longest[longest.size / 2]
+  rim[(longest.first + longest.size / 2) % rim_size]
 }
 
 // Returns the zebra with the worst mismatch, of those that haven't been inspected. In a tie, that's

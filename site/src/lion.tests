@@ -14,7 +14,7 @@ test "a zebra is hidden wherever the stripes carry on, and not only at home" {
 test "a zebra that's out by one stripe breaks all the way round" {
   sighting = look(striped, home, at(620.0, 400.0))
   expect sighting.mismatch() == rim_size and sighting.percent_hidden() == 0
-  expect sighting.seams() == [rim]
+  expect sighting.seams().map(seam => seam.points()) == [rim]
 }
 
 test "about half the outline breaks if a zebra lies across the stripes" {
@@ -47,4 +47,10 @@ test "the worst comes first, and a tie goes to the earlier zebra" {
   expect next_suspect(mismatches, [1]) == 3
   expect next_suspect(mismatches, [1, 3]) == 0
   expect next_suspect([], []) is none
+}
+
+test "a seam that begins or ends at the rim's first place is found once, and whole" {
+  expect broken_at([0, 1, 2, 7]).seams() == [Run { first: 0, size: 3 }, Run { first: 7, size: 1 }]
+  expect broken_at([298, 299]).seams().map(seam => seam.points()) == [[rim[298], rim[299]]]
+  expect broken_at([299, 0]).seams().map(seam => seam.points()) == [[rim[299], rim[0]]]
 }

@@ -2,6 +2,7 @@
 import test_tabs { BrowserTab, css, open_tab, wait }
 import ./flick { Flick }
 import ./gallery { tour }
+import ./geometry { Pose, Vector }
 
 // Sound needs a real browser, which is slow, so most tests play without it.
 pub fn open_game() -> BrowserTab {
@@ -34,6 +35,11 @@ pub fn placement(tab: BrowserTab, selector: Str) -> Text {
   tab.attribute(css(selector), "transform") else panic("it has no transform")
 }
 
+pub fn pose_of(tab: BrowserTab, selector: Str) -> Pose {
+  [x, y, degrees] = numbers_in(placement(tab, selector)) else panic("it isn't placed")
+  Pose { position: Vector { x, y }, angle: degrees.to_radians() }
+}
+
 // Plays the first gallery with each zebra's spin out by so many degrees.
 pub fn play_with_errors(tab: BrowserTab, errors: [Int]) {
   for zebra, error in errors { make(tab, perfect_flick(zebra).spun_by(error)) }
@@ -55,4 +61,9 @@ pub fn numbers_in(text: Str) -> List<F64> {
     .words()
     .list()
     .filter_map(word => word.to_float())
+}
+
+pub fn points_in(path: Str) -> List<Vector> {
+  numbers = numbers_in(path.replace("h0", ""))
+  List.filled_by(numbers.size / 2, i => Vector { x: numbers[2 * i], y: numbers[2 * i + 1] })
 }

@@ -137,6 +137,22 @@ pub fn Round.suspect(self) -> Int? {
   lion.next_suspect(mismatches, @inspected)
 }
 
+// Returns the point of the floor where the lion puts its nose, when it inspects a zebra.
+pub fn Round.spot_to_sniff(self, zebra: Int) -> Vector {
+  require 0 <= zebra < @poses.size
+
+  claim if mismatches_of(self, zebra) > 0 {
+    any point in tile.rim {
+      identical(result, @poses[zebra].place(point))
+        and lion.is_mismatch(@puzzle.room, @puzzle.herd[zebra].home, @poses[zebra], point)
+        and @sighting(zebra).is_amid_the_longest_run(point)
+    }
+  }
+
+  // A zebra with no seam at all is sniffed at the rump.
+  @poses[zebra].place(@sighting(zebra).most_obvious_place() else Vector { x: -45.0, y: -30.0 })
+}
+
 pub fn Round.inspect(edit self) {
   // Once the herd is down, there's always another inspection until three have been made.
   claim if @poses.size == @puzzle.herd.size { @inspected.size == min(3, old @inspected.size + 1) }

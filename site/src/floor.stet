@@ -101,6 +101,8 @@ fn Floor.edge(self, across: F64) -> Polygon {
 
 // Returns the outline of each black band in the room.
 pub fn Floor.black_bands(self) -> List<Polygon> {
+  claim terminates
+
   var bands = List<Polygon>()
   for i in 1..@edges.size by 2 {
     bands.push(@edge(@edges[i - 1]) + @edge(@edges[i]).reversed())

@@ -14,13 +14,16 @@ import ./tile
 // just the ghost's outline.
 pub type Guide = chalk | ghost | outline
 
+// There's a zebra for each inspection, and a name for each zebra.
+pub type HerdSize = Int where 3 <= it <= 5
+
 pub data Gallery {
   key id: Text,
   title: Text,
   motto: Text,
   seed: Int,
   style: Style,
-  zebras: Int,
+  zebras: HerdSize,
   needed: Percent,
   guide: Guide = :ghost,
   peeks: Int = 2,
@@ -121,22 +124,63 @@ pub fn Gallery.next_in_tour(self) -> Gallery? {
 
 const names: List<Text> = ["Zuri", "Ziggy", "Zola", "Zeb", "Zinnia"]
 
+// In forty years of dates, no room took over 54 tries to furnish, and no herd over 4 to find.
+const most_furniture_tries = 1000
+const most_herd_tries = 20
+
+// Furniture that there's no space for is left out.
 pub fn Gallery.room(self) -> Room {
+  claim terminates
+  claim never panics
+
   var rng = random.stream(@seed, 0)
   var room = Room { floor: marble(@style, edit rng) }
-  while room.planters.size < @planters { try_planter(edit room, edit rng) }
-  while room.benches.size < @benches { try_bench(edit room, edit rng) }
+  for _ in 0..most_furniture_tries {
+    if room.planters.size < @planters {
+      try_planter(edit room, edit rng)
+    } else if room.benches.size < @benches {
+      try_bench(edit room, edit rng)
+    } else {
+      break
+    }
+  }
+
   room
 }
 
 pub fn Gallery.puzzle(self) -> Puzzle {
-  var rng = random.stream(@seed, 1)
+  claim terminates
+  claim never panics except [round.start_among]
+  claim identical(result.room, @room()) and result.herd.size == @zebras and result.needed == @needed
+
   room = @room()
-  loop {
-    if try_herd(room, @zebras, edit rng) is some(herd) {
-      return Puzzle { room, herd, needed: @needed }
-    }
+  flicks = @perfect_flicks(room)
+
+  // Each coat is copied from where a real flick stops, so every hiding spot can be reached.
+  homes = round.rest_after(room.planters, flicks)
+  herd =
+    List.filled_by(@zebras, i => Zebra { name: names[i], home: homes[i], perfect_flick: flicks[i] })
+  Puzzle { room, herd, needed: @needed }
+}
+
+// If the search gives up, the herd just fans out. That's less pretty, but can still be won.
+const spare_flicks: List<Flick> = [
+  Flick { direction: -330, strength: 740 },
+  Flick { direction: 330, strength: 740 },
+  Flick { direction: 0, strength: 600 },
+  Flick { direction: -700, strength: 460 },
+  Flick { direction: 700, strength: 460 },
+]
+
+fn Gallery.perfect_flicks(self, room: Room) -> List<Flick> {
+  claim result.size == @zebras
+
+  var rng = random.stream(@seed, 1)
+  for _ in 0..most_herd_tries {
+    if try_herd(room, @zebras, edit rng) is some(flicks) { return flicks }
   }
+
+  spare_flicks[..@zebras]
 }
 
 // Furniture keeps this far from the start, and from other furniture.
@@ -165,23 +209,22 @@ fn try_bench(edit room: Room, edit rng: Rng) {
   })
 }
 
-// Each coat is copied from where a real flick stops, with the earlier zebras in their own spots. So
-// every hiding spot can be reached. Returns none if the earlier zebras leave no way through.
-fn try_herd(room: Room, size: Int, edit rng: Rng) -> List<Zebra>? {
-  var herd = List<Zebra>()
-  for _ in 0..600 {
-    homes = herd.map(zebra => zebra.home)
+// Returns a fair flick for each zebra, or none if the earlier zebras leave no way through.
+fn try_herd(room: Room, size: HerdSize, edit rng: Rng) -> List<Flick>? {
+  claim if result is some(flicks) { flicks.size == size }
 
+  var flicks = List<Flick>(), homes = List<Pose>()
+  for _ in 0..600 {
     // The far spots are filled first, so that they aren't walled off.
-    lowest = 300.0 + 400.0 * F64(herd.size) / F64(size - 1)
+    lowest = 300.0 + 400.0 * F64(flicks.size) / F64(size - 1)
     target = point_in(edit rng, Area { ..bounds.grown_by(-tile.reach), bottom: lowest })
     flick = Flick { spin: rng.between(-179, 180) }.with_travel(target - starting_spot.position)
     if not has_upright_stripes(room, flick.target(starting_spot)) { continue }
     if not is_fair(room, homes, flick) { continue }
 
-    home = simulate_flick(room.planters, homes, starting_spot, flick).rest[homes.size]
-    herd.push(Zebra { name: names[herd.size], home, perfect_flick: flick })
-    if herd.size == size { return herd }
+    flicks.push(flick)
+    if flicks.size == size { return flicks }
+    homes = simulate_flick(room.planters, homes, starting_spot, flick).rest
   }
 
   none
@@ -212,6 +255,8 @@ fn is_fair(room: Room, homes: [Pose], flick: Flick) -> Bool {
 
 // Everyone gets the same gallery on the same date.
 pub fn of_the_day(year: Int, month: Int, day: Int) -> Gallery {
+  claim terminates
+
   seed = year * 10_000 + month * 100 + day
   var rng = random.new(seed)
   Gallery {

@@ -11,15 +11,52 @@ fn expect_a_perfect_round(gallery: Gallery) {
   expect round.stars() == 3
 }
 
-test "every gallery of the tour can be played perfectly" {
-  expect_a_perfect_round(tour[each(0..tour.size)])
+// None of the searches gave up.
+fn expect_a_full_gallery(gallery: Gallery) {
+  puzzle = gallery.puzzle()
+  expect puzzle.room.benches.size == gallery.benches
+    and puzzle.room.planters.size == gallery.planters
+  expect puzzle.room.floor.edges.any(edge => edge >= floor.span)
+  expect puzzle.herd.all(zebra => has_upright_stripes(puzzle.room, zebra.home))
+  expect_no_overlaps(puzzle.herd.map(zebra => zebra.home), puzzle.room.planters)
+}
+
+test "every gallery of the tour is complete, and can be played perfectly" {
+  gallery = tour[each(0..tour.size)]
+  expect_a_full_gallery(gallery)
+  expect_a_perfect_round(gallery)
 }
 
 type Month = Int where 1 <= it <= 12
 type Day = Int where 1 <= it <= 31
 
-test "so can any day's" (year: u16, month: Month, day: Day) {
+test "so is any day's" (year: u16, month: Month, day: Day) {
+  expect_a_full_gallery(of_the_day(year, month, day))
   expect_a_perfect_round(of_the_day(year, month, day))
+}
+
+test "a floor that no pretty coat can be copied from still gets a herd, which can be hidden" {
+  gallery = Gallery { ..tour[6], style: Style { band_width: 400.0 } }
+  expect gallery.puzzle().herd.map(zebra => zebra.perfect_flick) == spare_flicks
+  expect_a_perfect_round(gallery)
+}
+
+test "furniture that there's no space for is left out, and a floor of no width is still laid" {
+  expect 2 <= Gallery { ..tour[0], benches: 50 }.room().benches.size <= 12
+  expect Gallery { ..tour[0], style: Style { band_width: 0.0 } }.room().floor.edges.size == 1000
+}
+
+// Saved scores and each day's players rely on these staying as they are.
+test "the tour and the daily galleries keep their herds" {
+  last_flicks = (tour + [of_the_day(2027, 1, 8), of_the_day(2036, 7, 12)]).map(gallery => {
+    flick = gallery.puzzle().herd[gallery.zebras - 1].perfect_flick
+    (flick.direction, flick.strength, flick.spin)
+  })
+
+  expect last_flicks == [
+    (-256, 330, 5), (-100, 408, 167), (432, 353, 61), (271, 506, 21), (-554, 562, 36),
+    (735, 491, -11), (750, 437, 17), (421, 708, -34), (12, 376, -124), (-683, 434, -141),
+  ]
 }
 
 test "no gallery of the tour is won by leaving the herd near the start" {

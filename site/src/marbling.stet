@@ -35,9 +35,12 @@ pub fn marble(style: Style, edit rng: Rng) -> Floor {
   }
 }
 
+// The finest floor has about 140 edges, so this is only a backstop.
+const most_edges = 1000
+
 fn edges(style: Style, edit rng: Rng) -> List<F64> {
   var found = List<F64>(), across = if style.has_rings { 0.0 } else { -span }
-  while across < span {
+  while across < span and found.size < most_edges {
     across += style.band_width * between(edit rng, 0.7, 1.3)
     found.push(across)
   }

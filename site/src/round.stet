@@ -2,7 +2,7 @@
 import ./contact
 import ./flick { Flick }
 import ./floor { bounds }
-import ./geometry { Pose, Vector }
+import ./geometry { Disc, Pose, Vector }
 import ./lion { Percent, Sighting, inspections_per_round }
 import ./room { Room }
 import ./slide { Slide, simulate_flick }
@@ -59,13 +59,14 @@ pub fn Round.next_zebra(self) -> Int? {
   if @poses.size < @puzzle.herd.size { @poses.size } else { none }
 }
 
-// The next zebra starts on the usual spot, or as near as it can if another has stopped there.
-pub fn Round.start(self) -> Pose {
-  claim contact.is_clear(result, @puzzle.room.planters, @poses)
+pub fn Round.start(self) -> Pose { start_among(@puzzle.room.planters, @poses) }
 
-  planters = @puzzle.room.planters
-  if contact.is_clear(starting_spot, planters, @poses) { return starting_spot }
-  spare_spots.first_where(spot => contact.is_clear(spot, planters, @poses))
+// The next zebra starts on the usual spot, or as near as it can if another has stopped there.
+pub fn start_among(planters: [Disc], poses: [Pose]) -> Pose {
+  claim contact.is_clear(result, planters, poses)
+
+  if contact.is_clear(starting_spot, planters, poses) { return starting_spot }
+  spare_spots.first_where(spot => contact.is_clear(spot, planters, poses))
     else panic("no herd is large enough to fill the room")
 }
 
@@ -85,7 +86,20 @@ fn spots_by_distance() -> List<Pose> {
 
 // Returns what a flick would do, without making it.
 pub fn Round.foresee(self, flick: Flick) -> Slide {
-  simulate_flick(@puzzle.room.planters, @poses, @start(), flick)
+  slide_among(@puzzle.room.planters, @poses, flick)
+}
+
+fn slide_among(planters: [Disc], poses: [Pose], flick: Flick) -> Slide {
+  simulate_flick(planters, poses, start_among(planters, poses), flick)
+}
+
+// Returns where a round of these flicks would leave its zebras.
+pub fn rest_after(planters: [Disc], flicks: [Flick]) -> List<Pose> {
+  claim result.size == flicks.size
+
+  var poses = List<Pose>()
+  for flick in flicks { poses = slide_among(planters, poses, flick).rest }
+  poses
 }
 
 // Returns none if there's no zebra left to flick.

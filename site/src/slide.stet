@@ -32,6 +32,7 @@ pub data Slide { frames: List<List<Pose>>, rest: List<Pose>, bumps: List<Bump> }
 data Body { pose: Pose, velocity: Vector = Vector {}, spin: F64 = 0.0 }
 
 pub fn simulate_flick(planters: [Disc], resting: [Pose], start: Pose, flick: Flick) -> Slide {
+  claim terminates
   claim result.rest.size == resting.size + 1
 
   var bodies = resting.map(pose => Body { pose }) + [launched(start, flick)]

@@ -152,6 +152,7 @@ pub fn Gallery.puzzle(self) -> Puzzle {
   claim terminates
   claim never panics except [round.start_among]
   claim identical(result.room, @room()) and result.herd.size == @zebras and result.needed == @needed
+  claim result.is_winnable()
 
   room = @room()
   flicks = @perfect_flicks(room)
@@ -160,6 +161,7 @@ pub fn Gallery.puzzle(self) -> Puzzle {
   homes = round.rest_after(room.planters, flicks)
   herd =
     List.filled_by(@zebras, i => Zebra { name: names[i], home: homes[i], perfect_flick: flicks[i] })
+  prove identical(herd.map(zebra => zebra.perfect_flick), flicks)
   Puzzle { room, herd, needed: @needed }
 }
 

@@ -2,12 +2,9 @@ import ./helpers { expect_no_overlaps }
 import ./round { Round }
 
 fn expect_a_perfect_round(gallery: Gallery) {
-  var round = Round(gallery.puzzle())
-  herd = copy round.puzzle.herd
-  expect herd.size == gallery.zebras
-  for zebra in herd { _ = round.flick(zebra.perfect_flick) }
-  for i in 0..herd.size { expect round.sighting(i).mismatch() == 0 }
-  for _ in 0..3 { round.inspect() }
+  round = gallery.puzzle().perfect_round()
+  expect round.poses.size == gallery.zebras
+  for i in 0..gallery.zebras { expect round.sighting(i).mismatch() == 0 }
   expect round.stars() == 3
 }
 

@@ -242,3 +242,45 @@ pub proof fn three_stars_are_earned(round: Round) {
 
   claim (round.stars() == 3) == every zebra in 0..round.poses.size { round.is_hidden(zebra) }
 }
+
+// The perfect flicks, made in turn, leave each zebra exactly where its coat was copied from.
+pub spec fn Puzzle.is_winnable(self) -> Bool {
+  flicks = @herd.map(zebra => zebra.perfect_flick)
+  rest_after(@room.planters, flicks) returns _
+    and every i, zebra in @herd { identical(rest_after(@room.planters, flicks)[i], zebra.home) }
+}
+
+// Plays a puzzle with its perfect flicks. Only tests call this, and it's here for its claim.
+pub fn Puzzle.perfect_round(self) -> Round {
+  claim if @is_winnable() {
+    every zebra in 0..@herd.size { result.sighting(zebra).mismatch() == 0 }
+  }
+
+  claim if @is_winnable() { result.stars() == 3 }
+
+  var round = Round(self)
+  spec flicks = @herd.map(zebra => zebra.perfect_flick)
+  for i, zebra in @herd {
+    invariant identical(round.puzzle, self) and round.poses.size == i and round.inspected.is_empty()
+    invariant if @is_winnable() {
+      identical(round.poses, rest_after.given(@room.planters, flicks).after(i).poses)
+    }
+
+    _ = round.flick(zebra.perfect_flick)
+  }
+
+  spec poses = round.poses
+  prove if @is_winnable() {
+    every i, zebra in @herd { identical(poses[i], zebra.home) }
+  }
+
+  for turn in 0..inspections_per_round {
+    invariant identical(round.puzzle, self)
+      and identical(round.poses, poses)
+      and round.inspected.size == turn
+
+    round.inspect()
+  }
+
+  round
+}

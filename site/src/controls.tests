@@ -58,3 +58,17 @@ test "starting over puts the aim back" {
   tab.click("Start over")
   expect readings(tab) == ["straight ahead", "30.0%", "none"]
 }
+
+test "after a bounce, the close-up and the ghost show where the zebra stops, and not its target" {
+  tab = open_game()
+  line_up(tab, Flick { direction: 700, strength: 900, spin: 30 })
+  foreseen = placement(tab, ".ghost-tile")
+  expect placement(tab, ".close-up > g") == foreseen
+  expect tab.count(css(".bump")) > 0 and placement(tab, ".ring") == "translate(1445.72 472.18)"
+  tab.click("Flick")
+  wait(500ms)
+  expect placement(tab, ".close-up > g") == placement(tab, ".tile")
+  wait(2s)
+  expect placement(tab, ".tile") == foreseen
+  expect tab.attribute(css(".close-up .coat"), "href") == "#coat-1"
+}

@@ -2,12 +2,11 @@ import test_tabs { BrowserTab, becomes_true, css, role, wait }
 import ./gallery { tour }
 import ./geometry { Pose, Vector }
 import ./playing {
-  enter, inspections, make, numbers_in, open_game, placement, play_with_errors, points_in, pose_of,
+  inspections, play_in, numbers_in, open_game, placement, play_with_errors, points_in, pose_of,
   roster,
 }
 import ./flick { Flick }
 import ./floor { bounds }
-import ./round { Round }
 import ./svg
 import ./tile { rim }
 
@@ -93,13 +92,7 @@ fn middle_of_longest_run(breaks: [Bool]) -> Int {
 
 test "beside a planter, a bench and a wall, the nose and the red marks are on real mismatches" {
   tab = open_game()
-  enter(tab, "Closing Time")
-  var round = Round(tour[7].puzzle())
-  for flick in awkward_flicks {
-    make(tab, flick)
-    _ = round.flick(flick)
-  }
-
+  round = play_in(tab, 7, awkward_flicks)
   room = round.puzzle.room
   for zebra in [2, 3, 1] {
     expect becomes_true(10s, () => tab.is_visible("sniff sniff…"))

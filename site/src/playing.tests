@@ -3,6 +3,7 @@ import test_tabs { BrowserTab, css, open_tab, wait }
 import ./flick { Flick }
 import ./gallery { tour }
 import ./geometry { Pose, Vector }
+import ./round { Round }
 
 // Sound needs a real browser, which is slow, so most tests play without it.
 pub fn open_game() -> BrowserTab {
@@ -51,6 +52,18 @@ pub fn caption(tab: BrowserTab) -> Text { tab.texts(css(".caption"))[0] }
 pub fn enter(tab: BrowserTab, title: Str) {
   tab.click("Galleries")
   tab.click(css(".picker strong", text: title))
+}
+
+// Makes these flicks in a gallery of the tour, and returns the round that the rules give for them.
+pub fn play_in(tab: BrowserTab, gallery: Int, flicks: [Flick]) -> Round {
+  enter(tab, tour[gallery].title)
+  var round = Round(tour[gallery].puzzle())
+  for flick in flicks {
+    make(tab, flick)
+    _ = round.flick(flick)
+  }
+
+  round
 }
 
 pub fn numbers_in(text: Str) -> List<F64> {

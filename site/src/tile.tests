@@ -12,3 +12,15 @@ test "the bumpers cover the outline, and stay within reach" {
 
   expect bumpers.all(disc => disc.center.length() + disc.radius <= reach)
 }
+
+test "the lion's places are on the outline that's drawn" {
+  for place in rim {
+    is_on_a_side = List
+      .filled_by(outline.size, i => (outline[i], outline[(i + 1) % outline.size]))
+      .any(((start, end)) => {
+        (place.distance_to(start) + place.distance_to(end)).is_near(start.distance_to(end), 1e-9)
+      })
+
+    expect is_on_a_side
+  }
+}

@@ -1,0 +1,144 @@
+// Takes pictures of the page, and says what the rules would have in each part of them. A page test
+// can't read pixels, so test/pictures.mjs runs this and compares the two.
+import test_tabs { BrowserTab, css }
+import ./flick { Flick }
+import ./floor { Shade, bounds }
+import ./gallery { tour }
+import ./geometry { Area, Pose, Vector }
+import ./helpers { is_inside }
+import ./playing { line_up, open_game, perfect_flick, play_in }
+import ./room { Room }
+import ./tile
+
+with test_tabs
+
+// The script knows each of these by its first letter. In a bench's shadow, black is only `dark`
+// and white is only `light`.
+type Paint = black | white | dark | light | furniture | unknown
+
+data Tile { home: Pose, pose: Pose }
+data Scene { room: Room, tiles: List<Tile> }
+
+fn Tile.point_under(self, point: Vector) -> Vector { (point - @pose.position).turned(-@pose.angle) }
+
+fn Scene.paint_at(self, point: Vector) -> Paint {
+  if not bounds.has(point) { return :unknown }
+  if not @room.is_in_view(point) { return :furniture }
+  for pot in @room.planters {
+    if point.distance_to(pot.center) < pot.radius { return :furniture }
+    if point.distance_to(pot.center) < pot.radius + 12.0 { return :unknown }
+  }
+
+  var shade = @room.floor.shade_at(point)
+  for zebra in @tiles {
+    if point.distance_to(zebra.pose.position) > tile.reach { continue }
+    on_coat = zebra.point_under(point)
+    is_the_eye = on_coat.distance_to(Vector { x: 70.0, y: -50.0 }) < 9.0
+    if is_the_eye { return :unknown }
+    if is_inside(on_coat, [tile.outline]) { shade = @room.coat_at(zebra.home, on_coat) }
+  }
+
+  if @room.benches.any(bench => bench.grown_by(9.0).has(point)) {
+    if shade == :black { :dark } else { :light }
+  } else {
+    if shade == :black { :black } else { :white }
+  }
+}
+
+// A pixel that's this near a change of color may be a blend of the two.
+const blur = 1.5
+
+fn is_one_shade(shades: [Shade]) -> Bool { shades.all(shade => shade == shades[0]) }
+
+// Where an outline runs beside the edge of a band, it leaves a sliver that's too thin to find. So
+// this keeps away from the edges in the floor and in each coat, even those that are covered.
+fn Scene.paint_around(self, point: Vector, margin: F64) -> Paint {
+  paint = @paint_at(point)
+  near =
+    [-margin, 0.0, margin].flat_map(x => [-margin, 0.0, margin].map(y => point + Vector { x, y }))
+  coats = @tiles.filter(zebra => point.distance_to(zebra.pose.position) < tile.reach)
+  is_plain = near.all(other => @paint_at(other) == paint)
+    and coats.all(
+      zebra => is_one_shade(near.map(other => @room.coat_at(zebra.home, zebra.point_under(other))))
+    )
+    and (coats.is_empty() or is_one_shade(near.map(other => @room.floor.shade_at(other))))
+  if is_plain { paint } else { :unknown }
+}
+
+// An element that shows an area of the room inside its border. Every `spacing`th pixel is compared.
+data Frame { selector: Text, area: Area, spacing: Int, border: F64 = 0.0, is_round: Bool = false }
+
+// Returns the picture's name, its grid's corner and spacing, and a word for each row of the grid.
+fn take_picture(tab: BrowserTab, name: Str, frame: Frame, scene: Scene) -> Text {
+  tab.screenshot(name)
+  box = tab.bounding_box(css(frame.selector))
+  scale = frame.area.width() / (box.width - 2.0 * frame.border)
+  middle = Vector { x: box.x + box.width / 2.0, y: box.y + box.height / 2.0 }
+  [left, top, right, bottom] = [box.x, box.y, box.x + box.width, box.y + box.height].map(
+    edge => edge.to_int_clamped(0, 9999)
+  ) else panic("a box has four edges")
+  var words: List<Text> = ["{name} {left} {top} {frame.spacing}"]
+  for y in top..bottom by frame.spacing {
+    var row = ""
+    for x in left..right by frame.spacing {
+      offset = (Vector { x: F64(x) + 0.5, y: F64(y) + 0.5 } - middle) * scale
+      is_cut_off = frame.is_round and offset.length() > frame.area.width() / 2.0 - blur * scale
+      paint = if is_cut_off {
+        Paint.unknown
+      } else {
+        scene.paint_around(frame.area.center() + offset, blur * scale)
+      }
+
+      row.add(paint.name[..1])
+    }
+
+    words.push(row)
+  }
+
+  words.join(" ")
+}
+
+fn open_wide() -> BrowserTab {
+  tab = open_game()
+  tab.resize(1400, 1000)
+  tab
+}
+
+// Until the lion arrives, the zebras lie low, and the board has nothing on it but what it judges.
+fn lions_view(gallery: Int, flicks: [Flick]) -> Text {
+  tab = open_wide()
+  round = play_in(tab, gallery, flicks)
+  tiles =
+    List.filled_by(flicks.size, i => Tile { home: round.puzzle.herd[i].home, pose: round.poses[i] })
+  frame = Frame { selector: "#room", area: bounds.grown_by(24.0), spacing: 5 }
+  take_picture(tab, tour[gallery].id, frame, Scene { room: round.puzzle.room, tiles })
+}
+
+// Two zebras are perfect, one is a little out, and one is far out and partly under a bench.
+pub fn among_benches() -> Text {
+  errors = [0, 8, 70, 0]
+  lions_view(3, List.filled_by(4, i => perfect_flick(i, gallery: 3).spun_by(errors[i])))
+}
+
+pub fn among_rings_and_a_planter() -> Text {
+  lions_view(6, [-500, 500, -250, 250, 0].map(direction => Flick {
+    direction,
+    strength: 700,
+    spin: 100,
+  }))
+}
+
+// The second zebra would bump the first, and stop partly under a bench.
+pub fn close_up_after_a_bump() -> Text {
+  tab = open_wide()
+  round = play_in(tab, 3, [Flick { strength: 500 }])
+  flick = Flick { strength: 560, spin: 40 }
+  line_up(tab, flick)
+  pose = round.foresee(flick).rest[1]
+  expect pose.position.distance_to(flick.target(round.start()).position) > 50.0
+
+  area = Area.around(pose.position, tile.reach)
+  frame = Frame { selector: ".close-up", area, spacing: 2, border: 4.0, is_round: true }
+  tiles = [Tile { home: round.puzzle.herd[1].home, pose }]
+  take_picture(tab, "close-up", frame, Scene { room: round.puzzle.room, tiles })
+}

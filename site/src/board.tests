@@ -83,6 +83,9 @@ test "the wheel spins the ghost, even in the middle of a drag" {
   tab = open_game()
   tab.scroll_by(css("#room"), 0.0, -120.0)
   expect readings(tab) == ["straight ahead", "30.0%", "4° counterclockwise"]
+  tab.scroll_by(css("#room"), 0.0, 120.0)
+  expect readings(tab) == untouched
+  tab.scroll_by(css("#room"), 0.0, -120.0)
   press_at(tab, 200.0, 200.0)
   tab.press("shift+e")
   tab.point_at(css("#room"), 900.0, 380.0)

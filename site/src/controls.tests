@@ -1,5 +1,8 @@
 import test_tabs { css, wait }
-import ./playing { line_up, make, open_game, perfect_flick, placement, readings, roster }
+import ./geometry { Vector }
+import ./playing {
+  line_up, make, open_game, perfect_flick, placement, points_in, pose_of, readings, roster,
+}
 
 with test_tabs
 
@@ -38,6 +41,10 @@ test "the forecast shows a nudge, and the nudge comes true" {
 
   line_up(tab, Flick { strength: 400 })
   expect tab.count(css(".ghost-tile")) == 2 and tab.count(css(".bump")) > 0
+  trail = points_in(tab.attribute(css(".trail.casing"), "d") else "")
+  ghost = pose_of(tab, ".ghost-tile:has([href='#coat-1'])")
+  expect trail[0] == Vector { x: 600.0, y: 780.0 }
+  expect trail[trail.size - 1].distance_to(ghost.position) < 0.5
   foreseen = placement(tab, ".ghost-tile:has([href='#coat-0'])")
   expect foreseen != placement(tab, ".tile")
   tab.click("Flick")

@@ -1,4 +1,4 @@
-import test_tabs { BrowserTab, css, open_tab, role, wait }
+import test_tabs { BrowserTab, css, open_blank_tab, open_tab, role, wait }
 import ./playing { enter, make, open_game, perfect_flick, play_with_errors, roster }
 
 with test_tabs
@@ -44,8 +44,9 @@ test "leaving in the middle of a slide leaves that zebra behind" {
 test "starting over while the lion is about sends it away, and scores nothing" {
   tab = open_game()
   play_with_errors(tab, [0, 0, 0])
-  wait(3s)
-  expect tab.count(css(".lion")) == 1
+  (time, stars_so_far) = each((3s, 0), (6s, 1))
+  wait(time)
+  expect tab.count(css(".lion")) == 1 and tab.count(css(".earned")) == stars_so_far
   tab.click("Start over")
   wait(30s)
   expect tab.count(css(".lion")) == 0 and roster(tab) == ["up now", "waiting", "waiting"]
@@ -63,6 +64,30 @@ test "today's floor lasts the day, and tomorrow has another" {
   wait(24h)
   enter(tab, "Today's Exhibition")
   expect tab.attribute(css("#floor path"), "d") != floor
+}
+
+test "the day turns over at the player's own midnight" {
+  // The clock starts at nine in the morning, UTC, on the first of March.
+  (zone, month, day) = each(("Pacific/Honolulu", 2, 28), ("Asia/Tokyo", 3, 1))
+  tab = open_blank_tab()
+  tab.set_time_zone(zone)
+  tab.visit("/")
+  enter(tab, "Today's Exhibition")
+  expect tab.attribute(css("#floor path"), "d")
+    == svg.shapes(of_the_day(2027, month, day).room().floor.black_bands())
+}
+
+test "today's score isn't shown for tomorrow's gallery" {
+  tab = open_game()
+  enter(tab, "Today's Exhibition")
+  for zebra in of_the_day(2027, 3, 1).puzzle().herd { make(tab, zebra.perfect_flick) }
+  tab.click("Skip to the result")
+  tab.click("Pick a gallery")
+  expect tab.texts(css(".best small"))[8] == "100% hidden"
+  tab.click("Close")
+  wait(24h)
+  tab.click("Galleries")
+  expect tab.count(role(:img, "0 of 3 stars")) == 9
 }
 
 test "records that can't be read don't stop the game" {

@@ -84,12 +84,7 @@ fn show(slide: Slide) {
 
 pub fn inspect() {
   @round.inspect()
-  if @round.is_over() {
-    saved.note(@gallery.id, Score {
-      stars: @round.stars(),
-      percent_hidden: @round.percent_hidden(),
-    })
-  }
+  if Score.of_round(@round) is some(score) { saved.note(@gallery.id, score) }
 }
 
 // Ends the lion's visit. If that's cut short, the inspections that are left are still made.

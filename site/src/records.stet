@@ -2,9 +2,20 @@
 import json { Json }
 import ./gallery { Gallery, tour }
 import ./lion { Percent }
-import ./round { StarCount }
+import ./round { Round, StarCount }
 
 pub data Score { stars: StarCount, percent_hidden: Percent }
+
+// A round has no score until the lion has made all of its inspections.
+pub fn Score.of_round(round: Round) -> Score? {
+  claim (result is none) == (round.inspected.size < 3)
+  claim if result is some(score) {
+    score.stars == round.stars() and score.percent_hidden == round.percent_hidden()
+  }
+
+  if not round.is_over() { return none }
+  Score { stars: round.stars(), percent_hidden: round.percent_hidden() }
+}
 
 // What the browser holds may have been written by hand, so it could be any two numbers. If their
 // ranges were checked as they're read, one bad entry would lose every gallery's score.

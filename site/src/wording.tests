@@ -28,6 +28,13 @@ test "the news tells of a zebra that's knocked out of hiding" {
     .ends_with(" Ann was knocked out of hiding!")
 }
 
+test nudge_words {
+  false, true  => "was nudged into hiding!"
+  true, false  => "was knocked out of hiding!"
+  true, true   => "was nudged, but is still hidden."
+  false, false => "was nudged, and still shows."
+}
+
 test "the summary counts a zebra that was never inspected as having got away" {
   var round = round_after([sideways(460), sideways(-460), sideways(240), sideways(-240)])
   for _ in 0..3 { round.inspect() }

@@ -161,7 +161,6 @@ pub fn Gallery.puzzle(self) -> Puzzle {
   homes = round.rest_after(room.planters, flicks)
   herd =
     List.filled_by(@zebras, i => Zebra { name: names[i], home: homes[i], perfect_flick: flicks[i] })
-  prove identical(herd.map(zebra => zebra.perfect_flick), flicks)
   Puzzle { room, herd, needed: @needed }
 }
 

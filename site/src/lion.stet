@@ -58,7 +58,7 @@ pub spec fn Sighting.is_broken_along(self, run: Run) -> Bool {
 
 // Returns each run of breaks, from one match to the next.
 pub fn Sighting.seams(self) -> List<Run> {
-  // No seam has a place that matches, and no run of breaks is left out or cut in two.
+  // The seams cover the breaks and nothing else, and no run of breaks is longer than all of them.
   claim every seam in result { seam.size > 0 and @is_broken_along(seam) }
   claim every place in 0..300 {
     @breaks[place] == any seam in result { seam.has(place) }

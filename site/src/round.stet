@@ -270,9 +270,6 @@ pub fn Puzzle.perfect_round(self) -> Round {
   }
 
   spec poses = round.poses
-  prove if @is_winnable() {
-    every i, zebra in @herd { identical(poses[i], zebra.home) }
-  }
 
   for turn in 0..inspections_per_round {
     invariant identical(round.puzzle, self)

@@ -5,7 +5,7 @@ A lion is about to inspect a gallery whose floor flows with black and white band
 It's a web page of HTML and SVG, written in Stet. Stet's pages are experimental, and this one has been tried only in Chromium.
 
     stet run --watch    # serves it at http://127.0.0.1:8080, with Node 22.15 or later
-    stet test           # some of the tests need Chromium
+    stet test --scripts # the script and some of the tests need Chromium
     stet prove
     stet release        # writes the site to site/dist
 
@@ -23,19 +23,30 @@ The lion looks at 300 evenly spaced places along a zebra's outline. A place is a
 
 **Proved**, for every floor and every position, in calls that return:
 
-- The lion counts a place as a mismatch just when that paragraph says so.
-- A zebra that lies where its coat was copied from has no mismatch, and is never caught.
-- The lion doesn't start until every zebra has been flicked. It then always has another inspection to make until it has made three, and never makes a fourth.
-- Each inspection is of a different zebra, and no unchecked zebra has more mismatches. No zebra is caught while one with more mismatches goes free.
-- Noting a new score never lowers the stars that are recorded for any gallery.
+- The lion counts a place as a mismatch just when that paragraph says so. A zebra's percentage is its share of the other places, rounded down, and the herd's is their average, rounded down.
+- A zebra is caught just when it's inspected and its share is under the gallery's figure. One that lies where its coat was copied from has no mismatch, and is never caught.
+- The stars are the inspections that caught nobody, and a round ends with three just when the whole herd is hidden well enough.
+- The lion doesn't start until every zebra has been flicked. It then always has another inspection to make until it has made three, and never makes a fourth. An inspection moves nothing, and is never taken back.
+- Each inspection is of a different zebra, no unchecked zebra has more mismatches, and a tie goes to the one that was flicked first. No zebra is caught while one with more mismatches goes free.
+- If a zebra has a mismatch, the spot that's chosen for the lion's nose is one, in the middle of a longest run of them. Getting the nose there is only tested.
+- A flick leaves every tile where the forecast for that flick had it. Drawing the forecast is only tested.
+- Laying out a gallery always ends, on any date, and so do tracing its bands and working out a slide. Each search has a limit, though the proof doesn't say how long that takes.
+- Every gallery, on any date, has a flick for each zebra that leaves the whole herd with no mismatch, and wins three stars. That's for those flicks, made in turn. A zebra that stops somewhere else can block the way.
+- A round has a score just when its three inspections have been made, and that's its stars and its herd's percentage. Noting it keeps the better score, and touches no other gallery's, so it never costs a star.
+- A saved score counts only if it has 0 to 3 stars and 0 to 100 percent, and nothing that's saved can keep a perfect round off the record. Reading and writing the browser's storage is only tested.
+
+The proofs take as given the floor's color at a point, where the 300 places are, how a point is moved and turned with its tile, and how tiles slide and touch. Those are only tested. No proof says what the page draws, or which of these functions it calls.
+
+**Checked on every call:** that the next zebra has a clear place to start. If the room were full, the game would panic, which is the only way that laying out a gallery's room and herd can. No test has filled it.
 
 **Only tested:**
 
-- The floor and the coats that are drawn have the colors that the lion goes by, and the 300 places are evenly spaced.
-- Each perfect spot can be reached by a flick, if the earlier zebras are in theirs. That's tried for the whole tour and for a sample of dates. A zebra that stops somewhere else can block the way.
-- A tile stops where its ghost was. Tiles come to rest inside the room, and never on a planter or on each other.
-- The page plays the lion's three inspections out in order, and its figures, stars and sentences agree with the round.
-- Dragging, touch, the keys, interruptions, saving, and the layout at five sizes of screen.
+- What the player sees is what the lion judges. test/pictures.mjs compares the pixels of two boards, and of the close-up after a bump, with the rules' floor, coats, benches and planters. It leaves out the eyes, the planters' shadows, and a pixel or two at each change of color.
+- The 300 places are evenly spaced, and on the outline that's drawn.
+- No search reaches its limit, so a gallery has all its furniture, and coats whose stripes run down the body. That's tried for the whole tour and for a sample of dates.
+- A tile stops where its ghost was drawn. Tiles come to rest inside the room, and never on a planter or on each other.
+- The page plays the lion's three inspections out in order, and its figures, stars, red marks and sentences agree with the round. The lion's nose reaches its spot, even beside a planter, a bench or a wall.
+- Dragging, touch, the keys, interruptions, saving from one tab or two, and the layout at five sizes of screen.
 
 The tests play the sounds, but don't check what they sound like.
 
@@ -45,15 +56,16 @@ The tests play the sounds, but don't check what they sound like.
 - The lion walks to the middle of the worst zebra's longest run of mismatches. It makes its three inspections even if there's nothing to see.
 - The ghost shows a flick's exact outcome, bumps and all, so the skill is in finding a place and a way to it. The first gallery chalks each perfect spot, the others allow a few peeks, and in the last the ghost has no stripes.
 - If a zebra stops on the starting spot, the next one starts at the nearest clear place.
-- Every gallery is open from the start. The browser keeps the best score in each, and whether the sound is on, but not a round that's half played. A visit begins at the first gallery that has no star.
+- If no herd with pretty coats can be found for a floor, it gets one that just fans out, and furniture that there's no space for is left out. Neither happens on any date from 2027 to 2066.
+- Every gallery is open from the start. The browser keeps the best score in each, and whether the sound is on, but not a round that's half played. A visit begins at the first gallery that has no star. A saved score that's out of range counts as none, and the other galleries keep theirs.
 
 ## The code
 
-It's all in site/src.
+It's all in site/src, apart from the script in test/, which runs `pictures.tests`.
 
 | Part | Files |
 |-|-|
-| The rules, which have no state or views | `round` and `lion` have the claims, with `records`. `floor`, `marbling`, `room` and `gallery` make the puzzles, and `tile`, `flick`, `contact` and `slide` move the zebras. `gesture` reads a drag, and `prowl` plans the lion's walk |
+| The rules, which have no state or views | `round` and `lion` have most of the claims, with `gallery` and `records`. `floor`, `marbling`, `room` and `gallery` make the puzzles, and `tile`, `flick`, `contact` and `slide` move the zebras. `gesture` reads a drag, and `prowl` plans the lion's walk |
 | The state | `play` has the round, `aim` the next flick, `hunt` the lion's visit, `hints` the peeks, and `saved` what the browser keeps |
 | The views | `app` is the page. `board` draws the room from `scenery`, `herd`, `guides` and `inspection`, and `controls` and `report` are the panel |
 

@@ -28,6 +28,17 @@ test "a click on the floor moves the ghost there, and the ring spins it" {
   expect tab.count(css(".tile")) == 0
 }
 
+test "the ring's knob spins the ghost, even where it lies over the waiting zebra" {
+  tab = open_game()
+  tab.type("Strength", "200")
+  tab.type("Spin", "90")
+  press_at(tab, 600.0, 720.0)
+  tab.point_at(css("#room"), 460.0, 720.0)
+  tab.pointer_up()
+  expect tab.count(css(".tile")) == 0
+  expect readings(tab) == ["straight ahead", "20.0%", "135° clockwise"]
+}
+
 test "pulling the zebra back and letting go flicks it" {
   tab = open_game()
   pull_back(tab)

@@ -39,3 +39,33 @@ test "dragging the zebra forward only aims it" {
   gesture = dragged([(600.0, 780.0), (600.0, 280.0)])
   expect gesture.flick.strength == 500 and gesture.pull() is none
 }
+
+type Degrees = Int where 0 <= it < 360
+
+fn toward(degrees: Int) -> Vector { Vector.at_angle(F64(degrees).to_radians()) }
+
+// The knob can be anywhere on the ring, and is drawn 22.5 out from its middle.
+test "whatever the aim, a drag from the ring or its knob changes only the spin" (
+  flick: Flick,
+  round_the_ring: Degrees,
+  round_the_knob: Degrees,
+  path: List<(i8, i8)>,
+) {
+  on_the_ring = start + flick.travel() + toward(round_the_ring) * ring_radius
+  grabbed = on_the_ring + toward(round_the_knob) * each(0.0, 22.5)
+  var gesture = Gesture(grabbed, start, flick)
+  for (x, y) in path + [(0, 40)] {
+    gesture.move_to(grabbed + Vector { x: F64(x), y: F64(y) })
+    expect gesture.pull() is none and gesture.flick == Flick { ..flick, spin: gesture.flick.spin }
+  }
+}
+
+test "whatever the aim, most of the waiting zebra can be pulled back" (flick: Flick) {
+  pulls = tile.rim.count(point => {
+    var gesture = Gesture(start + point, start, flick)
+    gesture.move_to(start + point + Vector { y: 40.0 })
+    gesture.pull() is not none
+  })
+
+  expect pulls > tile.rim.size / 2
+}

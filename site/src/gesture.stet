@@ -7,6 +7,10 @@ import ./tile
 pub const ring_radius = 140.0
 const ring_grip = 36.0
 
+// The ring's line and its knob are drawn on top of the waiting zebra, and reach this far.
+const line_reach = 6.0
+const knob_reach = 23.0
+
 // A zebra slides this many times as far as it's pulled back, and a shorter pull than this is a
 // slip.
 const pull_gain = 6.0
@@ -29,7 +33,10 @@ pub type Gesture {
 }
 
 pub fn hold_at(point: Vector, start: Vector, flick: Flick) -> Hold {
-  from_target = point.distance_to(start + flick.travel())
+  target = start + flick.travel()
+  from_target = point.distance_to(target)
+  from_knob = point.distance_to(target + Vector.at_angle(flick.turn()) * ring_radius)
+  if (from_target - ring_radius).abs() <= line_reach or from_knob <= knob_reach { return :ring }
   if point.distance_to(start) <= tile.reach { return :zebra }
   if from_target < ring_radius - ring_grip { return :ghost }
   if from_target <= ring_radius + ring_grip { :ring } else { :floor }

@@ -44,15 +44,15 @@ type Degrees = Int where 0 <= it < 360
 
 fn toward(degrees: Int) -> Vector { Vector.at_angle(F64(degrees).to_radians()) }
 
-// The knob can be anywhere on the ring, and is drawn 22.5 out from its middle.
+// As they're drawn, the ring's line reaches 5.5 to each side, and the knob 22.5 from its middle.
 test "whatever the aim, a drag from the ring or its knob changes only the spin" (
   flick: Flick,
   round_the_ring: Degrees,
-  round_the_knob: Degrees,
+  off_center: Degrees,
   path: List<(i8, i8)>,
 ) {
-  on_the_ring = start + flick.travel() + toward(round_the_ring) * ring_radius
-  grabbed = on_the_ring + toward(round_the_knob) * each(0.0, 22.5)
+  (degrees, reach) = each((round_the_ring, 5.5), (flick.spin, 22.5))
+  grabbed = start + flick.travel() + toward(degrees) * ring_radius + toward(off_center) * reach
   var gesture = Gesture(grabbed, start, flick)
   for (x, y) in path + [(0, 40)] {
     gesture.move_to(grabbed + Vector { x: F64(x), y: F64(y) })

@@ -20,6 +20,16 @@ test "the best score is kept, and the next visit carries on from there" {
   expect tab.count(role(:img, "3 of 3 stars")) == 1 and tab.count(role(:img, "0 of 3 stars")) == 8
 }
 
+test "a perfect round keeps its stars if the page is reloaded while the lion is about" {
+  tab = open_game()
+  play_with_errors(tab, [0, 0, 0])
+  wait(6s)
+  expect tab.count(css(".lion")) == 1 and tab.count(css(".earned")) == 1
+  tab.reload()
+  tab.click("Galleries")
+  expect tab.count(role(:img, "3 of 3 stars")) == 1
+}
+
 test "a larger herd still gets just three inspections, and the tour goes on" {
   tab = open_game()
   enter(tab, "The Rotunda")

@@ -1,5 +1,5 @@
 import test_tabs { BrowserTab, css, open_blank_tab, open_tab, role, wait }
-import ./playing { enter, make, open_game, perfect_flick, play_with_errors, roster }
+import ./playing { enter, line_up, make, open_game, perfect_flick, play_with_errors, roster }
 
 with test_tabs
 
@@ -28,6 +28,27 @@ test "a perfect round keeps its stars if the page is reloaded while the lion is 
   tab.reload()
   tab.click("Galleries")
   expect tab.count(role(:img, "3 of 3 stars")) == 1
+}
+
+type Exit = reload | close | start_over | other_gallery | hide
+
+test "once the last zebra is flicked, no way of leaving at any moment loses the score" {
+  set_time_limit(2m)
+  tab = open_game()
+  play_with_errors(tab, [3, 90])
+  line_up(tab, perfect_flick(2))
+  tab.click("Flick")
+  wait(each(0s, 2s, 6s, 11s))
+  match each(Exit.all) {
+    :reload => tab.reload()
+    :close => tab.close()
+    :start_over => tab.click("Start over")
+    :other_gallery => enter(tab, "The Rotunda")
+    :hide => tab.hide()
+  }
+
+  expect open_tab("/").stored(:local, "hide-the-zebra.records")
+    == `{"best":{"foyer":{"stars":2,"percent_hidden":80}}}`
 }
 
 test "a larger herd still gets just three inspections, and the tour goes on" {

@@ -6,11 +6,16 @@ import ./round { Round, StarCount }
 
 pub data Score { stars: StarCount, percent_hidden: Percent }
 
-// A round has no score until the lion has made all of its inspections.
+// Once the last zebra is flicked, nothing can change what the lion will find. So a round has its
+// score from then on, whether or not the player stays to watch.
 pub fn Score.of_round(round: Round) -> Score? {
-  claim (result is none) == (round.inspected.size < 3)
+  claim (result is none) == (round.poses.size < round.puzzle.herd.size)
   claim if result is some(score) {
-    score.stars == round.stars() and score.percent_hidden == round.percent_hidden()
+    every finished: Round {
+      if finished.is_the_end_of(round) {
+        score.stars == finished.stars() and score.percent_hidden == finished.percent_hidden()
+      }
+    }
   }
 
   if not round.is_over() { return none }

@@ -188,6 +188,11 @@ pub fn Round.is_over(self) -> Bool {
   @inspected.size == inspections_per_round
 }
 
+// Whether this has the other round's zebras, where they lie, and all three inspections.
+pub spec fn Round.is_the_end_of(self, other: Round) -> Bool {
+  @inspected.size == 3 and identical(@puzzle, other.puzzle) and identical(@poses, other.poses)
+}
+
 pub fn Round.is_caught(self, zebra: Int) -> Bool { @inspected.has(zebra) and not @is_hidden(zebra) }
 
 // Each inspection that finds nothing earns a star.

@@ -32,7 +32,7 @@ The lion looks at 300 evenly spaced places along a zebra's outline. A place is a
 - A flick leaves every tile where the forecast for that flick had it. Drawing the forecast is only tested.
 - Laying out a gallery always ends, on any date, and so do tracing its bands and working out a slide. Each search has a limit, though the proof doesn't say how long that takes.
 - Every gallery, on any date, has a flick for each zebra that leaves the whole herd with no mismatch, and wins three stars. That's for those flicks, made in turn. A zebra that stops somewhere else can block the way.
-- A round has a score just when its three inspections have been made, and that's its stars and its herd's percentage. Noting it keeps the better score, and touches no other gallery's, so it never costs a star.
+- A round has a score just when every zebra has been flicked, and that's the stars and the herd's percentage that it will end with. Saving it at that flick is only tested. Noting it keeps the better score, and touches no other gallery's, so it never costs a star.
 - A saved score counts only if it has 0 to 3 stars and 0 to 100 percent, and nothing that's saved can keep a perfect round off the record. Reading and writing the browser's storage is only tested.
 
 The proofs take as given the floor's color at a point, where the 300 places are, how a point is moved and turned with its tile, and how tiles slide and touch. Those are only tested. No proof says what the page draws, or which of these functions it calls.

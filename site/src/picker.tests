@@ -35,6 +35,7 @@ type Exit = reload | close | start_over | other_gallery | hide
 test "once the last zebra is flicked, no way of leaving at any moment loses the score" {
   set_time_limit(2m)
   tab = open_game()
+  tab.set_frame_rate(10)
   play_with_errors(tab, [3, 90])
   line_up(tab, perfect_flick(2))
   tab.click("Flick")
@@ -72,7 +73,7 @@ test "leaving in the middle of a slide leaves that zebra behind" {
   expect tab.count(css(".tile")) == 0 and roster(tab) == ["up now", "waiting", "waiting", "waiting"]
 }
 
-test "starting over while the lion is about sends it away, and scores nothing" {
+test "starting over while the lion is about sends it away, and keeps the score" {
   tab = open_game()
   play_with_errors(tab, [0, 0, 0])
   (time, stars_so_far) = each((3s, 0), (6s, 1))
@@ -82,7 +83,14 @@ test "starting over while the lion is about sends it away, and scores nothing" {
   wait(30s)
   expect tab.count(css(".lion")) == 0 and roster(tab) == ["up now", "waiting", "waiting"]
   tab.reload()
-  expect title(tab) == "The Foyer"
+  expect title(tab) == "The River Room"
+}
+
+test "a round that's left before its last flick scores nothing" {
+  tab = open_game()
+  play_with_errors(tab, [0, 0])
+  tab.click("Start over")
+  expect tab.stored(:local, "hide-the-zebra.records") is none
 }
 
 test "today's floor lasts the day, and tomorrow has another" {

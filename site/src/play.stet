@@ -62,6 +62,9 @@ pub action launch(flick: Flick) {
 
   var after = copy @round
   slide = after.flick(flick) else return
+
+  // The score is saved before anything is shown, since the player may leave at any moment.
+  if Score.of_round(after) is some(score) { saved.note(@gallery.id, score) }
   await show(slide)
   sound.landing(after.is_hidden(@round.poses.size))
   @sliding = none
@@ -82,14 +85,11 @@ fn show(slide: Slide) {
   })
 }
 
-pub fn inspect() {
-  @round.inspect()
-  if Score.of_round(@round) is some(score) { saved.note(@gallery.id, score) }
-}
+pub fn inspect() { @round.inspect() }
 
 // Ends the lion's visit. If that's cut short, the inspections that are left are still made.
 pub fn finish() {
   if @stage != :inspecting { return }
-  while not @round.is_over() { inspect() }
+  @round.finish()
   @has_lion_left = true
 }

@@ -2,7 +2,7 @@
 import json { Json }
 import ./gallery { Gallery, tour }
 import ./lion { Percent }
-import ./round { Round, StarCount }
+import ./round { Round, StarCount, a_round_has_one_ending }
 
 pub data Score { stars: StarCount, percent_hidden: Percent }
 
@@ -18,8 +18,16 @@ pub fn Score.of_round(round: Round) -> Score? {
     }
   }
 
-  if not round.is_over() { return none }
-  Score { stars: round.stars(), percent_hidden: round.percent_hidden() }
+  if round.next_zebra() is not none { return none }
+  var judged = copy round
+  judged.finish()
+  prove every finished: Round {
+    if finished.is_the_end_of(round) { identical(judged, finished) }
+  } by {
+    if finished.is_the_end_of(round) { a_round_has_one_ending(judged, finished) }
+  }
+
+  Score { stars: judged.stars(), percent_hidden: judged.percent_hidden() }
 }
 
 // What the browser holds may have been written by hand, so it could be any two numbers. If their

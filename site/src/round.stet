@@ -182,6 +182,15 @@ pub fn Round.inspect(edit self) {
   if @suspect() is some(zebra) { @inspected.push(zebra) }
 }
 
+// Makes the inspections that are left.
+pub fn Round.finish(edit self) {
+  require @poses.size == @puzzle.herd.size
+
+  claim @is_the_end_of(old self)
+
+  for _ in @inspected.size..inspections_per_round { @inspect() }
+}
+
 pub fn Round.is_over(self) -> Bool {
   claim result == (@inspected.size == 3)
 
@@ -246,6 +255,20 @@ pub proof fn three_stars_are_earned(round: Round) {
   require round.is_over()
 
   claim (round.stars() == 3) == every zebra in 0..round.poses.size { round.is_hidden(zebra) }
+}
+
+// The lion has no choices to make, so where the zebras lie settles the result.
+pub proof fn a_round_has_one_ending(one: Round, other: Round) {
+  require one.is_over() and other.is_the_end_of(one)
+
+  claim identical(one, other)
+
+  prove one.inspected[0] == other.inspected[0]
+  prove one.inspected[..1] == other.inspected[..1]
+  prove one.inspected[1] == other.inspected[1]
+  prove one.inspected[..2] == other.inspected[..2]
+  prove one.inspected[2] == other.inspected[2]
+  prove one.inspected == other.inspected
 }
 
 // The perfect flicks, made in turn, leave each zebra exactly where its coat was copied from.

@@ -64,6 +64,14 @@ test "a larger herd still gets just three inspections, and the tour goes on" {
   expect title(tab) == "The Long Benches" and tab.count(css("#room .bench")) == 3
 }
 
+test "choosing the gallery that's being played goes back to the round" {
+  tab = open_game()
+  make(tab, perfect_flick(0))
+  tab.click("Galleries")
+  tab.press("enter")
+  expect tab.count(css(".picker")) == 0 and roster(tab) == ["100%", "up now", "waiting"]
+}
+
 test "leaving in the middle of a slide leaves that zebra behind" {
   tab = open_game()
   tab.click("Flick")

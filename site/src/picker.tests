@@ -72,6 +72,28 @@ test "choosing the gallery that's being played goes back to the round" {
   expect tab.count(css(".picker")) == 0 and roster(tab) == ["100%", "up now", "waiting"]
 }
 
+test "at any stage, a look at a dialog leaves the round as it was" {
+  set_time_limit(2m)
+  tab = open_game()
+  tab.set_frame_rate(10)
+  enter(tab, "The River Room")
+  tab.click("Peek (2 left)")
+  for zebra in 0..each(0, 2, 3) { make(tab, perfect_flick(zebra, gallery: 1)) }
+  before = (roster(tab), tab.texts(css(".buttons button")), tab.count(css(".lion")))
+  tab.click(each("Galleries", "How to play"))
+  tab.press(each("enter", "escape"))
+  expect tab.count(css(".placard")) == 0
+  expect (roster(tab), tab.texts(css(".buttons button")), tab.count(css(".lion"))) == before
+}
+
+test "once its result is shown, choosing the same gallery plays it again" {
+  tab = open_game()
+  play_with_errors(tab, [0, 0, 0])
+  tab.click("Skip to the result")
+  enter(tab, "The Foyer")
+  expect roster(tab) == ["up now", "waiting", "waiting"]
+}
+
 test "leaving in the middle of a slide leaves that zebra behind" {
   tab = open_game()
   tab.click("Flick")

@@ -25,7 +25,7 @@ pub view Picker(on.close) {
           <Card
             gallery={gallery}
             on.choose={
-              play.enter(gallery)
+              play.go_to(gallery)
               on.close()
             }
           />

@@ -57,6 +57,11 @@ pub fn enter(chosen: Gallery) {
   @news = none
 }
 
+// Goes to a gallery. If a round is still being played there, it carries on.
+pub fn go_to(chosen: Gallery) {
+  if chosen.id != @gallery.id or @stage == :over { enter(chosen) }
+}
+
 pub action launch(flick: Flick) {
   skip if running
 

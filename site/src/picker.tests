@@ -185,6 +185,18 @@ test "an impossible score isn't shown, gives way to a real one, and spoils no ot
     == `{"best":{"foyer":{"stars":3,"percent_hidden":100},"river":{"stars":1,"percent_hidden":61}}}`
 }
 
+test "a saved score that's too large to read costs no other gallery its stars" {
+  tab = open_game()
+  tab.store(
+    :local,
+    "hide-the-zebra.records",
+    `{"best":{"foyer":{"stars":3,"percent_hidden":100},"river":{"stars":1e30,"percent_hidden":61}}}`,
+  )
+  tab.reload()
+  tab.click("Galleries")
+  expect tab.texts(css(".best small"))[..2] == ["100% hidden", "3 zebras"]
+}
+
 test "two tabs that are played side by side keep each other's scores" {
   first = open_game()
   second = open_tab("/")

@@ -197,6 +197,25 @@ test "a saved score that's too large to read costs no other gallery its stars" {
   expect tab.texts(css(".best small"))[..2] == ["100% hidden", "3 zebras"]
 }
 
+test "whatever JSON one gallery's entry holds, the others are shown, and outlast a save" {
+  set_time_limit(2m)
+  junk = each("2.5", "99999999999999999999", `"3"`, "null", "[]", "\{\}")
+  entry = each(junk, `{"stars":` + junk + `,"percent_hidden":61}`)
+  others = `"river":{"stars":1,"percent_hidden":61},"palms":{"stars":3,"percent_hidden":90}`
+  tab = open_game()
+  tab.store(:local, "hide-the-zebra.records", `{"best":{"foyer":` + entry + "," + others + "}}")
+  tab.reload()
+  tab.set_frame_rate(10)
+  tab.click("Galleries")
+  expect tab.texts(css(".best small"))[..5]
+    == ["3 zebras", "61% hidden", "4 zebras", "4 zebras", "90% hidden"]
+  tab.click("Close")
+
+  play_with_errors(tab, [0, 0, 0])
+  saved = tab.stored(:local, "hide-the-zebra.records") else ""
+  expect saved.contains(others) and saved.contains(`"foyer":{"stars":3,"percent_hidden":100}`)
+}
+
 test "two tabs that are played side by side keep each other's scores" {
   first = open_game()
   second = open_tab("/")

@@ -57,7 +57,7 @@ The tests play the sounds, but don't check what they sound like.
 - The ghost shows a flick's exact outcome, bumps and all, so the skill is in finding a place and a way to it. The first gallery chalks each perfect spot, the others allow a few peeks, and in the last the ghost has no stripes.
 - If a zebra stops on the starting spot, the next one starts at the nearest clear place.
 - If no herd with pretty coats can be found for a floor, it gets one that just fans out, and furniture that there's no space for is left out. Neither happens on any date from 2027 to 2066.
-- Every gallery is open from the start. The browser keeps the best score in each, and whether the sound is on, but not a round that's half played. A visit begins at the first gallery that has no star. A saved score that's out of range counts as none, and the other galleries keep theirs.
+- Every gallery is open from the start. The browser keeps the best score in each, and whether the sound is on, but not a round that's half played. A visit begins at the first gallery that has no star. A saved score that's out of range, or isn't two whole numbers, counts as none, and the other galleries keep theirs.
 
 ## The code
 

@@ -30,8 +30,7 @@ pub fn Score.of_round(round: Round) -> Score? {
   Score { stars: judged.stars(), percent_hidden: judged.percent_hidden() }
 }
 
-// What the browser holds may have been written by hand, so it could be any two numbers. If their
-// ranges were checked as they're read, one bad entry would lose every gallery's score.
+// What the browser holds may have been written by hand, so it could be any two numbers.
 data Entry { stars: Int, percent_hidden: Int }
 pub Entry is Json
 
@@ -39,6 +38,21 @@ pub type Records { best: Map<Text, Entry> = Map() }
 pub Records is Json
 
 pub fn Records.new() -> Records { Records {} }
+
+pub fn read_saved(text: Str) -> Records? { json.try_decode<Records>(text) else salvage(text) }
+
+// Reads each entry by itself, so that one that can't be read doesn't lose every gallery's score.
+fn salvage(text: Str) -> Records? {
+  document = try json.Doc.read_json(text)
+  var records = Records()
+  for member in try document.at("best").as_object() {
+    if json.try_decode<Entry>(member.value.json()) is some(entry) {
+      records.best[member.name] = entry
+    }
+  }
+
+  records
+}
 
 // Stars come first, and how well the herd was hidden breaks a tie.
 fn Score.beats(self, other: Score) -> Bool {

@@ -1,8 +1,8 @@
 // What's kept in the browser between visits.
 import storage
-import ./records { Records, Score }
+import ./records { Records, Score, read_saved }
 
-live slot = storage.slot("hide-the-zebra.records", Records())
+live slot = storage.slot("hide-the-zebra.records", Records(), from_text: read_saved)
 live muting = storage.slot("hide-the-zebra.muted", false)
 
 pub live records = @slot.value

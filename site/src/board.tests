@@ -5,6 +5,13 @@ with test_tabs
 
 const untouched: List<Text> = ["straight ahead", "30.0%", "none"]
 
+fn open_touch_screen() -> BrowserTab {
+  tab = open_blank_tab()
+  tab.add_touch_screen()
+  tab.visit("/")
+  tab
+}
+
 fn press_at(tab: BrowserTab, x: F64, y: F64) {
   tab.point_at(css("#room"), x, y)
   tab.pointer_down()
@@ -79,15 +86,22 @@ test "the floor can't be aimed at during a slide" {
 }
 
 test "a second finger is ignored, and a touch that's taken away changes nothing" {
-  tab = open_blank_tab()
-  tab.add_touch_screen()
-  tab.visit("/")
+  tab = open_touch_screen()
   tab.finger_down(css("#room"), 900.0, 380.0)
   tab.finger_down(css("#room"), 200.0, 200.0, finger: 2)
   tab.finger_up(finger: 2)
   expect readings(tab) == ["36.9° right", "50.0%", "none"]
   tab.cancel_touch()
   expect readings(tab) == untouched
+}
+
+test "a pull with the mouse goes on when a stray touch is taken away" {
+  tab = open_touch_screen()
+  pull_back(tab)
+  tab.finger_down(css("#room"), 200.0, 200.0)
+  tab.cancel_touch()
+  tab.pointer_up()
+  expect tab.count(css(".tile")) == 1
 }
 
 test "the wheel spins the ghost, even in the middle of a drag" {

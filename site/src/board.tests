@@ -104,6 +104,20 @@ test "a pull with the mouse goes on when a stray touch is taken away" {
   expect tab.count(css(".tile")) == 1
 }
 
+// The finger takes hold of the zebra, the ghost, the ring or the floor. Fired events are the
+// mouse's.
+test "nothing that another pointer does changes a drag, or ends it" {
+  tab = open_touch_screen()
+  (x, y) = each((600.0, 780.0), (600.0, 480.0), (740.0, 480.0), (200.0, 200.0))
+  tab.finger_down(css("#room"), x, y)
+  tab.finger_move(css("#room"), x + 30.0, y + 40.0)
+  aimed = readings(tab)
+  for event in ["pointerdown", "pointermove", "pointerup", "pointercancel"] {
+    tab.fire_event(css("#room"), event)
+    expect aimed != untouched and readings(tab) == aimed and tab.count(css("#room.dragging")) == 1
+  }
+}
+
 test "the wheel spins the ghost, even in the middle of a drag" {
   tab = open_game()
   tab.scroll_by(css("#room"), 0.0, -120.0)

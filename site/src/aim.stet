@@ -61,6 +61,10 @@ pub fn lift(pointer_id: Int) {
   if @pull is none { set(@flick) } else { release() }
 }
 
+pub fn lose(pointer_id: Int) {
+  if @drag?.pointer_id == pointer_id { cancel_drag() }
+}
+
 pub fn cancel_drag() { @drag = none }
 
 // A button that's let go in another window is never reported.

@@ -45,7 +45,7 @@ pub view Board() {
       on.pointerdown={if event.button == 0 { aim.press(event.id, point_of(event), event.touch) }}
       on.pointermove={aim.move(event.id, point_of(event))}
       on.pointerup={aim.lift(event.id)}
-      on.pointercancel={aim.cancel_drag()}
+      on.pointercancel={aim.lose(event.id)}
       on.wheel={turn_wheel(event)}
     >
       <herd.Tiles/>

@@ -79,3 +79,9 @@ test "after a bounce, the close-up and the ghost show where the zebra stops, and
   expect placement(tab, ".tile") == foreseen
   expect tab.attribute(css(".close-up .coat"), "href") == "#coat-1"
 }
+
+test "beside a wall, the close-up shows the wall" {
+  tab = open_game()
+  line_up(tab, Flick { strength: 712, spin: 180 })
+  expect tab.count(css(".close-up .wall")) == 1
+}

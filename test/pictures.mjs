@@ -6,7 +6,13 @@ import { spawnSync } from "node:child_process";
 import { readFileSync } from "node:fs";
 import { inflateSync } from "node:zlib";
 
-const scenes = ["among_benches()", "among_rings_and_a_planter()", "close_up_after_a_bump()"];
+// Each scene names the paints that are out of its sight.
+const scenes = {
+  "among_benches()": [],
+  "among_rings_and_a_planter()": [],
+  "close_up_after_a_bump()": ["plaster"],
+  "close_up_beside_a_wall()": [],
+};
 
 // A coat has to be the floor's very color, or a perfect zebra would show.
 const isNear = (wanted) => (color) => color.every((part, i) => Math.abs(part - wanted[i]) <= 2);
@@ -20,6 +26,7 @@ const paints = {
   d: { name: "shaded black", least: 10, fits: isDark },
   l: { name: "shaded white", least: 10, fits: isLight },
   f: { name: "furniture", least: 100, fits: (color) => !isDark(color) && !isLight(color) },
+  p: { name: "plaster", least: 100, fits: isNear([0x5d, 0x3b, 0x27]) },
 };
 
 function takePicture(scene) {
@@ -65,7 +72,7 @@ function readPng(path) {
   return (x, y) => [0, 1, 2].map((part) => byteAt(x * pixelSize + part, y));
 }
 
-function faultsIn({ name, left, top, spacing, rows }) {
+function faultsIn({ name, left, top, spacing, rows }, outOfSight) {
   const colorAt = readPng(`tmp/screenshots/${name}.png`);
   const points = rows.flatMap((row, down) =>
     [...row].map((letter, across) => ({ letter, x: left + across * spacing, y: top + down * spacing })),
@@ -73,7 +80,8 @@ function faultsIn({ name, left, top, spacing, rows }) {
 
   return Object.entries(paints).flatMap(([letter, paint]) => {
     const wanted = points.filter((point) => point.letter === letter);
-    if (wanted.length < paint.least) return `${name} has only ${wanted.length} points of ${paint.name}`;
+    const least = outOfSight.includes(paint.name) ? 0 : paint.least;
+    if (wanted.length < least) return `${name} has only ${wanted.length} points of ${paint.name}`;
     const wrong = wanted.filter(({ x, y }) => !paint.fits(colorAt(x, y)));
     if (wrong.length === 0) return [];
     const { x, y } = wrong[0];
@@ -82,6 +90,8 @@ function faultsIn({ name, left, top, spacing, rows }) {
   });
 }
 
-const faults = scenes.flatMap((scene) => faultsIn(takePicture(scene)));
+const faults = Object.entries(scenes).flatMap(([scene, outOfSight]) =>
+  faultsIn(takePicture(scene), outOfSight),
+);
 for (const fault of faults) console.error(fault);
 process.exitCode = faults.length === 0 ? 0 : 1;

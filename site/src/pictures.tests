@@ -8,13 +8,14 @@ import ./geometry { Area, Pose, Vector }
 import ./helpers { is_inside }
 import ./playing { line_up, open_game, perfect_flick, play_in }
 import ./room { Room }
+import ./round { Round }
 import ./tile
 
 with test_tabs
 
 // The script knows each of these by its first letter. In a bench's shadow, black is only `dark`
 // and white is only `light`.
-type Paint = black | white | dark | light | furniture | unknown
+type Paint = black | white | dark | light | furniture | plaster | unknown
 
 data Tile { home: Pose, pose: Pose }
 data Scene { room: Room, tiles: List<Tile> }
@@ -22,7 +23,13 @@ data Scene { room: Room, tiles: List<Tile> }
 fn Tile.point_under(self, point: Vector) -> Vector { (point - @pose.position).turned(-@pose.angle) }
 
 fn Scene.paint_at(self, point: Vector) -> Paint {
-  if not bounds.has(point) { return :unknown }
+  if not bounds.has(point) {
+    // The skirting is left out, and so are the board's rounded corners.
+    beyond = point - bounds.nearest_to(point)
+    is_in_a_corner = beyond.x != 0.0 and beyond.y != 0.0
+    return if beyond.length() <= 6.0 or is_in_a_corner { :unknown } else { :plaster }
+  }
+
   if not @room.is_in_view(point) { return :furniture }
   for pot in @room.planters {
     if point.distance_to(pot.center) < pot.radius { return :furniture }
@@ -82,7 +89,8 @@ fn take_picture(tab: BrowserTab, name: Str, frame: Frame, scene: Scene) -> Text 
     var row = ""
     for x in left..right by frame.spacing {
       offset = (Vector { x: F64(x) + 0.5, y: F64(y) + 0.5 } - middle) * scale
-      is_cut_off = frame.is_round and offset.length() > frame.area.width() / 2.0 - blur * scale
+      is_cut_off = not frame.area.grown_by(-blur * scale).has(frame.area.center() + offset)
+        or (frame.is_round and offset.length() > frame.area.width() / 2.0 - blur * scale)
       paint = if is_cut_off {
         Paint.unknown
       } else {
@@ -133,12 +141,24 @@ pub fn close_up_after_a_bump() -> Text {
   tab = open_wide()
   round = play_in(tab, 3, [Flick { strength: 500 }])
   flick = Flick { strength: 560, spin: 40 }
-  line_up(tab, flick)
   pose = round.foresee(flick).rest[1]
   expect pose.position.distance_to(flick.target(round.start()).position) > 50.0
+  close_up(tab, "close-up", round, flick)
+}
 
+// The zebra would stop with its feet to the far wall, and the close-up sees past the board's edge.
+pub fn close_up_beside_a_wall() -> Text {
+  tab = open_wide()
+  round = play_in(tab, 6, [])
+  close_up(tab, "close-up-wall", round, Flick { direction: 290, strength: 820, spin: 180 })
+}
+
+fn close_up(tab: BrowserTab, name: Str, round: Round, flick: Flick) -> Text {
+  line_up(tab, flick)
+  zebra = round.poses.size
+  pose = round.foresee(flick).rest[zebra]
   area = Area.around(pose.position, tile.reach)
   frame = Frame { selector: ".close-up", area, spacing: 2, border: 4.0, is_round: true }
-  tiles = [Tile { home: round.puzzle.herd[1].home, pose }]
-  take_picture(tab, "close-up", frame, Scene { room: round.puzzle.room, tiles })
+  tiles = [Tile { home: round.puzzle.herd[zebra].home, pose }]
+  take_picture(tab, name, frame, Scene { room: round.puzzle.room, tiles })
 }

@@ -41,7 +41,7 @@ The proofs take as given the floor's color at a point, where the 300 places are,
 
 **Only tested:**
 
-- What the player sees is what the lion judges. test/pictures.mjs compares the pixels of two boards, and of the close-up after a bump, with the rules' floor, coats, benches and planters. It leaves out the eyes, the planters' shadows, and a pixel or two at each change of color.
+- What the player sees is what the lion judges. test/pictures.mjs compares the pixels of two boards, and of the close-up after a bump and beside a wall, with the rules' floor, coats, walls, benches and planters. It leaves out the eyes, the skirting, the corners, the planters' shadows, and a pixel or two at each change of color.
 - The 300 places are evenly spaced, and on the outline that's drawn.
 - No search reaches its limit, so a gallery has all its furniture, and coats whose stripes run down the body. That's tried for the whole tour and for a sample of dates.
 - A tile stops where its ghost was drawn. Tiles come to rest inside the room, and never on a planter or on each other.

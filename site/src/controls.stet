@@ -85,7 +85,10 @@ view CloseUp() {
     role="img"
     aria-label="A close-up of the zebra"
   >
-    if @shows_floor { <use href="#floor"/> }
+    if @shows_floor {
+      <use href="#floor"/>
+      <scenery.Walls thickness={tile.reach}/>
+    }
     <g transform={svg.placed_at(@pose)}>
       <Coat zebra={@zebra}/>
       if not @shows_floor { <Edge ink={:dark}/> }

@@ -74,7 +74,11 @@ pub fn Records.best_in(self, id: Str) -> Score? {
   }
 }
 
-pub fn Records.stars_in(self, id: Str) -> StarCount { @best_in(id)?.stars else 0 }
+pub fn Records.stars_in(self, id: Str) -> StarCount {
+  claim if @best_in(id) is some(best) { result == best.stars } else { result == 0 }
+
+  @best_in(id)?.stars else 0
+}
 
 pub fn Records.note(edit self, id: Str, score: Score) {
   // The better score is kept, and no other gallery's is touched.

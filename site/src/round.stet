@@ -50,6 +50,11 @@ pub type Round {
   }
 
 fn mismatch(puzzle: Puzzle, poses: [Pose], zebra: Int) -> Int {
+  // The order of the inspections is stated by this function, so it has to count what the rule does.
+  claim result == tile.rim.count(point => {
+    lion.is_mismatch(puzzle.room, puzzle.herd[zebra].home, poses[zebra], point)
+  })
+
   lion.look(puzzle.room, puzzle.herd[zebra].home, poses[zebra]).mismatch()
 }
 
@@ -59,7 +64,11 @@ pub fn Round.next_zebra(self) -> Int? {
   if @poses.size < @puzzle.herd.size { @poses.size } else { none }
 }
 
-pub fn Round.start(self) -> Pose { start_among(@puzzle.room.planters, @poses) }
+pub fn Round.start(self) -> Pose {
+  claim contact.is_clear(result, @puzzle.room.planters, @poses)
+
+  start_among(@puzzle.room.planters, @poses)
+}
 
 // The next zebra starts on the usual spot, or as near as it can if another has stopped there.
 pub fn start_among(planters: [Disc], poses: [Pose]) -> Pose {
@@ -86,6 +95,9 @@ fn spots_by_distance() -> List<Pose> {
 
 // Returns what a flick would do, without making it.
 pub fn Round.foresee(self, flick: Flick) -> Slide {
+  // The slide begins where the zebra is shown waiting.
+  claim identical(result, simulate_flick(@puzzle.room.planters, @poses, @start(), flick))
+
   slide_among(@puzzle.room.planters, @poses, flick)
 }
 

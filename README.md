@@ -37,7 +37,7 @@ The lion looks at 300 evenly spaced places along a zebra's outline. A place is a
 
 The proofs take as given the floor's color at a point, where the 300 places are, how a point is moved and turned with its tile, and how tiles slide and touch. Those are only tested. No proof says what the page draws, or which of these functions it calls.
 
-**Checked on every call:** that the next zebra has a clear place to start. If the room were full, the game would panic, which is the only way that laying out a gallery's room and herd can. No test has filled it.
+**Checked on every call:** that the next zebra has a clear place to start. If the room were full, the game would panic, which is the only way that laying out a gallery's room and herd can. There are 540 places, and in tests no zebra blocks over 85 of them, and no planter over 50, so the fullest gallery leaves some free.
 
 **Only tested:**
 

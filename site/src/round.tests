@@ -93,3 +93,19 @@ test "however the herd is flicked, each zebra starts somewhere clear" (
     _ = round.flick(if is_feeble { Flick { ..shot, strength: shot.strength / 10 } } else { shot })
   }
 }
+
+// Five zebras and two planters are the most that a gallery has.
+const most_blocked_by_a_zebra = 85
+const most_blocked_by_a_planter = 50
+
+expect 5 * most_blocked_by_a_zebra + 2 * most_blocked_by_a_planter
+  < spare_spots.count(spot => contact.is_clear(spot, [], []))
+
+test "no zebra or planter blocks enough starting places to fill the room" (x: u8, y: u8, turn: u8) {
+  position = Vector { x: 500.0 + F64(x) / 3.0, y: 400.0 + F64(y) / 3.0 }
+  (zebra, planter) = (Pose { position, angle: F64(turn) }, Disc { center: position, radius: 42.0 })
+  expect spare_spots.count(spot => not contact.is_clear(spot, [], [zebra]))
+    <= most_blocked_by_a_zebra
+  expect spare_spots.count(spot => not contact.is_clear(spot, [planter], []))
+    <= most_blocked_by_a_planter
+}

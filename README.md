@@ -9,6 +9,13 @@ It's a web page of HTML and SVG, written in Stet. Stet's pages are experimental,
     stet prove
     stet release        # writes the site to site/dist
 
+## Questions for the owner
+
+- **Should a half-played round be kept?** A reload, Start over or a move to another gallery drops it without asking, which costs up to four flicks. The page could save the flicks and play them again, or ask first.
+- **Must a perfect spot stay within reach all round?** It does only while the earlier zebras keep out of its way. In The Foyer, if Zuri stops on Ziggy's spot, Ziggy's perfect flick leaves it 55% hidden. That's treated as part of the game, and a peek still chalks the blocked spot. The page could warn of it, or let a flick be taken back.
+- **Is the worst zebra the one with the most mismatches?** That's what is built, so many small breaks come before one long one. The lion could go by the longest run, as its nose does, but a zebra that shows might then go uninspected while a hidden one earns a star.
+- **What should dragging a ghost do after a bump?** The ring stays where the flick is aimed, which can be off the board, and the ghost leaves it. A press on that ghost counts as one on whatever is there, so it aims afresh or turns the ring. It could nudge the aim, but off a wall the ghost would then move against the hand.
+
 ## How to play
 
 - **Drag the gold ghost** to set the direction and the strength, and **turn its ring** or the mouse's wheel to set the spin. The close-up shows what the lion would see. Then press **Flick**.
@@ -46,7 +53,7 @@ The proofs take as given the floor's color at a point, where the 300 places are,
 - No search reaches its limit, so a gallery has all its furniture, and coats whose stripes run down the body. That's tried for the whole tour and for a sample of dates.
 - A tile stops where its ghost was drawn. Tiles come to rest inside the room, and never on a planter or on each other.
 - The page plays the lion's three inspections out in order, and its figures, stars, red marks and sentences agree with the round. The lion's nose reaches its spot, even beside a planter, a bench or a wall.
-- Dragging, touch, the keys, interruptions, saving from one tab or two, and the layout at five sizes of screen.
+- Dragging, touch, the keys, interruptions, saving from one tab or two, and the layout at five sizes of screen. At some others, such as 320 by 568 and 800 by 500, the page has to be scrolled to reach Flick.
 
 The tests play the sounds, but don't check what they sound like.
 
@@ -57,7 +64,7 @@ The tests play the sounds, but don't check what they sound like.
 - The ghost shows a flick's exact outcome, bumps and all, so the skill is in finding a place and a way to it. The first gallery chalks each perfect spot, the others allow a few peeks, and in the last the ghost has no stripes.
 - If a zebra stops on the starting spot, the next one starts at the nearest clear place.
 - If no herd with pretty coats can be found for a floor, it gets one that just fans out, and furniture that there's no space for is left out. Neither happens on any date from 2027 to 2066.
-- Every gallery is open from the start. The browser keeps the best score in each, and whether the sound is on, but not a round that's half played. A visit begins at the first gallery that has no star. A saved score that's out of range, or isn't two whole numbers, counts as none, and the other galleries keep theirs.
+- Every gallery is open from the start. The browser keeps the best score in each, and whether the sound is on, but not a round that's half played. A score is saved at the last flick, so it counts even if the player doesn't stay for the lion. Choosing the gallery that's being played carries on with its round, unless the result has been shown. A visit begins at the first gallery that has no star. A saved score that's out of range, or isn't two whole numbers, counts as none, and the other galleries keep theirs.
 
 ## The code
 

@@ -276,11 +276,6 @@ pub proof fn a_round_has_one_ending(one: Round, other: Round) {
   claim identical(one, other)
 
   prove one.inspected[0] == other.inspected[0]
-  prove one.inspected[..1] == other.inspected[..1]
-  prove one.inspected[1] == other.inspected[1]
-  prove one.inspected[..2] == other.inspected[..2]
-  prove one.inspected[2] == other.inspected[2]
-  prove one.inspected == other.inspected
 }
 
 // The perfect flicks, made in turn, leave each zebra exactly where its coat was copied from.

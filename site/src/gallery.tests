@@ -13,6 +13,7 @@ fn expect_a_full_gallery(gallery: Gallery) {
   puzzle = gallery.puzzle()
   expect puzzle.room.benches.size == gallery.benches
     and puzzle.room.planters.size == gallery.planters
+
   // round.tests shows that this much always leaves a place to start.
   expect puzzle.room.planters.size <= 2 and puzzle.room.planters.all(pot => pot.radius <= 42.0)
   expect puzzle.room.floor.edges.any(edge => edge >= floor.span)

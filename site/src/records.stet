@@ -43,12 +43,10 @@ pub fn read_saved(text: Str) -> Records? { json.try_decode<Records>(text) else s
 
 // Reads each entry by itself, so that one that can't be read doesn't lose every gallery's score.
 fn salvage(text: Str) -> Records? {
-  document = try json.Doc.read_json(text)
+  fields = try json.try_decode<Map<Text, Map<Text, json.RawJson>>>(text)
   var records = Records()
-  for member in try document.at("best").as_object() {
-    if json.try_decode<Entry>(member.value.json()) is some(entry) {
-      records.best[member.name] = entry
-    }
+  for id, saved in try fields.get("best") {
+    if json.try_decode<Entry>(json.encode(saved)) is some(entry) { records.best[id] = entry }
   }
 
   records

@@ -9,13 +9,6 @@ It's a web page of HTML and SVG, written in Stet. Stet's pages are experimental,
     stet prove
     stet release        # writes the site to site/dist
 
-## Questions for the owner
-
-- **Should a half-played round be kept?** A reload, Start over or a move to another gallery drops it without asking, which costs up to four flicks. The page could save the flicks and play them again, or ask first.
-- **Must a perfect spot stay within reach all round?** It does only while the earlier zebras keep out of its way. In The Foyer, if Zuri stops on Ziggy's spot, Ziggy's perfect flick leaves it 55% hidden. That's treated as part of the game, and a peek still chalks the blocked spot. The page could warn of it, or let a flick be taken back.
-- **Is the worst zebra the one with the most mismatches?** That's what is built, so many small breaks come before one long one. The lion could go by the longest run, as its nose does, but a zebra that shows might then go uninspected while a hidden one earns a star.
-- **What should dragging a ghost do after a bump?** The ring stays where the flick is aimed, which can be off the board, and the ghost leaves it. A press on that ghost counts as one on whatever is there, so it aims afresh or turns the ring. It could nudge the aim, but off a wall the ghost would then move against the hand.
-
 ## How to play
 
 - **Drag the gold ghost** to set the direction and the strength, and **turn its ring** or the mouse's wheel to set the spin. The close-up shows what the lion would see. Then press **Flick**.
@@ -26,7 +19,15 @@ It's a web page of HTML and SVG, written in Stet. Stet's pages are experimental,
 
 ## The rules
 
-The lion looks at 300 evenly spaced places along a zebra's outline. A place is a mismatch if it isn't under a bench, and the coat there isn't the color of the floor. A zebra is caught if it's inspected, and less of its outline is hidden than the gallery asks for.
+The lion looks at 300 evenly spaced places along a zebra's outline. A place is a mismatch if it isn't under a bench, and the coat there isn't the color of the floor. A zebra is caught if it's inspected, and less of its outline is hidden than the gallery asks for. The worst zebra is the one with the most mismatches, however long or short their runs. A perfect spot may be blocked by an earlier zebra, and that's part of the game.
+
+A half-played round is kept. A reload, or a later visit, opens on its gallery with every zebra exactly where it lay, and the same peeks spent and chalk showing. A flick that was still sliding counts as made, and the aim that was being lined up isn't kept.
+
+- One round is kept: the one in which a zebra was last flicked or a peek last spent, in whichever tab.
+- Its last flick, Start over or a move to another gallery forgets it, without asking.
+- A daily round opens only on its own date. Each date has its own gallery and its own score.
+- A kept round that can't be read, or that no play could have made, is dropped, and costs no score.
+- With none to open, a visit begins at the first gallery that has no star.
 
 **Proved**, for every floor and every position, in calls that return:
 
@@ -64,7 +65,7 @@ The tests play the sounds, but don't check what they sound like.
 - The ghost shows a flick's exact outcome, bumps and all, so the skill is in finding a place and a way to it. The first gallery chalks each perfect spot, the others allow a few peeks, and in the last the ghost has no stripes.
 - If a zebra stops on the starting spot, the next one starts at the nearest clear place.
 - If no herd with pretty coats can be found for a floor, it gets one that just fans out, and furniture that there's no space for is left out. Neither happens on any date from 2027 to 2066.
-- Every gallery is open from the start. The browser keeps the best score in each, and whether the sound is on, but not a round that's half played. A score is saved at the last flick, so it counts even if the player doesn't stay for the lion. Choosing the gallery that's being played carries on with its round, unless the result has been shown. A visit begins at the first gallery that has no star. A saved score that's out of range, or isn't two whole numbers, counts as none, and the other galleries keep theirs.
+- Every gallery is open from the start. The browser keeps the best score in each, and whether the sound is on. A score is saved at the last flick, so it counts even if the player doesn't stay for the lion. Choosing the gallery that's being played carries on with its round, unless the result has been shown. A saved score that's out of range, or isn't two whole numbers, counts as none, and the other galleries keep theirs.
 
 ## The code
 

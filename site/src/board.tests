@@ -1,5 +1,6 @@
 import test_tabs { BrowserTab, css, open_blank_tab, wait }
-import ./playing { open_game, placement, readings, roster }
+import ./flick { Flick }
+import ./playing { enter, line_up, open_game, placement, pose_of, readings, roster }
 
 with test_tabs
 
@@ -44,6 +45,33 @@ test "the ring's knob spins the ghost, even where it lies over the waiting zebra
   tab.pointer_up()
   expect tab.count(css(".tile")) == 0
   expect readings(tab) == ["straight ahead", "20.0%", "135° clockwise"]
+}
+
+test "a press on a ghost that has bounced leaves the aim as it was, by mouse or by finger" {
+  tab = open_touch_screen()
+  enter(tab, "The River Room")
+  line_up(tab, Flick { strength: 1000 })
+  middle = pose_of(tab, ".ghost-tile").position
+  if each(false, true) {
+    tab.finger_down(css("#room"), middle.x, middle.y)
+    tab.finger_up()
+  } else {
+    press_at(tab, middle.x, middle.y)
+    tab.pointer_up()
+  }
+
+  expect readings(tab) == ["straight ahead", "100.0%", "none"] and tab.count(css(".tile")) == 0
+}
+
+test "dragging a ghost that has bounced moves the aim by the hand's movement" {
+  tab = open_game()
+  enter(tab, "The River Room")
+  line_up(tab, Flick { direction: 500, strength: 900 })
+  middle = pose_of(tab, ".ghost-tile").position
+  press_at(tab, middle.x, middle.y)
+  tab.point_at(css("#room"), middle.x - 20.0, middle.y)
+  tab.pointer_up()
+  expect readings(tab) == ["49.2° right", "88.5%", "none"]
 }
 
 test "pulling the zebra back and letting go flicks it" {

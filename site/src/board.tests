@@ -1,6 +1,11 @@
 import test_tabs { BrowserTab, css, open_blank_tab, wait }
 import ./flick { Flick }
-import ./playing { enter, line_up, open_game, placement, pose_of, readings, roster }
+import ./tile
+import ./wording
+import ./helpers { is_inside }
+import ./playing {
+  enter, line_up, make, numbers_in, open_game, placement, pose_of, readings, roster,
+}
 
 with test_tabs
 
@@ -72,6 +77,48 @@ test "dragging a ghost that has bounced moves the aim by the hand's movement" {
   tab.point_at(css("#room"), middle.x - 20.0, middle.y)
   tab.pointer_up()
   expect readings(tab) == ["49.2° right", "88.5%", "none"]
+}
+
+fn readings_of(flick: Flick) -> List<Text> {
+  [wording.direction(flick), wording.strength(flick), wording.spin(flick)]
+}
+
+// The waiting zebra, and the ring's line and knob, are drawn over the ghost.
+fn is_covered(tab: BrowserTab, point: Vector, flick: Flick) -> Bool {
+  [x, y] = numbers_in(placement(tab, ".ring")) else panic("the ring isn't placed")
+  from_middle = point - Vector { x, y }
+  point.distance_to(pose_of(tab, ".waiting").position) < 113.0
+    or (from_middle.length() - 140.0).abs() < 7.0
+    or from_middle.distance_to(Vector { x: 140.0 }.turned(flick.turn())) < 24.0
+}
+
+// These are its middle, its muzzle, the tip of its ear, its tail and a hoof.
+const ghost_parts = [(0.0, 0.0), (92.0, -26.0), (71.0, -81.0), (-87.0, 20.0), (-66.0, 63.0)].map(
+  ((x, y)) => Vector { x, y }
+)
+
+expect ghost_parts.all(part => is_inside(part, [tile.outline]))
+
+// With planters and a zebra in the way, most flicks bump something.
+test "wherever a flick leaves the ghost, any part of it can be held, and moves the aim with the hand" (
+  flick: Flick,
+) {
+  set_time_limit(2m)
+  tab = open_game()
+  enter(tab, "The Palm Court")
+  make(tab, Flick { strength: 450 })
+  tuned = flick.adjusted(direction: -12, strength: 15)
+  hand = tuned.travel() - flick.travel()
+  for part in ghost_parts {
+    line_up(tab, flick)
+    point = pose_of(tab, ".ghost-tile:has([href='#coat-1'])").place(part)
+    if is_covered(tab, point, flick) { continue }
+    press_at(tab, point.x, point.y)
+    expect readings(tab) == readings_of(flick)
+    tab.point_at(css("#room"), point.x + hand.x, point.y + hand.y)
+    tab.pointer_up()
+    expect readings(tab) == readings_of(tuned)
+  }
 }
 
 test "pulling the zebra back and letting go flicks it" {

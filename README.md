@@ -12,6 +12,7 @@ It's a web page of HTML and SVG, written in Stet. Stet's pages are experimental,
 ## How to play
 
 - **Drag the gold ghost** to set the direction and the strength, and **turn its ring** or the mouse's wheel to set the spin. The close-up shows what the lion would see. Then press **Flick**.
+- After a bump, the ring stays where the flick is aimed, and the ghost leaves it. Dragging that ghost still moves the aim by the hand's movement, so off a wall the ghost may move against the hand. The ring's line and knob, and the waiting zebra, keep their presses even where they lie over it.
 - Or **pull the zebra back** and let go, to flick it at once. Escape calls a drag off.
 - The sliders work too, and so do the keys: the arrows aim, Q and E spin, F flicks and P peeks. Shift takes larger steps.
 - A zebra can nudge an earlier one into hiding, or out of it. Tiles bounce off walls and planters, and slide under benches.
@@ -38,6 +39,7 @@ A half-played round is kept. A reload, or a later visit, opens on its gallery wi
 - Each inspection is of a different zebra, no unchecked zebra has more mismatches, and a tie goes to the one that was flicked first. No zebra is caught while one with more mismatches goes free.
 - If a zebra has a mismatch, the spot that's chosen for the lion's nose is one, in the middle of a longest run of them. Getting the nose there is only tested.
 - A flick leaves every tile where the forecast for that flick had it. Drawing the forecast is only tested.
+- A press on the ghost leaves the aim as it was. Telling that a press is on the ghost, and what a drag then does, are only tested.
 - Laying out a gallery always ends, on any date, and so do tracing its bands and working out a slide. Each search has a limit, though the proof doesn't say how long that takes.
 - Every gallery, on any date, has a flick for each zebra that leaves the whole herd with no mismatch, and wins three stars. That's for those flicks, made in turn. A zebra that stops somewhere else can block the way.
 - A round has a score just when every zebra has been flicked, and that's the stars and the herd's percentage that it will end with. Saving it at that flick is only tested. Noting it keeps the better score, and touches no other gallery's, so it never costs a star.

@@ -48,7 +48,7 @@ pub fn press(pointer_id: Int, point: Vector, is_finger: Bool) {
   if play.waiting is none or (@drag is some(drag) and drag.pointer_id != pointer_id) { return }
   @drag = Drag {
     pointer_id,
-    gesture: Gesture(point, @start.position, @settled, is_finger: is_finger),
+    gesture: Gesture(point, @start.position, @flick, @ghost, is_finger: is_finger),
   }
 }
 

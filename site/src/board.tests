@@ -1,3 +1,4 @@
+import random
 import test_tabs { BrowserTab, css, open_blank_tab, wait }
 import ./flick { Flick }
 import ./tile
@@ -99,11 +100,20 @@ const ghost_parts = [(0.0, 0.0), (92.0, -26.0), (71.0, -81.0), (-87.0, 20.0), (-
 
 expect ghost_parts.all(part => is_inside(part, [tile.outline]))
 
-// With planters and a zebra in the way, most flicks bump something.
-test "wherever a flick leaves the ghost, any part of it can be held, and moves the aim with the hand" (
-  flick: Flick,
-) {
+fn drawn_flick(seed: Int) -> Flick {
+  var rng = random.new(seed)
+  Flick {
+    direction: rng.between(-900, 900),
+    strength: rng.between(0, 1000),
+    spin: rng.between(-360, 360),
+  }
+}
+
+// With planters and a zebra in the way, most flicks bump something. Each takes seconds in Chromium,
+// so this draws only a few, and gesture.tests draws many more.
+test "wherever a flick leaves the ghost, any part of it can be held, and moves the aim with the hand" {
   set_time_limit(2m)
+  flick = each([Flick { strength: 490 }] + List.filled_by(11, drawn_flick))
   tab = open_game()
   enter(tab, "The Palm Court")
   make(tab, Flick { strength: 450 })

@@ -24,6 +24,9 @@ pub data Pose { position: Vector = Vector {}, angle: F64 = 0.0 }
 // Finds where a point of the thing's own drawing lies on the floor.
 pub fn Pose.place(self, point: Vector) -> Vector { @position + point.turned(@angle) }
 
+// Finds which point of the thing's own drawing lies at a point of the floor.
+pub fn Pose.unplace(self, point: Vector) -> Vector { (point - @position).turned(-@angle) }
+
 // Returns a pose part of the way to another, turning the shorter way round.
 pub fn Pose.toward(self, other: Pose, share: F64) -> Pose {
   Pose {

@@ -1,6 +1,6 @@
 // What a drag on the floor does to the aim. That depends on where it begins.
 import ./flick { Flick }
-import ./geometry { Vector, shortest_turn }
+import ./geometry { Pose, Vector, shortest_turn }
 import ./tile
 
 // A ring is drawn round the target, and dragging it sets the spin.
@@ -32,19 +32,29 @@ pub type Gesture {
   turned: F64 = 0.0,
 }
 
-pub fn hold_at(point: Vector, start: Vector, flick: Flick) -> Hold {
+// The ring stays where the flick is aimed, but a bump can take the ghost anywhere.
+pub fn hold_at(point: Vector, start: Vector, flick: Flick, ghost: Pose) -> Hold {
   target = start + flick.travel()
   from_target = point.distance_to(target)
   from_knob = point.distance_to(target + Vector.at_angle(flick.turn()) * ring_radius)
   if (from_target - ring_radius).abs() <= line_reach or from_knob <= knob_reach { return :ring }
   if point.distance_to(start) <= tile.reach { return :zebra }
-  if from_target < ring_radius - ring_grip { return :ghost }
+  if from_target < ring_radius - ring_grip or tile.covers(ghost.unplace(point)) { return :ghost }
   if from_target <= ring_radius + ring_grip { :ring } else { :floor }
 }
 
-pub fn Gesture.new(point: Vector, start: Vector, flick: Flick, is_finger: Bool = false) -> Gesture {
+pub fn Gesture.new(
+  point: Vector,
+  start: Vector,
+  flick: Flick,
+  ghost: Pose,
+  is_finger: Bool = false,
+) -> Gesture {
+  // A press on the ghost leaves the aim as it was.
+  claim if tile.covers(ghost.unplace(point)) { result.flick == flick }
+
   var gesture = Gesture {
-    hold: hold_at(point, start, flick),
+    hold: hold_at(point, start, flick, ghost),
     before: flick,
     flick,
     start,
@@ -53,7 +63,7 @@ pub fn Gesture.new(point: Vector, start: Vector, flick: Flick, is_finger: Bool =
     gain: if is_finger { finger_gain } else { 1.0 },
   }
 
-  gesture.move_to(point)
+  if gesture.hold == :floor { gesture.move_to(point) }
   gesture
 }
 

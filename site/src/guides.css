@@ -7,6 +7,7 @@
 .bump { fill: var(--bad); stroke: white; stroke-width: 2; stroke-linejoin: round }
 
 .waiting, .ring .grip, .knob { cursor: grab }
+.movable { cursor: move; pointer-events: all }
 .elastic { fill: none; stroke: #b3321f; stroke-width: 8; stroke-linecap: round; stroke-linejoin: round }
 
 .ring > circle { fill: none }

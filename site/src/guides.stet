@@ -82,7 +82,7 @@ pub view Forecast(zebra: Int) {
 }
 
 view Ghost(zebra: Int, pose: Pose) {
-  <g class="ghost-tile" transform={svg.placed_at(pose)}>
+  <g class="ghost-tile" class.movable={play.waiting == zebra} transform={svg.placed_at(pose)}>
     if play.gallery.guide != :outline { <Coat zebra={zebra}/> }
     <Edge ink={:aim}/>
   </g>

@@ -1,5 +1,6 @@
 // The shape of a zebra tile. It faces right, and turns about the origin.
-import ./geometry { Disc, Polygon, Vector }
+import math { pi }
+import ./geometry { Disc, Polygon, Vector, shortest_turn }
 
 // These go clockwise from the muzzle, and are rounded off to make the outline.
 const corners: List<(Int, Int)> = [
@@ -33,6 +34,17 @@ pub const bumpers: List<Disc> = [
 
 // No bumper reaches further than this from the origin.
 pub const reach = 112.0
+
+// The line that's drawn round a tile keeps this near to the places of its rim.
+const line_reach = 2.5
+
+// Whether a spot is on the tile or its line. Seen from inside, the outline goes a whole turn round.
+pub fn covers(spot: Vector) -> Bool {
+  bearings = outline.map(corner => (corner - spot).angle())
+  count = bearings.size
+  turns = List.filled_by(count, i => shortest_turn(bearings[i], bearings[(i + 1) % count]))
+  turns.sum().abs() > pi or rim.any(place => place.distance_to(spot) <= line_reach)
+}
 
 fn point(x: Int, y: Int) -> Vector { Vector { x: F64(x), y: F64(y) } }
 

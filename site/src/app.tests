@@ -1,6 +1,7 @@
-import test_tabs { css, open_tab, wait }
+import test_tabs { BrowserTab, css, open_tab, wait }
 import ./flick { Flick }
-import ./playing { inspections, make, open_game }
+import ./gallery { tour }
+import ./playing { enter, inspections, make, open_game }
 
 with test_tabs
 
@@ -54,5 +55,35 @@ test "the board and the Flick button both fit on the screen" {
   for target in [css(".board"), "Flick"] {
     box = tab.bounding_box(target)
     expect box.x >= 0.0 and box.y >= 0.0 and box.y + box.height <= F64(height)
+  }
+}
+
+fn expect_in_view(tab: BrowserTab, width: Int, height: Int) {
+  expect not tab.overflows_horizontally(css("html"))
+  for target in [css(".board"), css(".close-up"), "Flick"] {
+    box = tab.bounding_box(target)
+    is_in_view = box.x >= 0.0
+      and box.x + box.width <= F64(width)
+      and box.y >= 0.0
+      and box.y + box.height <= F64(height)
+    expect (target, width, height, is_in_view) == (target, width, height, true)
+  }
+}
+
+test "on a small screen, the board, the close-up and Flick are in view together, in each gallery" {
+  set_time_limit(2m)
+  tab = open_game()
+  enter(tab, each(tour.map(gallery => gallery.title) + ["Today's Exhibition"]))
+  for _ in 0..2 {
+    for (width, height) in [
+      (320, 540), (320, 568), (568, 320), (800, 500), (800, 600), (375, 553),
+    ] {
+      tab.resize(width, height)
+      expect_in_view(tab, width, height)
+    }
+
+    expect tab.bounding_box(css(".board")).width >= 363.0
+    tab.press("f")
+    wait(2s)
   }
 }

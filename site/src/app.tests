@@ -1,7 +1,8 @@
+import random
 import test_tabs { BrowserTab, css, open_tab, wait }
 import ./flick { Flick }
 import ./gallery { tour }
-import ./playing { enter, inspections, make, open_game }
+import ./playing { caption, enter, inspections, make, open_game, play_with_errors }
 
 with test_tabs
 
@@ -86,4 +87,48 @@ test "on a small screen, the board, the close-up and Flick are in view together,
     tab.press("f")
     wait(2s)
   }
+}
+
+// These have each length at which the layout changes, and the next one up.
+const widths = [320, 360, 401, 432, 433, 540, 567, 568, 648, 649, 740, 800, 801, 1024, 1920]
+const heights = [320, 360, 473, 474, 480, 481, 539, 540, 600, 667, 752, 753, 896, 897, 1180]
+
+fn windows() -> List<(Int, Int)> {
+  var rng = random.new(1)
+  listed = widths.flat_map(width => heights.map(height => (width, height)))
+  drawn = List.filled_by(60, _ => (rng.between(320, 1000), rng.between(320, 1000)))
+  (listed + drawn).filter(((width, height)) => width >= 568 or height >= 540)
+}
+
+// The Foyer has the longest motto. In The Whirlpools, the caption tells of three nudges.
+test "in any window that's large enough they're in view, and an upright one has a wide board" {
+  set_time_limit(2m)
+  (title, flicks) = each(("The Foyer", 0), ("The Whirlpools", 4))
+  tab = open_game()
+  enter(tab, title)
+  for _ in 0..flicks {
+    for key in ["shift+up", "shift+up", "f"] { tab.press(key) }
+    wait(2s)
+  }
+
+  expect flicks == 0 or caption(tab).split_text("nudged").list().size == 4
+  for (width, height) in windows() {
+    tab.resize(width, height)
+    expect_in_view(tab, width, height)
+    if width > height { continue }
+    expect tab.bounding_box(css(".board")).width
+      .is_near(min(F64(width - 12), 0.72 * F64(height)), 0.1)
+  }
+}
+
+test "they're in view again when a round begins from a result that was scrolled to" {
+  set_time_limit(2m)
+  (width, height) = each((320, 540), (568, 320))
+  tab = open_game()
+  tab.resize(width, height)
+  play_with_errors(tab, [0, 0, 0])
+  tab.click("Skip to the result")
+  tab.click("Show the perfect spots")
+  tab.click(each("Try again", "Next gallery"))
+  expect_in_view(tab, width, height)
 }

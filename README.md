@@ -56,7 +56,8 @@ The proofs take as given the floor's color at a point, where the 300 places are,
 - No search reaches its limit, so a gallery has all its furniture, and coats whose stripes run down the body. That's tried for the whole tour and for a sample of dates.
 - A tile stops where its ghost was drawn. Tiles come to rest inside the room, and never on a planter or on each other.
 - The page plays the lion's three inspections out in order, and its figures, stars, red marks and sentences agree with the round. The lion's nose reaches its spot, even beside a planter, a bench or a wall.
-- Dragging, touch, the keys, interruptions, saving from one tab or two, and the layout at five sizes of screen. At some others, such as 320 by 568 and 800 by 500, the page has to be scrolled to reach Flick.
+- Dragging, touch, the keys, interruptions, and saving from one tab or two.
+- In any window of at least 320 by 540, or at least 568 by 320, the board, the close-up and Flick are in view together. That's tried at over 200 sizes. The caption, the sliders and the roster may need a scroll.
 
 The tests play the sounds, but don't check what they sound like.
 

@@ -51,22 +51,42 @@ body { min-height: 100dvh; background: radial-gradient(120% 90% at 40% 30%, #332
 
 .tools { display: flex; gap: 0.25rem }
 
-/* On a phone or an upright tablet, the panel goes under the board. */
-@media (max-width: 50rem), (orientation: portrait) {
-  .game { --board-width: min(100vw - 0.75rem, 72dvh); padding-bottom: 1rem }
+/* In an upright window, or a small one that's nearly square, the panel goes under the board. */
+@media (orientation: portrait), (max-width: 44rem) and (min-height: 33.75rem) {
+  .game { --board-width: min(100vw - 0.75rem, 72dvh); width: min(var(--board-width), 100%); padding-bottom: 1rem }
   .game > header { flex-wrap: wrap; gap: 0 0.5rem; padding: 0.4rem 0.25rem 0.5rem }
   .game h1 { flex: 1; font-size: 1.35rem }
   .game > header hgroup { order: 1; flex-basis: 100%; padding: 0; border: 0 }
   .tools { gap: 0 }
-  .game > main { grid-template-columns: var(--board-width); gap: 0.4rem }
+  .game > main { grid-template-columns: 100%; gap: 0.4rem }
   .game aside { padding: 0 0.4rem }
+
+  /* If it's short too, the close-up and the buttons come before the caption, which can be any length. */
+  @media (max-height: 47rem), (width > 27rem) and (max-height: 56rem) {
+    .game > main { grid-template-columns: auto 1fr }
+    .game :is(.stage, aside, .controls) { display: contents }
+    .game :is(.board, .caption, .controls fieldset, .report, .roster) { grid-column: 1 / -1 }
+    .game :is(.board, .close-up, .buttons) { order: -1 }
+    .game :is(.close-up, .buttons, .controls fieldset, .report, .roster) { position: relative; margin-inline: 0.4rem }
+    .game .caption { margin: 0 }
+    .game .controls .close-up { width: clamp(6rem, 100dvh - var(--board-width) * 948 / 1248 - 10rem, 8.5rem) }
+    .game .controls .buttons { grid-column: 2; flex-direction: column; align-self: center }
+  }
 }
 
-/* On a phone that's held sideways, the board stays in view while the panel scrolls beside it. */
-@media (max-height: 30rem) and (orientation: landscape) {
+/* In any other small window, the board stays in view while the panel scrolls beside it. */
+@media (orientation: landscape) and (max-height: 30rem),
+  (orientation: landscape) and (max-width: 50rem) and (height < 33.75rem),
+  (orientation: landscape) and (max-width: 50rem) and (width > 44rem) {
   .game { --board-width: min(100vw - 18rem, (100dvh - 3.5rem) * 1248 / 948) }
-  .game > header { min-height: 3rem }
-  .game > header p { display: none }
-  .game > main { grid-template-columns: var(--board-width) min(100vw - var(--board-width) - 2rem, 24rem) }
+  .game > header { min-height: 3rem; gap: 0.75rem; padding-block: 0.3rem }
+  .game h1 { font-size: 1.35rem }
+  .game > header hgroup { padding-left: 0.75rem }
+  .tools { gap: 0 }
+  .game > main { grid-template-columns: var(--board-width) min(100vw - var(--board-width) - 2rem, 24rem); gap: 0.75rem }
   .stage { position: sticky; top: 0.5rem }
+}
+
+@media (max-height: 30rem) and (orientation: landscape) {
+  .game > header p { display: none }
 }

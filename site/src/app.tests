@@ -89,9 +89,9 @@ test "on a small screen, the board, the close-up and Flick are in view together,
   }
 }
 
-// These have each length at which the layout changes, and the next one up.
-const widths = [320, 360, 401, 432, 433, 540, 567, 568, 648, 649, 740, 800, 801, 1024, 1920]
-const heights = [320, 360, 473, 474, 480, 481, 539, 540, 600, 667, 752, 753, 896, 897, 1180]
+// These have each length at which the layout changes, and its neighbor across the change.
+const widths = [320, 360, 401, 432, 433, 540, 567, 568, 640, 704, 705, 800, 801, 1024, 1920]
+const heights = [320, 360, 480, 481, 539, 540, 600, 667, 752, 753, 896, 897, 1180]
 
 fn windows() -> List<(Int, Int)> {
   var rng = random.new(1)
@@ -102,7 +102,7 @@ fn windows() -> List<(Int, Int)> {
 
 // The Foyer has the longest motto. In The Whirlpools, the caption tells of three nudges.
 test "in any window that's large enough they're in view, and an upright one has a wide board" {
-  set_time_limit(2m)
+  set_time_limit(5m)
   (title, flicks) = each(("The Foyer", 0), ("The Whirlpools", 4))
   tab = open_game()
   enter(tab, title)

@@ -55,6 +55,9 @@ pub fn enter(chosen: Gallery) {
   @sliding = none
   @has_lion_left = false
   @news = none
+
+  // On a small screen, the page has scrolled down to the last round's result.
+  Window.scroll("html", 0, 0)
 }
 
 // Goes to a gallery. If a round is still being played there, it carries on.

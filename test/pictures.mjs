@@ -29,13 +29,18 @@ const paints = {
   p: { name: "plaster", least: 100, fits: isNear([0x5d, 0x3b, 0x27]) },
 };
 
-function takePicture(scene) {
+// Returns the words of the scene's answer, the first of which names its picture.
+function play(scene) {
   const run = spawnSync("stet", ["eval", "site/src/pictures.tests", "--for", "3m", "--json", scene], {
     encoding: "utf8",
   });
   const result = run.status === 0 && JSON.parse(run.stdout).lines[0].cases[0]?.results[0];
   if (!/^"[\w -]+"$/.test(result)) throw new Error(`${scene} failed:\n${run.stdout}${run.stderr}`);
-  const [name, left, top, spacing, ...rows] = JSON.parse(result).split(" ");
+  return JSON.parse(result).split(" ");
+}
+
+function takePicture(scene) {
+  const [name, left, top, spacing, ...rows] = play(scene);
   return { name, left: Number(left), top: Number(top), spacing: Number(spacing), rows };
 }
 
@@ -90,8 +95,27 @@ function faultsIn({ name, left, top, spacing, rows }, outOfSight) {
   });
 }
 
-const faults = Object.entries(scenes).flatMap(([scene, outOfSight]) =>
-  faultsIn(takePicture(scene), outOfSight),
-);
+// A mismatch has to show to someone who can't tell red from green, so these go by gray alone.
+const grayOf = ([red, green, blue]) => 0.299 * red + 0.587 * green + 0.114 * blue;
+const isMarked = (color) => grayOf(color) < 90;
+
+function takeSamples(scene) {
+  const [name, ...words] = play(scene);
+  const colorAt = readPng(`tmp/screenshots/${name}.png`);
+  return words
+    .map((word) => word.split("_"))
+    .map(([letter, x, y]) => ({ letter, x, y, color: colorAt(Number(x), Number(y)) }));
+}
+
+function faultsInTheShareMarked() {
+  const places = takeSamples("outline_of_a_caught_zebra()");
+  const percent = Math.round((100 * places.filter(({ color }) => isMarked(color)).length) / places.length);
+  return Math.abs(percent - 26) <= 5 ? [] : [`a zebra that's 74% hidden has ${percent}% of its outline marked`];
+}
+
+const faults = [
+  ...Object.entries(scenes).flatMap(([scene, outOfSight]) => faultsIn(takePicture(scene), outOfSight)),
+  ...faultsInTheShareMarked(),
+];
 for (const fault of faults) console.error(fault);
 process.exitCode = faults.length === 0 ? 0 : 1;

@@ -1,12 +1,12 @@
 // Takes pictures of the page, and says what the rules would have in each part of them. A page test
 // can't read pixels, so test/pictures.mjs runs this and compares the two.
-import test_tabs { BrowserTab, css }
+import test_tabs { BrowserTab, css, wait }
 import ./flick { Flick }
 import ./floor { Shade, bounds }
 import ./gallery { tour }
 import ./geometry { Area, Pose, Vector }
 import ./helpers { is_inside }
-import ./playing { line_up, open_game, perfect_flick, play_in }
+import ./playing { inspections, line_up, open_game, perfect_flick, play_in, roster }
 import ./room { Room }
 import ./round { Round }
 import ./tile
@@ -161,4 +161,46 @@ fn close_up(tab: BrowserTab, name: Str, round: Round, flick: Flick) -> Text {
   frame = Frame { selector: ".close-up", area, spacing: 2, border: 4.0, is_round: true }
   tiles = [Tile { home: round.puzzle.herd[zebra].home, pose }]
   take_picture(tab, name, frame, Scene { room: round.puzzle.room, tiles })
+}
+
+// A mark can be as short as one place of the outline, so these pictures are large.
+fn open_large() -> BrowserTab {
+  tab = open_game()
+  tab.resize(2000, 1500)
+  tab
+}
+
+// Returns the picture's name, and a letter and a pixel for each of these points of the floor.
+fn take_samples(tab: BrowserTab, name: Str, samples: [(Text, Vector)]) -> Text {
+  tab.screenshot(name)
+  (box, area) = (tab.bounding_box(css("#room")), bounds.grown_by(24.0))
+  words = samples.map(((letter, point)) => {
+    pixel = Vector { x: box.x, y: box.y }
+      + (point - Vector { x: area.left, y: area.top }) * (box.width / area.width())
+    "{letter}_{pixel.x.to_int_clamped(0, 9999)}_{pixel.y.to_int_clamped(0, 9999)}"
+  })
+
+  "{name} {words.join(" ")}"
+}
+
+// In The Thumbprint, these leave Zola caught, and the others hidden by 80% to 100%.
+const near_misses = [
+  Flick { direction: -97, strength: 493, spin: 82 },
+  Flick { direction: 283, strength: 599, spin: 109 },
+  Flick { direction: 561, strength: 594, spin: -180 },
+  Flick { direction: -684, strength: 518, spin: 42 },
+  Flick { direction: 750, strength: 438, spin: 17 },
+]
+
+fn skip_to_the_result(tab: BrowserTab) {
+  tab.click("Skip to the result")
+  wait(2s)
+}
+
+pub fn outline_of_a_caught_zebra() -> Text {
+  tab = open_large()
+  round = play_in(tab, 6, near_misses)
+  skip_to_the_result(tab)
+  expect inspections(tab)[0] == "Zola was spotted" and roster(tab)[2] == "74%"
+  take_samples(tab, "caught", tile.rim.map(point => ("o", round.poses[2].place(point))))
 }

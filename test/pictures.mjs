@@ -2,8 +2,9 @@
 // Checks that what the player sees is what the lion judges. site/src/pictures.tests takes pictures
 // of the page in Chromium, and says what the rules would have at each point of a grid. This reads
 // the pixels. After a failure, the pictures are in tmp/screenshots.
-import { spawnSync } from "node:child_process";
+import { execFile } from "node:child_process";
 import { readFileSync } from "node:fs";
+import { promisify } from "node:util";
 import { inflateSync } from "node:zlib";
 
 // Each scene names the paints that are out of its sight.
@@ -30,17 +31,15 @@ const paints = {
 };
 
 // Returns the words of the scene's answer, the first of which names its picture.
-function play(scene) {
-  const run = spawnSync("stet", ["eval", "site/src/pictures.tests", "--for", "3m", "--json", scene], {
-    encoding: "utf8",
-  });
-  const result = run.status === 0 && JSON.parse(run.stdout).lines[0].cases[0]?.results[0];
+async function play(scene) {
+  const run = await promisify(execFile)("stet", ["eval", "site/src/pictures.tests", "--for", "3m", "--json", scene]);
+  const result = JSON.parse(run.stdout).lines[0].cases[0]?.results[0];
   if (!/^"[\w -]+"$/.test(result)) throw new Error(`${scene} failed:\n${run.stdout}${run.stderr}`);
   return JSON.parse(result).split(" ");
 }
 
-function takePicture(scene) {
-  const [name, left, top, spacing, ...rows] = play(scene);
+async function takePicture(scene) {
+  const [name, left, top, spacing, ...rows] = await play(scene);
   return { name, left: Number(left), top: Number(top), spacing: Number(spacing), rows };
 }
 
@@ -99,23 +98,51 @@ function faultsIn({ name, left, top, spacing, rows }, outOfSight) {
 const grayOf = ([red, green, blue]) => 0.299 * red + 0.587 * green + 0.114 * blue;
 const isMarked = (color) => grayOf(color) < 90;
 
-function takeSamples(scene) {
-  const [name, ...words] = play(scene);
+async function takeSamples(scene) {
+  const [name, ...words] = await play(scene);
   const colorAt = readPng(`tmp/screenshots/${name}.png`);
   return words
     .map((word) => word.split("_"))
     .map(([letter, x, y]) => ({ letter, x, y, color: colorAt(Number(x), Number(y)) }));
 }
 
-function faultsInTheShareMarked() {
-  const places = takeSamples("outline_of_a_caught_zebra()");
+async function faultsInTheShareMarked() {
+  const places = await takeSamples("outline_of_a_caught_zebra()");
   const percent = Math.round((100 * places.filter(({ color }) => isMarked(color)).length) / places.length);
   return Math.abs(percent - 26) <= 5 ? [] : [`a zebra that's 74% hidden has ${percent}% of its outline marked`];
 }
 
-const faults = [
-  ...Object.entries(scenes).flatMap(([scene, outOfSight]) => faultsIn(takePicture(scene), outOfSight)),
-  ...faultsInTheShareMarked(),
+// Between them, these have zebras that are hidden, showing and caught, whenever marks are shown.
+const outlineScenes = [
+  "outlines_while_aiming()",
+  "outline_under_the_nose()",
+  "outlines_in_the_result()",
+  "outlines_in_a_crowd()",
 ];
+
+const isReddish = ([red, green]) => red > green + 40;
+const verdicts = {
+  m: { name: "dark red", fits: (color) => isMarked(color) && isReddish(color) },
+  u: { name: "light, and not red", fits: (color) => grayOf(color) > 130 && !isReddish(color) },
+};
+
+async function faultsInOutlines(scene) {
+  const samples = await takeSamples(scene);
+  return Object.entries(verdicts).flatMap(([letter, { name, fits }]) => {
+    const wanted = samples.filter((sample) => sample.letter === letter);
+    if (wanted.length < 15) return `${scene} has only ${wanted.length} places that should be ${name}`;
+    const wrong = wanted.filter(({ color }) => !fits(color));
+    if (wrong.length === 0) return [];
+    const { x, y, color } = wrong[0];
+    return `${scene}: ${wrong.length} of ${wanted.length} places aren't ${name}, ` +
+      `such as (${x}, ${y}), which is rgb(${color})`;
+  });
+}
+
+// A few scenes are played at a time, each in a browser of its own.
+const faults = [
+  await Promise.all(Object.entries(scenes).map(async ([scene, unseen]) => faultsIn(await takePicture(scene), unseen))),
+  await Promise.all([faultsInTheShareMarked(), ...outlineScenes.map(faultsInOutlines)]),
+].flat(2);
 for (const fault of faults) console.error(fault);
 process.exitCode = faults.length === 0 ? 0 : 1;

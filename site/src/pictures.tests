@@ -1,12 +1,12 @@
 // Takes pictures of the page, and says what the rules would have in each part of them. A page test
 // can't read pixels, so test/pictures.mjs runs this and compares the two.
-import test_tabs { BrowserTab, css, wait }
+import test_tabs { BrowserTab, becomes_true, css, wait }
 import ./flick { Flick }
 import ./floor { Shade, bounds }
 import ./gallery { tour }
 import ./geometry { Area, Pose, Vector }
 import ./helpers { is_inside }
-import ./playing { inspections, line_up, open_game, perfect_flick, play_in, roster }
+import ./playing { inspections, line_up, open_game, perfect_flick, play_in, pose_of, roster }
 import ./room { Room }
 import ./round { Round }
 import ./tile
@@ -170,14 +170,17 @@ fn open_large() -> BrowserTab {
   tab
 }
 
+// What a place of an outline should show. The script knows these by their first letters too.
+type Verdict = marked | unmarked | either
+
 // Returns the picture's name, and a letter and a pixel for each of these points of the floor.
-fn take_samples(tab: BrowserTab, name: Str, samples: [(Text, Vector)]) -> Text {
+fn take_samples(tab: BrowserTab, name: Str, samples: [(Verdict, Vector)]) -> Text {
   tab.screenshot(name)
   (box, area) = (tab.bounding_box(css("#room")), bounds.grown_by(24.0))
-  words = samples.map(((letter, point)) => {
+  words = samples.map(((verdict, point)) => {
     pixel = Vector { x: box.x, y: box.y }
       + (point - Vector { x: area.left, y: area.top }) * (box.width / area.width())
-    "{letter}_{pixel.x.to_int_clamped(0, 9999)}_{pixel.y.to_int_clamped(0, 9999)}"
+    "{verdict.name[..1]}_{pixel.x.to_int_clamped(0, 9999)}_{pixel.y.to_int_clamped(0, 9999)}"
   })
 
   "{name} {words.join(" ")}"
@@ -202,5 +205,61 @@ pub fn outline_of_a_caught_zebra() -> Text {
   round = play_in(tab, 6, near_misses)
   skip_to_the_result(tab)
   expect inspections(tab)[0] == "Zola was spotted" and roster(tab)[2] == "74%"
-  take_samples(tab, "caught", tile.rim.map(point => ("o", round.poses[2].place(point))))
+  take_samples(tab, "caught", tile.rim.map(point => (Verdict.either, round.poses[2].place(point))))
+}
+
+// This leaves out a place that a name, the furniture or a mark that's beside it may cover.
+fn verdicts(round: Round, zebras: [Int]) -> List<(Verdict, Vector)> {
+  room = round.puzzle.room
+  places = zebras.flat_map(zebra => tile.rim.map(point => {
+    place = round.poses[zebra].place(point)
+    is_match = room.coat_at(round.puzzle.herd[zebra].home, point) == room.floor.shade_at(place)
+    (if is_match { Verdict.unmarked } else { Verdict.marked }, place)
+  }))
+
+  marks = places.filter(((verdict, _)) => verdict == :marked)
+  places.filter(((verdict, place)) => {
+    (verdict == :marked or marks.all(((_, mark)) => mark.distance_to(place) > 6.5))
+      and round.poses.all(pose => pose.position.distance_to(place) > 45.0)
+      and room.benches.all(bench => not bench.grown_by(12.0).has(place))
+      and room.planters.all(pot => pot.center.distance_to(place) > pot.radius + 12.0)
+  })
+}
+
+pub fn outlines_while_aiming() -> Text {
+  tab = open_large()
+  round = play_in(tab, 6, near_misses[..4])
+
+  // This keeps the ghost and its ring out of the way.
+  line_up(tab, Flick { strength: 0 })
+  wait(2s)
+  take_samples(tab, "outlines-aiming", verdicts(round, [0, 1, 2, 3]))
+}
+
+// The lion's head covers some of the zebra.
+pub fn outline_under_the_nose() -> Text {
+  tab = open_large()
+  round = play_in(tab, 6, near_misses)
+  expect becomes_true(10s, () => tab.is_visible("sniff sniff…"))
+  head = pose_of(tab, ".lion").position
+  take_samples(
+    tab,
+    "outline-sniffed",
+    verdicts(round, [2]).filter(((_, place)) => place.distance_to(head) > 130.0),
+  )
+}
+
+pub fn outlines_in_the_result() -> Text {
+  tab = open_large()
+  round = play_in(tab, 6, near_misses)
+  skip_to_the_result(tab)
+  take_samples(tab, "outlines-result", verdicts(round, [0, 1, 2, 3, 4]))
+}
+
+// Each zebra nudges the one before, so they end up touching, and three are caught.
+pub fn outlines_in_a_crowd() -> Text {
+  tab = open_large()
+  round = play_in(tab, 2, [600, 480, 360, 240].map(strength => Flick { strength, spin: 25 }))
+  skip_to_the_result(tab)
+  take_samples(tab, "outlines-crowd", verdicts(round, [0, 1, 2, 3]))
 }

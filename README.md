@@ -16,6 +16,7 @@ It's a web page of HTML and SVG, written in Stet. Stet's pages are experimental,
 - Or **pull the zebra back** and let go, to flick it at once. Escape calls a drag off.
 - The sliders work too, and so do the keys: the arrows aim, Q and E spin, F flicks and P peeks. Shift takes larger steps.
 - A zebra can nudge an earlier one into hiding, or out of it. Tiles bounce off walls and planters, and slide under benches.
+- A zebra's mismatches are thick, dark red marks on a pale band. The rest of its outline is a thin line, green if it's hidden well enough and gray if not. A zebra that's caught has a red ring round it.
 - When the herd is down, the lion makes three inspections. Each one that finds a zebra hidden well enough earns a star.
 
 ## The rules
@@ -52,6 +53,7 @@ The proofs take as given the floor's color at a point, where the 300 places are,
 **Only tested:**
 
 - What the player sees is what the lion judges. test/pictures.mjs compares the pixels of two boards, and of the close-up after a bump and beside a wall, with the rules' floor, coats, walls, benches and planters. It leaves out the eyes, the skirting, the corners, the planters' shadows, and a pixel or two at each change of color.
+- Even in gray, a zebra's mismatches are marked and the rest of its outline isn't. The same script checks each place in pictures from four moments, apart from those under a name, the furniture or the lion, or right beside a mark.
 - The 300 places are evenly spaced, and on the outline that's drawn.
 - No search reaches its limit, so a gallery has all its furniture, and coats whose stripes run down the body. That's tried for the whole tour and for a sample of dates.
 - A tile stops where its ghost was drawn. Tiles come to rest inside the room, and never on a planter or on each other.

@@ -30,7 +30,7 @@ pub view Help(on.close) {
         <h3>"The lion"</h3>
         <ul>
           <li>
-            "It looks only along outlines, for places where black meets white. Those are marked in red. It can't see under a bench."
+            "It looks only along outlines, for places where black meets white. Those get thick red marks. It can't see under a bench."
           </li>
           <li>
             "It makes exactly three inspections, worst first. Each one that it's fooled by earns you a star."

@@ -1,4 +1,6 @@
-.seams { fill: none; stroke: var(--bad); stroke-width: 5; stroke-linecap: round; stroke-linejoin: round }
+/* Marks are wide and dark, on stripes that have been paled. Round ends would make them too long. */
+.seams { fill: none; stroke: #b80a19; stroke-width: 10; stroke-linejoin: round }
+.veil { fill: none; stroke: var(--white-band); stroke-opacity: 0.78; stroke-width: 20; stroke-linejoin: round }
 .name-tag {
   fill: var(--white-band);
   stroke: #4a2c1c;
@@ -13,7 +15,8 @@
 }
 @keyframes appear { 0%, 60% { opacity: 0 } }
 
-.caught .body { filter: drop-shadow(0 0 10px rgb(255 40 40 / 0.9)) }
+.snare { fill: none; stroke: var(--bad); stroke-width: 6 }
+.caught .name-tag { stroke: #b80a19 }
 @media (prefers-reduced-motion: no-preference) {
   .caught .body { animation: startle 0.7s ease-out }
 }

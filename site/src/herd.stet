@@ -5,6 +5,7 @@ import ./hunt
 import ./lion_art
 import ./play
 import ./svg
+import ./tile
 import ./zebra_art { Coat, Edge, Eye, Ink, Portrait }
 
 fn is_moving(zebra: Int) -> Bool { play.round.poses.get(zebra) != play.poses.get(zebra) }
@@ -26,25 +27,35 @@ fn shows_seams(zebra: Int) -> Bool {
   hints.glide == 0.0 and not is_moving(zebra) and (is_under_the_nose or not is_lying_low(zebra))
 }
 
+fn is_veiled(zebra: Int) -> Bool {
+  shows_seams(zebra) and play.sightings.get(zebra) is some(sighting) and sighting.mismatch() > 0
+}
+
+fn looks_caught(zebra: Int) -> Bool { play.round.is_caught(zebra) and not hints.shows_spots }
+
 pub view Tiles() {
+  // What's drawn round a zebra goes under them all, so that it covers no neighbor's marks.
+  for zebra, pose in play.poses key zebra {
+    <g transform={svg.placed_at(pose)}>
+      if is_veiled(zebra) { <use class="veil" href="#zebra-shape"/> }
+      if looks_caught(zebra) and hints.glide == 0.0 { <circle class="snare" r={tile.reach + 12.0}/> }
+    </g>
+  }
   for zebra, pose in play.poses key zebra {
     <Tile zebra={zebra} pose={pose.toward(play.puzzle.herd[zebra].home, hints.glide)}/>
   }
 }
 
 view Tile(zebra: Int, pose: Pose) {
-  live is_caught = play.round.is_caught(zebra) and not hints.shows_spots
-  live is_outlined = @is_caught or is_moving(zebra) or play.stage == :over
+  live is_outlined = looks_caught(zebra) or is_moving(zebra) or play.stage == :over
 
-  <g class="tile" class.caught={@is_caught} transform={svg.placed_at(pose)}>
+  <g class="tile" class.caught={looks_caught(zebra)} transform={svg.placed_at(pose)}>
     <g class="body">
       <Coat zebra={zebra}/>
+      if is_veiled(zebra) { <use class="veil" href="#zebra-shape" clip-path="url(#zebra-clip)"/> }
       <Edge ink={ink_of(zebra)} is_faint={not @is_outlined}/>
       if shows_seams(zebra) and play.sightings.get(zebra) is some(sighting) {
-        <path
-          class="seams"
-          d={sighting.seams().map(seam => svg.line_through(seam.points()) + "h0").join("")}
-        />
+        <path class="seams" d={sighting.seams().map(seam => svg.line_through(seam.line())).join("")}/>
       }
       <Eye is_shut={is_lying_low(zebra)}/>
     </g>

@@ -27,6 +27,7 @@ test "after a round, the zebras glide to their perfect spots and back" {
   tab.click("Show the perfect spots")
   wait(2s)
   expect placement(tab, zuri) == svg.placed_at(herd[0].home) and tab.count(css(".seams")) == 0
+  expect tab.count(css(".veil, .snare")) == 0
   tab.click("Show where they stopped")
   wait(2s)
   expect placement(tab, zuri) == stopped_at and tab.count(css(".seams")) == 3

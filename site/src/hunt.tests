@@ -27,6 +27,7 @@ test "the lion walks to the worst zebra first, and leaves after three inspection
   expect inspections(tab) == ["Ziggy was spotted", "Zuri fooled the lion", "Zola fooled the lion"]
   expect tab.is_visible(role(:img, "2 of 3 stars")) and tab.count(css(".earned")) == 2
   expect tab.count(css(".lion")) == 0 and tab.count(css(".tile.caught")) == 1
+  expect placement(tab, "g:has(> .snare)") == placement(tab, ".tile.caught")
 }
 
 test "a perfect herd vanishes while the lion is about, and comes out afterward" {
@@ -35,7 +36,7 @@ test "a perfect herd vanishes while the lion is about, and comes out afterward" 
   expect tab.count(css(".tile .edge.unseen")) == 3 and tab.count(css(".tile .eye.shut")) == 3
   tab.click("Skip to the result")
   expect tab.count(css(".tile .edge.good")) == 3 and tab.is_visible("Not a zebra in sight")
-  expect roster(tab) == ["100%", "100%", "100%"]
+  expect roster(tab) == ["100%", "100%", "100%"] and tab.count(css(".veil, .snare")) == 0
 }
 
 test "skipping at any moment gives the same three inspections" {
@@ -65,7 +66,7 @@ test "the lion puts its nose in the middle of the longest red mark" {
   play_with_errors(tab, [0, 20, 0])
   expect becomes_true(10s, () => tab.is_visible("sniff sniff…"))
   marks = tab.attribute(css(".seams"), "d") else panic("nothing is marked")
-  seams = marks.replace("h0", "").split('M').list().map(numbers_in)
+  seams = marks.split('M').list().map(numbers_in)
   longest = seams.max_by(numbers => numbers.size) else panic("there's no seam")
   middle = longest.size / 4 * 2
   spot =

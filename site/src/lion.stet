@@ -48,6 +48,16 @@ pub fn Run.points(self) -> List<Vector> {
   List.filled_by(@size, step => rim[(@first + step) % rim_size])
 }
 
+// Returns a line along the run, which reaches halfway to the places on either side of it.
+pub fn Run.line(self) -> List<Vector> {
+  (before, last) = (@first + rim_size - 1, @first + rim_size + @size - 1)
+  [halfway_on_from(before)] + @points() + [halfway_on_from(last)]
+}
+
+fn halfway_on_from(place: Int) -> Vector {
+  rim[place % rim_size].toward(rim[(place + 1) % rim_size], 0.5)
+}
+
 pub spec fn Run.has(self, place: Int) -> Bool {
   @first <= place < @first + @size or place + 300 < @first + @size
 }

@@ -77,6 +77,6 @@ pub fn numbers_in(text: Str) -> List<F64> {
 }
 
 pub fn points_in(path: Str) -> List<Vector> {
-  numbers = numbers_in(path.replace("h0", ""))
+  numbers = numbers_in(path)
   List.filled_by(numbers.size / 2, i => Vector { x: numbers[2 * i], y: numbers[2 * i + 1] })
 }

@@ -17,7 +17,7 @@
 .edge.chalk { fill: rgb(40 170 255 / 0.38); stroke: var(--chalk); stroke-width: 4 }
 .edge.found { stroke: var(--chalk) }
 .edge.good { stroke: var(--good) }
-.edge.bad { stroke: var(--bad) }
+.edge.bad { stroke: #a39e96 }  /* Red is kept for the mismatches. */
 
 .eye { transition: scale 0.25s }
 .eye.shut { scale: 1 0 }

@@ -2,18 +2,15 @@
 import ./play
 import ./timing { animate, eased }
 
-var peeked = Set<Int>()
-
-pub live peeks_left = play.gallery.peeks - @peeked.size
+pub live peeks_left = play.gallery.peeks - play.progress.peeked.size
 
 // Whether the waiting zebra's hiding spot is chalked on the floor.
-pub live is_chalked =
-  play.waiting is some(zebra) and (play.gallery.guide == :chalk or @peeked.has(zebra))
+pub live is_chalked = play.waiting is not none and play.progress.has_chalk(play.gallery)
 
-pub live can_peek = play.waiting is not none and not @is_chalked and @peeks_left > 0
+pub live can_peek = play.waiting is not none and play.progress.can_peek(play.gallery)
 
 pub fn peek() {
-  if @can_peek and play.waiting is some(zebra) { @peeked.add(zebra) }
+  if @can_peek { play.spend_peek() }
 }
 
 pub var shows_spots = false
@@ -31,7 +28,6 @@ pub action toggle_spots() {
 
 pub fn reset() {
   toggle_spots.stop()
-  @peeked = Set<Int>()
   @shows_spots = false
   @glide = 0.0
 }

@@ -4,6 +4,7 @@ import ./flick { Flick }
 import ./gallery { Gallery }
 import ./geometry { Pose }
 import ./hints
+import ./progress { Progress }
 import ./records { Score }
 import ./round { Round }
 import ./saved
@@ -19,6 +20,9 @@ pub var gallery = saved.records.place_in_tour()
 // These follow the gallery and not the round, so that a flick doesn't work them out again.
 pub live puzzle = @gallery.puzzle()
 pub live bands = @puzzle.room.floor.black_bands()
+
+// A flick counts here as soon as it's made.
+pub var progress = Progress(@gallery)
 
 pub var round = Round(@puzzle)
 
@@ -51,6 +55,7 @@ pub fn enter(chosen: Gallery) {
   aim.reset()
   hints.reset()
   @gallery = chosen
+  @progress = Progress(chosen)
   @round = Round(@puzzle)
   @sliding = none
   @has_lion_left = false
@@ -70,6 +75,7 @@ pub action launch(flick: Flick) {
 
   var after = copy @round
   slide = after.flick(flick) else return
+  @progress.add_flick(flick)
 
   // The score is saved before anything is shown, since the player may leave at any moment.
   if Score.of_round(after) is some(score) { saved.note(@gallery.id, score) }
@@ -92,6 +98,8 @@ fn show(slide: Slide) {
     heard_until = seconds
   })
 }
+
+pub fn spend_peek() { @progress.add_peek(@gallery) }
 
 pub fn inspect() { @round.inspect() }
 

@@ -1,7 +1,6 @@
 // The dialog in which a gallery is chosen.
-import time
 import ./floor { bounds }
-import ./gallery { Gallery, of_the_day, tour }
+import ./gallery { Gallery, tour }
 import ./placard { Placard }
 import ./play
 import ./report { Stars }
@@ -9,14 +8,8 @@ import ./saved
 import ./scenery
 import ./svg
 
-// The day turns over at the player's own midnight.
-fn todays_gallery() -> Gallery {
-  date = time.date(Clock.now() + 1m * Window.utc_offset_minutes())
-  of_the_day(date.year, date.month, date.day)
-}
-
 pub view Picker(on.close) {
-  var today = todays_gallery()
+  var today = play.todays_gallery()
 
   <Placard title="Galleries" on.close={on.close()}>
     <ul class="picker">

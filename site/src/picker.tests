@@ -1,9 +1,8 @@
-import test_tabs { BrowserTab, css, open_blank_tab, open_tab, role, wait }
-import ./playing { enter, line_up, make, open_game, perfect_flick, play_with_errors, roster }
+import test_tabs { css, open_blank_tab, open_tab, role, wait }
+import ./gallery { of_the_day }
+import ./playing { enter, line_up, make, open_game, perfect_flick, play_with_errors, roster, title }
 
 with test_tabs
-
-fn title(tab: BrowserTab) -> Text { tab.texts(css("hgroup h2"))[0] }
 
 test "the best score is kept, and the next visit carries on from there" {
   tab = open_game()

@@ -1,7 +1,8 @@
 // The round that's being played.
+import time
 import ./aim
 import ./flick { Flick }
-import ./gallery { Gallery }
+import ./gallery { Gallery, of_the_day }
 import ./geometry { Pose }
 import ./hints
 import ./progress { Progress }
@@ -15,23 +16,39 @@ import ./wording
 
 pub type Stage = aiming | sliding | inspecting | over
 
-pub var gallery = saved.records.place_in_tour()
+// The day turns over at the player's own midnight.
+pub fn todays_gallery() -> Gallery {
+  date = time.date(Clock.now() + 1m * Window.utc_offset_minutes())
+  of_the_day(date.year, date.month, date.day)
+}
+
+// A visit picks up the round that's kept, if it can.
+pub var gallery =
+  saved.kept_round?.gallery_to_open(todays_gallery()) else saved.records.place_in_tour()
 
 // These follow the gallery and not the round, so that a flick doesn't work them out again.
 pub live puzzle = @gallery.puzzle()
 pub live bands = @puzzle.room.floor.black_bands()
 
 // A flick counts here as soon as it's made.
-pub var progress = Progress(@gallery)
+pub var progress = match saved.kept_round {
+  some(kept) if kept.is_half_played_in(@gallery) => kept
+  else => Progress(@gallery)
+}
 
-pub var round = Round(@puzzle)
+pub var round = Round.after(@puzzle, @progress.flicks())
 
 // The round takes a flick's outcome only once it has been shown. Until then, the tiles are here.
 var sliding: List<Pose>? = none
 var has_lion_left = false
 
 // What the last flick did.
-pub var news: Text? = none
+pub var news = news_of(@round, @progress.flicks())
+
+fn news_of(after: Round, flicks: [Flick]) -> Text? {
+  if flicks.is_empty() { return none }
+  wording.news(Round.after(after.puzzle, flicks[..flicks.size - 1]), after)
+}
 
 pub live poses = @sliding else @round.poses
 pub live sightings = List.filled_by(@round.poses.size, zebra => @round.sighting(zebra))
@@ -54,6 +71,7 @@ pub fn enter(chosen: Gallery) {
   launch.stop()
   aim.reset()
   hints.reset()
+  saved.forget_round(@progress)
   @gallery = chosen
   @progress = Progress(chosen)
   @round = Round(@puzzle)
@@ -77,8 +95,14 @@ pub action launch(flick: Flick) {
   slide = after.flick(flick) else return
   @progress.add_flick(flick)
 
-  // The score is saved before anything is shown, since the player may leave at any moment.
-  if Score.of_round(after) is some(score) { saved.note(@gallery.id, score) }
+  // This is saved before anything is shown, since the player may leave at any moment.
+  if Score.of_round(after) is some(score) {
+    saved.keep_round(none)
+    saved.note(@gallery.id, score)
+  } else {
+    saved.keep_round(@progress)
+  }
+
   await show(slide)
   sound.landing(after.is_hidden(@round.poses.size))
   @sliding = none
@@ -99,7 +123,10 @@ fn show(slide: Slide) {
   })
 }
 
-pub fn spend_peek() { @progress.add_peek(@gallery) }
+pub fn spend_peek() {
+  @progress.add_peek(@gallery)
+  saved.keep_round(@progress)
+}
 
 pub fn inspect() { @round.inspect() }
 

@@ -47,6 +47,7 @@ pub fn play_with_errors(tab: BrowserTab, errors: [Int]) {
 }
 
 pub fn inspections(tab: BrowserTab) -> List<Text> { tab.texts(css(".report li")) }
+pub fn title(tab: BrowserTab) -> Text { tab.texts(css("hgroup h2"))[0] }
 pub fn caption(tab: BrowserTab) -> Text { tab.texts(css(".caption"))[0] }
 
 pub fn enter(tab: BrowserTab, title: Str) {

@@ -114,6 +114,25 @@ pub fn rest_after(planters: [Disc], flicks: [Flick]) -> List<Pose> {
   poses
 }
 
+// Returns a round in which these flicks have been made.
+pub fn Round.after(puzzle: Puzzle, flicks: [Flick]) -> Round {
+  require flicks.size <= puzzle.herd.size
+
+  claim identical(result.puzzle, puzzle) and result.inspected.is_empty()
+  claim result.poses.size == flicks.size
+  claim identical(result.poses, rest_after(puzzle.room.planters, flicks))
+
+  var round = Round(puzzle)
+  for i, flick in flicks {
+    invariant identical(round.puzzle, puzzle) and round.poses.size == i and round.inspected.is_empty()
+    invariant identical(round.poses, rest_after.given(puzzle.room.planters, flicks).after(i).poses)
+
+    _ = round.flick(flick)
+  }
+
+  round
+}
+
 // Returns none if there's no zebra left to flick.
 pub fn Round.flick(edit self, flick: Flick) -> Slide? {
   claim (result is none) == (old @poses.size == @puzzle.herd.size)

@@ -1,0 +1,115 @@
+import test_tabs { BrowserTab, css, open_tab, role, wait }
+import ./flick { Flick }
+import ./gallery { tour }
+import ./playing { caption, enter, line_up, make, open_game, placement, readings, roster, title }
+import ./svg
+
+with test_tabs
+
+const records_key = "hide-the-zebra.records"
+const one_star = `{"best":{"foyer":{"stars":1,"percent_hidden":61}}}`
+
+fn is_clear(tab: BrowserTab, gallery: Str) -> Bool {
+  title(tab) == gallery and tab.count(css(".tile")) == 0 and roster(tab)[0] == "up now"
+}
+
+// This is all that the page shows of a round, apart from the aim.
+fn scene(tab: BrowserTab) -> List<Text> {
+  tiles =
+    List.filled_by(tab.count(css(".tile")), i => placement(tab, ".tile:has([href='#coat-{i}'])"))
+  chalk = List.filled_by(tab.count(css(".chalk-mark")), _ => placement(tab, ".chalk-mark"))
+  [title(tab), caption(tab)] + tiles + chalk + roster(tab) + tab.texts(css(".buttons button"))
+}
+
+fn reload(tab: BrowserTab) {
+  tab.reload()
+  tab.set_frame_rate(10)
+}
+
+fn open_river() -> BrowserTab {
+  tab = open_game()
+  enter(tab, "The River Room")
+  tab
+}
+
+test "a reload keeps a nudge, a peek and its chalk, but not the aim, until Start over" {
+  tab = open_river()
+  make(tab, Flick { strength: 500 })
+  make(tab, Flick { direction: 20, strength: 450, spin: 30 })
+  tab.click("Peek (2 left)")
+  line_up(tab, Flick { direction: -300, strength: 700, spin: 45 })
+  before = scene(tab)
+  reload(tab)
+  expect scene(tab) == before and title(tab) == "The River Room"
+  expect roster(tab) == ["47%", "50%", "up now"] and tab.is_visible("Peek (1 left)")
+  expect placement(tab, ".chalk-mark") == svg.placed_at(tour[1].puzzle().herd[2].home)
+  expect readings(tab) == ["straight ahead", "30.0%", "none"]
+
+  tab.click("Start over")
+  reload(tab)
+  expect is_clear(tab, "The Foyer")
+}
+
+test "a flick that's still sliding counts as made, and the last one forgets the round" {
+  tab = open_river()
+  line_up(tab, Flick { strength: 500 })
+  tab.click("Flick")
+  wait(300ms)
+  expect roster(tab) == ["up now", "waiting", "waiting"]
+  reload(tab)
+  expect roster(tab) == ["61%", "up now", "waiting"]
+
+  make(tab, Flick {})
+  tab.click("Flick")
+  wait(each(5s, 300ms))
+  reload(tab)
+  expect is_clear(tab, "The Foyer")
+  tab.click("Galleries")
+  expect tab.texts(css(".best small"))[1] == "53% hidden"
+  expect tab.count(role(:img, "0 of 3 stars")) == 9
+}
+
+test "a daily round opens only on its own date, and one that's spoiled costs no score" {
+  tab = open_game()
+  tab.store(:local, records_key, one_star)
+  enter(tab, "Today's Exhibition")
+  make(tab, Flick {})
+  before = scene(tab)
+  tab.close()
+  wait(14h)
+  later = open_tab("/")
+  expect scene(later) == before and later.count(css(".tile")) == 1
+
+  too_many = `{"gallery_id":"river","aims":[[0,1,0],[0,1,0],[0,1,0]],"peeked":[]}`
+  match each(none, some("nonsense"), some(too_many)) {
+    some(text) => later.store(:local, round_key, text)
+    none => wait(1h)
+  }
+
+  reload(later)
+  expect is_clear(later, "The River Room") and later.stored(:local, records_key) == one_star
+  make(later, Flick { strength: 500 })
+  reload(later)
+  expect roster(later) == ["61%", "up now", "waiting"]
+}
+
+test "a peek alone is kept, until a move to another gallery" {
+  tab = open_river()
+  tab.click("Peek (2 left)")
+  enter(tab, "The River Room")
+  reload(tab)
+  expect tab.is_disabled("Peek (1 left)") and tab.count(css(".chalk-mark")) == 1
+  enter(tab, "The Rotunda")
+  reload(tab)
+  expect is_clear(tab, "The Foyer")
+}
+
+test "starting over in the middle of a slide forgets that flick too" {
+  tab = open_river()
+  tab.click("Flick")
+  wait(300ms)
+  tab.click("Start over")
+  wait(3s)
+  reload(tab)
+  expect is_clear(tab, "The Foyer")
+}

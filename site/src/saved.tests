@@ -1,7 +1,10 @@
+import random
 import test_tabs { BrowserTab, css, open_tab, role, wait }
 import ./flick { Flick }
 import ./gallery { tour }
-import ./playing { caption, enter, line_up, make, open_game, placement, readings, roster, title }
+import ./playing {
+  caption, enter, inspections, line_up, make, open_game, placement, readings, roster, title,
+}
 import ./svg
 
 with test_tabs
@@ -110,6 +113,104 @@ test "starting over in the middle of a slide forgets that flick too" {
   wait(300ms)
   tab.click("Start over")
   wait(3s)
+  reload(tab)
+  expect is_clear(tab, "The Foyer")
+}
+
+fn stop_and_score(tab: BrowserTab) -> (List<Text>, List<Text>, Text?) {
+  tab.click("Skip to the result")
+  (scene(tab), inspections(tab), tab.stored(:local, records_key))
+}
+
+// The first flick is feeble, so the later zebras start from other places.
+test "a round that's reloaded at every turn plays on, and scores, as one that's never left" {
+  set_time_limit(2m)
+  stop = each(0..tour.size)
+  var rng = random.new(stop)
+  (steady, restless) = (open_tab("/", browser: "steady"), open_tab("/", browser: "restless"))
+  for tab in [steady, restless] {
+    tab.click("Turn the sound off")
+    tab.set_frame_rate(10)
+    enter(tab, tour[stop].title)
+  }
+
+  for zebra in 0..tour[stop].zebras {
+    if rng.chance(0.7) {
+      for tab in [steady, restless] { tab.press("p") }
+      if zebra > 0 or tour[stop].peeks > 0 { reload(restless) }
+      expect scene(restless) == scene(steady)
+    }
+
+    flick = Flick {
+      direction: rng.between(-300, 300),
+      strength: if zebra == 0 { 60 } else { rng.between(0, 1000) },
+      spin: rng.between(-360, 360),
+    }
+
+    for tab in [steady, restless] {
+      line_up(tab, flick)
+      tab.click("Flick")
+    }
+
+    wait(100ms * rng.between(0, 20))
+    if zebra < tour[stop].zebras - 1 { reload(restless) }
+    wait(3s)
+    expect scene(restless) == scene(steady)
+  }
+
+  expect stop_and_score(restless) == stop_and_score(steady)
+}
+
+// Each tab is in a gallery of its own, and the second has made the latest move.
+fn two_rounds() -> (BrowserTab, BrowserTab) {
+  (first, second) = (open_river(), open_tab("/"))
+  second.set_frame_rate(10)
+  enter(second, "The Rotunda")
+  make(first, Flick { strength: 500 })
+  make(first, Flick {})
+  make(second, Flick {})
+  (first, second)
+}
+
+test "of two tabs' rounds, the one with the latest flick or peek is kept" {
+  (first, second) = two_rounds()
+  expect scene(open_tab("/")) == scene(second) and title(first) == "The River Room"
+  first.click("Peek (2 left)")
+  expect scene(open_tab("/")) == scene(first) and title(second) == "The Rotunda"
+  make(second, Flick {})
+  expect scene(open_tab("/")) == scene(second)
+
+  // The first round is now the latest, and it's over.
+  make(first, Flick {})
+  expect is_clear(open_tab("/"), "The Foyer")
+}
+
+test "leaving a round that isn't the one that's kept forgets nothing" {
+  (first, second) = two_rounds()
+  match each(0..3) {
+    0 => first.click("Start over")
+    1 => enter(first, "The Rotunda")
+    else => first.close()
+  }
+
+  expect scene(open_tab("/")) == scene(second) and second.count(css(".tile")) == 1
+}
+
+test "nor does it if the tab was asleep while another saved" {
+  tab = open_river()
+  make(tab, Flick {})
+  tab.store(:local, round_key, `{"gallery_id":"palms","aims":[],"peeked":[0]}`, is_heard: false)
+  tab.click("Start over")
+  reload(tab)
+  expect title(tab) == "The Palm Court" and tab.is_visible("Peek (1 left)")
+}
+
+test "a move that there's no room to save isn't given back by a reload" {
+  tab = open_river()
+  make(tab, Flick {})
+  tab.set_storage_full(true)
+  tab.press(each("f", "p"))
+  expect tab.is_visible("Your changes couldn't be saved on this device.")
   reload(tab)
   expect is_clear(tab, "The Foyer")
 }

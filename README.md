@@ -27,6 +27,8 @@ A half-played round is kept. A reload, or a later visit, opens on its gallery wi
 
 - One round is kept: the one in which a zebra was last flicked or a peek last spent, in whichever tab.
 - Its last flick, Start over or a move to another gallery forgets it, without asking.
+- Tabs don't follow each other. Start over or a move forgets the kept round only in a tab that has that round, with all of its moves.
+- If a move can't be saved, the page says so and no round is kept, so that a reload can't give the move back.
 - A daily round opens only on its own date. Each date has its own gallery and its own score.
 - A kept round that can't be read, or that no play could have made, is dropped, and costs no score.
 - With none to open, a visit begins at the first gallery that has no star.
@@ -45,6 +47,7 @@ A half-played round is kept. A reload, or a later visit, opens on its gallery wi
 - Every gallery, on any date, has a flick for each zebra that leaves the whole herd with no mismatch, and wins three stars. That's for those flicks, made in turn. A zebra that stops somewhere else can block the way.
 - A round has a score just when every zebra has been flicked, and that's the stars and the herd's percentage that it will end with. Saving it at that flick is only tested. Noting it keeps the better score, and touches no other gallery's, so it never costs a star.
 - A saved score counts only if it has 0 to 3 stars and 0 to 100 percent, and nothing that's saved can keep a perfect round off the record. Reading and writing the browser's storage is only tested.
+- Making a round's flicks afresh leaves every zebra exactly where making them one at a time did. A kept round opens just when its gallery is in the tour or is today's, it has a move made and a zebra left, and it has no more peeks than that gallery allows. Saving each move, forgetting a round and showing the one that's opened are only tested.
 
 The proofs take as given the floor's color at a point, where the 300 places are, how a point is moved and turned with its tile, and how tiles slide and touch. Those are only tested. No proof says what the page draws, or which of these functions it calls.
 
@@ -78,7 +81,7 @@ It's all in site/src, apart from the script in test/, which runs `pictures.tests
 
 | Part | Files |
 |-|-|
-| The rules, which have no state or views | `round` and `lion` have most of the claims, with `gallery` and `records`. `floor`, `marbling`, `room` and `gallery` make the puzzles, and `tile`, `flick`, `contact` and `slide` move the zebras. `gesture` reads a drag, and `prowl` plans the lion's walk |
+| The rules, which have no state or views | `round` and `lion` have most of the claims, with `gallery`, `records` and `progress`, which is the flicks and peeks so far. `floor`, `marbling`, `room` and `gallery` make the puzzles, and `tile`, `flick`, `contact` and `slide` move the zebras. `gesture` reads a drag, and `prowl` plans the lion's walk |
 | The state | `play` has the round, `aim` the next flick, `hunt` the lion's visit, `hints` the peeks, and `saved` what the browser keeps |
 | The views | `app` is the page. `board` draws the room from `scenery`, `herd`, `guides` and `inspection`, and `controls` and `report` are the panel |
 

@@ -38,7 +38,9 @@ pub view Tiles() {
   for zebra, pose in play.poses key zebra {
     <g transform={svg.placed_at(pose)}>
       if is_veiled(zebra) { <use class="veil" href="#zebra-shape"/> }
-      if looks_caught(zebra) and hints.glide == 0.0 { <circle class="snare" r={tile.reach + 12.0}/> }
+      if looks_caught(zebra) and hints.glide == 0.0 {
+        <circle class="snare" r={tile.reach + 12.0}/>
+      }
     </g>
   }
   for zebra, pose in play.poses key zebra {
@@ -52,10 +54,15 @@ view Tile(zebra: Int, pose: Pose) {
   <g class="tile" class.caught={looks_caught(zebra)} transform={svg.placed_at(pose)}>
     <g class="body">
       <Coat zebra={zebra}/>
-      if is_veiled(zebra) { <use class="veil" href="#zebra-shape" clip-path="url(#zebra-clip)"/> }
+      if is_veiled(zebra) {
+        <use class="veil" href="#zebra-shape" clip-path="url(#zebra-clip)"/>
+      }
       <Edge ink={ink_of(zebra)} is_faint={not @is_outlined}/>
       if shows_seams(zebra) and play.sightings.get(zebra) is some(sighting) {
-        <path class="seams" d={sighting.seams().map(seam => svg.line_through(seam.line())).join("")}/>
+        <path
+          class="seams"
+          d={sighting.seams().map(seam => svg.line_through(seam.line())).join("")}
+        />
       }
       <Eye is_shut={is_lying_low(zebra)}/>
     </g>

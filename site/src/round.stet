@@ -120,17 +120,49 @@ pub fn Round.after(puzzle: Puzzle, flicks: [Flick]) -> Round {
 
   claim identical(result.puzzle, puzzle) and result.inspected.is_empty()
   claim result.poses.size == flicks.size
-  claim identical(result.poses, rest_after(puzzle.room.planters, flicks))
+  claim rest_after(puzzle.room.planters, flicks) returns _
+    and identical(result.poses, rest_after(puzzle.room.planters, flicks))
 
   var round = Round(puzzle)
   for i, flick in flicks {
-    invariant identical(round.puzzle, puzzle) and round.poses.size == i and round.inspected.is_empty()
+    invariant identical(round.puzzle, puzzle)
+      and round.poses.size == i
+      and round.inspected.is_empty()
     invariant identical(round.poses, rest_after.given(puzzle.room.planters, flicks).after(i).poses)
 
     _ = round.flick(flick)
   }
 
   round
+}
+
+// Making these flicks afresh comes to the same as making the last of them in a round that has the
+// others. So a round that's picked up is the one that was left, however often that happens.
+pub proof fn a_round_can_be_picked_up(puzzle: Puzzle, flicks: [Flick]) {
+  require 1 <= flicks.size <= puzzle.herd.size
+
+  spec last = flicks.size - 1
+  claim if Round.after(puzzle, flicks) returns whole
+      and Round.after(puzzle, flicks[..last]) returns before {
+    identical(whole.poses, before.foresee(flicks[last]).rest)
+  }
+
+  begins_alike(puzzle.room.planters, flicks, last)
+}
+
+// The earlier flicks end the same way, whether or not the last one is still to come.
+proof fn begins_alike(planters: [Disc], flicks: [Flick], turn: Int) {
+  require 0 <= turn < flicks.size
+
+  spec earlier = flicks[..flicks.size - 1]
+  claim if rest_after.given(planters, flicks).reaches(turn) {
+    identical(
+      rest_after.given(planters, earlier).after(turn).poses,
+      rest_after.given(planters, flicks).after(turn).poses,
+    )
+  }
+
+  if turn > 0 { begins_alike(planters, flicks, turn - 1) }
 }
 
 // Returns none if there's no zebra left to flick.

@@ -44,6 +44,7 @@ A half-played round is kept. A reload, or a later visit, opens on its gallery wi
 - A flick leaves every tile where the forecast for that flick had it. Drawing the forecast is only tested.
 - A press on the ghost leaves the aim as it was. Telling that a press is on the ghost, and what a drag then does, are only tested.
 - Laying out a gallery always ends, on any date, and so do tracing its bands and working out a slide. Each search has a limit, though the proof doesn't say how long that takes.
+- No two dates share a gallery's seed, or the name that its score is saved under, and no date's name is one of the tour's. That their floors differ, and that the page asks for the right date, is only tested, for every day of forty years.
 - Every gallery, on any date, has a flick for each zebra that leaves the whole herd with no mismatch, and wins three stars. That's for those flicks, made in turn. A zebra that stops somewhere else can block the way.
 - A round has a score just when every zebra has been flicked, and that's the stars and the herd's percentage that it will end with. Saving it at that flick is only tested. Noting it keeps the better score, and touches no other gallery's, so it never costs a star.
 - A saved score counts only if it has 0 to 3 stars and 0 to 100 percent, and nothing that's saved can keep a perfect round off the record. Reading and writing the browser's storage is only tested.

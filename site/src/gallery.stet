@@ -1,5 +1,6 @@
 // The galleries that can be played, and how each is furnished and given its herd.
 import random { Rng }
+import time { Date }
 import ./flick { Flick }
 import ./floor { bounds }
 import ./geometry { Area, Disc, Pose, Vector }
@@ -276,4 +277,13 @@ pub fn of_the_day(year: Int, month: Int, day: Int) -> Gallery {
     benches: rng.between(0, 2),
     planters: rng.between(0, 1),
   }
+}
+
+// A score and a kept round go by the id, and the floor is laid from the seed.
+pub proof fn each_date_has_its_own_gallery(one: Date, other: Date) {
+  spec first = of_the_day(one.year, one.month, one.day)
+  spec second = of_the_day(other.year, other.month, other.day)
+  claim (first.id == second.id) == (one == other)
+  claim (first.seed == second.seed) == (one == other)
+  claim every stop in tour { stop.id != first.id }
 }

@@ -1,3 +1,4 @@
+import clock { FakeClock }
 import test_tabs { css, open_blank_tab, open_tab, role, wait }
 import ./gallery { of_the_day }
 import ./playing { enter, line_up, make, open_game, perfect_flick, play_with_errors, roster, title }
@@ -156,6 +157,31 @@ test "today's score isn't shown for tomorrow's gallery" {
   wait(24h)
   tab.click("Galleries")
   expect tab.count(role(:img, "0 of 3 stars")) == 9
+}
+
+// This is noon, UTC, on 28 January 2027.
+const late_january_ms = 1_801_137_600_000
+
+test "the last four days of January have four floors, and none shows another's score"
+    with Clock = FakeClock { ms: late_january_ms } {
+  set_time_limit(2m)
+  tab = open_game()
+  tab.set_frame_rate(10)
+  var floors = Set<Text?>()
+  for day in 28..=31 {
+    tab.click("Galleries")
+    expect tab.count(role(:img, "0 of 3 stars")) == 9
+    tab.click(css(".picker strong", text: "Today's Exhibition"))
+    floors.add(tab.attribute(css("#floor path"), "d"))
+    for zebra in of_the_day(2027, 1, day).puzzle().herd { make(tab, zebra.perfect_flick) }
+    tab.click("Skip to the result")
+    tab.click("Pick a gallery")
+    expect tab.texts(css(".best small"))[8] == "100% hidden"
+    tab.click("Close")
+    wait(24h)
+  }
+
+  expect floors.size == 4
 }
 
 test "records that can't be read don't stop the game" {

@@ -146,23 +146,6 @@ pub proof fn a_round_can_be_picked_up(puzzle: Puzzle, flicks: [Flick]) {
       and Round.after(puzzle, flicks[..last]) returns before {
     identical(whole.poses, before.foresee(flicks[last]).rest)
   }
-
-  begins_alike(puzzle.room.planters, flicks, last)
-}
-
-// The earlier flicks end the same way, whether or not the last one is still to come.
-proof fn begins_alike(planters: [Disc], flicks: [Flick], turn: Int) {
-  require 0 <= turn < flicks.size
-
-  spec earlier = flicks[..flicks.size - 1]
-  claim if rest_after.given(planters, flicks).reaches(turn) {
-    identical(
-      rest_after.given(planters, earlier).after(turn).poses,
-      rest_after.given(planters, flicks).after(turn).poses,
-    )
-  }
-
-  if turn > 0 { begins_alike(planters, flicks, turn - 1) }
 }
 
 // Returns none if there's no zebra left to flick.

@@ -2,7 +2,9 @@ import random
 import test_tabs { BrowserTab, css, open_tab, wait }
 import ./flick { Flick }
 import ./gallery { tour }
-import ./playing { caption, enter, inspections, make, open_game, play_with_errors }
+import ./playing {
+  caption, enter, inspections, make, open_game, open_touch_screen, play_with_errors,
+}
 
 with test_tabs
 
@@ -100,11 +102,13 @@ fn windows() -> List<(Int, Int)> {
   (listed + drawn).filter(((width, height)) => width >= 568 or height >= 540)
 }
 
-// The Foyer has the longest motto. In The Whirlpools, the caption tells of three nudges.
+// The Foyer has the longest motto. In The Whirlpools, the caption tells of three nudges. A touch
+// screen has larger buttons.
 test "in any window that's large enough they're in view, and an upright one has a wide board" {
   set_time_limit(5m)
   (title, flicks) = each(("The Foyer", 0), ("The Whirlpools", 4))
-  tab = open_game()
+  tab = if each(false, true) { open_touch_screen() } else { open_game() }
+  tab.set_frame_rate(20)
   enter(tab, title)
   for _ in 0..flicks {
     for key in ["shift+up", "shift+up", "f"] { tab.press(key) }

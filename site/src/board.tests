@@ -1,23 +1,16 @@
 import random
-import test_tabs { BrowserTab, css, open_blank_tab, wait }
+import test_tabs { BrowserTab, css, wait }
 import ./flick { Flick }
 import ./tile
 import ./wording
 import ./helpers { is_inside }
 import ./playing {
-  enter, line_up, make, numbers_in, open_game, placement, pose_of, readings, roster,
+  enter, line_up, make, numbers_in, open_game, open_touch_screen, placement, pose_of, readings, roster,
 }
 
 with test_tabs
 
 const untouched: List<Text> = ["straight ahead", "30.0%", "none"]
-
-fn open_touch_screen() -> BrowserTab {
-  tab = open_blank_tab()
-  tab.add_touch_screen()
-  tab.visit("/")
-  tab
-}
 
 fn press_at(tab: BrowserTab, x: F64, y: F64) {
   tab.point_at(css("#room"), x, y)

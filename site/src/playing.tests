@@ -1,5 +1,5 @@
 // Steps that the page tests share.
-import test_tabs { BrowserTab, css, open_tab, wait }
+import test_tabs { BrowserTab, css, open_blank_tab, open_tab, wait }
 import ./flick { Flick }
 import ./gallery { tour }
 import ./geometry { Pose, Vector }
@@ -10,6 +10,13 @@ pub fn open_game() -> BrowserTab {
   tab = open_tab("/")
   tab.click("Turn the sound off")
   tab.set_frame_rate(20)
+  tab
+}
+
+pub fn open_touch_screen() -> BrowserTab {
+  tab = open_blank_tab()
+  tab.add_touch_screen()
+  tab.visit("/")
   tab
 }
 

@@ -27,15 +27,15 @@ A half-played round is kept. A reload, or a later visit, opens on its gallery wi
 
 - One round is kept: the one in which a zebra was last flicked or a peek last spent, in whichever tab.
 - Its last flick, Start over or a move to another gallery forgets it, without asking.
-- Tabs don't follow each other. Start over or a move forgets the kept round only in a tab that has that round, with all of its moves.
-- If a move can't be saved, the page says so and no round is kept, so that a reload can't give the move back.
+- Tabs don't follow each other. Start over, or a move to another gallery, forgets the kept round only in a tab that has that round with all of its flicks and peeks.
+- If a flick or a peek can't be saved, the page says so and no round is kept, so that a reload can't give it back.
 - A daily round opens only on its own date. Each date has its own gallery and its own score.
 - A kept round that can't be read, or that no play could have made, is dropped, and costs no score.
 - With none to open, a visit begins at the first gallery that has no star.
 
 **Proved**, for every floor and every position, in calls that return:
 
-- The lion counts a place as a mismatch just when that paragraph says so. A zebra's percentage is its share of the other places, rounded down, and the herd's is their average, rounded down.
+- The lion counts a place as a mismatch just when the first paragraph above says so. A zebra's percentage is its share of the other places, rounded down, and the herd's is their average, rounded down.
 - A zebra is caught just when it's inspected and its share is under the gallery's figure. One that lies where its coat was copied from has no mismatch, and is never caught.
 - The stars are the inspections that caught nobody, and a round ends with three just when the whole herd is hidden well enough.
 - The lion doesn't start until every zebra has been flicked. It then always has another inspection to make until it has made three, and never makes a fourth. An inspection moves nothing, and is never taken back.
@@ -48,7 +48,7 @@ A half-played round is kept. A reload, or a later visit, opens on its gallery wi
 - Every gallery, on any date, has a flick for each zebra that leaves the whole herd with no mismatch, and wins three stars. That's for those flicks, made in turn. A zebra that stops somewhere else can block the way.
 - A round has a score just when every zebra has been flicked, and that's the stars and the herd's percentage that it will end with. Saving it at that flick is only tested. Noting it keeps the better score, and touches no other gallery's, so it never costs a star.
 - A saved score counts only if it has 0 to 3 stars and 0 to 100 percent, and nothing that's saved can keep a perfect round off the record. Reading and writing the browser's storage is only tested.
-- Making a round's flicks afresh leaves every zebra exactly where making them one at a time did. A kept round opens just when its gallery is in the tour or is today's, it has a move made and a zebra left, and it has no more peeks than that gallery allows. Saving each move, forgetting a round and showing the one that's opened are only tested.
+- Making a round's flicks afresh leaves every zebra exactly where making them one at a time did. After any peek, and any flick but the last, a round of the tour or of today's gallery can be opened again. None opens in another gallery or on another date, with no zebra left, or with more peeks than its gallery allows. Saving each flick and peek, forgetting a round and showing the one that's opened are only tested.
 
 The proofs take as given the floor's color at a point, where the 300 places are, how a point is moved and turned with its tile, and how tiles slide and touch. Those are only tested. No proof says what the page draws, or which of these functions it calls.
 
@@ -62,6 +62,7 @@ The proofs take as given the floor's color at a point, where the 300 places are,
 - No search reaches its limit, so a gallery has all its furniture, and coats whose stripes run down the body. That's tried for the whole tour and for a sample of dates.
 - A tile stops where its ghost was drawn. Tiles come to rest inside the room, and never on a planter or on each other.
 - The page plays the lion's three inspections out in order, and its figures, stars, red marks and sentences agree with the round. The lion's nose reaches its spot, even beside a planter, a bench or a wall.
+- A round that's reloaded at every turn plays on, and scores, as one that's never left. That's tried in each gallery of the tour.
 - Dragging, touch, the keys, interruptions, and saving from one tab or two.
 - In any window of at least 320 by 540, or at least 568 by 320, the board, the close-up and Flick are in view together. That's tried at over 200 sizes. The caption, the sliders and the roster may need a scroll.
 

@@ -5,7 +5,8 @@ import ./tile
 import ./wording
 import ./helpers { is_inside }
 import ./playing {
-  enter, line_up, make, numbers_in, open_game, open_touch_screen, placement, pose_of, readings, roster,
+  enter, line_up, make, numbers_in, open_game, open_touch_screen, placement, pose_of, readings,
+  roster,
 }
 
 with test_tabs

@@ -28,6 +28,15 @@ pub fn Progress.add_flick(edit self, flick: Flick) {
   claim @flicks() == old @flicks() + [flick]
   claim @gallery_id == old @gallery_id and @peeked == old @peeked
 
+  // No flick but the last can keep the round from being picked up.
+  claim every gallery: Gallery {
+    if gallery.id == @gallery_id
+        and @flicks().size < gallery.zebras
+        and @peeked.size <= gallery.peeks {
+      @is_half_played_in(gallery)
+    }
+  }
+
   @aims.push((flick.direction, flick.strength, flick.spin))
 }
 

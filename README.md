@@ -1,6 +1,6 @@
 # Hide the Zebra
 
-A lion is about to inspect a gallery whose floor flows with black and white bands. Flick each zebra tile so that it stops with its stripes carrying on the floor's, and then watch the lion try to find it. There's a tour of eight galleries, and a new one every day.
+A lion is about to inspect a gallery whose floor flows with black and white bands. Flick each zebra tile so that it stops with its stripes carrying on the floor's, and then watch the lion try to find it. There's a tour of eleven galleries, and a new one every day.
 
 It's a web page of HTML and SVG, written in Stet. Stet's pages are experimental, and this one has been tried only in Chromium.
 
@@ -22,6 +22,22 @@ It's a web page of HTML and SVG, written in Stet. Stet's pages are experimental,
 ## The rules
 
 The lion looks at 300 evenly spaced places along a zebra's outline. A place is a mismatch if it isn't under a bench, and the coat there isn't the color of the floor. A zebra is caught if it's inspected, and less of its outline is hidden than the gallery asks for. The worst zebra is the one with the most mismatches, however long or short their runs. A perfect spot may be blocked by an earlier zebra, and that's part of the game.
+
+The last three galleries have **sleepers**: zebras that are on the floor when the round begins, and have to be nudged into hiding.
+
+| Gallery | Asleep | To flick | Needs | Furniture | Help |
+|-|-|-|-|-|-|
+| The Dormitory | 1 | 2 | 70% | none | chalk |
+| The Night Nursery | 1 | 3 | 72% | a bench | 2 peeks |
+| Midnight | 2 | 3 | 74% | a planter | 3 peeks |
+
+- A sleeper starts in the same place each time, at most 60% hidden, and at least 60 units from where its coat was copied. It touches nothing, and neither does the opening aim.
+- It's never flicked, and moves only when a tile hits it. So none of these galleries gives three stars without a nudge.
+- It's one of the herd in every other way. Sleepers come first in the roster, take the first names, and count as flicked first in a tie.
+- In the perfect flicks, each sleeper is nudged home by a different zebra, which ends on its own spot too. Such a nudge has the ring's middle inside the room, and a spin under 180°. After perfect earlier flicks, any aim within 0.3° of its direction, 0.3% of its strength and 2° of its spin hides both well enough.
+- A sleeper's spot is chalked for free while the player aims, and in these galleries all chalk has its zebra's name. When a nudging zebra's own spot is chalked, a mark shows where to put the ring and its knob, but only if that flick would hide both well enough, as the zebras lie now.
+
+In every gallery but Closing Time, each zebra on the floor that the lined-up flick would move, even at second hand, has a **label** near its ghost, such as "Zuri 49% → 94%". The second figure is exactly what it has once the flick is made, and a tick or a cross says whether that's enough. Labels stay on the board, don't overlap and take no presses. The waiting zebra never has one.
 
 A half-played round is kept. A reload, or a later visit, opens on its gallery with every zebra exactly where it lay, and the same peeks spent and chalk showing. A flick that was still sliding counts as made, and the aim that was being lined up isn't kept.
 

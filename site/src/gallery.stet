@@ -159,10 +159,9 @@ pub fn Gallery.puzzle(self) -> Puzzle {
   flicks = @perfect_flicks(room)
 
   // Each coat is copied from where a real flick stops, so every hiding spot can be reached.
-  homes = round.rest_after(room.planters, flicks)
-  herd =
-    List.filled_by(@zebras, i => Zebra { name: names[i], home: homes[i], perfect_flick: flicks[i] })
-  Puzzle { room, herd, needed: @needed }
+  homes = round.rest_after(room.planters, [], flicks)
+  herd = List.filled_by(@zebras, i => Zebra { name: names[i], home: homes[i] })
+  Puzzle { room, herd, needed: @needed, perfect_flicks: flicks }
 }
 
 // If the search gives up, the herd just fans out. That's less pretty, but can still be won.

@@ -37,7 +37,7 @@ test "so is any day's" (year: u16, month: Month, day: Day) {
 
 test "a floor that no pretty coat can be copied from still gets a herd, which can be hidden" {
   gallery = Gallery { ..tour[6], style: Style { band_width: 400.0 } }
-  expect gallery.puzzle().herd.map(zebra => zebra.perfect_flick) == spare_flicks
+  expect gallery.puzzle().perfect_flicks == spare_flicks
   expect_a_perfect_round(gallery)
 }
 
@@ -49,7 +49,7 @@ test "furniture that there's no space for is left out, and a floor of no width i
 // Saved scores and each day's players rely on these staying as they are.
 test "the tour and the daily galleries keep their herds" {
   last_flicks = (tour + [of_the_day(2027, 1, 8), of_the_day(2036, 7, 12)]).map(gallery => {
-    flick = gallery.puzzle().herd[gallery.zebras - 1].perfect_flick
+    flick = gallery.puzzle().perfect_flicks[gallery.zebras - 1]
     (flick.direction, flick.strength, flick.spin)
   })
 

@@ -149,7 +149,7 @@ test "the day turns over at the player's own midnight" {
 test "today's score isn't shown for tomorrow's gallery" {
   tab = open_game()
   enter(tab, "Today's Exhibition")
-  for zebra in of_the_day(2027, 3, 1).puzzle().herd { make(tab, zebra.perfect_flick) }
+  for flick in of_the_day(2027, 3, 1).puzzle().perfect_flicks { make(tab, flick) }
   tab.click("Skip to the result")
   tab.click("Pick a gallery")
   expect tab.texts(css(".best small"))[8] == "100% hidden"
@@ -173,7 +173,7 @@ test "the last four days of January have four floors, and none shows another's s
     expect tab.count(role(:img, "0 of 3 stars")) == 9
     tab.click(css(".picker strong", text: "Today's Exhibition"))
     floors.add(tab.attribute(css("#floor path"), "d"))
-    for zebra in of_the_day(2027, 1, day).puzzle().herd { make(tab, zebra.perfect_flick) }
+    for flick in of_the_day(2027, 1, day).puzzle().perfect_flicks { make(tab, flick) }
     tab.click("Skip to the result")
     tab.click("Pick a gallery")
     expect tab.texts(css(".best small"))[8] == "100% hidden"

@@ -20,8 +20,8 @@ pub fn open_touch_screen() -> BrowserTab {
   tab
 }
 
-pub fn perfect_flick(zebra: Int, gallery: Int = 0) -> Flick {
-  tour[gallery].puzzle().herd[zebra].perfect_flick
+pub fn perfect_flick(turn: Int, gallery: Int = 0) -> Flick {
+  tour[gallery].puzzle().perfect_flicks[turn]
 }
 
 pub fn line_up(tab: BrowserTab, flick: Flick) {

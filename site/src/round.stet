@@ -10,24 +10,39 @@ import ./tile
 
 pub const starting_spot = Pose { position: Vector { x: 600.0, y: 780.0 } }
 
-// `home` is where the coat was copied from, and `perfect_flick` is a way to get there.
-pub data Zebra { name: Text, home: Pose, perfect_flick: Flick }
+// `home` is where the coat was copied from.
+pub data Zebra { name: Text, home: Pose }
+
+// A sleeper lies on its bed when the round begins. `nudger` is the zebra that's meant to knock it
+// home.
+pub data Sleeper { bed: Pose, nudger: Int }
+
+fn beds_of(sleepers: [Sleeper]) -> List<Pose> { sleepers.map(sleeper => sleeper.bed) }
 
 // There's a different zebra for each inspection.
 pub type Herd = List<Zebra> where it.size >= inspections_per_round
 
 pub type StarCount = Int where 0 <= it <= inspections_per_round
 
-// A zebra fools the lion if at least `needed` percent of its outline is hidden.
-pub data Puzzle { room: Room, herd: Herd, needed: Percent }
+// A zebra fools the lion if at least `needed` percent of its outline is hidden. The herd begins
+// with its sleepers, and each of the others has a perfect flick.
+pub data Puzzle {
+  room: Room,
+  herd: Herd,
+  needed: Percent,
+  sleepers: List<Sleeper> = [],
+  perfect_flicks: List<Flick>,
+} where sleepers.size + perfect_flicks.size == herd.size
 
-// A zebra goes by its place in the herd. `poses` has those that have been flicked.
+// A zebra goes by its place in the herd. `poses` has the sleepers, and those that have been
+// flicked.
 pub type Round {
   pub readonly puzzle: Puzzle,
   pub readonly poses: List<Pose>,
   pub readonly inspected: List<Int>,
 }
-  claim @poses.size <= @puzzle.herd.size
+  // The sleepers are on the floor from the start, so none is ever the next to be flicked.
+  claim @puzzle.sleepers.size <= @poses.size <= @puzzle.herd.size
   // The lion waits for the whole herd, and never makes a fourth inspection.
   claim @inspected.is_empty() or @poses.size == @puzzle.herd.size
   claim @inspected.size <= 3
@@ -41,7 +56,7 @@ pub type Round {
         or mismatch(@puzzle, @poses, other) <= mismatch(@puzzle, @poses, suspect)
     }
   }
-  // A tie goes to the zebra that was flicked first.
+  // A tie goes to the zebra that was flicked first, and sleepers count as that.
   claim every turn, suspect in @inspected {
     every earlier in 0..suspect {
       @inspected[..turn].has(earlier)
@@ -58,7 +73,9 @@ fn mismatch(puzzle: Puzzle, poses: [Pose], zebra: Int) -> Int {
   lion.look(puzzle.room, puzzle.herd[zebra].home, poses[zebra]).mismatch()
 }
 
-pub fn Round.new(take puzzle: Puzzle) -> Round { Round { puzzle, poses: [], inspected: [] } }
+pub fn Round.new(take puzzle: Puzzle) -> Round {
+  Round { poses: beds_of(puzzle.sleepers), puzzle, inspected: [] }
+}
 
 pub fn Round.next_zebra(self) -> Int? {
   if @poses.size < @puzzle.herd.size { @poses.size } else { none }
@@ -106,29 +123,32 @@ fn slide_among(planters: [Disc], poses: [Pose], flick: Flick) -> Slide {
 }
 
 // Returns where a round of these flicks would leave its zebras.
-pub fn rest_after(planters: [Disc], flicks: [Flick]) -> List<Pose> {
-  claim result.size == flicks.size
+pub fn rest_after(planters: [Disc], sleepers: [Sleeper], flicks: [Flick]) -> List<Pose> {
+  claim result.size == sleepers.size + flicks.size
 
-  var poses = List<Pose>()
+  var poses = beds_of(sleepers)
   for flick in flicks { poses = slide_among(planters, poses, flick).rest }
   poses
 }
 
 // Returns a round in which these flicks have been made.
 pub fn Round.after(puzzle: Puzzle, flicks: [Flick]) -> Round {
-  require flicks.size <= puzzle.herd.size
+  require flicks.size <= puzzle.perfect_flicks.size
 
   claim identical(result.puzzle, puzzle) and result.inspected.is_empty()
-  claim result.poses.size == flicks.size
-  claim rest_after(puzzle.room.planters, flicks) returns _
-    and identical(result.poses, rest_after(puzzle.room.planters, flicks))
+  claim result.poses.size == puzzle.sleepers.size + flicks.size
+  claim rest_after(puzzle.room.planters, puzzle.sleepers, flicks) returns _
+    and identical(result.poses, rest_after(puzzle.room.planters, puzzle.sleepers, flicks))
 
   var round = Round(puzzle)
   for i, flick in flicks {
     invariant identical(round.puzzle, puzzle)
-      and round.poses.size == i
+      and round.poses.size == puzzle.sleepers.size + i
       and round.inspected.is_empty()
-    invariant identical(round.poses, rest_after.given(puzzle.room.planters, flicks).after(i).poses)
+    invariant identical(
+      round.poses,
+      rest_after.given(puzzle.room.planters, puzzle.sleepers, flicks).after(i).poses,
+    )
 
     _ = round.flick(flick)
   }
@@ -139,7 +159,7 @@ pub fn Round.after(puzzle: Puzzle, flicks: [Flick]) -> Round {
 // Making these flicks afresh comes to the same as making the last of them in a round that has the
 // others. So a round that's picked up is the one that was left, however often that happens.
 pub proof fn a_round_can_be_picked_up(puzzle: Puzzle, flicks: [Flick]) {
-  require 1 <= flicks.size <= puzzle.herd.size
+  require 1 <= flicks.size <= puzzle.perfect_flicks.size
 
   spec last = flicks.size - 1
   claim if Round.after(puzzle, flicks) returns whole
@@ -177,8 +197,7 @@ pub fn Round.is_hidden(self, zebra: Int) -> Bool {
   @sighting(zebra).percent_hidden() >= @puzzle.needed
 }
 
-// This is the average over the herd, in which a zebra that hasn't been flicked counts as in full
-// view.
+// This is the average over the herd, in which a zebra that's still waiting counts as in full view.
 pub fn Round.percent_hidden(self) -> Percent {
   spec total = range_list(0, @poses.size).sum(zebra => (300 - mismatches_of(self, zebra)) / 3)
   claim result == total / @puzzle.herd.size
@@ -314,9 +333,9 @@ pub proof fn a_round_has_one_ending(one: Round, other: Round) {
 
 // The perfect flicks, made in turn, leave each zebra exactly where its coat was copied from.
 pub spec fn Puzzle.is_winnable(self) -> Bool {
-  flicks = @herd.map(zebra => zebra.perfect_flick)
-  rest_after(@room.planters, flicks) returns _
-    and every i, zebra in @herd { identical(rest_after(@room.planters, flicks)[i], zebra.home) }
+  rest_after(@room.planters, @sleepers, @perfect_flicks) returns _ and every i, zebra in @herd {
+    identical(rest_after(@room.planters, @sleepers, @perfect_flicks)[i], zebra.home)
+  }
 }
 
 // Plays a puzzle with its perfect flicks. Only tests call this, and it's here for its claim.
@@ -328,14 +347,18 @@ pub fn Puzzle.perfect_round(self) -> Round {
   claim if @is_winnable() { result.stars() == 3 }
 
   var round = Round(self)
-  spec flicks = @herd.map(zebra => zebra.perfect_flick)
-  for i, zebra in @herd {
-    invariant identical(round.puzzle, self) and round.poses.size == i and round.inspected.is_empty()
+  for i, flick in @perfect_flicks {
+    invariant identical(round.puzzle, self)
+      and round.poses.size == @sleepers.size + i
+      and round.inspected.is_empty()
     invariant if @is_winnable() {
-      identical(round.poses, rest_after.given(@room.planters, flicks).after(i).poses)
+      identical(
+        round.poses,
+        rest_after.given(@room.planters, @sleepers, @perfect_flicks).after(i).poses,
+      )
     }
 
-    _ = round.flick(zebra.perfect_flick)
+    _ = round.flick(flick)
   }
 
   spec poses = round.poses

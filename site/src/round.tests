@@ -13,10 +13,10 @@ fn puzzle_missed_by(misses: [F64]) -> Puzzle {
   var herd = List<Zebra>()
   for i, miss in misses {
     home = Pose { position: flicks[i].target(starting_spot).position + Vector { x: miss } }
-    herd.push(Zebra { name: "Zebra {i}", home, perfect_flick: flicks[i] })
+    herd.push(Zebra { name: "Zebra {i}", home })
   }
 
-  Puzzle { room: striped, herd, needed: 75 }
+  Puzzle { room: striped, herd, needed: 75, perfect_flicks: flicks[..misses.size] }
 }
 
 fn played_out(misses: [F64]) -> Round {
@@ -61,6 +61,34 @@ test "the lion waits for the last zebra, and no zebra is flicked twice" {
   }
 
   expect round.flick(flicks[3]) is none
+}
+
+// The first two zebras are asleep, just where their flicks would have left them.
+fn with_two_asleep(misses: [F64]) -> Round {
+  Round(Puzzle {
+    ..puzzle_missed_by(misses),
+    sleepers: List.filled_by(2, i => Sleeper {
+      bed: flicks[i].target(starting_spot),
+      nudger: i + 2,
+    }),
+    perfect_flicks: flicks[2..misses.size],
+  })
+}
+
+test "sleepers count from the start, aren't flicked, and are judged like the others" {
+  var round = with_two_asleep([0.0, 20.0, 0.0, 2.0])
+  beds = round.poses
+  expect round.percent_hidden() == 25
+  for zebra in 2..4 {
+    expect round.next_zebra() == zebra and round.suspect() is none
+    _ = round.flick(flicks[zebra])
+  }
+
+  expect round.flick(flicks[4]) is none and round.poses[..2] == beds
+  round.finish()
+
+  // The first sleeper ties with the first zebra that was flicked.
+  expect round.inspected == [1, 3, 0] and round.is_caught(1) and round.stars() == 2
 }
 
 // Returns whether the first zebra is hidden, and then whether it is after each of a fan of flicks.

@@ -4,8 +4,8 @@ import ./round { Puzzle, Zebra }
 // Every coat was copied from the middle of the room, where a stripe begins.
 fn round_after(flicks: [Flick]) -> Round {
   names: List<Text> = ["Ann", "Bo", "Cy", "Di"]
-  herd = names.map(name => Zebra { name, home: at(600.0, 450.0), perfect_flick: Flick {} })
-  var round = Round(Puzzle { room: striped, herd, needed: 90 })
+  herd = names.map(name => Zebra { name, home: at(600.0, 450.0) })
+  var round = Round(Puzzle { room: striped, herd, needed: 90, perfect_flicks: [Flick {}; 4] })
   for flick in flicks { _ = round.flick(flick) }
   round
 }

@@ -7,7 +7,7 @@ import ./geometry { Area, Disc, Pose, Vector }
 import ./lion { Percent }
 import ./marbling { Style, marble, point_in }
 import ./room { Room }
-import ./round { Puzzle, Zebra, starting_spot }
+import ./round { Puzzle, Sleeper, Zebra, starting_spot }
 import ./slide { simulate_flick }
 import ./tile
 
@@ -24,13 +24,20 @@ pub data Gallery {
   motto: Text,
   seed: Int,
   style: Style,
-  zebras: HerdSize,
+  zebras: HerdSize,  // This counts the sleepers too.
   needed: Percent,
   guide: Guide = :ghost,
   peeks: Int = 2,
   benches: Int = 0,
   planters: Int = 0,
-}
+  sleepers: List<Sleeper> = [],
+
+  // A nudge that forgives a shaky hand takes seconds to find, so a gallery with sleepers has its
+  // perfect flicks written out. They suit only its own floor, and gallery.tests checks them.
+  solution: List<Flick> = [],
+} where sleepers.is_empty() or sleepers.size + solution.size == zebras
+
+pub fn Gallery.flick_count(self) -> Int { @zebras - @sleepers.size }
 
 pub const tour: List<Gallery> = [
   Gallery {
@@ -117,7 +124,63 @@ pub const tour: List<Gallery> = [
     benches: 2,
     planters: 1,
   },
+  Gallery {
+    id: "dormitory",
+    title: "The Dormitory",
+    motto: "Zuri has dozed off in plain sight, and only a nudge will do.",
+    seed: 47,
+    style: Style { band_width: 27.0, waves: 3 },
+    zebras: 3,
+    needed: 70,
+    guide: :chalk,
+    peeks: 0,
+    sleepers: [Sleeper { bed: lying_at(213.0, 412.0, 172.0), nudger: 1 }],
+    solution: [
+      Flick { direction: -414, strength: 589, spin: 81 },
+      Flick { direction: 513, strength: 559, spin: 36 },
+    ],
+  },
+  Gallery {
+    id: "nursery",
+    title: "The Night Nursery",
+    motto: "One flick has to tuck in two: the sleeper, and the zebra that nudges it.",
+    seed: 158,
+    style: Style { band_width: 26.0, has_rings: true, whirls: 1 },
+    zebras: 4,
+    needed: 72,
+    benches: 1,
+    sleepers: [Sleeper { bed: lying_at(900.0, 491.0, -59.0), nudger: 1 }],
+    solution: [
+      Flick { direction: 562, strength: 550, spin: 117 },
+      Flick { direction: -198, strength: 612, spin: 49 },
+      Flick { direction: -428, strength: 296, spin: -17 },
+    ],
+  },
+  Gallery {
+    id: "midnight",
+    title: "Midnight",
+    motto: "Two are fast asleep, and the lion isn't one of them.",
+    seed: 256,
+    style: Style { band_width: 25.0, whirls: 2 },
+    zebras: 5,
+    needed: 74,
+    peeks: 3,
+    planters: 1,
+    sleepers: [
+      Sleeper { bed: lying_at(919.0, 407.0, -62.0), nudger: 3 },
+      Sleeper { bed: lying_at(292.0, 533.0, -176.0), nudger: 4 },
+    ],
+    solution: [
+      Flick { direction: -220, strength: 512, spin: -78 },
+      Flick { direction: 497, strength: 566, spin: 129 },
+      Flick { direction: -423, strength: 618, spin: 119 },
+    ],
+  },
 ]
+
+fn lying_at(x: F64, y: F64, degrees: F64) -> Pose {
+  Pose { position: Vector { x, y }, angle: degrees.to_radians() }
+}
 
 pub fn Gallery.next_in_tour(self) -> Gallery? {
   tour.get((try tour.find_where(gallery => gallery.id == @id)) + 1)
@@ -153,15 +216,16 @@ pub fn Gallery.puzzle(self) -> Puzzle {
   claim terminates
   claim never panics except [round.start_among]
   claim identical(result.room, @room()) and result.herd.size == @zebras and result.needed == @needed
+  claim identical(result.sleepers, @sleepers) and result.perfect_flicks.size == @flick_count()
   claim result.is_winnable()
 
   room = @room()
   flicks = @perfect_flicks(room)
 
   // Each coat is copied from where a real flick stops, so every hiding spot can be reached.
-  homes = round.rest_after(room.planters, [], flicks)
+  homes = round.rest_after(room.planters, @sleepers, flicks)
   herd = List.filled_by(@zebras, i => Zebra { name: names[i], home: homes[i] })
-  Puzzle { room, herd, needed: @needed, perfect_flicks: flicks }
+  Puzzle { room, herd, needed: @needed, sleepers: @sleepers, perfect_flicks: flicks }
 }
 
 // If the search gives up, the herd just fans out. That's less pretty, but can still be won.
@@ -174,8 +238,9 @@ const spare_flicks: List<Flick> = [
 ]
 
 fn Gallery.perfect_flicks(self, room: Room) -> List<Flick> {
-  claim result.size == @zebras
+  claim result.size == @flick_count()
 
+  if not @sleepers.is_empty() { return @solution }
   var rng = random.stream(@seed, 1)
   for _ in 0..most_herd_tries {
     if try_herd(room, @zebras, edit rng) is some(flicks) { return flicks }

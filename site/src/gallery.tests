@@ -1,3 +1,4 @@
+import ./contact
 import ./helpers { expect_no_overlaps }
 import ./round { Round }
 
@@ -49,13 +50,14 @@ test "furniture that there's no space for is left out, and a floor of no width i
 // Saved scores and each day's players rely on these staying as they are.
 test "the tour and the daily galleries keep their herds" {
   last_flicks = (tour + [of_the_day(2027, 1, 8), of_the_day(2036, 7, 12)]).map(gallery => {
-    flick = gallery.puzzle().perfect_flicks[gallery.zebras - 1]
+    flick = gallery.puzzle().perfect_flicks[gallery.flick_count() - 1]
     (flick.direction, flick.strength, flick.spin)
   })
 
   expect last_flicks == [
     (-256, 330, 5), (-100, 408, 167), (432, 353, 61), (271, 506, 21), (-554, 562, 36),
-    (735, 491, -11), (750, 437, 17), (421, 708, -34), (12, 376, -124), (-683, 434, -141),
+    (735, 491, -11), (750, 437, 17), (421, 708, -34), (513, 559, 36), (-428, 296, -17),
+    (-423, 618, 119), (12, 376, -124), (-683, 434, -141),
   ]
 }
 
@@ -79,4 +81,67 @@ test "five wild flicks among the planters leave nothing overlapping" (flicks: [F
   var round = Round(palm_court)
   for flick in flicks { _ = round.flick(flick) }
   expect_no_overlaps(round.poses, palm_court.room.planters)
+}
+
+const sleepy = tour.filter(gallery => not gallery.sleepers.is_empty())
+
+test "the tour ends with three galleries that have sleepers" {
+  expect sleepy == tour[8..]
+  expect sleepy.map(it => (it.title, it.sleepers.size, it.flick_count(), it.needed))
+    == [("The Dormitory", 1, 2, 70), ("The Night Nursery", 1, 3, 72), ("Midnight", 2, 3, 74)]
+  expect sleepy.map(it => (it.benches, it.planters, it.guide, it.peeks))
+    == [(0, 0, Guide.chalk, 0), (1, 0, Guide.ghost, 2), (0, 1, Guide.ghost, 3)]
+}
+
+test "a sleeper starts in plain sight, away from its spot, and clear of everything" {
+  round = Round(each(sleepy).puzzle())
+  room = round.puzzle.room
+  for zebra, bed in round.poses {
+    expect round.sighting(zebra).percent_hidden() <= 60 and not round.is_hidden(zebra)
+    expect bed.position.distance_to(round.puzzle.herd[zebra].home.position) >= 60.0
+    expect contact.is_clear(bed, room.planters, round.poses[..zebra] + [starting_spot])
+    expect tile.rim.all(point => room.is_in_view(bed.place(point)))
+  }
+}
+
+test "the opening aim touches nothing, at the start or after any perfect flicks" {
+  puzzle = each(sleepy).puzzle()
+  round = Round.after(puzzle, puzzle.perfect_flicks[..each(0..puzzle.perfect_flicks.size)])
+  slide = round.foresee(Flick {})
+  expect slide.bumps.is_empty() and slide.rest[..round.poses.size] == round.poses
+}
+
+test "each perfect flick takes its own zebra home, with at most one sleeper, and moves no other" {
+  puzzle = each(sleepy).puzzle()
+  var round = Round(puzzle)
+  for flick in puzzle.perfect_flicks {
+    before = round.poses
+    _ = round.flick(flick)
+    expect puzzle.sleepers.count(sleeper => sleeper.nudger == before.size) <= 1
+    for zebra, pose in round.poses {
+      goes_home = zebra == before.size or puzzle.sleepers.get(zebra)?.nudger == before.size
+      expect pose == if goes_home { puzzle.herd[zebra].home } else { before[zebra] }
+    }
+  }
+}
+
+test "each nudge can be made by hand, since every aim that's near it hides both zebras" {
+  puzzle = each(sleepy).puzzle()
+  sleeper = each(0..puzzle.sleepers.size)
+  nudger = puzzle.sleepers[sleeper].nudger
+  turn = nudger - puzzle.sleepers.size
+  (before, perfect) =
+    (Round.after(puzzle, puzzle.perfect_flicks[..turn]), puzzle.perfect_flicks[turn])
+  ring = perfect.target(before.start())
+  expect bounds.has(ring.position) and bounds.has(ring.place(Vector { x: 140.0 }))
+  expect perfect.spin.abs() < 180
+  for direction in -3..=3 {
+    for strength in -3..=3 {
+      for spin in -2..=2 {
+        var after = copy before
+        _ = after.flick(perfect.adjusted(direction: direction, strength: strength).spun_by(spin))
+        expect after.is_hidden(sleeper) and after.is_hidden(nudger)
+      }
+    }
+  }
 }

@@ -17,7 +17,7 @@ test "the best score is kept, and the next visit carries on from there" {
   expect title(tab) == "The River Room"
   tab.click("Galleries")
   expect tab.texts(css(".best small"))[..3] == ["100% hidden", "3 zebras", "4 zebras"]
-  expect tab.count(role(:img, "3 of 3 stars")) == 1 and tab.count(role(:img, "0 of 3 stars")) == 8
+  expect tab.count(role(:img, "3 of 3 stars")) == 1 and tab.count(role(:img, "0 of 3 stars")) == 11
 }
 
 test "a perfect round keeps its stars if the page is reloaded while the lion is about" {
@@ -152,11 +152,11 @@ test "today's score isn't shown for tomorrow's gallery" {
   for flick in of_the_day(2027, 3, 1).puzzle().perfect_flicks { make(tab, flick) }
   tab.click("Skip to the result")
   tab.click("Pick a gallery")
-  expect tab.texts(css(".best small"))[8] == "100% hidden"
+  expect tab.texts(css(".best small"))[11] == "100% hidden"
   tab.click("Close")
   wait(24h)
   tab.click("Galleries")
-  expect tab.count(role(:img, "0 of 3 stars")) == 9
+  expect tab.count(role(:img, "0 of 3 stars")) == 12
 }
 
 // This is noon, UTC, on 28 January 2027.
@@ -170,13 +170,13 @@ test "the last four days of January have four floors, and none shows another's s
   var floors = Set<Text?>()
   for day in 28..=31 {
     tab.click("Galleries")
-    expect tab.count(role(:img, "0 of 3 stars")) == 9
+    expect tab.count(role(:img, "0 of 3 stars")) == 12
     tab.click(css(".picker strong", text: "Today's Exhibition"))
     floors.add(tab.attribute(css("#floor path"), "d"))
     for flick in of_the_day(2027, 1, day).puzzle().perfect_flicks { make(tab, flick) }
     tab.click("Skip to the result")
     tab.click("Pick a gallery")
-    expect tab.texts(css(".best small"))[8] == "100% hidden"
+    expect tab.texts(css(".best small"))[11] == "100% hidden"
     tab.click("Close")
     wait(24h)
   }
@@ -201,7 +201,7 @@ test "an impossible score isn't shown, gives way to a real one, and spoils no ot
   tab.reload()
   tab.click("Galleries")
   expect tab.texts(css(".best small"))[..2] == ["3 zebras", "61% hidden"]
-  expect tab.count(role(:img, "1 of 3 stars")) == 1 and tab.count(role(:img, "0 of 3 stars")) == 8
+  expect tab.count(role(:img, "1 of 3 stars")) == 1 and tab.count(role(:img, "0 of 3 stars")) == 11
   tab.click("Close")
 
   play_with_errors(tab, [0, 0, 0])

@@ -7,11 +7,11 @@ import ./gallery { Gallery, tour }
 // A Flick's fields have defaults, so one that had lost a field in storage would be read as another.
 type Aim = (Direction, Strength, Spin)
 
-// `peeked` has the zebras whose hiding spots have been paid for.
+// `peeked` has the turns in which a hiding spot was paid for. A sleeper has no turn.
 pub type Progress { pub readonly gallery_id: Text, aims: List<Aim>, pub readonly peeked: List<Int> }
   // A zebra is peeked for just once, in its own turn.
-  claim every i, zebra in @peeked {
-    0 <= zebra <= @aims.size and (i == 0 or @peeked[i - 1] < zebra)
+  claim every i, turn in @peeked {
+    0 <= turn <= @aims.size and (i == 0 or @peeked[i - 1] < turn)
   }
 
 pub Progress is Json
@@ -31,7 +31,7 @@ pub fn Progress.add_flick(edit self, flick: Flick) {
   // No flick but the last can keep the round from being picked up.
   claim every gallery: Gallery {
     if gallery.id == @gallery_id
-        and @flicks().size < gallery.zebras
+        and @flicks().size < gallery.flick_count()
         and @peeked.size <= gallery.peeks {
       @is_half_played_in(gallery)
     }
@@ -46,7 +46,7 @@ pub fn Progress.has_chalk(self, gallery: Gallery) -> Bool {
 }
 
 pub fn Progress.can_peek(self, gallery: Gallery) -> Bool {
-  @aims.size < gallery.zebras and not @has_chalk(gallery) and @peeked.size < gallery.peeks
+  @aims.size < gallery.flick_count() and not @has_chalk(gallery) and @peeked.size < gallery.peeks
 }
 
 pub fn Progress.add_peek(edit self, gallery: Gallery) {
@@ -64,7 +64,7 @@ pub fn Progress.add_peek(edit self, gallery: Gallery) {
 pub fn Progress.is_half_played_in(self, gallery: Gallery) -> Bool {
   @gallery_id == gallery.id
     and (@aims.size > 0 or @peeked.size > 0)
-    and @aims.size < gallery.zebras
+    and @aims.size < gallery.flick_count()
     and @peeked.size <= gallery.peeks
 }
 
@@ -78,7 +78,9 @@ pub fn Progress.gallery_to_open(self, today: Gallery) -> Gallery? {
 
   // It never opens with no zebra to flick, or with a peek that the gallery doesn't allow.
   claim if result is some(gallery) {
-    gallery.id == @gallery_id and @flicks().size < gallery.zebras and @peeked.size <= gallery.peeks
+    gallery.id == @gallery_id
+      and @flicks().size < gallery.flick_count()
+      and @peeked.size <= gallery.peeks
   }
 
   (tour + [today]).first_where(gallery => @is_half_played_in(gallery))

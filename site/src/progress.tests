@@ -17,7 +17,7 @@ test "any round reads back as it was played, and opens from its first move until
   var progress = Progress(gallery), flicks = List<Flick>(), peeks = 0
   for move in moves {
     match move {
-      :flick(flick) if flicks.size < gallery.zebras => {
+      :flick(flick) if flicks.size < gallery.flick_count() => {
         progress.add_flick(flick)
         flicks.push(flick)
       }
@@ -31,7 +31,7 @@ test "any round reads back as it was played, and opens from its first move until
     text = json.encode(progress)
     expect json.try_decode<Progress>(text) == progress
     expect progress.flicks() == flicks and progress.peeked.size == peeks
-    is_half_played = flicks.size + peeks > 0 and flicks.size < gallery.zebras
+    is_half_played = flicks.size + peeks > 0 and flicks.size < gallery.flick_count()
     expect opened(text) == if is_half_played { some(gallery.id) } else { none }
   }
 }
@@ -44,6 +44,7 @@ test "a round opens only if some play could have made it" {
   (one, two) = ("[0,500,0]", "[-900,0,360],[900,1000,-360]")
   expect opened(kept("river", two, "0,2")) == "river"
   expect opened(kept("day-20270108", "", "0")) == "day-20270108"
+  expect opened(kept("midnight", two, "0,1,2")) == "midnight"
   impossible = each(
     kept("attic", one, ""),
     kept("day-20270107", one, ""),
@@ -64,6 +65,8 @@ test "a round opens only if some play could have made it" {
     kept("river", one, "1,0"),
     kept("river", two, "0,1,2"),
     kept("foyer", one, "0"),
+    kept("dormitory", two, ""),
+    kept("midnight", "{one},{two}", ""),
     `{"gallery_id":"river","aims":[[0,500,0]]}`,
   )
 

@@ -69,7 +69,7 @@ test "a flick that's still sliding counts as made, and the last one forgets the 
   expect is_clear(tab, "The Foyer")
   tab.click("Galleries")
   expect tab.texts(css(".best small"))[1] == "53% hidden"
-  expect tab.count(role(:img, "0 of 3 stars")) == 9
+  expect tab.count(role(:img, "0 of 3 stars")) == 12
 }
 
 test "a daily round opens only on its own date, and one that's spoiled costs no score" {
@@ -134,16 +134,16 @@ test "a round that's reloaded at every turn plays on, and scores, as one that's 
     enter(tab, tour[stop].title)
   }
 
-  for zebra in 0..tour[stop].zebras {
+  for turn in 0..tour[stop].flick_count() {
     if rng.chance(0.7) {
       for tab in [steady, restless] { tab.press("p") }
-      if zebra > 0 or tour[stop].peeks > 0 { reload(restless) }
+      if turn > 0 or tour[stop].peeks > 0 { reload(restless) }
       expect scene(restless) == scene(steady)
     }
 
     flick = Flick {
       direction: rng.between(-300, 300),
-      strength: if zebra == 0 { 60 } else { rng.between(0, 1000) },
+      strength: if turn == 0 { 60 } else { rng.between(0, 1000) },
       spin: rng.between(-360, 360),
     }
 
@@ -153,7 +153,7 @@ test "a round that's reloaded at every turn plays on, and scores, as one that's 
     }
 
     wait(100ms * rng.between(0, 20))
-    if zebra < tour[stop].zebras - 1 { reload(restless) }
+    if turn < tour[stop].flick_count() - 1 { reload(restless) }
     wait(3s)
     expect scene(restless) == scene(steady)
   }

@@ -7,6 +7,7 @@
   --black-band: #1c1a1d;
   --aim: #f5a524;
   --chalk: #1f9df0;
+  --sleep: #8a4fe0;
   --good: #2fc07f;
   --bad: #ff4545;
   --font-heading: "Iowan Old Style", "Palatino Linotype", Palatino, Georgia, serif;

@@ -22,7 +22,9 @@ fn words() -> Text {
 }
 
 fn first_advice() -> Text {
-  if hints.is_chalked {
+  if not play.puzzle.sleepers.is_empty() {
+    wording.sleepers(play.puzzle)
+  } else if hints.is_chalked {
     "Drag the gold ghost onto the blue chalk, turn its ring until the stripes join up, and press Flick."
   } else {
     "Drag the gold ghost and turn its ring until the zebra's stripes would carry on the floor's. Then Flick."

@@ -27,6 +27,12 @@ pub view Help(on.close) {
             "A zebra can nudge an earlier one into hiding, or out of it. The ghosts show where each would stop."
           </li>
         </ul>
+        <h3>"Sleepers"</h3>
+        <ul>
+          <li>
+            "In the last three galleries, some zebras are already asleep on the floor. They can't be flicked, but the lion judges them too, so nudge each one into hiding."
+          </li>
+        </ul>
         <h3>"The lion"</h3>
         <ul>
           <li>

@@ -1,4 +1,4 @@
-// The zebras that have been flicked, on the floor and in the panel's list.
+// The zebras, on the floor and in the panel's list.
 import ./geometry { Pose }
 import ./hints
 import ./hunt
@@ -6,7 +6,7 @@ import ./lion_art
 import ./play
 import ./svg
 import ./tile
-import ./zebra_art { Coat, Edge, Eye, Ink, Portrait }
+import ./zebra_art { Coat, Edge, Eye, Eyelid, Ink, Portrait, Snore }
 
 fn is_moving(zebra: Int) -> Bool { play.round.poses.get(zebra) != play.poses.get(zebra) }
 
@@ -32,6 +32,11 @@ fn is_veiled(zebra: Int) -> Bool {
 }
 
 fn looks_caught(zebra: Int) -> Bool { play.round.is_caught(zebra) and not hints.shows_spots }
+
+// Only the lion's roar wakes a sleeper.
+fn looks_asleep(zebra: Int) -> Bool {
+  play.puzzle.is_sleeper(zebra) and not looks_caught(zebra) and not is_lying_low(zebra)
+}
 
 pub view Tiles() {
   // What's drawn round a zebra goes under them all, so that it covers no neighbor's marks.
@@ -64,8 +69,12 @@ view Tile(zebra: Int, pose: Pose) {
           d={sighting.seams().map(seam => svg.line_through(seam.line())).join("")}
         />
       }
-      <Eye is_shut={is_lying_low(zebra)}/>
+      if looks_asleep(zebra) { <Eyelid/> } else { <Eye is_shut={is_lying_low(zebra)}/> }
     </g>
+    // In the result, the Zs would cover marks that the lion has judged.
+    if looks_asleep(zebra) and play.stage != :over {
+      <g transform="rotate({-pose.angle.to_degrees()})"><Snore/></g>
+    }
     if not is_lying_low(zebra) and not is_moving(zebra) {
       <text class="name-tag" transform="rotate({-pose.angle.to_degrees()})">
         {play.puzzle.herd[zebra].name}
@@ -86,8 +95,9 @@ pub view Roster() {
     <ul>
       for zebra, animal in play.puzzle.herd key zebra {
         <li aria-current={play.waiting == zebra}>
-          <Portrait zebra={zebra}/>
+          <Portrait zebra={zebra} is_asleep={play.puzzle.is_sleeper(zebra)}/>
           <span class="name">{animal.name}</span>
+          if play.puzzle.is_sleeper(zebra) { <span class="sr-only">"asleep"</span> }
           if play.sightings.get(zebra) is some(sighting) {
             <Meter percent={sighting.percent_hidden()} is_safe={play.round.is_hidden(zebra)}/>
           } else {

@@ -1,7 +1,8 @@
-import test_tabs { css, role }
+import test_tabs { css, wait }
 import ./flick { Flick }
 import ./gallery { tour }
-import ./playing { caption, inspections, make, open_game, placement, play_in, roster, title }
+import ./playing { caption, enter, inspections, make, open_game, placement, play_in, roster, title }
+import ./svg
 
 with test_tabs
 
@@ -46,4 +47,39 @@ test "Closing Time leads to The Dormitory" {
   tab.click("Skip to the result")
   tab.click("Next gallery")
   expect title(tab) == "The Dormitory" and tab.count(css(".tile")) == 1
+}
+
+test "a sleeper looks asleep even after a nudge, lies low for the lion, and wakes if it's caught" {
+  tab = open_game()
+  _ = play_in(tab, 10, tour[10].solution[..2])
+  for part in [".snore", ".eyelid"] {
+    expect tab.texts(css(".tile:has({part}) .name-tag")) == ["Zuri", "Ziggy"]
+    expect tab.texts(css(".roster li:has({part}) .name")) == ["Zuri", "Ziggy"]
+  }
+
+  make(tab, Flick {})
+  expect tab.count(css(".tile .snore, .tile .eyelid")) == 0 and tab.count(css(".eye.shut")) == 5
+  tab.click("Skip to the result")
+  expect tab.texts(css(".tile:has(.eyelid) .name-tag")) == ["Zuri"]
+
+  tab.click("Show the perfect spots")
+  wait(2s)
+  expect placement(tab, ".tile:has([href='#coat-1'])")
+    == svg.placed_at(tour[10].puzzle().herd[1].home)
+}
+
+test "the first caption and the help explain sleepers, and a card counts them even with a score" {
+  tab = open_game()
+  enter(tab, "The Night Nursery")
+  expect caption(tab)
+    == "Zuri is asleep, and can't be flicked. Nudge it into hiding with another zebra."
+  enter(tab, "Midnight")
+  expect caption(tab).starts_with("Zuri and Ziggy are asleep, and can't be flicked. Nudge each ")
+  tab.click("How to play")
+  expect tab.is_visible("Sleepers")
+  tab.click("Close")
+
+  for flick in tour[10].solution { make(tab, flick) }
+  tab.click("Galleries")
+  expect tab.texts(css(".picker .sleepers")) == ["1 asleep", "1 asleep", "2 asleep"]
 }

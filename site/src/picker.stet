@@ -43,6 +43,9 @@ view Card(gallery: Gallery, on.choose) {
       <scenery.Furniture room={@room}/>
     </svg>
     <strong>{gallery.title}</strong>
+    if not gallery.sleepers.is_empty() {
+      <small class="sleepers">"{gallery.sleepers.size} asleep"</small>
+    }
     <span class="best">
       <Stars count={saved.records.stars_in(gallery.id)}/>
       <small>

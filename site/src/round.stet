@@ -34,6 +34,8 @@ pub data Puzzle {
   perfect_flicks: List<Flick>,
 } where sleepers.size + perfect_flicks.size == herd.size
 
+pub fn Puzzle.is_sleeper(self, zebra: Int) -> Bool { zebra < @sleepers.size }
+
 // A zebra goes by its place in the herd. `poses` has the sleepers, and those that have been
 // flicked.
 pub type Round {

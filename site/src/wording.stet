@@ -1,6 +1,6 @@
 // How the game's numbers and events are put into words.
 import ./flick { Flick }
-import ./round { Round }
+import ./round { Puzzle, Round }
 
 fn tenths(count: Int) -> Text { "{count / 10}.{count % 10}" }
 
@@ -23,6 +23,12 @@ pub table headline(stars: Int) -> Str {
   1    => "Fooled once"
   2    => "Fooled twice"
   else => "Not a zebra in sight"
+}
+
+pub fn sleepers(puzzle: Puzzle) -> Text {
+  names = puzzle.herd[..puzzle.sleepers.size].map(zebra => zebra.name)
+  (are, them) = if names.size == 1 { ("is", "it") } else { ("are", "each") }
+  "{names.join(" and ")} {are} asleep, and can't be flicked. Nudge {them} into hiding with another zebra."
 }
 
 // Says where a flick left its own zebra, and what it did to each of the others that it moved.

@@ -23,5 +23,9 @@
 .eye.shut { scale: 1 0 }
 .eyeball { fill: white; stroke: var(--black-band); stroke-width: 1.6 }
 .pupil { fill: var(--black-band) }
+.eyelid path { fill: none; stroke: var(--black-band); stroke-width: 2.6; stroke-linecap: round }
+
+.snore { fill: none; stroke: white; stroke-width: 5; stroke-linecap: round; stroke-linejoin: round }
+.snore .casing { stroke: var(--sleep); stroke-width: 12 }
 
 .portrait { width: 2.6rem; flex: none }

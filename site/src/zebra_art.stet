@@ -42,11 +42,32 @@ pub view Eye(is_shut: Bool = false) {
   </g>
 }
 
+pub view Eyelid() {
+  <g class="eyelid" transform="translate(70 -50)">
+    <circle class="eyeball" r="8"/>
+    <path d="M-5.5-1Q0 6 5.5-1"/>
+  </g>
+}
+
+// Three Zs, which rise to the right.
+pub view Snore() {
+  zs = "M6-26h12l-12 13h12M26-48h17l-17 19h17M52-78h24l-24 27h24"
+  <g class="snore">
+    <path class="casing" d={zs}/>
+    <path d={zs}/>
+  </g>
+}
+
 // A zebra on its own, as large as will fit.
-pub view Portrait(zebra: Int) {
+pub view Portrait(zebra: Int, is_asleep: Bool) {
   <svg class="portrait" viewBox="-100 -90 204 164" aria-hidden="true">
     <Coat zebra={zebra}/>
     <Edge ink={:aim}/>
-    <Eye/>
+    if is_asleep {
+      <Eyelid/>
+      <g transform="translate(-100 5) scale(1.2)"><Snore/></g>
+    } else {
+      <Eye/>
+    }
   </svg>
 }

@@ -1,5 +1,6 @@
 .board {
   position: relative;
+  container-type: inline-size;
   border-radius: 12px;
   overflow: hidden;
   box-shadow: 0 18px 50px rgb(0 0 0 / 0.55);

@@ -55,6 +55,8 @@ pub view Board() {
         <guides.Waiting zebra={zebra}/>
       }
       <scenery.Furniture room={play.puzzle.room}/>
+      <guides.RingMark/>
+      <guides.ChalkNames/>
       if play.waiting is not none and aim.pull is none { <guides.Ring/> }
       if play.stage == :inspecting { <inspection.Visit/> }
     </svg>

@@ -22,7 +22,9 @@ fn words() -> Text {
 }
 
 fn first_advice() -> Text {
-  if not play.puzzle.sleepers.is_empty() {
+  if hints.marked is not none {
+    "{wording.sleepers(play.puzzle)} Put the ring and its knob on their blue mark, and press Flick."
+  } else if not play.puzzle.sleepers.is_empty() {
     wording.sleepers(play.puzzle)
   } else if hints.is_chalked {
     "Drag the gold ghost onto the blue chalk, turn its ring until the stripes join up, and press Flick."

@@ -19,3 +19,23 @@
 .knob circle { fill: var(--aim); stroke: #6b3a06; stroke-width: 3 }
 .knob path { fill: none; stroke: #3d2003; stroke-width: 3; stroke-linecap: round; stroke-linejoin: round }
 .chalk-eye { fill: white; stroke: var(--chalk); stroke-width: 3 }
+.for-sleeper { --chalk: var(--sleep); --chalk-dust: rgb(160 100 255 / 0.42) }
+.chalk-name {
+  fill: white;
+  stroke: color-mix(in srgb, var(--chalk) 65%, black);
+  stroke-width: 0.3em;
+  stroke-linejoin: round;
+  paint-order: stroke;
+  font-size: 24px;
+  font-weight: 700;
+  text-anchor: middle;
+  dominant-baseline: text-before-edge;
+  pointer-events: none;
+}
+@container (max-width: 620px) { .chalk-name { font-size: 36px } }
+@container (max-width: 410px) { .chalk-name { font-size: 48px } }
+
+.ring-mark { pointer-events: none }
+.groove { fill: none; stroke: var(--chalk); stroke-width: 15; stroke-dasharray: 14 8 }
+.socket { fill: rgb(255 255 255 / 0.6); stroke: var(--chalk); stroke-width: 8 }
+.middle { fill: var(--chalk); stroke: white; stroke-width: 3 }

@@ -55,10 +55,41 @@ pub view Ring() {
 }
 
 pub view Chalk() {
-  if hints.is_chalked and play.waiting is some(zebra) {
-    <g class="chalk-mark" transform={svg.placed_at(play.puzzle.herd[zebra].home)}>
+  for zebra in hints.chalked_zebras {
+    <g
+      class="chalk-mark"
+      class.for-sleeper={play.puzzle.is_sleeper(zebra)}
+      transform={svg.placed_at(play.puzzle.herd[zebra].home)}
+    >
       <Edge ink={:chalk}/>
       <circle class="chalk-eye" cx="70" cy="-50" r="5"/>
+    </g>
+  }
+}
+
+// Without sleepers, the chalk can only be the waiting zebra's. A name hangs below the middle, where
+// a zebra that's on the spot has its own.
+pub view ChalkNames() {
+  if play.puzzle.sleepers.is_empty() { return }
+  for zebra in hints.chalked_zebras {
+    <text
+      class="chalk-name"
+      class.for-sleeper={play.puzzle.is_sleeper(zebra)}
+      transform={svg.moved_to(play.puzzle.herd[zebra].home.position)}
+      y="14"
+    >
+      "{play.puzzle.herd[zebra].name}'s"
+    </text>
+  }
+}
+
+// This is a little wider than the ring's line and its knob, so it shows evenly when they're on it.
+pub view RingMark() {
+  if hints.marked is some(flick) {
+    <g class="ring-mark" transform={svg.placed_at(flick.target(aim.start))}>
+      <circle class="groove" r={ring_radius}/>
+      <circle class="socket" cx={ring_radius} r="26"/>
+      <circle class="middle" r="7"/>
     </g>
   }
 }

@@ -17,6 +17,7 @@ test "after the eight old galleries comes The Dormitory, where a sleeper that's 
   expect title(tab) == "The Dormitory"
   expect tab.texts(css(".roster .name")) == ["Zuri", "Ziggy", "Zola"]
   expect roster(tab) == ["50%", "up now", "waiting"]
+  expect placement(tab, ".chalk-mark.for-sleeper") == svg.placed_at(tour[8].puzzle().herd[0].home)
   bed = placement(tab, zuri)
 
   for strength in [600, 300] { make(tab, Flick { strength }) }
@@ -71,8 +72,7 @@ test "a sleeper looks asleep even after a nudge, lies low for the lion, and wake
 test "the first caption and the help explain sleepers, and a card counts them even with a score" {
   tab = open_game()
   enter(tab, "The Night Nursery")
-  expect caption(tab)
-    == "Zuri is asleep, and can't be flicked. Nudge it into hiding with another zebra."
+  expect caption(tab) == "Zuri is asleep, and can't be flicked. Nudge it onto its violet chalk."
   enter(tab, "Midnight")
   expect caption(tab).starts_with("Zuri and Ziggy are asleep, and can't be flicked. Nudge each ")
   tab.click("How to play")

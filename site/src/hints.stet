@@ -1,4 +1,6 @@
 // The help that a player can ask for: a peek at a hiding spot, and afterward a look at them all.
+import ./flick { Flick }
+import ./nudge
 import ./play
 import ./timing { animate, eased }
 
@@ -6,6 +8,18 @@ pub live peeks_left = play.gallery.peeks - play.progress.peeked.size
 
 // Whether the waiting zebra's hiding spot is chalked on the floor.
 pub live is_chalked = play.waiting is not none and play.progress.has_chalk(play.gallery)
+
+// These zebras have their spots chalked. A sleeper's is free.
+pub live chalked_zebras: List<Int> = match play.waiting {
+  some(zebra) if @is_chalked => @sleepers + [zebra]
+  some(_) => @sleepers
+  none => []
+}
+
+live sleepers = List.filled_by(play.puzzle.sleepers.size, zebra => zebra)
+
+// The flick that has a mark for the ring.
+pub live marked: Flick? = if @is_chalked { nudge.to_mark(play.round) } else { none }
 
 pub live can_peek = play.waiting is not none and play.progress.can_peek(play.gallery)
 

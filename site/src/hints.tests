@@ -1,8 +1,12 @@
-import test_tabs { css, wait }
+import test_tabs { BrowserTab, css, role, wait }
 import ./gallery { tour }
-import ./playing { caption, enter, make, open_game, perfect_flick, placement, play_with_errors }
+import ./playing {
+  caption, enter, make, open_game, perfect_flick, placement, play_in, play_with_errors, pose_of,
+  roster,
+}
 import ./svg
-import ./flick
+import ./flick { Flick }
+import ./geometry { Vector }
 
 with test_tabs
 
@@ -40,7 +44,7 @@ test "a new round that's begun in the middle of that glide isn't moved by it" {
   tab.click("Show the perfect spots")
   wait(500ms)
   tab.click("Try again")
-  make(tab, flick.Flick {})
+  make(tab, Flick {})
   expect placement(tab, ".tile") == "translate(600 480) rotate(0)"
 }
 
@@ -71,4 +75,74 @@ test "at closing time the ghost has no stripes, and the close-up has no floor" {
   enter(tab, "Closing Time")
   expect tab.count(css(".ghost-tile .coat")) == 0
     and tab.count(css(".close-up [href='#floor']")) == 0
+}
+
+fn chalk_names(tab: BrowserTab) -> List<Text> { tab.texts(css(".chalk-name")) }
+
+test "sleepers' spots are chalked for free while aiming, and all the chalk is named" {
+  tab = open_game()
+  expect tab.count(css(".chalk-mark")) == 1 and tab.count(css(".chalk-name, .ring-mark")) == 0
+  enter(tab, "Midnight")
+  expect chalk_names(tab) == ["Zuri's", "Ziggy's"] and tab.count(css(".chalk-mark")) == 2
+  tab.click("Peek (3 left)")
+  expect chalk_names(tab) == ["Zuri's", "Ziggy's", "Zola's"]
+  for i, zebra in tour[10].puzzle().herd[..3] {
+    expect tab.count(css(".chalk-mark[transform='{svg.placed_at(zebra.home)}']")) == 1
+    expect tab.texts(css(".chalk-name[transform='{svg.moved_to(zebra.home.position)}']"))
+      == [chalk_names(tab)[i]]
+  }
+
+  tab.click("Flick")
+  wait(200ms)
+  expect tab.count(css(".chalk-mark, .chalk-name")) == 0
+  wait(2s)
+  expect chalk_names(tab) == ["Zuri's", "Ziggy's"] and tab.is_enabled("Peek (2 left)")
+}
+
+test "the ring has a mark only for a zebra that nudges, and only once its spot is chalked" {
+  tab = open_game()
+  enter(tab, "Midnight")
+  for turn, flick in tour[10].solution {
+    expect tab.count(css(".ring-mark")) == 0
+    tab.press("p")
+    expect tab.count(css(".ring-mark")) == [0, 1, 1][turn]
+    expect turn == 0
+      or placement(tab, ".ring-mark") == svg.placed_at(flick.target(pose_of(tab, ".waiting")))
+    make(tab, flick)
+  }
+
+  expect tab.count(css(".ring-mark, .chalk-mark, .chalk-name")) == 0
+}
+
+test "if its sleeper has been knocked away, a peek chalks the zebra's spot but marks no ring" {
+  tab = open_game()
+  round = play_in(tab, 10, [Flick { direction: 400, strength: 900 }])
+  expect round.poses[0].position.distance_to(tour[10].sleepers[0].bed.position) > 150.0
+  tab.click("Peek (3 left)")
+  expect tab.is_disabled("Peek (2 left)") and tab.count(css(".ring-mark")) == 0
+  expect placement(tab, ".chalk-mark:not(.for-sleeper)") == svg.placed_at(round.puzzle.herd[3].home)
+}
+
+fn drag(tab: BrowserTab, from: Vector, to: Vector) {
+  tab.point_at(css("#room"), from.x, from.y)
+  tab.pointer_down()
+  tab.point_at(css("#room"), to.x, to.y)
+  tab.pointer_up()
+}
+
+test "The Dormitory is won by a mouse that follows the mark and the chalk, even a little shakily" {
+  set_time_limit(2m)
+  tab = open_game()
+  enter(tab, "The Dormitory")
+  (slip, knob) = (Vector { x: 1.5, y: 1.5 } * each(0.0, 1.0, -1.0), Vector { x: 140.0 })
+  for guide in [".ring-mark", ".chalk-mark:not(.for-sleeper)"] {
+    goal = pose_of(tab, guide)
+    drag(tab, pose_of(tab, ".movable").position, goal.position + slip)
+    drag(tab, goal.position + slip + knob, goal.place(knob))
+    tab.click("Flick")
+    wait(2200ms)
+  }
+
+  tab.click("Skip to the result")
+  expect tab.is_visible(role(:img, "3 of 3 stars"))
 }

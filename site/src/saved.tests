@@ -20,7 +20,10 @@ fn is_clear(tab: BrowserTab, gallery: Str) -> Bool {
 fn scene(tab: BrowserTab) -> List<Text> {
   tiles =
     List.filled_by(tab.count(css(".tile")), i => placement(tab, ".tile:has([href='#coat-{i}'])"))
-  chalk = List.filled_by(tab.count(css(".chalk-mark")), _ => placement(tab, ".chalk-mark"))
+  chalk = List.filled_by(tab.count(css(".chalk-mark")), i => {
+    placement(tab, ":nth-child({i + 1} of .chalk-mark)")
+  })
+
   [title(tab), caption(tab)] + tiles + chalk + roster(tab) + tab.texts(css(".buttons button"))
 }
 
@@ -51,6 +54,40 @@ test "a reload keeps a nudge, a peek and its chalk, but not the aim, until Start
   tab.click("Start over")
   reload(tab)
   expect is_clear(tab, "The Foyer")
+}
+
+test "a reload keeps a sleeper where it was nudged to, and both zebras' chalk" {
+  tab = open_game()
+  enter(tab, "The Night Nursery")
+  bed = placement(tab, ".tile")
+  make(tab, tour[9].solution[0].spun_by(each(0, 40)))
+  tab.click("Peek (2 left)")
+  before = scene(tab)
+  reload(tab)
+  expect scene(tab) == before and not before.has(bed) and tab.count(css(".tile")) == 2
+  expect tab.texts(css(".chalk-name")) == ["Zuri's", "Zola's"] and tab.is_visible("Peek (1 left)")
+}
+
+test "a round that was kept before there were sleepers opens as that version showed it" {
+  tab = open_game()
+  tab.store(
+    :local,
+    round_key,
+    `{"gallery_id":"river","aims":[[130,570,-180],[70,460,80]],"peeked":[2]}`,
+  )
+  reload(tab)
+  expect scene(tab) == [
+    "The River Room",
+    "Ziggy sticks out, at only 43% hidden. Zuri was nudged into hiding!",
+    "translate(741.14 208.49) rotate(-177.62)",
+    "translate(640.36 359.8) rotate(61.304)",
+    "translate(529.15 378.2) rotate(167)",
+    "94%",
+    "43%",
+    "up now",
+    "Flick",
+    "Peek (1 left)",
+  ]
 }
 
 test "a flick that's still sliding counts as made, and the last one forgets the round" {

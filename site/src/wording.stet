@@ -28,7 +28,7 @@ pub table headline(stars: Int) -> Str {
 pub fn sleepers(puzzle: Puzzle) -> Text {
   names = puzzle.herd[..puzzle.sleepers.size].map(zebra => zebra.name)
   (are, them) = if names.size == 1 { ("is", "it") } else { ("are", "each") }
-  "{names.join(" and ")} {are} asleep, and can't be flicked. Nudge {them} into hiding with another zebra."
+  "{names.join(" and ")} {are} asleep, and can't be flicked. Nudge {them} onto its violet chalk."
 }
 
 // Says where a flick left its own zebra, and what it did to each of the others that it moved.

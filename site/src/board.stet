@@ -5,6 +5,7 @@ import ./geometry { Vector }
 import ./guides
 import ./herd
 import ./inspection
+import ./labels { Labels }
 import ./play
 import ./scenery
 import ./svg
@@ -60,5 +61,6 @@ pub view Board() {
       if play.waiting is not none and aim.pull is none { <guides.Ring/> }
       if play.stage == :inspecting { <inspection.Visit/> }
     </svg>
+    <Labels board={picture}/>
   </div>
 }

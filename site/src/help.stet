@@ -24,7 +24,7 @@ pub view Help(on.close) {
           </li>
           <li><strong>"Or pull the zebra back"</strong> " and let go, to flick it at once."</li>
           <li>
-            "A zebra can nudge an earlier one into hiding, or out of it. The ghosts show where each would stop."
+            "A zebra can nudge an earlier one into hiding, or out of it. The ghosts show where each would stop, and except at Closing Time, a label says how well the nudged one would be hidden."
           </li>
         </ul>
         <h3>"Sleepers"</h3>

@@ -128,16 +128,16 @@ pub const tour: List<Gallery> = [
     id: "dormitory",
     title: "The Dormitory",
     motto: "Zuri has dozed off in plain sight, and only a nudge will do.",
-    seed: 47,
+    seed: 11_675,
     style: Style { band_width: 27.0, waves: 3 },
     zebras: 3,
     needed: 70,
     guide: :chalk,
     peeks: 0,
-    sleepers: [Sleeper { bed: lying_at(213.0, 412.0, 172.0), nudger: 1 }],
+    sleepers: [Sleeper { bed: lying_at(255.0, 439.0, -38.0), nudger: 1 }],
     solution: [
-      Flick { direction: -414, strength: 589, spin: 81 },
-      Flick { direction: 513, strength: 559, spin: 36 },
+      Flick { direction: -424, strength: 635, spin: 103 },
+      Flick { direction: 596, strength: 549, spin: -112 },
     ],
   },
   Gallery {

@@ -56,7 +56,7 @@ test "the tour and the daily galleries keep their herds" {
 
   expect last_flicks == [
     (-256, 330, 5), (-100, 408, 167), (432, 353, 61), (271, 506, 21), (-554, 562, 36),
-    (735, 491, -11), (750, 437, 17), (421, 708, -34), (513, 559, 36), (-428, 296, -17),
+    (735, 491, -11), (750, 437, 17), (421, 708, -34), (596, 549, -112), (-428, 296, -17),
     (-423, 618, 119), (12, 376, -124), (-683, 434, -141),
   ]
 }

@@ -16,7 +16,7 @@ test "after the eight old galleries comes The Dormitory, where a sleeper that's 
   tab.set_frame_rate(20)
   expect title(tab) == "The Dormitory"
   expect tab.texts(css(".roster .name")) == ["Zuri", "Ziggy", "Zola"]
-  expect roster(tab) == ["50%", "up now", "waiting"]
+  expect roster(tab) == ["47%", "up now", "waiting"]
   expect placement(tab, ".chalk-mark.for-sleeper") == svg.placed_at(tour[8].puzzle().herd[0].home)
   bed = placement(tab, zuri)
 
@@ -26,7 +26,7 @@ test "after the eight old galleries comes The Dormitory, where a sleeper that's 
   expect placement(tab, "{zuri}.caught") == bed
 
   tab.click("Try again")
-  expect placement(tab, ".tile") == bed and roster(tab) == ["50%", "up now", "waiting"]
+  expect placement(tab, ".tile") == bed and roster(tab) == ["47%", "up now", "waiting"]
 }
 
 test "in a perfect Midnight the sleepers win the tie, and the tour ends" {

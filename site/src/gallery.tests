@@ -145,3 +145,40 @@ test "each nudge can be made by hand, since every aim that's near it hides both 
     }
   }
 }
+
+// This is the space between two tiles' nearest bumpers.
+fn gap_between(one: Pose, other: Pose) -> F64 {
+  gaps = tile.bumpers.flat_map(a => tile.bumpers.map(b => {
+    one.place(a.center).distance_to(other.place(b.center)) - a.radius - b.radius
+  }))
+
+  gaps.min() else panic("a tile has bumpers")
+}
+
+// No part of a tile goes further than this from one frame to the next.
+const longest_stride = 40.0
+
+type Stray = Int where -300 <= it <= 300
+
+// Each flick is sent roughly at a sleeper, so there are both hits and near misses.
+test "a sleeper lies exactly still until a tile reaches it" (shots: [(Flick, Stray); 3]) {
+  var round = Round(each(sleepy).puzzle())
+  sleepers = round.puzzle.sleepers.size
+  for turn, (shot, stray) in shots {
+    way = round.poses[turn % sleepers].position - round.start().position
+    flick = Flick { ..shot, direction: shot.with_travel(way).direction }.adjusted(direction: stray)
+    slide = round.flick(flick) else break
+    frames = slide.frames + [slide.rest]
+    for zebra in 0..sleepers {
+      // It's left pressing on nothing that could push it in the next turn.
+      others = slide.rest[..zebra] + slide.rest[zebra + 1..]
+      expect contact.is_clear(slide.rest[zebra], round.puzzle.room.planters, others)
+
+      stirs_at = frames.find_where(poses => poses[zebra] != frames[0][zebra]) else continue
+      poses = frames[stirs_at - 1]
+      expect (poses[..zebra] + poses[zebra + 1..]).any(
+        other => gap_between(poses[zebra], other) < longest_stride
+      )
+    }
+  }
+}

@@ -29,7 +29,7 @@
   font-size: 24px;
   font-weight: 700;
   text-anchor: middle;
-  dominant-baseline: text-before-edge;
+  dominant-baseline: central;
   pointer-events: none;
 }
 @container (max-width: 620px) { .chalk-name { font-size: 36px } }

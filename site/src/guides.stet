@@ -67,8 +67,14 @@ pub view Chalk() {
   }
 }
 
-// Without sleepers, the chalk can only be the waiting zebra's. A name hangs below the middle, where
-// a zebra that's on the spot has its own.
+// A name keeps off the middle of its chalk, where a zebra on the spot has its own, and goes on the
+// side that's away from the mark for the knob.
+fn is_named_above(spot: Pose) -> Bool {
+  flick = hints.marked else return false
+  flick.target(aim.start).place(Vector { x: ring_radius }).y > spot.position.y
+}
+
+// Without sleepers, the chalk can only be the waiting zebra's.
 pub view ChalkNames() {
   if play.puzzle.sleepers.is_empty() { return }
   for zebra in hints.chalked_zebras {
@@ -76,7 +82,7 @@ pub view ChalkNames() {
       class="chalk-name"
       class.for-sleeper={play.puzzle.is_sleeper(zebra)}
       transform={svg.moved_to(play.puzzle.herd[zebra].home.position)}
-      y="14"
+      y={if is_named_above(play.puzzle.herd[zebra].home) { "-1.1em" } else { "1.1em" }}
     >
       "{play.puzzle.herd[zebra].name}'s"
     </text>

@@ -123,6 +123,20 @@ test "if its sleeper has been knocked away, a peek chalks the zebra's spot but m
   expect placement(tab, ".chalk-mark:not(.for-sleeper)") == svg.placed_at(round.puzzle.herd[3].home)
 }
 
+test "on the smallest phone, no chalk's name covers the mark for the knob" {
+  (stop, turn) = each((8, 0), (9, 0), (10, 1), (10, 2))
+  tab = open_game()
+  _ = play_in(tab, stop, tour[stop].solution[..turn])
+  tab.press("p")
+  tab.resize(320, 540)
+  socket = tab.bounding_box(css(".socket"))
+  (x, y) = (socket.x + socket.width / 2.0, socket.y + socket.height / 2.0)
+  for name in chalk_names(tab) {
+    box = tab.bounding_box(css(".chalk-name", text: name))
+    expect not (box.x <= x <= box.x + box.width and box.y <= y <= box.y + box.height)
+  }
+}
+
 fn drag(tab: BrowserTab, from: Vector, to: Vector) {
   tab.point_at(css("#room"), from.x, from.y)
   tab.pointer_down()

@@ -76,6 +76,9 @@ fn mismatch(puzzle: Puzzle, poses: [Pose], zebra: Int) -> Int {
 }
 
 pub fn Round.new(take puzzle: Puzzle) -> Round {
+  claim result.poses.size == result.puzzle.sleepers.size
+  claim every i, sleeper in result.puzzle.sleepers { identical(result.poses[i], sleeper.bed) }
+
   Round { poses: beds_of(puzzle.sleepers), puzzle, inspected: [] }
 }
 
@@ -322,6 +325,18 @@ pub proof fn three_stars_are_earned(round: Round) {
   require round.is_over()
 
   claim (round.stars() == 3) == every zebra in 0..round.poses.size { round.is_hidden(zebra) }
+}
+
+// A sleeper that starts in plain sight costs a star, unless it's moved.
+pub proof fn a_sleeper_needs_a_nudge(round: Round, sleeper: Int) {
+  require round.is_over() and 0 <= sleeper < round.puzzle.sleepers.size
+
+  spec opening = Round(round.puzzle)
+  claim if round.stars() == 3 and not opening.is_hidden(sleeper) {
+    not identical(round.poses[sleeper], opening.poses[sleeper])
+  }
+
+  three_stars_are_earned(round)
 }
 
 // The lion has no choices to make, so where the zebras lie settles the result.

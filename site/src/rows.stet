@@ -22,6 +22,9 @@ fn middle_of(row: Int, board: Area) -> F64 {
 pub fn choose(ghosts: [F64], waiting: F64, board: Area) -> List<Row> {
   require ghosts.size <= count
 
+  claim result.size == ghosts.size
+  claim every i, row in result { not result[..i].has(row) }
+
   var chosen = List<Row>()
   for ghost in ghosts {
     wanted = if ghost <= waiting { ghost - clearance } else { ghost + clearance }

@@ -52,6 +52,7 @@ pub view Eyelid() {
 // Three Zs, which rise to the right.
 pub view Snore() {
   zs = "M6-26h12l-12 13h12M26-48h17l-17 19h17M52-78h24l-24 27h24"
+
   <g class="snore">
     <path class="casing" d={zs}/>
     <path d={zs}/>

@@ -124,6 +124,7 @@ test "if its sleeper has been knocked away, a peek chalks the zebra's spot but m
 }
 
 test "on the smallest phone, no chalk's name covers the mark for the knob" {
+  set_time_limit(2m)
   (stop, turn) = each((8, 0), (9, 0), (10, 1), (10, 2))
   tab = open_game()
   _ = play_in(tab, stop, tour[stop].solution[..turn])

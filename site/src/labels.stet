@@ -1,6 +1,5 @@
 // The labels that say what the lined-up flick would do to the zebras on the floor. They lie over
-// the board's picture and not in it, so that they don't shrink with it, and a screen reader finds
-// them.
+// the board's picture, so that they don't shrink with it, and a screen reader finds them.
 import icons { Icon }
 import ./aim
 import ./geometry { Area }

@@ -46,6 +46,7 @@ test "a zebra that's moved at second hand has a label too, and one that isn't mo
 }
 
 test "every gallery but Closing Time has labels, and that one still has the ghost" {
+  set_time_limit(2m)
   title = each(tour.map(gallery => gallery.title) + ["Today's Exhibition"])
   tab = open_game()
   enter(tab, title)

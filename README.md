@@ -15,7 +15,7 @@ It's a web page of HTML and SVG, written in Stet. Stet's pages are experimental,
 - After a bump, the ring stays where the flick is aimed, and the ghost leaves it. Dragging that ghost still moves the aim by the hand's movement, so off a wall the ghost may move against the hand. The ring's line and knob, and the waiting zebra, keep their presses even where they lie over it.
 - Or **pull the zebra back** and let go, to flick it at once. Escape calls a drag off.
 - The sliders work too, and so do the keys: the arrows aim, Q and E spin, F flicks and P peeks. Shift takes larger steps.
-- A zebra can nudge an earlier one into hiding, or out of it. Tiles bounce off walls and planters, and slide under benches.
+- A zebra can nudge an earlier one into hiding, or out of it, and a label says which before you flick. A sleeping zebra can only be nudged. Tiles bounce off walls and planters, and slide under benches.
 - A zebra's mismatches are thick, dark red marks on a pale band. The rest of its outline is a thin line, green if it's hidden well enough and gray if not. A zebra that's caught has a red ring round it.
 - When the herd is down, the lion makes three inspections. Each one that finds a zebra hidden well enough earns a star.
 
@@ -23,7 +23,7 @@ It's a web page of HTML and SVG, written in Stet. Stet's pages are experimental,
 
 The lion looks at 300 evenly spaced places along a zebra's outline. A place is a mismatch if it isn't under a bench, and the coat there isn't the color of the floor. A zebra is caught if it's inspected, and less of its outline is hidden than the gallery asks for. The worst zebra is the one with the most mismatches, however long or short their runs. A perfect spot may be blocked by an earlier zebra, and that's part of the game.
 
-The last three galleries have **sleepers**: zebras that are on the floor when the round begins, and have to be nudged into hiding.
+The tour's last three galleries have **sleepers**: zebras that are on the floor when the round begins, and have to be nudged into hiding.
 
 | Gallery | Asleep | To flick | Needs | Furniture | Help |
 |-|-|-|-|-|-|
@@ -54,15 +54,18 @@ A half-played round is kept. A reload, or a later visit, opens on its gallery wi
 - The lion counts a place as a mismatch just when the first paragraph above says so. A zebra's percentage is its share of the other places, rounded down, and the herd's is their average, rounded down.
 - A zebra is caught just when it's inspected and its share is under the gallery's figure. One that lies where its coat was copied from has no mismatch, and is never caught.
 - The stars are the inspections that caught nobody, and a round ends with three just when the whole herd is hidden well enough.
-- The lion doesn't start until every zebra has been flicked. It then always has another inspection to make until it has made three, and never makes a fourth. An inspection moves nothing, and is never taken back.
-- Each inspection is of a different zebra, no unchecked zebra has more mismatches, and a tie goes to the one that was flicked first. No zebra is caught while one with more mismatches goes free.
+- The lion doesn't start until every zebra that's awake has been flicked. It then always has another inspection to make until it has made three, and never makes a fourth. An inspection moves nothing, and is never taken back.
+- Each inspection is of a different zebra, no unchecked zebra has more mismatches, and a tie goes to the one that's first in the roster. That includes sleepers. No zebra is caught while one with more mismatches goes free.
 - If a zebra has a mismatch, the spot that's chosen for the lion's nose is one, in the middle of a longest run of them. Getting the nose there is only tested.
 - A flick leaves every tile where the forecast for that flick had it. Drawing the forecast is only tested.
+- Just the zebras on the floor that a flick would move get a label, and one each. Its figures are what that zebra has before and after the flick, and it has a tick just when the zebra ends hidden well enough. No two labels are given the same row of the board. Drawing them, and leaving them out at Closing Time, are only tested.
+- A flick that's marked for the ring leaves both its zebra and that zebra's sleeper hidden well enough. That there's a mark when there should be, and where it's drawn, are only tested.
+- A sleeper is on the floor from the start, where its gallery puts it, and is never the next to be flicked. If it isn't hidden well enough there, no round that leaves it there has three stars.
 - A press on the ghost leaves the aim as it was. Telling that a press is on the ghost, and what a drag then does, are only tested.
 - Laying out a gallery always ends, on any date, and so do tracing its bands and working out a slide. Each search has a limit, though the proof doesn't say how long that takes.
 - No two dates share a gallery's seed, or the name that its score is saved under, and no date's name is one of the tour's. That their floors differ, and that the page asks for the right date, is only tested, for every day of forty years.
-- Every gallery, on any date, has a flick for each zebra that leaves the whole herd with no mismatch, and wins three stars. That's for those flicks, made in turn. A zebra that stops somewhere else can block the way.
-- A round has a score just when every zebra has been flicked, and that's the stars and the herd's percentage that it will end with. Saving it at that flick is only tested. Noting it keeps the better score, and touches no other gallery's, so it never costs a star.
+- Every gallery, on any date, has flicks that leave the whole herd with no mismatch, sleepers included, and wins three stars. That's for those flicks, made in turn. A zebra that stops somewhere else can block the way.
+- A round has a score just when every zebra that's awake has been flicked, and that's the stars and the herd's percentage that it will end with. Saving it at that flick is only tested. Noting it keeps the better score, and touches no other gallery's, so it never costs a star.
 - A saved score counts only if it has 0 to 3 stars and 0 to 100 percent, and nothing that's saved can keep a perfect round off the record. Reading and writing the browser's storage is only tested.
 - Making a round's flicks afresh leaves every zebra exactly where making them one at a time did. After any peek, and any flick but the last, a round of the tour or of today's gallery can be opened again. None opens in another gallery or on another date, with no zebra left, or with more peeks than its gallery allows. Saving each flick and peek, forgetting a round and showing the one that's opened are only tested.
 
@@ -77,6 +80,9 @@ The proofs take as given the floor's color at a point, where the 300 places are,
 - The 300 places are evenly spaced, and on the outline that's drawn.
 - No search reaches its limit, so a gallery has all its furniture, and coats whose stripes run down the body. That's tried for the whole tour and for a sample of dates.
 - A tile stops where its ghost was drawn. Tiles come to rest inside the room, and never on a planter or on each other.
+- A sleeper lies exactly still until a tile reaches it. That's tried with hundreds of rounds of hits and near misses.
+- Each of the four sleepers starts at most 60% hidden, clear of everything and far enough from its spot. Each nudge hides both zebras for all 245 aims that are within its margins.
+- Labels are on the board, apart, near their ghosts and at least 19 pixels tall, and presses go through them. That's tried with four in a corner, at five sizes of window. They have names and roles for a screen reader, but none has been tried.
 - The page plays the lion's three inspections out in order, and its figures, stars, red marks and sentences agree with the round. The lion's nose reaches its spot, even beside a planter, a bench or a wall.
 - A round that's reloaded at every turn plays on, and scores, as one that's never left. That's tried in each gallery of the tour.
 - Dragging, touch, the keys, interruptions, and saving from one tab or two.
@@ -88,7 +94,10 @@ The tests play the sounds, but don't check what they sound like.
 
 - A herd has three to five zebras, so in a larger one the best hidden are never inspected. A tie goes to the zebra that was flicked first.
 - The lion walks to the middle of the worst zebra's longest run of mismatches. It makes its three inspections even if there's nothing to see.
-- The ghost shows a flick's exact outcome, bumps and all, so the skill is in finding a place and a way to it. The first gallery chalks each perfect spot, the others allow a few peeks, and in the last the ghost has no stripes.
+- The ghost shows a flick's exact outcome, bumps and all, so the skill is in finding a place and a way to it. The Foyer and The Dormitory chalk each perfect spot, the others allow a few peeks, and in Closing Time the ghost has no stripes.
+- The zebra that nudges is the first to be flicked in The Dormitory and The Night Nursery. In Midnight, the second nudges Zuri and the third Ziggy. Those layouts came from a random search, and are written out in `gallery`.
+- A sleeper has a closed eye, Zs and violet chalk. It sleeps through a nudge, lies low for the lion like the others, and wakes if it's caught.
+- A zebra that would be moved has a label even if its figure wouldn't change. Each label has a tenth of the board's height to itself, so on a phone or in a crowd it may cover part of a ghost or some chalk.
 - If a zebra stops on the starting spot, the next one starts at the nearest clear place.
 - If no herd with pretty coats can be found for a floor, it gets one that just fans out, and furniture that there's no space for is left out. Neither happens on any date from 2027 to 2066.
 - Every gallery is open from the start. The browser keeps the best score in each, and whether the sound is on. A score is saved at the last flick, so it counts even if the player doesn't stay for the lion. Choosing the gallery that's being played carries on with its round, unless the result has been shown. A saved score that's out of range, or isn't two whole numbers, counts as none, and the other galleries keep theirs.
@@ -99,8 +108,8 @@ It's all in site/src, apart from the script in test/, which runs `pictures.tests
 
 | Part | Files |
 |-|-|
-| The rules, which have no state or views | `round` and `lion` have most of the claims, with `gallery`, `records` and `progress`, which is the flicks and peeks so far. `floor`, `marbling`, `room` and `gallery` make the puzzles, and `tile`, `flick`, `contact` and `slide` move the zebras. `gesture` reads a drag, and `prowl` plans the lion's walk |
-| The state | `play` has the round, `aim` the next flick, `hunt` the lion's visit, `hints` the peeks, and `saved` what the browser keeps |
-| The views | `app` is the page. `board` draws the room from `scenery`, `herd`, `guides` and `inspection`, and `controls` and `report` are the panel |
+| The rules, which have no state or views | `round` and `lion` have most of the claims, with `gallery`, `records` and `progress`, which is the flicks and peeks so far. `floor`, `marbling`, `room` and `gallery` make the puzzles, and `tile`, `flick`, `contact` and `slide` move the zebras. `nudge` works out the labels and the ring's mark, `rows` places the labels, `gesture` reads a drag, and `prowl` plans the lion's walk |
+| The state | `play` has the round, `aim` the next flick, `hunt` the lion's visit, `hints` the peeks and the chalk, and `saved` what the browser keeps |
+| The views | `app` is the page. `board` draws the room from `scenery`, `herd`, `guides`, `labels` and `inspection`, and `controls` and `report` are the panel |
 
-The page uses Stet's look, icons, dialog, tooltips and shortcuts. It leaves extra/data_table, since the roster is a short list with nothing to sort, and extra/zoomable and extra/gestures, since a drag on the board aims a zebra and doesn't pan or zoom.
+The page uses Stet's look, icons, dialog, tooltips and shortcuts. It leaves extra/data_table, since the roster is a short list with nothing to sort, and extra/zoomable and extra/gestures, since a drag on the board aims a zebra and doesn't pan or zoom. The labels don't use widgets/floating or tooltips, which keep one box in the window, and not several apart on a board.

@@ -14,7 +14,8 @@ It's a web page of HTML and SVG, written in Stet. Stet's pages are experimental,
 - **Drag the gold ghost** to set the direction and the strength, and **turn its ring** or the mouse's wheel to set the spin. The close-up shows what the lion would see. Then press **Flick**.
 - After a bump, the ring stays where the flick is aimed, and the ghost leaves it. Dragging that ghost still moves the aim by the hand's movement, so off a wall the ghost may move against the hand. The ring's line and knob, and the waiting zebra, keep their presses even where they lie over it.
 - Or **pull the zebra back** and let go, to flick it at once. Escape calls a drag off.
-- The sliders work too, and so do the keys: the arrows aim, Q and E spin, F flicks and P peeks. Shift takes larger steps.
+- The sliders work too, and so do the keys: the arrows aim, Q and E spin, F flicks, P peeks and U takes a flick back. Shift takes larger steps.
+- Once in each round, **Take back** undoes your latest flick and lines it up again, so that you can correct it. It costs no stars.
 - A zebra can nudge an earlier one into hiding, or out of it, and a label says which before you flick. A sleeping zebra can only be nudged. Tiles bounce off walls and planters, and slide under benches.
 - A zebra's mismatches are thick, dark red marks on a pale band. The rest of its outline is a thin line, green if it's hidden well enough and gray if not. A zebra that's caught has a red ring round it.
 - When the herd is down, the lion makes three inspections. Each one that finds a zebra hidden well enough earns a star.
@@ -35,16 +36,24 @@ The tour's last three galleries have **sleepers**: zebras that are on the floor 
 - It's never flicked, and moves only when a tile hits it. So none of these galleries gives three stars without a nudge.
 - It's one of the herd in every other way. Sleepers come first in the roster, take the first names, and count as flicked first in a tie.
 - In the perfect flicks, each sleeper is nudged home by a different zebra, which ends on its own spot too. Such a nudge has the ring's middle inside the room, and a spin under 180°. After perfect earlier flicks, any aim within 0.3° of its direction, 0.3% of its strength and 2° of its spin hides both well enough.
-- A sleeper's spot is chalked for free while the player aims, and in these galleries all chalk has its zebra's name. When a nudging zebra's own spot is chalked, a mark shows where to put the ring and its knob, but only if that flick would hide both well enough, as the zebras lie now.
+- A sleeper's spot is chalked for free while the player aims, but only while the sleeper isn't hidden well enough where it lies. In these galleries all chalk has its zebra's name. When a nudging zebra's own spot is chalked, a mark shows where to put the ring and its knob, but only if that flick would hide both well enough, as the zebras lie now.
 
 In every gallery but Closing Time, each zebra on the floor that the lined-up flick would move, even at second hand, has a **label** near its ghost, such as "Zuri 49% → 94%". The second figure is exactly what it has once the flick is made, and a tick or a cross says whether that's enough. Labels stay on the board, don't overlap and take no presses. The waiting zebra never has one.
 
-A half-played round is kept. A reload, or a later visit, opens on its gallery with every zebra exactly where it lay, and the same peeks spent and chalk showing. A flick that was still sliding counts as made, and the aim that was being lined up isn't kept.
+Each round, in every gallery, has one **take-back**, and never more. It undoes the latest flick, and leaves every zebra exactly where it was before. That zebra is up again with the same flick lined up, and making it again ends exactly as it did the first time.
 
-- One round is kept: the one in which a zebra was last flicked or a peek last spent, in whichever tab.
-- Its last flick, Start over or a move to another gallery forgets it, without asking.
-- Tabs don't follow each other. Start over, or a move to another gallery, forgets the kept round only in a tab that has that round with all of its flicks and peeks.
-- If a flick or a peek can't be saved, the page says so and no round is kept, so that a reload can't give it back.
+- Before the first flick, or while a tile is sliding, it does nothing and isn't spent.
+- The herd's last flick can be taken back until the lion has made its first inspection, which takes three seconds or more. After that it can't, since a round has exactly three inspections and none is ever taken back.
+- It costs no stars, so the score that a last flick saved stays on the record, unless it's beaten.
+- It gives no peek back. A zebra that was peeked for has its chalk whenever it's up, and isn't paid for twice.
+- Start over, Try again or a move to another gallery begins a round with a fresh one. A reload doesn't.
+
+A half-played round is kept. A reload, or a later visit, opens on its gallery with every zebra exactly where it lay, the same peeks and take-back spent, and the same chalk showing. A flick that was still sliding counts as made, and the aim that was being lined up isn't kept.
+
+- One round is kept: the one with the latest flick, peek or take-back, in whichever tab.
+- Its last flick, Start over or a move to another gallery forgets it, without asking. If that flick is taken back, it's kept again.
+- Tabs don't follow each other. Start over, or a move to another gallery, forgets the kept round only in a tab that has that round with all of its flicks and peeks, and its take-back if that's spent.
+- If a flick, a peek or a take-back can't be saved, the page says so and no round is kept, so that a reload can't give it back.
 - A daily round opens only on its own date. Each date has its own gallery and its own score.
 - A kept round that can't be read, or that no play could have made, is dropped, and costs no score.
 - With none to open, a visit begins at the first gallery that has no star.

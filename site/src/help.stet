@@ -30,7 +30,7 @@ pub view Help(on.close) {
         <h3>"Sleepers"</h3>
         <ul>
           <li>
-            "In the tour's last three galleries, some zebras are already asleep on the floor. They can't be flicked, but the lion judges them too, so nudge each one onto its violet chalk."
+            "In the tour's last three galleries, some zebras are already asleep on the floor. They can't be flicked, but the lion judges them too, so nudge each one onto its violet chalk. The chalk goes once that sleeper is hidden well enough."
           </li>
           <li>
             "When a nudging zebra's own spot is chalked, a blue mark shows where to put the ring and its knob, if that would still hide both. Turn the knob the short way round."

@@ -11,12 +11,15 @@ pub live is_chalked = play.waiting is not none and play.progress.has_chalk(play.
 
 // These zebras have their spots chalked. A sleeper's is free.
 pub live chalked_zebras: List<Int> = match play.waiting {
-  some(zebra) if @is_chalked => @sleepers + [zebra]
-  some(_) => @sleepers
+  some(zebra) if @is_chalked => @exposed_sleepers + [zebra]
+  some(_) => @exposed_sleepers
   none => []
 }
 
-live sleepers = List.filled_by(play.puzzle.sleepers.size, zebra => zebra)
+// Chalk would paint over a sleeper that has been nudged home.
+live exposed_sleepers = List
+  .filled_by(play.puzzle.sleepers.size, zebra => zebra)
+  .filter(zebra => not play.round.is_hidden(zebra))
 
 // The flick that has a mark for the ring.
 pub live marked: Flick? = if @is_chalked { nudge.to_mark(play.round) } else { none }

@@ -1,8 +1,8 @@
 import test_tabs { BrowserTab, css, role, wait }
 import ./gallery { tour }
 import ./playing {
-  caption, enter, make, open_game, perfect_flick, placement, play_in, play_with_errors, pose_of,
-  roster,
+  caption, enter, line_up, make, open_game, perfect_flick, placement, play_in, play_with_errors,
+  pose_of, roster,
 }
 import ./svg
 import ./flick { Flick }
@@ -97,6 +97,33 @@ test "sleepers' spots are chalked for free while aiming, and all the chalk is na
   expect tab.count(css(".chalk-mark, .chalk-name")) == 0
   wait(2s)
   expect chalk_names(tab) == ["Zuri's", "Ziggy's"] and tab.is_enabled("Peek (2 left)")
+}
+
+// The Night Nursery asks for 72%.
+test "a sleeper has chalk only while it isn't hidden well enough" {
+  (error, percent, marks) = each((0, "100%", 0), (30, "72%", 0), (-28, "67%", 1))
+  tab = open_game()
+  _ = play_in(tab, 9, [tour[9].solution[0].spun_by(error)])
+  expect roster(tab)[0] == percent
+  expect tab.count(css(".chalk-mark")) == marks and chalk_names(tab).size == marks
+}
+
+test "a sleeper's chalk comes back when it's knocked out of hiding, and not before" {
+  tab = open_game()
+  _ = play_in(tab, 9, tour[9].solution[..1])
+  line_up(tab, Flick { direction: 400, strength: 900 })
+  expect tab.count(css(".chalk-mark, .chalk-name")) == 0
+  tab.click("Flick")
+  wait(3s)
+  expect roster(tab)[0] == "48%" and chalk_names(tab) == ["Zuri's"]
+  expect placement(tab, ".chalk-mark") == svg.placed_at(tour[9].puzzle().herd[0].home)
+}
+
+test "of two sleepers, only the one that's nudged home loses its chalk" {
+  tab = open_game()
+  round = play_in(tab, 10, tour[10].solution[..2])
+  expect chalk_names(tab) == ["Ziggy's"]
+  expect placement(tab, ".chalk-mark") == svg.placed_at(round.puzzle.herd[1].home)
 }
 
 test "the ring has a mark only for a zebra that nudges, and only once its spot is chalked" {

@@ -56,16 +56,17 @@ test "a reload keeps a nudge, a peek and its chalk, but not the aim, until Start
   expect is_clear(tab, "The Foyer")
 }
 
-test "a reload keeps a sleeper where it was nudged to, and both zebras' chalk" {
+test "a reload keeps a sleeper where it was nudged to, and the same chalk" {
   tab = open_game()
   enter(tab, "The Night Nursery")
   bed = placement(tab, ".tile")
-  make(tab, tour[9].solution[0].spun_by(each(0, 40)))
+  (error, chalked) = each((0, "Zola's"), (40, "Zuri's Zola's"))
+  make(tab, tour[9].solution[0].spun_by(error))
   tab.click("Peek (2 left)")
   before = scene(tab)
   reload(tab)
   expect scene(tab) == before and not before.has(bed) and tab.count(css(".tile")) == 2
-  expect tab.texts(css(".chalk-name")) == ["Zuri's", "Zola's"] and tab.is_visible("Peek (1 left)")
+  expect tab.texts(css(".chalk-name")).join(" ") == chalked and tab.is_visible("Peek (1 left)")
 }
 
 test "a round that was kept before there were sleepers opens as that version showed it" {

@@ -3,16 +3,26 @@
 import json { Json }
 import ./flick { Direction, Flick, Spin, Strength }
 import ./gallery { Gallery, tour }
+import ./round { Round }
 
 // A Flick's fields have defaults, so one that had lost a field in storage would be read as another.
 type Aim = (Direction, Strength, Spin)
 
-// `peeked` has the turns in which a hiding spot was paid for. A sleeper has no turn.
-pub type Progress { pub readonly gallery_id: Text, aims: List<Aim>, pub readonly peeked: List<Int> }
-  // A zebra is peeked for just once, in its own turn.
+// `peeked` has the turns in which a hiding spot was paid for, and `taken_back` the turn whose flick
+// was undone. A sleeper has no turn.
+pub type Progress {
+  pub readonly gallery_id: Text,
+  aims: List<Aim>,
+  pub readonly peeked: List<Int>,
+  taken_back: Int? = none,
+}
+  // A zebra is peeked for just once, in its own turn. A take-back can put that turn ahead again.
   claim every i, turn in @peeked {
-    0 <= turn <= @aims.size and (i == 0 or @peeked[i - 1] < turn)
+    0 <= turn
+      and (turn <= @aims.size or @taken_back == turn - 1)
+      and (i == 0 or @peeked[i - 1] < turn)
   }
+  claim if @taken_back is some(turn) { 0 <= turn <= @aims.size }
 
 pub Progress is Json
 
@@ -45,26 +55,63 @@ pub fn Progress.has_chalk(self, gallery: Gallery) -> Bool {
   gallery.guide == :chalk or @peeked.has(@aims.size)
 }
 
+// Whether the gallery has a zebra for the next turn, and for each turn that has a peek.
+fn Progress.has_turns_in(self, gallery: Gallery) -> Bool {
+  @aims.size < gallery.flick_count() and @peeked.all(turn => turn < gallery.flick_count())
+}
+
 pub fn Progress.can_peek(self, gallery: Gallery) -> Bool {
-  @aims.size < gallery.flick_count() and not @has_chalk(gallery) and @peeked.size < gallery.peeks
+  @has_turns_in(gallery) and not @has_chalk(gallery) and @peeked.size < gallery.peeks
 }
 
 pub fn Progress.add_peek(edit self, gallery: Gallery) {
   require @can_peek(gallery)
 
-  claim @peeked == old @peeked + [@aims.size]
+  // The turns stay in order, so this one goes last unless the next was peeked in before a
+  // take-back.
+  claim if old @peeked.has(@aims.size + 1) {
+    @peeked == (old @peeked)[..@peeked.size - 2] + [@aims.size, @aims.size + 1]
+  } else {
+    @peeked == old @peeked + [@aims.size]
+  }
+
   claim @gallery_id == old @gallery_id and @flicks() == old @flicks()
 
   // No peek that's allowed can keep the round from being picked up.
   claim if @gallery_id == gallery.id { @is_half_played_in(gallery) }
 
-  @peeked.push(@aims.size)
+  turn = @aims.size
+  @peeked.insert(@peeked.find(turn + 1) else @peeked.size, turn)
+}
+
+pub fn Progress.take_backs_left(self) -> Int {
+  if @taken_back is none { 1 } else { 0 }
+}
+
+// Whether the zebra that's up is the one whose flick was taken back.
+pub fn Progress.is_retrying(self) -> Bool { @taken_back == @aims.size }
+
+// A round has exactly three inspections, so the first of them makes its last flick final.
+pub fn Progress.can_take_back(self, round: Round) -> Bool {
+  @take_backs_left() > 0 and @aims.size > 0 and round.inspected.is_empty()
+}
+
+// Undoes the latest flick, here and in the round that these flicks made, and returns it.
+pub fn Progress.take_back(edit self, edit round: Round) -> Flick {
+  require @can_take_back(round)
+
+  turn = @aims.size - 1
+  flick = @flicks()[turn]
+  @aims.truncate(turn)
+  @taken_back = turn
+  round = Round.after(round.puzzle, @flicks())
+  flick
 }
 
 pub fn Progress.is_half_played_in(self, gallery: Gallery) -> Bool {
   @gallery_id == gallery.id
-    and (@aims.size > 0 or @peeked.size > 0)
-    and @aims.size < gallery.flick_count()
+    and (@aims.size > 0 or @peeked.size > 0 or @taken_back is not none)
+    and @has_turns_in(gallery)
     and @peeked.size <= gallery.peeks
 }
 

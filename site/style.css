@@ -71,7 +71,7 @@ body { min-height: 100dvh; background: radial-gradient(120% 90% at 40% 30%, #332
     .game :is(.close-up, .buttons, .controls fieldset, .report, .roster) { position: relative; margin-inline: 0.4rem }
     .game .caption { margin: 0 }
     .game .controls .close-up { width: clamp(6rem, 100dvh - var(--board-width) * 948 / 1248 - 10rem, 8.5rem) }
-    .game .controls .buttons { grid-column: 2; flex-direction: column; align-self: center }
+    .game .controls .buttons { grid-column: 2; align-self: center }
   }
 }
 

@@ -63,7 +63,7 @@ test "the board and the Flick button both fit on the screen" {
 
 fn expect_in_view(tab: BrowserTab, width: Int, height: Int) {
   expect not tab.overflows_horizontally(css("html"))
-  for target in [css(".board"), css(".close-up"), "Flick"] {
+  for target in [css(".board"), css(".close-up"), "Flick", css(".take-back")] {
     box = tab.bounding_box(target)
     is_in_view = box.x >= 0.0
       and box.x + box.width <= F64(width)
@@ -73,7 +73,7 @@ fn expect_in_view(tab: BrowserTab, width: Int, height: Int) {
   }
 }
 
-test "on a small screen, the board, the close-up and Flick are in view together, in each gallery" {
+test "on a small screen, the board, the close-up, Flick and Take back are in view, in each gallery" {
   set_time_limit(2m)
   tab = open_game()
   enter(tab, each(tour.map(gallery => gallery.title) + ["Today's Exhibition"]))

@@ -14,9 +14,10 @@ fieldset { display: grid; gap: 0.3rem; min-width: 0; margin: 0; padding: 0; bord
 .slider input { grid-column: 1 / -1; width: 100%; height: 1.4rem; min-height: 0; margin: 0 }
 .reading { color: var(--muted-foreground); font-weight: 400; text-align: right; font-variant-numeric: tabular-nums }
 
-.buttons { display: flex; gap: 0.5rem }
-.buttons button { min-height: 2.75rem }
-.buttons .primary { flex: 1; font-size: 1.1rem }
+.buttons { display: flex; flex-wrap: wrap; gap: 0.5rem }
+.buttons button { flex: auto; min-height: 2.75rem }
+.buttons .primary { flex: 3 1 5rem; font-size: 1.1rem }
+.take-back { padding-inline: 0.4rem }
 
 @media (max-width: 50rem), (orientation: portrait), (max-height: 30rem) {
   .controls { grid-template-columns: min(38%, 11rem) 1fr; align-items: center; column-gap: 0.8rem }

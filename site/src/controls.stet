@@ -51,8 +51,15 @@ pub view Controls() {
           "Peek ({hints.peeks_left} left)"
         </button>
       }
+      <TakeBack/>
     </div>
   </section>
+}
+
+view TakeBack() {
+  <button class="take-back" aria-disabled={not play.can_take_back} on.click={play.take_back()}>
+    "Take back ({play.progress.take_backs_left()} left)"
+  </button>
 }
 
 view Slider(label: Str, reading: Str, amount: Int, least: Int, most: Int, on.slide: Int) {

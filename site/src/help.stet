@@ -26,6 +26,10 @@ pub view Help(on.close) {
           <li>
             "A zebra can nudge an earlier one into hiding, or out of it. The ghosts show where each would stop, and except at Closing Time, a label says how well the nudged one would be hidden."
           </li>
+          <li>
+            <strong>"Take back"</strong>
+            " undoes your latest flick and lines it up again, so that you can correct it. You have one in each round, and it costs no stars."
+          </li>
         </ul>
         <h3>"Sleepers"</h3>
         <ul>

@@ -4,7 +4,7 @@ import ./aim
 import ./hints
 import ./play
 
-pub type Move = steer(Int) | push(Int) | spin(Int) | flick | peek | cancel
+pub type Move = steer(Int) | push(Int) | spin(Int) | flick | peek | take_back | cancel
 
 fn command(id: Move, label: Str, keys: Keys) -> Command<Move> { Command { id, label, keys } }
 
@@ -17,6 +17,7 @@ pub const commands: List<Command<Move>> = [
   command(:spin(1), "Spin clockwise", "e"),
   command(:flick, "Flick", "f"),
   command(:peek, "Peek", "p"),
+  command(:take_back, "Take a flick back", "u"),
   command(:cancel, "Call off a drag", "escape"),
 ]
 
@@ -41,6 +42,7 @@ pub fn press(event: KeyEvent) {
     :spin(degrees) => aim.spin_by(degrees)
     :flick => if not event.repeat { aim.release() }
     :peek => hints.peek()
+    :take_back => if not event.repeat { play.take_back() }
     :cancel => aim.cancel_drag()
   }
 }

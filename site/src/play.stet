@@ -42,10 +42,12 @@ pub var round = Round.after(@puzzle, @progress.flicks())
 var sliding: List<Pose>? = none
 var has_lion_left = false
 
-// What the last flick did.
-pub var news = news_of(@round, @progress.flicks())
+// What the last flick did, or that it was taken back.
+pub var news = news_of(@round, @progress)
 
-fn news_of(after: Round, flicks: [Flick]) -> Text? {
+fn news_of(after: Round, made: Progress) -> Text? {
+  if made.is_retrying() { return wording.taken_back(after) }
+  flicks = made.flicks()
   if flicks.is_empty() { return none }
   wording.news(Round.after(after.puzzle, flicks[..flicks.size - 1]), after)
 }
@@ -126,6 +128,17 @@ fn show(slide: Slide) {
 pub fn spend_peek() {
   @progress.add_peek(@gallery)
   saved.keep_round(@progress)
+}
+
+pub live can_take_back = @stage != :sliding and @progress.can_take_back(@round)
+
+// A score that the flick saved is left on the record, since a take-back costs no stars.
+pub fn take_back() {
+  if not @can_take_back { return }
+  flick = @progress.take_back(edit @round)
+  saved.keep_round(@progress)
+  aim.set(flick)
+  @news = wording.taken_back(@round)
 }
 
 pub fn inspect() { @round.inspect() }

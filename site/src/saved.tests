@@ -88,6 +88,7 @@ test "a round that was kept before there were sleepers opens as that version sho
     "up now",
     "Flick",
     "Peek (1 left)",
+    "Take back (1 left)",
   ]
 }
 

@@ -44,6 +44,11 @@ pub fn news(before: Round, after: Round) -> Text {
   sentences.join(" ")
 }
 
+// The zebra whose flick it was is the one that's up again.
+pub fn taken_back(round: Round) -> Text {
+  "{round.puzzle.herd[round.poses.size].name}'s flick was taken back."
+}
+
 fn landing(round: Round, zebra: Int) -> Text {
   percent = round.sighting(zebra).percent_hidden()
   if percent == 100 { return "has vanished completely!" }

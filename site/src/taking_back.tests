@@ -1,0 +1,157 @@
+import test_tabs { BrowserTab, css, role, wait }
+import ./flick { Flick }
+import ./gallery { tour }
+import ./playing {
+  caption, enter, line_up, make, open_game, open_touch_screen, placement, play_in, readings, roster,
+}
+
+with test_tabs
+
+const fresh = "Take back (1 left)"
+const spent = "Take back (0 left)"
+
+fn tiles(tab: BrowserTab) -> List<Text> {
+  List.filled_by(tab.count(css(".tile")), i => placement(tab, ".tile:has([href='#coat-{i}'])"))
+}
+
+test "a flick is taken back and lined up again, and a second can't be until Start over" {
+  tab = open_game()
+  _ = play_in(tab, 1, [Flick { strength: 500 }])
+  expect roster(tab) == ["61%", "up now", "waiting"] and tab.is_enabled(fresh)
+  tab.click(fresh)
+  expect tiles(tab).is_empty() and roster(tab) == ["up now", "waiting", "waiting"]
+  expect readings(tab) == ["straight ahead", "50.0%", "none"]
+  expect caption(tab) == "Zuri's flick was taken back."
+
+  make(tab, Flick { direction: 139, strength: 593, spin: -179 })
+  expect tab.is_disabled(spent)
+  tab.press_in(spent, "enter")
+  tab.press("u")
+  expect roster(tab) == ["100%", "up now", "waiting"]
+  expect caption(tab) == "Zuri has vanished completely!"
+  tab.click("Start over")
+  expect tab.is_visible(fresh)
+}
+
+test "U undoes a nudge, and F makes it again" {
+  tab = open_game()
+  _ = play_in(tab, 1, [Flick { direction: 130, strength: 570, spin: -180 }])
+  before = tiles(tab)
+  make(tab, Flick { direction: 70, strength: 460, spin: 80 })
+  after = tiles(tab)
+  expect roster(tab) == ["94%", "43%", "up now"]
+  tab.press("u")
+  expect tiles(tab) == before and roster(tab) == ["49%", "up now", "waiting"]
+  expect readings(tab) == ["7.0° right", "46.0%", "80° clockwise"]
+  expect tab.texts(css(".labels li")) == ["Zuri 49% → 94%"]
+  expect caption(tab) == "Ziggy's flick was taken back."
+  tab.press("f")
+  wait(3s)
+  expect tiles(tab) == after and roster(tab) == ["94%", "43%", "up now"]
+}
+
+test "before the first flick or during a slide, nothing is undone or spent" {
+  tab = open_game()
+  line_up(tab, Flick { direction: 200, strength: 600, spin: 30 })
+  (screen, ghost) = (tab.screen(), placement(tab, ".ghost-tile"))
+  tab.press("u")
+  expect tab.screen() == screen and tab.is_disabled(fresh)
+
+  tab.click("Flick")
+  wait(300ms)
+  expect tab.is_disabled(fresh)
+  tab.press_in(fresh, "enter")
+  tab.key_down("u")
+  wait(3s)
+  tab.key_repeat("u")
+  tab.key_up("u")
+  expect tiles(tab) == [ghost] and roster(tab)[1] == "up now" and tab.is_enabled(fresh)
+}
+
+test "a sleeper that was knocked goes back to bed, and the round can still win three stars" {
+  tab = open_game()
+  enter(tab, "Midnight")
+  beds = tiles(tab)
+  make(tab, Flick { direction: 405, strength: 800 })
+  expect roster(tab)[0] == "46%" and roster(tab)[2] == "50%"
+  tab.click(fresh)
+  expect tiles(tab) == beds and tab.count(css(".tile .snore")) == 2
+  expect roster(tab)[0] == "51%" and roster(tab)[2] == "up now"
+  expect caption(tab) == "Zola's flick was taken back."
+
+  for flick in tour[10].solution { make(tab, flick) }
+  tab.click("Skip to the result")
+  expect roster(tab) == List.filled(5, "100%") and tab.is_visible(role(:img, "3 of 3 stars"))
+  tab.click("Try again")
+  expect tab.is_visible(fresh)
+}
+
+test "a sleeper's chalk and the ring's mark come back with the nudge that hid it" {
+  tab = open_game()
+  _ = play_in(tab, 8, [Flick { direction: -424, strength: 635, spin: 103 }])
+  expect roster(tab)[0] == "100%" and tab.texts(css(".chalk-name")) == ["Zola's"]
+  expect tab.count(css(".chalk-mark")) == 1 and tab.count(css(".for-sleeper, .ring-mark")) == 0
+  tab.click(fresh)
+  expect roster(tab)[0] == "47%" and tab.texts(css(".chalk-name")) == ["Zuri's", "Ziggy's"]
+  expect tab.count(css(".chalk-mark")) == 2 and tab.count(css(".chalk-mark.for-sleeper")) == 1
+  expect tab.count(css(".ring-mark")) == 1
+}
+
+test "on the smallest phone, a flick that was made by pulling back is lined up again" {
+  set_time_limit(2m)
+  tab = open_touch_screen()
+  tab.set_frame_rate(10)
+  tab.resize(320, 540)
+  enter(tab, "The Rotunda")
+  tab.finger_down(css("#room"), 600.0, 780.0)
+  tab.finger_move(css("#room"), 571.0, 863.0)
+  tab.finger_up()
+  wait(3s)
+  stopped_at = placement(tab, ".tile")
+  tab.tap(fresh)
+  expect tiles(tab).is_empty() and placement(tab, ".ghost-tile") == stopped_at
+  tab.tap("Flick")
+  wait(3s)
+  expect tiles(tab) == [stopped_at]
+}
+
+test "U calls off a pull, so letting go flicks nothing" {
+  tab = open_game()
+  make(tab, Flick { strength: 500 })
+  tab.point_at(css("#room"), 600.0, 780.0)
+  tab.pointer_down()
+  tab.point_at(css("#room"), 630.0, 860.0)
+  tab.press("u")
+  tab.pointer_up()
+  expect tiles(tab).is_empty() and readings(tab) == ["straight ahead", "50.0%", "none"]
+}
+
+test "a peek isn't given back, and its chalk is there when that zebra is up again" {
+  tab = open_game()
+  _ = play_in(tab, 1, [Flick { strength: 500 }])
+  tab.click("Peek (2 left)")
+  ziggys = placement(tab, ".chalk-mark")
+  tab.press("u")
+  expect tab.count(css(".chalk-mark")) == 0
+  tab.click("Peek (1 left)")
+  expect placement(tab, ".chalk-mark") != ziggys
+  make(tab, Flick {})
+  expect placement(tab, ".chalk-mark") == ziggys and tab.is_disabled("Peek (0 left)")
+}
+
+test "a move to another gallery gives a fresh take-back, and choosing the same one doesn't" {
+  tab = open_game()
+  make(tab, Flick {})
+  tab.press("u")
+  enter(tab, "The Foyer")
+  expect tab.is_visible(spent)
+  enter(tab, "The Rotunda")
+  expect tab.is_visible(fresh)
+}
+
+test "the help explains the take-back, and gives its key" {
+  tab = open_game()
+  tab.click("How to play")
+  expect tab.has_text(css(".topics"), "Take back undoes your latest flick")
+  expect tab.is_visible("Take a flick back")
+}

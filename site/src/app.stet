@@ -3,7 +3,7 @@ import icons { Icon }
 import widgets/tooltips { Tooltips }
 import ./board { Board }
 import ./caption { Caption }
-import ./controls { Controls }
+import ./controls { Controls, TakeBack }
 import ./help { Help }
 import ./herd { Roster }
 import ./keys
@@ -35,6 +35,7 @@ view Page() {
         if play.stage is :aiming | :sliding {
           <Controls/>
         } else {
+          if play.stage == :inspecting { <TakeBack/> }
           <Report on.browse={@popup = :galleries}/>
         }
         <Roster/>

@@ -61,15 +61,19 @@ test "the board and the Flick button both fit on the screen" {
   }
 }
 
+fn expect_to_fit(tab: BrowserTab, target: Str, width: Int, height: Int) {
+  box = tab.bounding_box(target)
+  is_in_view = box.x >= 0.0
+    and box.x + box.width <= F64(width)
+    and box.y >= 0.0
+    and box.y + box.height <= F64(height)
+  expect (target, width, height, is_in_view) == (target, width, height, true)
+}
+
 fn expect_in_view(tab: BrowserTab, width: Int, height: Int) {
   expect not tab.overflows_horizontally(css("html"))
   for target in [css(".board"), css(".close-up"), "Flick", css(".take-back")] {
-    box = tab.bounding_box(target)
-    is_in_view = box.x >= 0.0
-      and box.x + box.width <= F64(width)
-      and box.y >= 0.0
-      and box.y + box.height <= F64(height)
-    expect (target, width, height, is_in_view) == (target, width, height, true)
+    expect_to_fit(tab, target, width, height)
   }
 }
 
@@ -123,6 +127,26 @@ test "in any window that's large enough they're in view, and an upright one has 
     expect tab.bounding_box(css(".board")).width
       .is_near(min(F64(width - 12), 0.72 * F64(height)), 0.1)
   }
+}
+
+test "while the lion is on its way, Take back is in view and large enough for a finger" {
+  set_time_limit(2m)
+  tab = open_touch_screen()
+  tab.set_frame_rate(10)
+  enter(tab, "The Whirlpools")
+  for _ in 0..5 {
+    for key in ["shift+up", "shift+up", "f"] { tab.press(key) }
+    wait(2s)
+  }
+
+  for (width, height) in [(320, 540), (567, 540), (568, 320), (390, 760), (540, 900), (800, 500)] {
+    tab.resize(width, height)
+    expect_to_fit(tab, css(".take-back"), width, height)
+    expect tab.bounding_box(css(".take-back")).height >= 44.0
+  }
+
+  tab.tap("Take back (1 left)")
+  expect caption(tab) == "Zinnia's flick was taken back."
 }
 
 test "they're in view again when a round begins from a result that was scrolled to" {

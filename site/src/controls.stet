@@ -56,7 +56,7 @@ pub view Controls() {
   </section>
 }
 
-view TakeBack() {
+pub view TakeBack() {
   <button class="take-back" aria-disabled={not play.can_take_back} on.click={play.take_back()}>
     "Take back ({play.progress.take_backs_left()} left)"
   </button>

@@ -28,7 +28,7 @@ pub view Help(on.close) {
           </li>
           <li>
             <strong>"Take back"</strong>
-            " undoes your latest flick and lines it up again, so that you can correct it. You have one in each round, and it costs no stars."
+            " undoes your latest flick and lines it up again, so that you can correct it. You have one in each round, and it costs no stars. Even the herd's last flick can be taken back, until the lion makes its first inspection."
           </li>
         </ul>
         <h3>"Sleepers"</h3>

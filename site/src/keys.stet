@@ -8,6 +8,8 @@ pub type Move = steer(Int) | push(Int) | spin(Int) | flick | peek | take_back | 
 
 fn command(id: Move, label: Str, keys: Keys) -> Command<Move> { Command { id, label, keys } }
 
+const take_back = command(:take_back, "Take a flick back", "u")
+
 pub const commands: List<Command<Move>> = [
   command(:steer(-2), "Aim left", "left"),
   command(:steer(2), "Aim right", "right"),
@@ -17,7 +19,7 @@ pub const commands: List<Command<Move>> = [
   command(:spin(1), "Spin clockwise", "e"),
   command(:flick, "Flick", "f"),
   command(:peek, "Peek", "p"),
-  command(:take_back, "Take a flick back", "u"),
+  take_back,
   command(:cancel, "Call off a drag", "escape"),
 ]
 
@@ -34,8 +36,13 @@ var listener = shortcuts.Listener()
 
 pub fn press(event: KeyEvent) {
   // Once the herd is down, the arrow keys go back to scrolling the page.
-  if play.round.next_zebra() is none { return }
-  move = @listener.press(event, commands + strides) else return
+  heard: List<Command<Move>> = if play.round.next_zebra() is none {
+    [take_back]
+  } else {
+    commands + strides
+  }
+
+  move = @listener.press(event, heard) else return
   match move {
     :steer(tenths) => aim.set(aim.flick.adjusted(direction: tenths))
     :push(amount) => aim.set(aim.flick.adjusted(strength: amount))

@@ -1,14 +1,16 @@
-import test_tabs { BrowserTab, css, role, wait }
+import test_tabs { BrowserTab, becomes_true, css, role, wait }
 import ./flick { Flick }
 import ./gallery { tour }
 import ./playing {
-  caption, enter, line_up, make, open_game, open_touch_screen, placement, play_in, readings, roster,
+  caption, enter, inspections, line_up, make, open_game, open_touch_screen, perfect_flick,
+  placement, play_in, play_with_errors, readings, roster,
 }
 
 with test_tabs
 
 const fresh = "Take back (1 left)"
 const spent = "Take back (0 left)"
+const records_key = "hide-the-zebra.records"
 
 fn tiles(tab: BrowserTab) -> List<Text> {
   List.filled_by(tab.count(css(".tile")), i => placement(tab, ".tile:has([href='#coat-{i}'])"))
@@ -124,6 +126,73 @@ test "U calls off a pull, so letting go flicks nothing" {
   tab.press("u")
   tab.pointer_up()
   expect tiles(tab).is_empty() and readings(tab) == ["straight ahead", "50.0%", "none"]
+}
+
+test "in every gallery, the herd's last flick can be taken back and made again" {
+  set_time_limit(2m)
+  tab = open_game()
+  tab.set_frame_rate(10)
+  enter(tab, each(tour.map(gallery => gallery.title) + ["Today's Exhibition"]))
+  var before = List<Text>()
+  while tab.is_visible("Flick") {
+    before = tiles(tab) + roster(tab)
+    make(tab, Flick { direction: 100, strength: 600, spin: 45 })
+  }
+
+  after = tiles(tab) + roster(tab)
+  tab.press("u")
+  expect tiles(tab) + roster(tab) == before and tab.count(css(".lion")) == 0
+  tab.press("f")
+  wait(2200ms)
+  expect tiles(tab) + roster(tab) == after and tab.is_disabled(spent)
+}
+
+test "a take-back calls the lion off, even as it sniffs, and it then makes just three inspections" {
+  set_time_limit(2m)
+  tab = open_game()
+  play_with_errors(tab, [3, 0, 90])
+  if each(false, true) {
+    expect becomes_true(10s, () => tab.is_visible("sniff sniff…"))
+  }
+
+  tab.click(fresh)
+  wait(20s)
+  expect roster(tab)[2] == "up now" and caption(tab) == "Zola's flick was taken back."
+  expect tab.count(css(".lion, .spotlight, .snare, .report")) == 0
+
+  make(tab, perfect_flick(2))
+  expect inspections(tab) == ["Still to come", "Still to come", "Still to come"]
+  expect placement(tab, ".lion") == "translate(600 -110) rotate(90)"
+  expect becomes_true(30s, () => tab.is_visible("Not a zebra in sight"))
+  expect inspections(tab)
+    == ["Zuri fooled the lion", "Ziggy fooled the lion", "Zola fooled the lion"]
+  expect tab.stored(:local, records_key)?.contains(`"stars":3`) == true
+}
+
+test "once the lion has made an inspection, the last flick is final" {
+  tab = open_game()
+  play_with_errors(tab, [3, 0, 90])
+  lying = tiles(tab)
+  wait(2s)
+  expect tab.is_enabled(fresh)
+  expect becomes_true(10s, () => tab.is_visible("ROAR!"))
+  expect tab.is_disabled(fresh)
+  tab.press_in(fresh, "enter")
+  tab.press("u")
+  tab.click("Skip to the result")
+  tab.press("u")
+  expect tiles(tab) == lying and not tab.is_visible(fresh)
+  expect inspections(tab) == ["Zola was spotted", "Zuri fooled the lion", "Ziggy fooled the lion"]
+}
+
+test "taking the last flick back costs no star that it had put on the record" {
+  tab = open_game()
+  play_with_errors(tab, [0, 0, 0])
+  tab.press("u")
+  make(tab, perfect_flick(2).spun_by(90))
+  tab.click("Skip to the result")
+  expect tab.is_visible(role(:img, "2 of 3 stars"))
+  expect tab.stored(:local, records_key) == `{"best":{"foyer":{"stars":3,"percent_hidden":100}}}`
 }
 
 test "a peek isn't given back, and its chalk is there when that zebra is up again" {

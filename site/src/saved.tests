@@ -156,6 +156,40 @@ test "starting over in the middle of a slide forgets that flick too" {
   expect is_clear(tab, "The Foyer")
 }
 
+test "a reload keeps a take-back spent, even of the first flick or the last, but not the aim" {
+  (flicks, name) = each((1, "Zuri"), (2, "Ziggy"), (3, "Zola"))
+  tab = open_river()
+  for _ in 0..flicks { make(tab, Flick { strength: 500 }) }
+  tab.press("u")
+  before = scene(tab)
+  reload(tab)
+  expect scene(tab) == before and caption(tab) == "{name}'s flick was taken back."
+  expect tab.is_disabled("Take back (0 left)") and readings(tab)[1] == "30.0%"
+
+  make(tab, Flick {})
+  tab.press("u")
+  expect tab.count(css(".tile")) == flicks
+}
+
+test "a flick from before a reload can be taken back, and a peek made after it stays paid for" {
+  tab = open_river()
+  make(tab, Flick { direction: 130, strength: 570, spin: -180 })
+  tab.press("p")
+  peeked = scene(tab)
+  reload(tab)
+  tab.click("Take back (1 left)")
+  expect readings(tab) == ["13.0° right", "57.0%", "180° counterclockwise"]
+  reload(tab)
+  expect is_clear(tab, "The River Room") and tab.count(css(".chalk-mark")) == 0
+  make(tab, Flick { direction: 130, strength: 570, spin: -180 })
+  reload(tab)
+  expect scene(tab) == peeked[..peeked.size - 1] + ["Take back (0 left)"]
+
+  tab.click("Start over")
+  reload(tab)
+  expect is_clear(tab, "The Foyer") and tab.is_visible("Take back (1 left)")
+}
+
 fn stop_and_score(tab: BrowserTab) -> (List<Text>, List<Text>, Text?) {
   tab.click("Skip to the result")
   (scene(tab), inspections(tab), tab.stored(:local, records_key))
@@ -224,6 +258,14 @@ test "of two tabs' rounds, the one with the latest flick or peek is kept" {
   expect is_clear(open_tab("/"), "The Foyer")
 }
 
+test "a take-back makes its tab's round the one that's kept, and spends no other round's" {
+  (first, second) = two_rounds()
+  first.press("u")
+  expect scene(open_tab("/")) == scene(first) and first.is_visible("Take back (0 left)")
+  second.click("Take back (1 left)")
+  expect scene(open_tab("/")) == scene(second) and is_clear(second, "The Rotunda")
+}
+
 test "leaving a round that isn't the one that's kept forgets nothing" {
   (first, second) = two_rounds()
   match each(0..3) {
@@ -248,7 +290,7 @@ test "a move that there's no room to save isn't given back by a reload" {
   tab = open_river()
   make(tab, Flick {})
   tab.set_storage_full(true)
-  tab.press(each("f", "p"))
+  tab.press(each("f", "p", "u"))
   expect tab.is_visible("Your changes couldn't be saved on this device.")
   reload(tab)
   expect is_clear(tab, "The Foyer")

@@ -3,7 +3,7 @@
 import json { Json }
 import ./flick { Direction, Flick, Spin, Strength }
 import ./gallery { Gallery, tour }
-import ./round { Round }
+import ./round { Puzzle, Round }
 
 // A Flick's fields have defaults, so one that had lost a field in storage would be read as another.
 type Aim = (Direction, Strength, Spin)
@@ -26,7 +26,14 @@ pub type Progress {
 
 pub Progress is Json
 
+// So a reload gives back no flick, peek or take-back.
+pub proof fn it_reads_back(progress: Progress) {
+  claim json.try_decode<Progress>(json.encode(progress)) == progress
+}
+
 pub fn Progress.new(gallery: Gallery) -> Progress {
+  claim result.take_backs_left() == 1
+
   Progress { gallery_id: gallery.id, aims: [], peeked: [] }
 }
 
@@ -37,6 +44,7 @@ pub fn Progress.flicks(self) -> List<Flick> {
 pub fn Progress.add_flick(edit self, flick: Flick) {
   claim @flicks() == old @flicks() + [flick]
   claim @gallery_id == old @gallery_id and @peeked == old @peeked
+  claim @take_backs_left() == old @take_backs_left()
 
   // No flick but the last can keep the round from being picked up.
   claim every gallery: Gallery {
@@ -76,6 +84,7 @@ pub fn Progress.add_peek(edit self, gallery: Gallery) {
   }
 
   claim @gallery_id == old @gallery_id and @flicks() == old @flicks()
+  claim @take_backs_left() == old @take_backs_left()
 
   // No peek that's allowed can keep the round from being picked up.
   claim if @gallery_id == gallery.id { @is_half_played_in(gallery) }
@@ -100,12 +109,61 @@ pub fn Progress.can_take_back(self, round: Round) -> Bool {
 pub fn Progress.take_back(edit self, edit round: Round) -> Flick {
   require @can_take_back(round)
 
+  claim old @flicks() == @flicks() + [result]
+  claim @gallery_id == old @gallery_id and @peeked == old @peeked
+
+  // It needs the round's one take-back, and spends it.
+  claim old @take_backs_left() == 1 and @take_backs_left() == 0
+
+  // No inspection is ever taken back.
+  claim round.inspected == old round.inspected
+
+  // The round can be picked up afterward, even if that was its only flick, or its last.
+  claim every gallery: Gallery {
+    if gallery.id == @gallery_id
+        and old @flicks().size <= gallery.flick_count()
+        and @peeked.size <= gallery.peeks
+        and @peeked.all(turn => turn < gallery.flick_count()) {
+      @is_half_played_in(gallery)
+    }
+  }
+
   turn = @aims.size - 1
   flick = @flicks()[turn]
   @aims.truncate(turn)
   @taken_back = turn
   round = Round.after(round.puzzle, @flicks())
   flick
+}
+
+data Retry { before: Round, first: Round, undone: Round, lined_up: Flick, second: Round }
+
+// Makes a flick after these, takes it back, and makes the one that's then lined up. Only the claims
+// below call this.
+fn retry(puzzle: Puzzle, take progress: Progress, flick: Flick) -> Retry? {
+  before = Round.after(puzzle, progress.flicks())
+  var first = copy before
+  _ = try first.flick(flick)
+  progress.add_flick(flick)
+  if not progress.can_take_back(first) { return none }
+  var undone = copy first
+  lined_up = progress.take_back(edit undone)
+  var second = copy undone
+  _ = second.flick(lined_up)
+  Retry { before, first, undone, lined_up, second }
+}
+
+pub proof fn a_take_back_is_exact(puzzle: Puzzle, progress: Progress, flick: Flick) {
+  require progress.flicks().size < puzzle.perfect_flicks.size
+
+  // Any flick can be taken back, the last included, unless another has been.
+  claim if retry(puzzle, progress, flick) returns tried {
+    (tried is none) == (progress.take_backs_left() == 0)
+  }
+
+  claim if retry(puzzle, progress, flick) returns some(it) {
+    identical(it.undone, it.before) and it.lined_up == flick and identical(it.second, it.first)
+  }
 }
 
 pub fn Progress.is_half_played_in(self, gallery: Gallery) -> Bool {

@@ -43,7 +43,7 @@ In every gallery but Closing Time, each zebra on the floor that the lined-up fli
 Each round, in every gallery, has one **take-back**, and never more. It undoes the latest flick, and leaves every zebra exactly where it was before. That zebra is up again with the same flick lined up, and making it again ends exactly as it did the first time.
 
 - Before the first flick, or while a tile is sliding, it does nothing and isn't spent.
-- The herd's last flick can be taken back until the lion has made its first inspection, which takes three seconds or more. After that it can't, since a round has exactly three inspections and none is ever taken back.
+- The herd's last flick can be taken back until the lion has made its first inspection, which takes three seconds or more unless the player skips to the result. After that it can't, since a round has exactly three inspections and none is ever taken back.
 - It costs no stars, so the score that a last flick saved stays on the record, unless it's beaten.
 - It gives no peek back. A zebra that was peeked for has its chalk whenever it's up, and isn't paid for twice.
 - Start over, Try again or a move to another gallery begins a round with a fresh one. A reload doesn't.
@@ -76,7 +76,9 @@ A half-played round is kept. A reload, or a later visit, opens on its gallery wi
 - Every gallery, on any date, has flicks that leave the whole herd with no mismatch, sleepers included, and wins three stars. That's for those flicks, made in turn. A zebra that stops somewhere else can block the way.
 - A round has a score just when every zebra that's awake has been flicked, and that's the stars and the herd's percentage that it will end with. Saving it at that flick is only tested. Noting it keeps the better score, and touches no other gallery's, so it never costs a star.
 - A saved score counts only if it has 0 to 3 stars and 0 to 100 percent, and nothing that's saved can keep a perfect round off the record. Reading and writing the browser's storage is only tested.
-- Making a round's flicks afresh leaves every zebra exactly where making them one at a time did. After any peek, and any flick but the last, a round of the tour or of today's gallery can be opened again. None opens in another gallery or on another date, with no zebra left, or with more peeks than its gallery allows. Saving each flick and peek, forgetting a round and showing the one that's opened are only tested.
+- Any flick, the herd's last included, can be taken back straight away, unless the round's take-back is spent. That leaves every zebra exactly where it was and returns the same flick, and making that again ends exactly as it did the first time. Lining it up, and refusing during a slide, are only tested.
+- A round begins with one take-back. Taking a flick back needs it and spends it, and no flick or peek restores it. It gives back no peek, and undoes no inspection.
+- Making a round's flicks afresh leaves every zebra exactly where making them one at a time did. A round's flicks, peeks and take-back read back as they were written. After any peek or take-back, and any flick but the last, a round of the tour or of today's gallery can be opened again. None opens in another gallery or on another date, with no zebra left, or with more peeks than its gallery allows. Saving each move, forgetting a round and showing the one that's opened are only tested.
 
 The proofs take as given the floor's color at a point, where the 300 places are, how a point is moved and turned with its tile, and how tiles slide and touch. Those are only tested. No proof says what the page draws, or which of these functions it calls.
 
@@ -94,8 +96,10 @@ The proofs take as given the floor's color at a point, where the 300 places are,
 - Labels are on the board, apart, near their ghosts and at least 19 pixels tall, and presses go through them. That's tried with four in a corner, at five sizes of window. They have names and roles for a screen reader, but none has been tried.
 - The page plays the lion's three inspections out in order, and its figures, stars, red marks and sentences agree with the round. The lion's nose reaches its spot, even beside a planter, a bench or a wall.
 - A round that's reloaded at every turn plays on, and scores, as one that's never left. That's tried in each gallery of the tour.
+- A take-back calls the lion off, leaves a saved score alone, and stays spent after a reload. The last flick is taken back and made again in each gallery.
+- A sleeper has chalk just while it isn't hidden well enough.
 - Dragging, touch, the keys, interruptions, and saving from one tab or two.
-- In any window of at least 320 by 540, or at least 568 by 320, the board, the close-up and Flick are in view together. That's tried at over 200 sizes. The caption, the sliders and the roster may need a scroll.
+- In any window of at least 320 by 540, or at least 568 by 320, the board, the close-up, Flick and Take back are in view together while the player aims. That's tried at over 200 sizes, and at six for Take back while the lion is on its way. The caption, the sliders and the roster may need a scroll.
 
 The tests play the sounds, but don't check what they sound like.
 
@@ -106,6 +110,7 @@ The tests play the sounds, but don't check what they sound like.
 - The ghost shows a flick's exact outcome, bumps and all, so the skill is in finding a place and a way to it. The Foyer and The Dormitory chalk each perfect spot, the others allow a few peeks, and in Closing Time the ghost has no stripes.
 - The zebra that nudges is the first to be flicked in The Dormitory and The Night Nursery. In Midnight, the second nudges Zuri and the third Ziggy. Those layouts came from a random search, and are written out in `gallery`.
 - A sleeper has a closed eye, Zs and violet chalk. It sleeps through a nudge, lies low for the lion like the others, and wakes if it's caught.
+- The lion doesn't wait for a take-back. The button stays through its visit, unavailable after the first inspection, and goes when the result is shown. A round that two tabs have opened goes on as two, each with the take-back that it had.
 - A zebra that would be moved has a label even if its figure wouldn't change. Each label has a tenth of the board's height to itself, so on a phone or in a crowd it may cover part of a ghost or some chalk.
 - If a zebra stops on the starting spot, the next one starts at the nearest clear place.
 - If no herd with pretty coats can be found for a floor, it gets one that just fans out, and furniture that there's no space for is left out. Neither happens on any date from 2027 to 2066.
@@ -117,7 +122,7 @@ It's all in site/src, apart from the script in test/, which runs `pictures.tests
 
 | Part | Files |
 |-|-|
-| The rules, which have no state or views | `round` and `lion` have most of the claims, with `gallery`, `records` and `progress`, which is the flicks and peeks so far. `floor`, `marbling`, `room` and `gallery` make the puzzles, and `tile`, `flick`, `contact` and `slide` move the zebras. `nudge` works out the labels and the ring's mark, `rows` places the labels, `gesture` reads a drag, and `prowl` plans the lion's walk |
+| The rules, which have no state or views | `round` and `lion` have most of the claims, with `gallery`, `records` and `progress`, which is the flicks, peeks and take-back so far. `floor`, `marbling`, `room` and `gallery` make the puzzles, and `tile`, `flick`, `contact` and `slide` move the zebras. `nudge` works out the labels and the ring's mark, `rows` places the labels, `gesture` reads a drag, and `prowl` plans the lion's walk |
 | The state | `play` has the round, `aim` the next flick, `hunt` the lion's visit, `hints` the peeks and the chalk, and `saved` what the browser keeps |
 | The views | `app` is the page. `board` draws the room from `scenery`, `herd`, `guides`, `labels` and `inspection`, and `controls` and `report` are the panel |
 

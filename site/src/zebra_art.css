@@ -14,7 +14,8 @@
 .edge.faint { stroke-width: 2 }
 .edge.dark { stroke: var(--black-band) }
 .edge.aim { stroke: var(--aim) }
-.edge.chalk { fill: var(--chalk-dust, rgb(40 170 255 / 0.38)); stroke: var(--chalk); stroke-width: 4 }
+/* Chalk is wider than a ghost's outline, so it still shows round a ghost that's exactly on it. */
+.edge.chalk { fill: var(--chalk-dust, rgb(40 170 255 / 0.38)); stroke: var(--chalk); stroke-width: 9 }
 .edge.found { stroke: var(--chalk) }
 .edge.good { stroke: var(--good) }
 .edge.bad { stroke: #a39e96 }  /* Red is kept for the mismatches. */

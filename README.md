@@ -58,29 +58,43 @@ A half-played round is kept. A reload, or a later visit, opens on its gallery wi
 - A kept round that can't be read, or that no play could have made, is dropped, and costs no score.
 - With none to open, a visit begins at the first gallery that has no star.
 
-**Proved**, for every floor and every position, in calls that return:
+**Proved**, for every floor and every position. The proofs are about the rules, and not the page. That the page follows them as it draws, reads a press, saves and loads is only tested. So are the floor's color at a point, where the 300 places are, and how tiles turn, slide and touch. No proof covers a round in which the game panics.
 
-- The lion counts a place as a mismatch just when the first paragraph above says so. A zebra's percentage is its share of the other places, rounded down, and the herd's is their average, rounded down.
-- A zebra is caught just when it's inspected and its share is under the gallery's figure. One that lies where its coat was copied from has no mismatch, and is never caught.
-- The stars are the inspections that caught nobody, and a round ends with three just when the whole herd is hidden well enough.
-- The lion doesn't start until every zebra that's awake has been flicked. It then always has another inspection to make until it has made three, and never makes a fourth. An inspection moves nothing, and is never taken back.
-- Each inspection is of a different zebra, no unchecked zebra has more mismatches, and a tie goes to the one that's first in the roster. That includes sleepers. No zebra is caught while one with more mismatches goes free.
-- If a zebra has a mismatch, the spot that's chosen for the lion's nose is one, in the middle of a longest run of them. Getting the nose there is only tested.
-- A flick leaves every tile where the forecast for that flick had it. Drawing the forecast is only tested.
-- Just the zebras on the floor that a flick would move get a label, and one each. Its figures are what that zebra has before and after the flick, and it has a tick just when the zebra ends hidden well enough. No two labels are given the same row of the board. Drawing them, and leaving them out at Closing Time, are only tested.
-- A flick that's marked for the ring leaves both its zebra and that zebra's sleeper hidden well enough. That there's a mark when there should be, and where it's drawn, are only tested.
-- A sleeper is on the floor from the start, where its gallery puts it, and is never the next to be flicked. If it isn't hidden well enough there, no round that leaves it there has three stars.
-- A press on the ghost leaves the aim as it was. Telling that a press is on the ghost, and what a drag then does, are only tested.
-- Laying out a gallery always ends, on any date, and so do tracing its bands and working out a slide. Each search has a limit, though the proof doesn't say how long that takes.
-- No two dates share a gallery's seed, or the name that its score is saved under, and no date's name is one of the tour's. That their floors differ, and that the page asks for the right date, is only tested, for every day of forty years.
-- Every gallery, on any date, has flicks that leave the whole herd with no mismatch, sleepers included, and wins three stars. That's for those flicks, made in turn. A zebra that stops somewhere else can block the way.
-- A round has a score just when every zebra that's awake has been flicked, and that's the stars and the herd's percentage that it will end with. Saving it at that flick is only tested. Noting it keeps the better score, and touches no other gallery's, so it never costs a star.
-- A saved score counts only if it has 0 to 3 stars and 0 to 100 percent, and nothing that's saved can keep a perfect round off the record. Reading and writing the browser's storage is only tested.
-- Any flick, the herd's last included, can be taken back straight away, unless the round's take-back is spent. That leaves every zebra exactly where it was and returns the same flick, and making that again ends exactly as it did the first time. Lining it up, and refusing during a slide, are only tested.
-- A round begins with one take-back. Taking a flick back needs it and spends it, and no flick or peek restores it. It gives back no peek, and undoes no inspection.
-- Making a round's flicks afresh leaves every zebra exactly where making them one at a time did. A round's flicks, peeks and take-back read back as they were written. After any peek or take-back, and any flick but the last, a round of the tour or of today's gallery can be opened again. None opens in another gallery or on another date, with no zebra left, or with more peeks than its gallery allows. Saving each move, forgetting a round and showing the one that's opened are only tested.
+The lion:
 
-The proofs take as given the floor's color at a point, where the 300 places are, how a point is moved and turned with its tile, and how tiles slide and touch. Those are only tested. No proof says what the page draws, or which of these functions it calls.
+- It counts a place as a mismatch just when the place isn't under a bench, and the coat there isn't the floor's color. A zebra's percentage is the share of its places that aren't mismatches, and the herd's is their average. Both are rounded down.
+- A zebra is caught just when it's inspected and its percentage is under the gallery's. One that lies where its coat was copied from has no mismatch, and is never caught.
+- Each inspection that catches nobody earns a star. A round ends with three just when the whole herd is hidden well enough.
+- The lion waits until every zebra that's awake has been flicked, and then makes exactly three inspections. An inspection moves nothing, and is never taken back.
+- Each inspection is of the unchecked zebra with the most mismatches, sleepers included. A tie goes to the one that's first in the roster. No zebra is caught while one with more mismatches goes free.
+- If that zebra has any mismatch, the lion aims its nose at the middle of a longest run of them.
+
+Flicks and sleepers:
+
+- A flick leaves every tile just where the game worked out that it would while the player aimed.
+- A press on the ghost leaves the aim as it was. What a drag then does is only tested.
+- Each zebra on the floor that a flick would move gets one label, and no other zebra does. The label has its percentage before and after the flick, and a tick just when it ends hidden well enough. No two labels are put at the same height. Leaving them out at Closing Time is only tested.
+- The flick that the ring's mark stands for hides both its zebra and the sleeper well enough. That there's a mark when there should be is only tested.
+- A sleeper starts where its gallery puts it, and is never flicked. If it isn't hidden well enough there, a round can't win three stars without moving it.
+
+The take-back:
+
+- If it's unspent, it can undo the flick that has just been made, even the herd's last, before the lion's first inspection. Every zebra goes back exactly where it was, the same flick is handed back, and making that again ends exactly as it did the first time. Taking a flick back after a peek, and refusing during a slide, are only tested.
+- A round begins with one. Taking a flick back spends it, and no flick or peek restores it. It gives back no peek. All of that is for one tab: if two have the round open, each can use the take-back.
+
+Galleries:
+
+- Every gallery, on any date, has flicks that leave the whole herd with no mismatch, sleepers included, and win three stars. That's for those flicks, made in turn. A zebra that stops somewhere else can block the way.
+- Laying out a gallery, tracing its bands and working out a slide always come to an end, though the proof doesn't say how soon.
+- Each date's score is kept apart from every other date's, and from the tour's, and each date's floor is laid from a different random seed. That the floors really differ, and that the page asks for the right date, is only tested, for every day of forty years.
+
+Scores and the kept round:
+
+- A round has a score just when every zebra that's awake has been flicked. That's the stars and the herd's percentage that it will end with, unless the last flick is taken back.
+- A gallery keeps the better of its old score and its new one, and no other gallery's is touched. So playing again never costs a star.
+- A saved score counts only if it has 0 to 3 stars and 0 to 100 percent. No saved score can keep a perfect round off the record.
+- A kept round's flicks, peeks and take-back read back as they were written, and put every zebra exactly where it lay.
+- A round of the tour, or of today's gallery, can be opened again after any peek, any take-back, and any flick but the last. None opens in another gallery, with no zebra left to flick, or with more peeks than its gallery allows, and a daily one opens only on its own date.
 
 **Checked on every call:** that the next zebra has a clear place to start. If the room were full, the game would panic, which is the only way that laying out a gallery's room and herd can. There are 540 places, and in tests no zebra blocks over 85 of them, and no planter over 50, so the fullest gallery leaves some free.
 

@@ -3,7 +3,8 @@ import test_tabs { BrowserTab, css, open_tab, wait }
 import ./flick { Flick }
 import ./gallery { tour }
 import ./playing {
-  caption, enter, inspections, make, open_game, open_touch_screen, play_with_errors,
+  caption, enter, inspections, line_up, make, open_game, open_touch_screen, play_with_errors,
+  readings,
 }
 
 with test_tabs
@@ -92,6 +93,24 @@ test "on a small screen, the board, the close-up, Flick and Take back are in vie
     expect tab.bounding_box(css(".board")).width >= 363.0
     tab.press("f")
     wait(2s)
+  }
+}
+
+test "on the smallest screens they're in view with a counterclockwise spin, which reads in full" {
+  set_time_limit(2m)
+  tab = open_touch_screen()
+  enter(tab, each("The River Room", "Midnight"))
+  for width in [568, 640] {
+    tab.resize(width, 320)
+    for flick in [
+      Flick { direction: 139, strength: 593, spin: -179 },
+      Flick { direction: -900, strength: 1000, spin: -360 },
+    ] {
+      line_up(tab, flick)
+      expect_in_view(tab, width, 320)
+      expect readings(tab)[2] == "{-flick.spin}° counterclockwise"
+      expect not tab.overflows_horizontally(css(".slider, .reading"))
+    }
   }
 }
 

@@ -1,8 +1,9 @@
 // The page stays still under a thumb: only the player's own scrolling moves the board or a button.
 import random
-import test_tabs { BoundingBox, BrowserTab, css }
+import test_tabs { BoundingBox, BrowserTab, css, wait }
 import ./flick { Flick }
-import ./playing { enter, line_up, open_touch_screen }
+import ./geometry { Vector }
+import ./playing { Hand, enter, line_up, middle_of, open_touch_screen, readings, scroll_to_end }
 
 with test_tabs
 
@@ -43,4 +44,51 @@ test "no aim moves anything, or has a reading that's cut short" {
       expect not tab.overflows_horizontally(css(".slider, .reading"))
     }
   }
+}
+
+// Pulls the zebra back in twelve even moves. Returns the flick, which a take-back lines up.
+fn pull(tab: BrowserTab, hand: Hand, distance: Vector) -> List<Text> {
+  (board, from) = (tab.bounding_box(css(".board")), middle_of(tab.bounding_box(css(".mat"))))
+  hand.press(tab, from)
+  for move in 1..=12 {
+    hand.move_to(tab, from + distance * (F64(move) / 12.0))
+    expect tab.bounding_box(css(".board")) == board
+  }
+
+  hand.lift(tab)
+  wait(2200ms)
+  tab.press("u")
+  expect tab.is_visible("Take back (0 left)")
+  readings(tab)
+}
+
+const toward_the_sleeper = Vector { x: 21.0, y: 23.0 }
+
+test "on a phone that's scrolled to the end, a pull flicks the way that it points" {
+  set_time_limit(2m)
+  tab = Hand.finger.open(360, 780)
+  enter(tab, "The Dormitory")
+  scroll_to_end(tab)
+  expect pull(tab, :finger, toward_the_sleeper) == ["42.4° left", "67.0%", "none"]
+  tab.click("Start over")
+  scroll_to_end(tab)
+  expect pull(tab, :finger, Vector { y: 30.0 }) == ["straight ahead", "64.6%", "none"]
+}
+
+test "a pull makes the same flick at the end of the page as at its top" {
+  set_time_limit(2m)
+  (hand, width, height, title) = each(
+    (Hand.finger, 375, 667, "The Dormitory"),
+    (Hand.finger, 844, 390, "The Dormitory"),
+    (Hand.mouse, 683, 328, "The Dormitory"),
+    (Hand.finger, 360, 780, "The Night Nursery"),
+  )
+  tab = hand.open(width, height)
+  enter(tab, title)
+  tab.press("p")
+  at_the_top = pull(tab, hand, toward_the_sleeper)
+  tab.click("Start over")
+  tab.press("p")
+  scroll_to_end(tab)
+  expect pull(tab, hand, toward_the_sleeper) == at_the_top
 }

@@ -1,9 +1,12 @@
 // The page stays still under a thumb: only the player's own scrolling moves the board or a button.
 import random
-import test_tabs { BoundingBox, BrowserTab, css, wait }
+import test_tabs { BoundingBox, BrowserTab, becomes_true, css, wait }
 import ./flick { Flick }
 import ./geometry { Vector }
-import ./playing { Hand, enter, line_up, middle_of, open_touch_screen, readings, scroll_to_end }
+import ./playing {
+  Hand, enter, line_up, middle_of, open_touch_screen, make, readings, scroll, scroll_to_end,
+  scrolled,
+}
 
 with test_tabs
 
@@ -91,4 +94,90 @@ test "a pull makes the same flick at the end of the page as at its top" {
   tab.press("p")
   scroll_to_end(tab)
   expect pull(tab, hand, toward_the_sleeper) == at_the_top
+}
+
+// Returns where a point of the floor is in the window.
+fn on_screen(tab: BrowserTab, point: Vector) -> Vector {
+  board = tab.bounding_box(css(".board"))
+  Vector { x: board.x, y: board.y } + (point + Vector { x: 24.0, y: 24.0 }) * (board.width / 1248.0)
+}
+
+// With the opening aim, these hold the zebra, the ghost, the ring and the floor.
+const holds =
+  [(600.0, 780.0), (600.0, 480.0), (740.0, 480.0), (200.0, 800.0)].map(((x, y)) => Vector { x, y })
+
+// Drags from a point of the floor by each of these distances, and calls the drag off. Returns the
+// readings along the way.
+fn wander(tab: BrowserTab, hand: Hand, hold: Vector, distances: [Vector]) -> List<List<Text>> {
+  (before, from) = (layout(tab), on_screen(tab, hold))
+  hand.press(tab, from)
+  seen = distances.map(distance => {
+    hand.move_to(tab, from + distance)
+    expect layout(tab) == before
+    readings(tab)
+  })
+
+  tab.press("escape")
+  hand.lift(tab)
+  expect layout(tab) == before and not seen.has(readings(tab))
+  seen
+}
+
+// The caption during a pull is shorter than The Dormitory's first, and longer than a flick's news.
+test "no drag moves anything, and it aims the same however far the page is scrolled" {
+  set_time_limit(5m)
+  (hand, title, flicks) = each((Hand.finger, "The Dormitory", 0), (Hand.mouse, "The River Room", 1))
+  tab = hand.open(390, 844)
+  enter(tab, title)
+  for _ in 0..flicks { make(tab, Flick { direction: -700, strength: 500 }) }
+  var rng = random.new(2)
+  for (width, height) in windows {
+    tab.resize(width, height)
+    for hold in holds {
+      distances = [1, -1].map(way => Vector {
+        x: F64(rng.between(-40, 40)),
+        y: F64(way * rng.between(17, 25)),
+      })
+
+      scroll(tab, -2000.0)
+      room = on_screen(tab, hold).y - 30.0
+      at_the_top = wander(tab, hand, hold, distances)
+      scroll(tab, room)
+      if scrolled(tab) > 0.0 { expect wander(tab, hand, hold, distances) == at_the_top }
+    }
+  }
+}
+
+// A strong pull takes the mouse off the foot of the board, where the wheel would scroll.
+fn pull_off_the_board() -> (BrowserTab, Vector) {
+  tab = Hand.finger.open(375, 667)
+  from = on_screen(tab, holds[0])
+  Hand.mouse.press(tab, from)
+  Hand.mouse.move_to(tab, from + Vector { x: 10.0, y: 45.0 })
+  (tab, from + Vector { x: 10.0, y: 45.0 })
+}
+
+test "neither the wheel nor a key scrolls the page in the middle of a drag" {
+  set_time_limit(2m)
+  (tab, _) = pull_off_the_board()
+  (before, aimed) = (layout(tab), readings(tab))
+  tab.scroll_by(css(".close-up"), 0.0, 100.0)
+  for key in ["pagedown", "space", "end"] { tab.press(key) }
+  expect layout(tab) == before
+  tab.press("escape")
+  expect readings(tab) != aimed
+  tab.press("pagedown")
+  expect becomes_true(2s, () => scrolled(tab) > 0.0)
+}
+
+test "if another hand scrolls the page in the middle of a drag, the aim stays as it was" {
+  set_time_limit(2m)
+  (tab, held_at) = pull_off_the_board()
+  aimed = readings(tab)
+  from = middle_of(tab.bounding_box(css(".caption")))
+  Hand.finger.press(tab, from)
+  Hand.finger.move_to(tab, from - Vector { y: 60.0 })
+  Hand.finger.lift(tab)
+  Hand.mouse.move_to(tab, held_at)
+  expect scrolled(tab) > 0.0 and readings(tab) == aimed
 }

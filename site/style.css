@@ -24,6 +24,9 @@ body { min-height: 100dvh; background: radial-gradient(120% 90% at 40% 30%, #332
   background: none;
 }
 
+/* During a drag, the game hears the wheel in the window's margins too. */
+.game:has(#room.dragging)::before { content: ""; position: fixed; inset: 0 }
+
 .game > header {
   display: flex;
   align-items: center;
@@ -66,10 +69,10 @@ body { min-height: 100dvh; background: radial-gradient(120% 90% at 40% 30%, #332
   @media (max-height: 47rem), (width > 27rem) and (max-height: 56rem) {
     .game > main { grid-template-columns: auto 1fr }
     .game :is(.stage, aside, .controls) { display: contents }
-    .game :is(.board, .caption, .controls fieldset, aside > .take-back, .report, .roster) { grid-column: 1 / -1 }
+    .game :is(.board, .caption-box, .controls fieldset, aside > .take-back, .report, .roster) { grid-column: 1 / -1 }
     .game :is(.board, .close-up, .buttons, aside > .take-back) { order: -1 }
     .game :is(.close-up, .buttons, .controls fieldset, aside > .take-back, .report, .roster) { position: relative; margin-inline: 0.4rem }
-    .game .caption { margin: 0 }
+    .game .caption-box { margin: 0 }
     .game .controls .close-up { width: clamp(6rem, 100dvh - var(--board-width) * 948 / 1248 - 10rem, 8.5rem) }
     .game .controls .buttons { grid-column: 2; align-self: center }
   }

@@ -4,7 +4,13 @@ import ./geometry { Vector }
 import ./gesture { Gesture }
 import ./play
 
-data Drag { pointer_id: Int, gesture: Gesture }
+// Turns the window's pixels into points of the floor. `origin` is at the window's top left corner.
+pub data Projection { origin: Vector, scale: F64 }
+
+fn Projection.point_at(self, pixel: Vector) -> Vector { @origin + pixel * @scale }
+
+// A drag keeps the projection that it began with, so only the hand's own movement changes the aim.
+data Drag { pointer_id: Int, projection: Projection, gesture: Gesture }
 
 // A drag's aim is kept apart until it ends, so that calling it off leaves the aim as it was.
 var settled = Flick {}
@@ -44,16 +50,20 @@ pub fn release() {
 }
 
 // Only the first pointer counts, so a second finger doesn't spoil the aim.
-pub fn press(pointer_id: Int, point: Vector, is_finger: Bool) {
+pub fn press(pointer_id: Int, pixel: Vector, projection: Projection, is_finger: Bool) {
   if play.waiting is none or (@drag is some(drag) and drag.pointer_id != pointer_id) { return }
+  point = projection.point_at(pixel)
   @drag = Drag {
     pointer_id,
+    projection,
     gesture: Gesture(point, @start.position, @flick, @ghost, is_finger: is_finger),
   }
 }
 
-pub fn move(pointer_id: Int, point: Vector) {
-  if edit @drag is some(drag) and drag.pointer_id == pointer_id { drag.gesture.move_to(point) }
+pub fn move(pointer_id: Int, pixel: Vector) {
+  if edit @drag is some(drag) and drag.pointer_id == pointer_id {
+    drag.gesture.move_to(drag.projection.point_at(pixel))
+  }
 }
 
 pub fn lift(pointer_id: Int) {

@@ -14,10 +14,14 @@ import ./zebra_art
 const wall_thickness = 24.0
 const picture = bounds.grown_by(wall_thickness)
 
-// The event gives pixels on the screen, and the picture may be drawn at any size.
-fn point_of(event: PointerEvent) -> Vector {
-  Vector { x: picture.left, y: picture.top }
-    + Vector { x: event.x, y: event.y } * (picture.width() / event.width)
+fn pixel_of(event: PointerEvent) -> Vector { Vector { x: event.client_x, y: event.client_y } }
+
+// The picture may be drawn at any size, and anywhere in the window.
+fn press(event: PointerEvent) {
+  scale = picture.width() / event.width
+  corner = pixel_of(event) - Vector { x: event.x, y: event.y }
+  origin = Vector { x: picture.left, y: picture.top } - corner * scale
+  aim.press(event.id, pixel_of(event), aim.Projection { origin, scale }, event.touch)
 }
 
 // A mouse's notch spins the zebra by four degrees or so, and a trackpad's smallest step by one.
@@ -43,8 +47,8 @@ pub view Board() {
       viewBox={svg.view_box(picture)}
       role="img"
       aria-label="The gallery floor"
-      on.pointerdown={if event.button == 0 { aim.press(event.id, point_of(event), event.touch) }}
-      on.pointermove={aim.move(event.id, point_of(event))}
+      on.pointerdown={if event.button == 0 { press(event) }}
+      on.pointermove={aim.move(event.id, pixel_of(event))}
       on.pointerup={aim.lift(event.id)}
       on.pointercancel={aim.lose(event.id)}
       on.wheel={turn_wheel(event)}

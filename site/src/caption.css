@@ -1,5 +1,8 @@
-.caption { min-height: 3em; margin: 0.6rem 0 0; font-size: 1rem; line-height: 1.35; text-align: center; text-wrap: balance }
+.caption-box { display: grid; min-height: 3em; margin-top: 0.6rem; font-size: 1rem; line-height: 1.35; text-align: center; text-wrap: balance }
+.caption-box > * { grid-area: 1 / 1; margin: 0 }
+[data-room-for] { visibility: hidden }
+[data-room-for]::before { content: attr(data-room-for) }
 
 @media (max-width: 50rem) {
-  .caption { min-height: 2.7em; font-size: 0.85rem }
+  .caption-box { min-height: 2.7em; font-size: 0.85rem }
 }

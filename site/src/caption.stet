@@ -4,14 +4,32 @@ import ./hints
 import ./play
 import ./wording
 
+const pull_advice = "Let go to flick, or bring the zebra back to the middle to call it off."
+
+// The caption keeps room for all that it has said in this round. If it got shorter, so would the
+// page, and one that's scrolled to its end would move under the player's hand.
+var said: List<Text> = []
+live saying = words()
+
+task remember {
+  run while not @said.has(@saying)
+
+  @said.push(@saying)
+}
+
+pub fn reset() { @said.clear() }
+
 pub view Caption() {
-  <p class="caption" role="status">{words()}</p>
+  <div class="caption-box">
+    <p class="caption" role="status">{@saying}</p>
+    <span data-room-for={pull_advice}></span>
+    for text in @said { <span data-room-for={text}></span> }
+  </div>
 }
 
 fn words() -> Text {
   match play.stage {
-    :aiming if aim.pull is not none =>
-      "Let go to flick, or bring the zebra back to the middle to call it off."
+    :aiming if aim.pull is not none => pull_advice
     :aiming => play.news else first_advice()
     :sliding => ""
     :inspecting if play.round.inspected.last() is some(zebra) => wording.verdict(play.round, zebra)

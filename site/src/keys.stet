@@ -34,7 +34,11 @@ const strides: List<Command<Move>> = [
 
 var listener = shortcuts.Listener()
 
+const scrolling_keys: List<Text> = [" ", "PageUp", "PageDown", "Home", "End"]
+
 pub fn press(event: KeyEvent) {
+  if aim.hold is not none and scrolling_keys.has(event.key) { event.prevent_default() }
+
   // Once the herd is down, the arrow keys go back to scrolling the page.
   heard: List<Command<Move>> = if play.round.next_zebra() is none {
     [take_back]

@@ -1,6 +1,7 @@
 // The round that's being played.
 import time
 import ./aim
+import ./caption
 import ./flick { Flick }
 import ./gallery { Gallery, of_the_day }
 import ./geometry { Pose }
@@ -73,6 +74,7 @@ pub fn enter(chosen: Gallery) {
   launch.stop()
   aim.reset()
   hints.reset()
+  caption.reset()
   saved.forget_round(@progress)
   @gallery = chosen
   @progress = Progress(chosen)

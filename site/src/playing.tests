@@ -24,6 +24,13 @@ pub fn perfect_flick(turn: Int, gallery: Int = 0) -> Flick {
   tour[gallery].puzzle().perfect_flicks[turn]
 }
 
+// In The River Room, these leave Zuri 100% hidden, Ziggy 54% and Zola 40%.
+pub const river_flicks = [
+  Flick { direction: 139, strength: 593, spin: -179 },
+  Flick { direction: -300, strength: 600 },
+  Flick { direction: 300, strength: 500 },
+]
+
 pub fn line_up(tab: BrowserTab, flick: Flick) {
   tab.type("Direction", "{flick.direction}")
   tab.type("Strength", "{flick.strength}")
@@ -120,11 +127,20 @@ pub fn Hand.press(self, tab: BrowserTab, point: Vector) {
 
 pub fn Hand.move_to(self, tab: BrowserTab, point: Vector) {
   y = point.y + scrolled(tab)
-  if self == :finger { tab.finger_move(css("html"), point.x, y) } else { tab.point_at(css("html"), point.x, y) }
+  if self == :finger {
+    tab.finger_move(css("html"), point.x, y)
+  } else {
+    tab.point_at(css("html"), point.x, y)
+  }
 }
 
 pub fn Hand.lift(self, tab: BrowserTab) {
   if self == :finger { tab.finger_up() } else { tab.pointer_up() }
+}
+
+pub fn Hand.tap(self, tab: BrowserTab, point: Vector) {
+  @press(tab, point)
+  @lift(tab)
 }
 
 pub fn Hand.open(self, width: Int, height: Int) -> BrowserTab {

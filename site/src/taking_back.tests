@@ -2,8 +2,9 @@ import test_tabs { BrowserTab, becomes_true, css, role, wait }
 import ./flick { Flick }
 import ./gallery { tour }
 import ./playing {
-  caption, enter, inspections, line_up, make, open_game, open_touch_screen, perfect_flick,
-  placement, play_in, play_with_errors, readings, roster,
+  Hand, caption, enter, inspections, line_up, make, middle_of, open_game, open_touch_screen,
+  perfect_flick, scroll_to_end, river_flicks, placement, play_in, play_with_errors, readings,
+  roster,
 }
 
 with test_tabs
@@ -167,6 +168,38 @@ test "a take-back calls the lion off, even as it sniffs, and it then makes just 
   expect inspections(tab)
     == ["Zuri fooled the lion", "Ziggy fooled the lion", "Zola fooled the lion"]
   expect tab.stored(:local, records_key)?.contains(`"stars":3`) == true
+}
+
+const zolas_flick: List<Text> = ["30.0° right", "50.0%", "none"]
+
+// Makes all but the last of The River Room's flicks, and lines that one up.
+fn before_the_last_flick(width: Int, height: Int) -> BrowserTab {
+  tab = Hand.finger.open(width, height)
+  _ = play_in(tab, 1, river_flicks[..2])
+  line_up(tab, river_flicks[2])
+  tab
+}
+
+fn flick_zola(tab: BrowserTab) {
+  tab.press("f")
+  expect becomes_true(3s, () => roster(tab) == ["100%", "54%", "40%"])
+}
+
+test "on a phone that's sideways and scrolled, Take back stays in reach as the last flick lands" {
+  set_time_limit(2m)
+  (width, height) = each((844, 390), (667, 375), (568, 320), (932, 430))
+  tab = before_the_last_flick(width, height)
+  scroll_to_end(tab)
+  was_at = middle_of(tab.bounding_box(fresh))
+  flick_zola(tab)
+  box = tab.bounding_box(fresh)
+  expect 0.0 <= box.y <= F64(height) - box.height
+  Hand.finger.tap(tab, was_at)
+  expect roster(tab)[2] == "up now" and readings(tab) == zolas_flick
+
+  flick_zola(tab)
+  tab.tap("Skip to the result")
+  expect tab.is_visible("Fooled once")
 }
 
 test "once the lion has made an inspection, the last flick is final" {

@@ -4,8 +4,8 @@ import test_tabs { BoundingBox, BrowserTab, becomes_true, css, wait }
 import ./flick { Flick }
 import ./geometry { Vector }
 import ./playing {
-  Hand, enter, line_up, middle_of, open_touch_screen, make, readings, scroll, scroll_to_end,
-  scrolled,
+  Hand, enter, inspections, line_up, middle_of, open_touch_screen, make, readings, scroll,
+  scroll_to_end, scrolled,
 }
 
 with test_tabs
@@ -180,4 +180,33 @@ test "if another hand scrolls the page in the middle of a drag, the aim stays as
   Hand.finger.lift(tab)
   Hand.mouse.move_to(tab, held_at)
   expect scrolled(tab) > 0.0 and readings(tab) == aimed
+}
+
+// Does something at the end of the page, where the least change to its length would scroll it.
+fn expect_still(tab: BrowserTab, steps: fn()) {
+  scroll(tab, 2000.0)
+  before = tab.bounding_box(css(".take-back"))
+  always(() => tab.bounding_box(css(".take-back")) == before, steps)
+}
+
+// Each zebra is sent into the others, so the captions are long, and the last tells of four nudges.
+fn crowd_in(tab: BrowserTab) {
+  for key in ["shift+up", "shift+up", "f"] { tab.press(key) }
+  wait(2s)
+}
+
+test "Take back never moves, from a round's first flick to the lion's first inspection and past it" {
+  set_time_limit(2m)
+  (width, height) = each(windows)
+  tab = Hand.finger.open(width, height)
+  enter(tab, "The Whirlpools")
+  expect_still(tab, () => tab.press("p"))
+  for _ in 0..5 { expect_still(tab, () => crowd_in(tab)) }
+  expect_still(tab, () => tab.press("u"))
+  expect_still(tab, () => {
+    tab.press("f")
+    wait(8s)
+  })
+
+  expect inspections(tab)[0].ends_with("was spotted")
 }

@@ -202,6 +202,22 @@ test "on a phone that's sideways and scrolled, Take back stays in reach as the l
   expect tab.is_visible("Fooled once")
 }
 
+test "a double tap on Take back keeps the flick that it lines up" {
+  set_time_limit(2m)
+  (width, height) = each((390, 844), (412, 915), (568, 320), (375, 667))
+  tab = before_the_last_flick(width, height)
+  flick_zola(tab)
+  spot = middle_of(tab.bounding_box(fresh))
+  Hand.finger.tap(tab, spot)
+  wait(each(200ms, 500ms))
+  Hand.finger.tap(tab, spot)
+  wait(1s)
+  expect roster(tab)[2] == "up now" and readings(tab) == zolas_flick
+  expect tab.is_visible("Peek (2 left)")
+  tab.tap("Flick")
+  expect becomes_true(3s, () => roster(tab) == ["100%", "54%", "40%"])
+}
+
 test "once the lion has made an inspection, the last flick is final" {
   tab = open_game()
   play_with_errors(tab, [3, 0, 90])

@@ -189,7 +189,7 @@ fn expect_still(tab: BrowserTab, steps: fn()) {
   always(() => tab.bounding_box(css(".take-back")) == before, steps)
 }
 
-// Each zebra is sent into the others, so the captions are long, and the last tells of four nudges.
+// Each zebra is sent into the others, so the captions grow long with nudges.
 fn crowd_in(tab: BrowserTab) {
   for key in ["shift+up", "shift+up", "f"] { tab.press(key) }
   wait(2s)
@@ -209,4 +209,43 @@ test "Take back never moves, from a round's first flick to the lion's first insp
   })
 
   expect inspections(tab)[0].ends_with("was spotted")
+}
+
+// A thumb doesn't land twice on one pixel, and the other controls are above and to the left. Each
+// tap begins within 0.6 seconds of the one before, though it may end later.
+test "another tap on Take back, or just off its edge, changes nothing" {
+  set_time_limit(3m)
+  flicks = each(1, 3)
+  tab = Hand.finger.open(390, 844)
+  enter(tab, "The River Room")
+  var rng = random.new(flicks)
+  for (width, height) in windows {
+    tab.resize(width, height)
+    tab.click("Start over")
+    for _ in 0..flicks { crowd_in(tab) }
+    scroll(tab, F64(rng.between(0, 60)))
+    box = tab.bounding_box(css(".take-back"))
+    (first, stray) = if rng.below(2) == 0 {
+      (
+        Vector { x: box.x + 6.0 + rng.float() * (box.width - 12.0), y: box.y + 2.0 },
+        Vector { y: -15.0 },
+      )
+    } else {
+      (
+        Vector { x: box.x + 2.0, y: box.y + 6.0 + rng.float() * (box.height - 12.0) },
+        Vector { x: -15.0 },
+      )
+    }
+
+    Hand.finger.tap(tab, first)
+    screen = tab.screen()
+    expect tab.is_visible("Take back (0 left)")
+    for spot in [first, first + stray] {
+      wait(1ms * rng.between(400, 590))
+      Hand.finger.press(tab, spot)
+      wait(100ms)
+      Hand.finger.lift(tab)
+      expect (width, height, tab.screen()) == (width, height, screen)
+    }
+  }
 }

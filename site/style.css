@@ -13,6 +13,8 @@
   --font-heading: "Iowan Old Style", "Palatino Linotype", Palatino, Georgia, serif;
 }
 
+/* Only the player scrolls the page. The browser would too, to follow whatever it picks. */
+html { overflow-anchor: none }
 body { min-height: 100dvh; background: radial-gradient(120% 90% at 40% 30%, #33231a, #160f0c) fixed #160f0c }
 
 /* The board takes all the room that the header, the caption and the panel leave it. */
@@ -63,16 +65,22 @@ body { min-height: 100dvh; background: radial-gradient(120% 90% at 40% 30%, #332
   .game > header hgroup { order: 1; flex-basis: 100%; padding: 0; border: 0 }
   .tools { gap: 0 }
   .game > main { grid-template-columns: 100%; gap: 0.4rem }
-  .game aside { padding: 0 0.4rem }
+  .game aside { margin: 0 0.4rem }
+
+  /* Here the caption is above the buttons, and would push them down if it grew. */
+  .game .caption-box .longest { display: block }
 
   /* If it's short too, the close-up and the buttons come before the caption, which can be any length. */
-  @media (max-height: 47rem), (width > 27rem) and (max-height: 56rem) {
-    .game > main { grid-template-columns: auto 1fr }
+  @media (max-height: 47rem), (width > 27rem) and (max-height: 56rem), (width > 50rem) and (max-height: 58rem) {
+    .game > main { position: relative; grid-template-columns: auto 1fr }
     .game :is(.stage, aside, .controls) { display: contents }
-    .game :is(.board, .caption-box, .controls fieldset, aside > .take-back, .report, .roster) { grid-column: 1 / -1 }
-    .game :is(.board, .close-up, .buttons, aside > .take-back) { order: -1 }
-    .game :is(.close-up, .buttons, .controls fieldset, aside > .take-back, .report, .roster) { position: relative; margin-inline: 0.4rem }
+    .game :is(.board, .caption-box, .controls fieldset, .report, .roster) { grid-column: 1 / -1 }
+    .game :is(.board, .close-up, .buttons) { order: -1 }
+    .game :is(.close-up, .buttons, .controls fieldset, .report, .roster) { position: relative; margin-inline: 0.4rem }
     .game .caption-box { margin: 0 }
+    .game .caption-box .longest { display: none }
+    .game .report.covering { position: absolute; grid-row: 4 / 5 }
+    .game .controls .close-up { visibility: visible }
     .game .controls .close-up { width: clamp(6rem, 100dvh - var(--board-width) * 948 / 1248 - 10rem, 8.5rem) }
     .game .controls .buttons { grid-column: 2; align-self: center }
   }

@@ -4,7 +4,7 @@ import widgets/tooltips { Tooltips }
 import ./aim
 import ./board { Board }
 import ./caption { Caption }
-import ./controls { Controls, TakeBack }
+import ./controls { Controls }
 import ./help { Help }
 import ./herd { Roster }
 import ./keys
@@ -38,12 +38,9 @@ view Page() {
         <Caption/>
       </div>
       <aside>
-        if play.stage is :aiming | :sliding {
-          <Controls/>
-        } else {
-          if play.stage == :inspecting { <TakeBack/> }
-          <Report on.browse={@popup = :galleries}/>
-        }
+        // The controls stay through the lion's visit, so that Take back stays where it was.
+        if play.stage != :over { <Controls/> }
+        if play.stage is :inspecting | :over { <Report on.browse={@popup = :galleries}/> }
         <Roster/>
       </aside>
     </main>

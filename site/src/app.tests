@@ -116,7 +116,7 @@ test "on the smallest screens they're in view with a counterclockwise spin, whic
 
 // These have each length at which the layout changes, and its neighbor across the change.
 const widths = [320, 360, 401, 432, 433, 540, 567, 568, 640, 704, 705, 800, 801, 1024, 1920]
-const heights = [320, 360, 480, 481, 539, 540, 600, 667, 752, 753, 896, 897, 1180]
+const heights = [320, 360, 480, 481, 539, 540, 600, 667, 752, 753, 896, 897, 928, 929, 1180]
 
 fn windows() -> List<(Int, Int)> {
   var rng = random.new(1)

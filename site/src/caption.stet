@@ -23,6 +23,7 @@ pub view Caption() {
   <div class="caption-box">
     <p class="caption" role="status">{@saying}</p>
     <span data-room-for={pull_advice}></span>
+    <span class="longest" data-room-for={with_hush(wording.longest_news(play.puzzle))}></span>
     for text in @said { <span data-room-for={text}></span> }
   </div>
 }
@@ -33,11 +34,13 @@ fn words() -> Text {
     :aiming => play.news else first_advice()
     :sliding => ""
     :inspecting if play.round.inspected.last() is some(zebra) => wording.verdict(play.round, zebra)
-    :inspecting => "{play.news else ""} Hush! Here comes the lion."
+    :inspecting => with_hush(play.news else "")
     :over if hints.shows_spots => "This is where each coat was copied from."
     :over => wording.summary(play.round)
   }
 }
+
+fn with_hush(news: Str) -> Text { "{news} Hush! Here comes the lion." }
 
 fn first_advice() -> Text {
   if hints.marked is not none {

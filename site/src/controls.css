@@ -1,4 +1,7 @@
-.controls { display: grid; gap: 0.6rem; margin: 0; padding: 0; border: 0 }
+.controls { display: grid; grid-row: span 3; grid-template-rows: subgrid; gap: 0.6rem; margin: 0; padding: 0; border: 0 }
+
+/* The lion's report lies over these. */
+.covered :is(.close-up, fieldset) { visibility: hidden }
 
 .close-up {
   justify-self: center;
@@ -26,12 +29,12 @@ fieldset { display: grid; gap: 0.3rem; min-width: 0; margin: 0; padding: 0; bord
 }
 
 .buttons { display: flex; flex-wrap: wrap; gap: 0.5rem }
-.buttons button { flex: auto; min-height: 2.75rem }
+.buttons button { flex: auto; min-height: 2.75rem; font-variant-numeric: tabular-nums }
 .buttons .primary { flex: 3 1 5rem; font-size: 1.1rem }
 .take-back { min-height: 2.75rem; padding-inline: 0.4rem }
 
 @media (max-width: 50rem), (orientation: portrait), (max-height: 30rem) {
-  .controls { grid-template-columns: min(38%, 11rem) 1fr; align-items: center; column-gap: 0.8rem }
+  .controls { grid-row: span 2; grid-template-columns: min(38%, 11rem) 1fr; align-items: center; column-gap: 0.8rem }
   .close-up { width: 100% }
   .slider { font-size: 0.8rem }
   .slider input { height: 1.8rem }

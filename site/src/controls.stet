@@ -12,7 +12,7 @@ import ./wording
 import ./zebra_art { Coat, Edge, Eye }
 
 pub view Controls() {
-  <section class="controls" aria-label="The flick">
+  <section class="controls" class.covered={play.stage == :inspecting} aria-label="The flick">
     <CloseUp/>
     <fieldset disabled={play.waiting is none}>
       <Slider
@@ -56,7 +56,7 @@ pub view Controls() {
   </section>
 }
 
-pub view TakeBack() {
+view TakeBack() {
   <button class="take-back" aria-disabled={not play.can_take_back} on.click={play.take_back()}>
     "Take back ({play.progress.take_backs_left()} left)"
   </button>

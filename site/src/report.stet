@@ -7,7 +7,11 @@ import ./play
 import ./wording
 
 pub view Report(on.browse) {
-  <section class="report" aria-label="The lion's inspections">
+  <section
+    class="report"
+    class.covering={play.stage == :inspecting}
+    aria-label="The lion's inspections"
+  >
     <Stars count={play.round.stars()}/>
     <h3>
       if play.stage == :over {

@@ -209,6 +209,18 @@ test "Take back never moves, from a round's first flick to the lion's first insp
   })
 
   expect inspections(tab)[0].ends_with("was spotted")
+
+  // The report has no room of its own, so it has to fit in what it covers.
+  report = tab.bounding_box(css(".report"))
+  for part in tab.bounding_boxes(css(".report > *")) {
+    expect report.y <= part.y <= report.y + report.height - part.height
+  }
+
+  for other in tab.bounding_boxes(css(".board, .caption, .buttons, .roster")) {
+    expect not other.overlaps(report)
+  }
+
+  expect not tab.overflows_horizontally(css(".report"))
 }
 
 // A thumb doesn't land twice on one pixel, and the other controls are above and to the left. Each

@@ -135,7 +135,7 @@ test "in every gallery, the herd's last flick can be taken back and made again" 
   tab.set_frame_rate(10)
   enter(tab, each(tour.map(gallery => gallery.title) + ["Today's Exhibition"]))
   var before = List<Text>()
-  while tab.is_visible("Flick") {
+  while tab.is_enabled("Flick") {
     before = tiles(tab) + roster(tab)
     make(tab, Flick { direction: 100, strength: 600, spin: 45 })
   }

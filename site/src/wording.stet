@@ -44,6 +44,13 @@ pub fn news(before: Round, after: Round) -> Text {
   sentences.join(" ")
 }
 
+// No news is longer than that of a last zebra that sticks out, and has nudged all the others.
+pub fn longest_news(puzzle: Puzzle) -> Text {
+  names = puzzle.herd.map(zebra => zebra.name)
+  nudges = names[..names.size - 1].map(name => "{name} {nudge_words(true, true)}")
+  "{names[names.size - 1]} {sticks_out(88)} {nudges.join(" ")}"
+}
+
 // The zebra whose flick it was is the one that's up again.
 pub fn taken_back(round: Round) -> Text {
   "{round.puzzle.herd[round.poses.size].name}'s flick was taken back."
@@ -52,12 +59,10 @@ pub fn taken_back(round: Round) -> Text {
 fn landing(round: Round, zebra: Int) -> Text {
   percent = round.sighting(zebra).percent_hidden()
   if percent == 100 { return "has vanished completely!" }
-  if round.is_hidden(zebra) {
-    "blends in, at {percent}% hidden."
-  } else {
-    "sticks out, at only {percent}% hidden."
-  }
+  if round.is_hidden(zebra) { "blends in, at {percent}% hidden." } else { sticks_out(percent) }
 }
+
+fn sticks_out(percent: Int) -> Text { "sticks out, at only {percent}% hidden." }
 
 table nudge_words(was_hidden: Bool, is_hidden: Bool) -> Str {
   false | true  => "was nudged into hiding!"

@@ -28,6 +28,12 @@ test "the news tells of a zebra that's knocked out of hiding" {
     .ends_with(" Ann was knocked out of hiding!")
 }
 
+test "no flick's news is longer than the longest" (flicks: [Flick; 4]) {
+  for count in 1..=4 {
+    expect news_of(flicks[..count]).size <= longest_news(round_after([]).puzzle).size
+  }
+}
+
 test nudge_words {
   false, true  => "was nudged into hiding!"
   true, false  => "was knocked out of hiding!"

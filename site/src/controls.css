@@ -31,7 +31,10 @@ fieldset { display: grid; gap: 0.3rem; min-width: 0; margin: 0; padding: 0; bord
 .buttons { display: flex; flex-wrap: wrap; gap: 0.5rem }
 .buttons button { flex: auto; min-height: 2.75rem; font-variant-numeric: tabular-nums }
 .buttons .primary { flex: 3 1 5rem; font-size: 1.1rem }
-.take-back { min-height: 2.75rem; padding-inline: 0.4rem }
+.take-back { position: relative; padding-inline: 0.4rem; touch-action: manipulation }
+
+/* The other controls are above it and to its left. */
+.just-tapped::after { content: ""; position: absolute; inset: -1rem 0 0 -1rem }
 
 @media (max-width: 50rem), (orientation: portrait), (max-height: 30rem) {
   .controls { grid-row: span 2; grid-template-columns: min(38%, 11rem) 1fr; align-items: center; column-gap: 0.8rem }

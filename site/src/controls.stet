@@ -56,8 +56,26 @@ pub view Controls() {
   </section>
 }
 
+const double_tap_time = 600ms
+
+// While this runs, Take back also takes the presses that stray just off it.
+action expect_another_tap() {
+  restart if running
+
+  await sleep(double_tap_time)
+}
+
 view TakeBack() {
-  <button class="take-back" aria-disabled={not play.can_take_back} on.click={play.take_back()}>
+  <button
+    class="take-back"
+    class.just-tapped={expect_another_tap.running}
+    aria-disabled={not play.can_take_back}
+    on.pointerdown={expect_another_tap()}
+    on.click={
+      expect_another_tap()
+      play.take_back()
+    }
+  >
     "Take back ({play.progress.take_backs_left()} left)"
   </button>
 }

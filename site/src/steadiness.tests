@@ -245,7 +245,7 @@ test "another tap on Take back, or just off its edge, changes nothing" {
     } else {
       (
         Vector { x: box.x + 2.0, y: box.y + 6.0 + rng.float() * (box.height - 12.0) },
-        Vector { x: -15.0 },
+        Vector { x: -min(15.0, box.x) },
       )
     }
 

@@ -4,7 +4,7 @@ import test_tabs { BoundingBox, BrowserTab, becomes_true, css, wait }
 import ./flick { Flick }
 import ./geometry { Vector }
 import ./playing {
-  Hand, enter, inspections, line_up, middle_of, open_touch_screen, make, readings, scroll,
+  Hand, caption, enter, inspections, line_up, middle_of, open_touch_screen, make, readings, scroll,
   scroll_to_end, scrolled,
 }
 
@@ -146,6 +146,17 @@ test "no drag moves anything, and it aims the same however far the page is scrol
       if scrolled(tab) > 0.0 { expect wander(tab, hand, hold, distances) == at_the_top }
     }
   }
+}
+
+test "a peek in the middle of a drag moves nothing, though it makes the caption longer" {
+  set_time_limit(2m)
+  tab = Hand.finger.open(844, 390)
+  enter(tab, "The Night Nursery")
+  scroll_to_end(tab)
+  (before, advice) = (layout(tab), caption(tab))
+  Hand.mouse.press(tab, on_screen(tab, holds[1]))
+  tab.press("p")
+  expect layout(tab) == before and caption(tab).size > advice.size
 }
 
 // A strong pull takes the mouse off the foot of the board, where the wheel would scroll.

@@ -11,8 +11,9 @@ const pull_advice = "Let go to flick, or bring the zebra back to the middle to c
 var said: List<Text> = []
 live saying = words()
 
+// More room can move the board too, so it waits for a drag to end.
 task remember {
-  run while not @said.has(@saying)
+  run while aim.hold is none and not @said.has(@saying)
 
   @said.push(@saying)
 }

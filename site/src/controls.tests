@@ -1,7 +1,8 @@
-import test_tabs { css, wait }
+import test_tabs { BrowserTab, css, wait }
 import ./geometry { Vector }
 import ./playing {
-  line_up, make, open_game, perfect_flick, placement, points_in, pose_of, readings, roster,
+  Hand, enter, line_up, make, open_game, perfect_flick, placement, points_in, pose_of, readings,
+  river_flicks, roster, scroll, scrolled,
 }
 
 with test_tabs
@@ -84,4 +85,41 @@ test "beside a wall, the close-up shows the wall" {
   tab = open_game()
   line_up(tab, Flick { strength: 712, spin: 180 })
   expect tab.count(css(".close-up .wall")) == 1
+}
+
+const sliders: List<Text> = ["Direction", "Strength", "Spin"]
+
+// Returns the point of the window that's this share of the way along a slider.
+fn along(tab: BrowserTab, slider: Str, share: F64) -> Vector {
+  box = tab.bounding_box(slider)
+  Vector { x: box.x + box.width * share, y: box.y + box.height / 2.0 }
+}
+
+fn swipe(tab: BrowserTab, hand: Hand, from: Vector, to: Vector) {
+  hand.press(tab, from)
+  hand.move_to(tab, to)
+  hand.lift(tab)
+}
+
+test "a swipe up from a slider only scrolls, and a tap or a drag along it still sets it" {
+  set_time_limit(2m)
+  (width, height) = each((390, 750), (844, 390))
+  tab = Hand.finger.open(width, height)
+  enter(tab, "The River Room")
+  line_up(tab, river_flicks[0])
+  for slider in sliders {
+    from = along(tab, slider, 0.8)
+    swipe(tab, :finger, from, from - Vector { y: 60.0 })
+    expect scrolled(tab) > 0.0
+    expect readings(tab) == ["13.9° right", "59.3%", "179° counterclockwise"]
+    scroll(tab, -2000.0)
+  }
+
+  tab.tap("Flick")
+  wait(2200ms)
+  expect roster(tab)[0] == "100%"
+  Hand.finger.tap(tab, along(tab, "Direction", 0.8))
+  expect readings(tab)[0].ends_with("° right")
+  swipe(tab, :finger, along(tab, "Direction", 0.8), along(tab, "Direction", 0.0))
+  expect readings(tab)[0] == "90.0° left"
 }

@@ -1,8 +1,9 @@
+import random
 import test_tabs { BrowserTab, css, wait }
 import ./geometry { Vector }
 import ./playing {
-  Hand, enter, line_up, make, open_game, perfect_flick, placement, points_in, pose_of, readings,
-  river_flicks, roster, scroll, scrolled,
+  Hand, enter, line_up, make, middle_of, open_game, perfect_flick, placement, points_in, pose_of,
+  readings, river_flicks, roster, scroll, scrolled,
 }
 
 with test_tabs
@@ -122,4 +123,49 @@ test "a swipe up from a slider only scrolls, and a tap or a drag along it still 
   expect readings(tab)[0].ends_with("° right")
   swipe(tab, :finger, along(tab, "Direction", 0.8), along(tab, "Direction", 0.0))
   expect readings(tab)[0] == "90.0° left"
+}
+
+fn lined_up(tab: BrowserTab) -> List<Text> {
+  readings(tab) + sliders.map(slider => tab.value(slider)) + [placement(tab, ".ring")]
+}
+
+// The slopes run from straight to a diagonal, at which Chromium both scrolls and slides.
+test "a swipe up or down from anywhere off the board leaves the flick as it was, all the way" {
+  set_time_limit(3m)
+  (width, height) = each((390, 750), (844, 390), (320, 760))
+  tab = Hand.finger.open(width, height)
+  enter(tab, "Midnight")
+  line_up(tab, river_flicks[0])
+  before = lined_up(tab)
+  var rng = random.new(width)
+  for target in sliders + [css(".slider:first-child .reading"), css(".close-up"), "Flick"] {
+    for slope in [0.0, rng.float() - 0.5, if rng.below(2) == 0 { 1.0 } else { -1.0 }] {
+      scroll(tab, 25.0 - scrolled(tab))
+      (box, rise) = (tab.bounding_box(target), if rng.below(2) == 0 { 64.0 } else { -24.0 })
+      from = middle_of(box) + Vector { x: box.width * (rng.float() - 0.5) * 0.5 }
+      Hand.finger.press(tab, from)
+      expect lined_up(tab) == before
+      Hand.finger.move_to(tab, from + Vector { x: rise * slope, y: -rise })
+      expect lined_up(tab) == before
+      Hand.finger.lift(tab)
+      expect lined_up(tab) == before and scrolled(tab) != 25.0
+    }
+  }
+
+  tab.press_in("Spin", "right")
+  expect readings(tab)[2] == "178° counterclockwise"
+}
+
+test "a slider follows a finger or a mouse as it's dragged along, even if it wanders off" {
+  set_time_limit(2m)
+  hand = each(Hand.finger, Hand.mouse)
+  tab = hand.open(390, 844)
+  for i, slider in sliders {
+    hand.press(tab, along(tab, slider, 0.3))
+    hand.move_to(tab, along(tab, slider, 1.0))
+    expect readings(tab)[i] == ["90.0° right", "100.0%", "360° clockwise"][i]
+    hand.move_to(tab, along(tab, slider, 0.0) + Vector { y: -40.0 })
+    hand.lift(tab)
+    expect readings(tab)[i] == ["90.0° left", "0.0%", "360° counterclockwise"][i]
+  }
 }

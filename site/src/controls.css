@@ -13,20 +13,6 @@
 }
 
 fieldset { display: grid; gap: 0.3rem; min-width: 0; margin: 0; padding: 0; border: 0 }
-.slider { container-type: inline-size; display: grid; grid-template-columns: auto 1fr; align-items: center; gap: 0; margin: 0; font-size: 0.875rem }
-.slider input { grid-column: 1 / -1; width: 100%; height: 1.4rem; min-height: 0; margin: 0 }
-
-/* A second line would move the buttons, so a reading that's short of room gets smaller. */
-.reading {
-  overflow: hidden;
-  color: var(--muted-foreground);
-  font-size: min(1em, 7.9cqi);
-  font-weight: 400;
-  font-variant-numeric: tabular-nums;
-  text-align: right;
-  text-overflow: ellipsis;
-  white-space: nowrap;
-}
 
 .buttons { display: flex; flex-wrap: wrap; gap: 0.5rem }
 .buttons button { flex: auto; min-height: 2.75rem; font-variant-numeric: tabular-nums }
@@ -39,7 +25,5 @@ fieldset { display: grid; gap: 0.3rem; min-width: 0; margin: 0; padding: 0; bord
 @media (max-width: 50rem), (orientation: portrait), (max-height: 30rem) {
   .controls { grid-row: span 2; grid-template-columns: min(38%, 11rem) 1fr; align-items: center; column-gap: 0.8rem }
   .close-up { width: 100% }
-  .slider { font-size: 0.8rem }
-  .slider input { height: 1.8rem }
   .buttons { grid-column: 1 / -1 }
 }

@@ -6,6 +6,7 @@ import ./geometry { Area }
 import ./hints
 import ./play
 import ./scenery
+import ./slider { Slider }
 import ./svg
 import ./tile
 import ./wording
@@ -78,24 +79,6 @@ view TakeBack() {
   >
     "Take back ({play.progress.take_backs_left()} left)"
   </button>
-}
-
-view Slider(label: Str, reading: Str, amount: Int, least: Int, most: Int, on.slide: Int) {
-  <label class="slider">
-    <span>{label}</span>
-    <span class="reading">{reading}</span>
-    <input
-      type="range"
-      aria-label={label}
-      aria-valuetext={reading}
-      min={least}
-      max={most}
-      value={amount}
-      on.input={on.slide(value)}
-      // A slider that has the focus keeps the arrow keys for itself.
-      on.keydown={if event.key.starts_with("Arrow") { event.stop_propagation() }}
-    />
-  </label>
 }
 
 // Shows the ghost without its outline, as the lion would see it, and follows it as it slides.

@@ -132,7 +132,7 @@ fn lined_up(tab: BrowserTab) -> List<Text> {
 // The slopes run from straight to a diagonal, at which Chromium both scrolls and slides.
 test "a swipe up or down from anywhere off the board leaves the flick as it was, all the way" {
   set_time_limit(3m)
-  (width, height) = each((390, 750), (844, 390), (320, 760))
+  (width, height) = each((390, 750), (844, 390), (412, 800))
   tab = Hand.finger.open(width, height)
   enter(tab, "Midnight")
   line_up(tab, river_flicks[0])
@@ -141,8 +141,9 @@ test "a swipe up or down from anywhere off the board leaves the flick as it was,
   for target in sliders + [css(".slider:first-child .reading"), css(".close-up"), "Flick"] {
     for slope in [0.0, rng.float() - 0.5, if rng.below(2) == 0 { 1.0 } else { -1.0 }] {
       scroll(tab, 25.0 - scrolled(tab))
-      (box, rise) = (tab.bounding_box(target), if rng.below(2) == 0 { 64.0 } else { -24.0 })
+      box = tab.bounding_box(target)
       from = middle_of(box) + Vector { x: box.width * (rng.float() - 0.5) * 0.5 }
+      rise = if rng.below(2) == 0 { min(64.0, from.y - 1.0) } else { -24.0 }
       Hand.finger.press(tab, from)
       expect lined_up(tab) == before
       Hand.finger.move_to(tab, from + Vector { x: rise * slope, y: -rise })

@@ -157,6 +157,32 @@ test "a swipe up or down from anywhere off the board leaves the flick as it was,
   expect readings(tab)[2] == "178° counterclockwise"
 }
 
+test "a second finger that lands on a slider while the first scrolls doesn't set it" {
+  set_time_limit(2m)
+  tab = Hand.finger.open(390, 750)
+  (before, from) = (lined_up(tab), middle_of(tab.bounding_box(css(".caption"))))
+  Hand.finger.press(tab, from)
+  Hand.finger.move_to(tab, from - Vector { y: 60.0 })
+  wait(1s)
+  tab.finger_down("Strength", 300.0, 14.0, finger: 2)
+  tab.finger_up(finger: 2)
+  Hand.finger.lift(tab)
+  expect lined_up(tab) == before
+}
+
+// A test's page never coasts, so this fires the event that one would.
+test "a touch that stops the page from coasting doesn't set a slider, and the next one does" {
+  set_time_limit(2m)
+  tab = Hand.finger.open(390, 750)
+  (before, spot) = (lined_up(tab), along(tab, "Direction", 0.8))
+  tab.fire_event(css("html"), "scroll")
+  Hand.finger.tap(tab, spot)
+  expect lined_up(tab) == before
+  wait(300ms)
+  Hand.finger.tap(tab, spot)
+  expect readings(tab)[0] == "56.5° right"
+}
+
 test "a slider follows a finger or a mouse as it's dragged along, even if it wanders off" {
   set_time_limit(2m)
   hand = each(Hand.finger, Hand.mouse)

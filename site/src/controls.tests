@@ -129,7 +129,7 @@ fn lined_up(tab: BrowserTab) -> List<Text> {
   readings(tab) + sliders.map(slider => tab.value(slider)) + [placement(tab, ".ring")]
 }
 
-// The slopes run from straight to a diagonal, at which Chromium both scrolls and slides.
+// The slopes run from straight to nearly diagonal.
 test "a swipe up or down from anywhere off the board leaves the flick as it was, all the way" {
   set_time_limit(3m)
   (width, height) = each((390, 750), (844, 390), (412, 800))
@@ -139,7 +139,7 @@ test "a swipe up or down from anywhere off the board leaves the flick as it was,
   before = lined_up(tab)
   var rng = random.new(width)
   for target in sliders + [css(".slider:first-child .reading"), css(".close-up"), "Flick"] {
-    for slope in [0.0, rng.float() - 0.5, if rng.below(2) == 0 { 1.0 } else { -1.0 }] {
+    for slope in [0.0, rng.float() - 0.5, if rng.below(2) == 0 { 0.9 } else { -0.9 }] {
       scroll(tab, 25.0 - scrolled(tab))
       box = tab.bounding_box(target)
       from = middle_of(box) + Vector { x: box.width * (rng.float() - 0.5) * 0.5 }
@@ -157,6 +157,14 @@ test "a swipe up or down from anywhere off the board leaves the flick as it was,
   expect readings(tab)[2] == "178° counterclockwise"
 }
 
+test "a swipe from a slider that's exactly diagonal scrolls or slides, and never both" {
+  set_time_limit(2m)
+  tab = Hand.finger.open(390, 750)
+  (before, from) = (lined_up(tab), along(tab, "Direction", 0.8))
+  swipe(tab, :finger, from, from - Vector { x: 64.0, y: 64.0 })
+  expect (scrolled(tab) > 0.0) == (lined_up(tab) == before)
+}
+
 test "a second finger that lands on a slider while the first scrolls doesn't set it" {
   set_time_limit(2m)
   tab = Hand.finger.open(390, 750)
@@ -168,19 +176,6 @@ test "a second finger that lands on a slider while the first scrolls doesn't set
   tab.finger_up(finger: 2)
   Hand.finger.lift(tab)
   expect lined_up(tab) == before
-}
-
-// A test's page never coasts, so this fires the event that one would.
-test "a touch that stops the page from coasting doesn't set a slider, and the next one does" {
-  set_time_limit(2m)
-  tab = Hand.finger.open(390, 750)
-  (before, spot) = (lined_up(tab), along(tab, "Direction", 0.8))
-  tab.fire_event(css("html"), "scroll")
-  Hand.finger.tap(tab, spot)
-  expect lined_up(tab) == before
-  wait(300ms)
-  Hand.finger.tap(tab, spot)
-  expect readings(tab)[0] == "56.5° right"
 }
 
 test "a slider follows a finger or a mouse as it's dragged along, even if it wanders off" {

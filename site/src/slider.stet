@@ -4,9 +4,33 @@
 // going to scroll. So a touch's first value is held back until the finger lifts, or slides on.
 type Touch = landed(held_back: Int?) | sliding | scrolling
 
+// This runs while the page is moving. Not every browser says when it has stopped.
+action coast() {
+  restart if running
+
+  await sleep(150ms)
+}
+
+task hear_scrolls {
+  loop {
+    await Window.wait_for(["scroll"])
+    coast()
+  }
+}
+
+task hear_stops {
+  loop {
+    await Window.wait_for(["scrollend"])
+    coast.stop()
+  }
+}
+
 pub view Slider(label: Str, reading: Str, amount: Int, least: Int, most: Int, on.slide: Int) {
   var touch: Touch? = none
   var before_touch = amount
+
+  // A touch that stops the page from coasting isn't a tap.
+  var is_braking = false
 
   fn offer(value: Int) {
     match @touch {
@@ -34,9 +58,12 @@ pub view Slider(label: Str, reading: Str, amount: Int, least: Int, most: Int, on
       on.pointerdown={
         @touch = if event.touch or event.pen { :landed(none) } else { none }
         @before_touch = amount
+        @is_braking = coast.running
       }
+      // While another finger is scrolling, this one has no pointer events.
+      on.touchstart={if @touch is none { @touch = :scrolling }}
       on.pointerup={
-        if @touch is some(:landed(some(held_back))) { on.slide(held_back) }
+        if @touch is some(:landed(some(held_back))) and not @is_braking { on.slide(held_back) }
         @touch = none
       }
       // The browser has taken the touch to scroll with, though it may go on sliding too.

@@ -5,7 +5,7 @@ A lion is about to inspect a gallery whose floor flows with black and white band
 It's a web page of HTML and SVG, written in Stet. Stet's pages are experimental, and this one has been tried only in Chromium.
 
     stet run --watch    # serves it at http://127.0.0.1:8080, with Node 22.15 or later
-    stet test --scripts # the script and some of the tests need Chromium
+    stet test --scripts # the scripts and some of the tests need Chromium
     stet prove
     stet release        # writes the site to site/dist
 
@@ -47,6 +47,14 @@ Each round, in every gallery, has one **take-back**, and never more. It undoes t
 - It costs no stars, so the score that a last flick saved stays on the record, unless it's beaten.
 - It gives no peek back. A zebra that was peeked for has its chalk whenever it's up, and isn't paid for twice.
 - Start over, Try again or a move to another gallery begins a round with a fresh one. A reload doesn't.
+
+The page **stays still** under a thumb.
+
+- The board doesn't move during a drag on it, and the same drag gives the same flick however far the page is scrolled. The wheel and the keys don't scroll until the drag ends.
+- Take back keeps its place from the start of a round until the result is shown, unless the player scrolls or the window changes. So a tap where it was takes the flick back or does nothing.
+- A second tap on Take back within **0.6 seconds** changes nothing, even if it strays up to 16 pixels onto the control above or beside it. After that, only the button itself is sure to do nothing. The keys don't wait, so U and then F make the flick again at once.
+- Scrolling never changes the flick that's lined up. A swipe up or down from a slider only scrolls, and a touch on one that stops the page from coasting only stops it. A tap sets a slider as the finger lifts, and a drag along it as the finger moves.
+- The board itself never scrolls the page while a zebra is waiting: a touch on it aims, and the wheel over it spins.
 
 A half-played round is kept. A reload, or a later visit, opens on its gallery with every zebra exactly where it lay, the same peeks and take-back spent, and the same chalk showing. A flick that was still sliding counts as made, and the aim that was being lined up isn't kept.
 
@@ -112,8 +120,9 @@ Scores and the kept round:
 - A round that's reloaded at every turn plays on, and scores, as one that's never left. That's tried in each gallery of the tour.
 - A take-back calls the lion off, leaves a saved score alone, and stays spent after a reload. The last flick is taken back and made again in each gallery.
 - A sleeper has chalk just while it isn't hidden well enough.
+- The page stays still. That's tried in 13 windows, which have every layout, with drags of each kind, the longest readings, a crowded round, and taps that stray off Take back. Swipes from the sliders are tried in three. All of the touch is Chromium's emulation, and no real phone has been tried.
 - Dragging, touch, the keys, interruptions, and saving from one tab or two.
-- In any window of at least 320 by 540, or at least 568 by 320, the board, the close-up, Flick and Take back are in view together while the player aims. That's tried at over 200 sizes, and at six for Take back while the lion is on its way. The caption, the sliders and the roster may need a scroll.
+- In any window of at least 320 by 540, or at least 568 by 320, the board, the close-up, Flick and Take back are in view together while the player aims, whatever the aim. That's tried at over 200 sizes, and at six for Take back while the lion is on its way. The caption, the sliders and the roster may need a scroll.
 
 The tests play the sounds, but don't check what they sound like.
 
@@ -124,7 +133,8 @@ The tests play the sounds, but don't check what they sound like.
 - The ghost shows a flick's exact outcome, bumps and all, so the skill is in finding a place and a way to it. The Foyer and The Dormitory chalk each perfect spot, the others allow a few peeks, and in Closing Time the ghost has no stripes.
 - The zebra that nudges is the first to be flicked in The Dormitory and The Night Nursery. In Midnight, the second nudges Zuri and the third Ziggy. Those layouts came from a random search, and are written out in `gallery`.
 - A sleeper has a closed eye, Zs and violet chalk. It sleeps through a nudge, lies low for the lion like the others, and wakes if it's caught.
-- The lion doesn't wait for a take-back. The button stays through its visit, unavailable after the first inspection, and goes when the result is shown. A round that two tabs have opened goes on as two, each with the take-back that it had.
+- The lion doesn't wait for a take-back. The buttons stay through its visit, and go when the result is shown. Flick and Peek are unavailable then, and so is Take back after the first inspection. Meanwhile the lion's report lies over the sliders, and over the close-up unless that's beside the buttons. A round that two tabs have opened goes on as two, each with the take-back that it had.
+- The caption keeps room for the longest thing that it has said in the round. Where it's above the buttons, it has room for the longest news from the start. So there may be a gap under it.
 - A zebra that would be moved has a label even if its figure wouldn't change. Each label has a tenth of the board's height to itself, so on a phone or in a crowd it may cover part of a ghost or some chalk.
 - If a zebra stops on the starting spot, the next one starts at the nearest clear place.
 - If no herd with pretty coats can be found for a floor, it gets one that just fans out, and furniture that there's no space for is left out. Neither happens on any date from 2027 to 2066.
@@ -132,12 +142,12 @@ The tests play the sounds, but don't check what they sound like.
 
 ## The code
 
-It's all in site/src, apart from the script in test/, which runs `pictures.tests`.
+It's all in site/src, apart from two scripts in test/. One runs `pictures.tests`, and the other touches a page that's coasting.
 
 | Part | Files |
 |-|-|
 | The rules, which have no state or views | `round` and `lion` have most of the claims, with `gallery`, `records` and `progress`, which is the flicks, peeks and take-back so far. `floor`, `marbling`, `room` and `gallery` make the puzzles, and `tile`, `flick`, `contact` and `slide` move the zebras. `nudge` works out the labels and the ring's mark, `rows` places the labels, `gesture` reads a drag, and `prowl` plans the lion's walk |
 | The state | `play` has the round, `aim` the next flick, `hunt` the lion's visit, `hints` the peeks and the chalk, and `saved` what the browser keeps |
-| The views | `app` is the page. `board` draws the room from `scenery`, `herd`, `guides`, `labels` and `inspection`, and `controls` and `report` are the panel |
+| The views | `app` is the page. `board` draws the room from `scenery`, `herd`, `guides`, `labels` and `inspection`, and `controls`, `slider` and `report` are the panel |
 
-The page uses Stet's look, icons, dialog, tooltips and shortcuts. It leaves extra/data_table, since the roster is a short list with nothing to sort, and extra/zoomable and extra/gestures, since a drag on the board aims a zebra and doesn't pan or zoom. The labels don't use widgets/floating or tooltips, which keep one box in the window, and not several apart on a board.
+The page uses Stet's look, icons, dialog, tooltips and shortcuts. It leaves extra/data_table, since the roster is a short list with nothing to sort, and extra/zoomable and extra/gestures, since a drag on the board aims a zebra and doesn't pan or zoom. It leaves widgets/range_slider, which has two thumbs. The labels don't use widgets/floating or tooltips, which keep one box in the window, and not several apart on a board.

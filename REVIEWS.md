@@ -1,5 +1,7 @@
 # Reviews
 
+The ticket "Keep the page still under my thumb" has since had the four bugs below fixed, and the swipe that changed the aim. It left the other questions' rules as they were.
+
 ## 2027-01-09, at 1bff758
 
 I played the built page in Chromium, by mouse, keys and emulated touch, and not on a real phone. These went as they should:

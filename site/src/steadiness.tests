@@ -272,3 +272,18 @@ test "another tap on Take back, or just off its edge, changes nothing" {
     }
   }
 }
+
+test "a wheel that scrolls the board under the mouse goes on scrolling, and spins after a pause" {
+  set_time_limit(2m)
+  tab = Hand.mouse.open(375, 540)
+  scroll_to_end(tab)
+  (before, board) = (readings(tab), middle_of(tab.bounding_box(css("#room"))))
+  mouse = middle_of(tab.bounding_box(css(".caption")))
+  tab.scroll_by(css(".caption"), 0.0, board.y - mouse.y)
+  on_arrival = scrolled(tab)
+  tab.scroll_by(css("#room"), 0.0, -20.0)
+  expect readings(tab) == before and scrolled(tab) < on_arrival
+  wait(2s)
+  tab.scroll_by(css("#room"), 0.0, -120.0)
+  expect readings(tab)[2] == "4° counterclockwise"
+}

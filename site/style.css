@@ -80,8 +80,7 @@ body { min-height: 100dvh; background: radial-gradient(120% 90% at 40% 30%, #332
     .game .caption-box { margin: 0 }
     .game .caption-box .longest { display: none }
     .game .report.covering { position: absolute; grid-row: 4 / 5 }
-    .game .controls .close-up { visibility: visible }
-    .game .controls .close-up { width: clamp(6rem, 100dvh - var(--board-width) * 948 / 1248 - 10rem, 8.5rem) }
+    .game .controls .close-up { width: clamp(6rem, 100dvh - var(--board-width) * 948 / 1248 - 10rem, 8.5rem); visibility: visible }
     .game .controls .buttons { grid-column: 2; align-self: center }
   }
 }

@@ -1,8 +1,7 @@
 // Hide the Zebra. README.md says how the files fit together.
 import icons { Icon }
 import widgets/tooltips { Tooltips }
-import ./aim
-import ./board { Board }
+import ./board { Board, scroll_with_wheel }
 import ./caption { Caption }
 import ./controls { Controls }
 import ./help { Help }
@@ -18,12 +17,7 @@ type Popup = galleries | help
 var popup: Popup? = none
 
 view Page() {
-  <div
-    class="game dark"
-    on.keydown={keys.press(event)}
-    // A strong pull takes the mouse off the board, which mustn't be scrolled from under it.
-    on.wheel={if aim.hold is not none { event.prevent_default() }}
-  >
+  <div class="game dark" on.keydown={keys.press(event)} on.wheel={scroll_with_wheel(event)}>
     <header>
       <h1>"Hide the " <span class="striped">"Zebra"</span></h1>
       <hgroup>

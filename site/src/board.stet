@@ -24,10 +24,38 @@ fn press(event: PointerEvent) {
   aim.press(event.id, pixel_of(event), aim.Projection { origin, scale }, event.touch)
 }
 
+// Where the mouse was when its wheel last scrolled the page.
+var scrolled_from = Vector {}
+
+action expect_more_scrolling() {
+  restart if running
+
+  await sleep(1s)
+}
+
+// Hears each turn of the wheel that isn't a spin, wherever it is. A strong pull takes the mouse off
+// the board, which mustn't be scrolled from under it.
+pub fn scroll_with_wheel(event: PointerEvent) {
+  if aim.hold is not none {
+    event.prevent_default()
+  } else if event.dy != 0.0 and not event.ctrl {
+    @scrolled_from = pixel_of(event)
+    expect_more_scrolling()
+  }
+}
+
+// A scroll can bring the board under a mouse that hasn't moved.
+fn is_still_scrolling(event: PointerEvent) -> Bool {
+  aim.hold is none
+    and expect_more_scrolling.running
+    and pixel_of(event).distance_to(@scrolled_from) < 10.0
+}
+
 // A mouse's notch spins the zebra by four degrees or so, and a trackpad's smallest step by one.
 fn turn_wheel(event: PointerEvent) {
-  if play.waiting is none or event.ctrl or event.dy == 0.0 { return }
+  if play.waiting is none or event.ctrl or event.dy == 0.0 or is_still_scrolling(event) { return }
   event.prevent_default()
+  event.stop_propagation()
   degrees = (event.dy.abs() / 30.0).ceil().to_int_clamped(1, 15)
   aim.spin_by(if event.dy < 0.0 { -degrees } else { degrees })
 }

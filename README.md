@@ -133,7 +133,7 @@ The tests play the sounds, but don't check what they sound like.
 - The ghost shows a flick's exact outcome, bumps and all, so the skill is in finding a place and a way to it. The Foyer and The Dormitory chalk each perfect spot, the others allow a few peeks, and in Closing Time the ghost has no stripes.
 - The zebra that nudges is the first to be flicked in The Dormitory and The Night Nursery. In Midnight, the second nudges Zuri and the third Ziggy. Those layouts came from a random search, and are written out in `gallery`.
 - A sleeper has a closed eye, Zs and violet chalk. It sleeps through a nudge, lies low for the lion like the others, and wakes if it's caught.
-- The lion doesn't wait for a take-back. The buttons stay through its visit, and go when the result is shown. Flick and Peek are unavailable then, and so is Take back after the first inspection. Meanwhile the lion's report lies over the sliders, and over the close-up unless that's beside the buttons. A round that two tabs have opened goes on as two, each with the take-back that it had.
+- The lion doesn't wait for a take-back. The buttons stay through its visit, and go when the result is shown. Flick and Peek are unavailable then, and so is Take back after the first inspection. Meanwhile the lion's report lies over the sliders, and over the close-up unless that's beside the buttons. On a phone, Skip to the result is at the report's top, well away from Take back, and may need a scroll. A round that two tabs have opened goes on as two, each with the take-back that it had.
 - The caption keeps room for the longest thing that it has said in the round. Where it's above the buttons, it has room for the longest news from the start. So there may be a gap under it.
 - A zebra that would be moved has a label even if its figure wouldn't change. Each label has a tenth of the board's height to itself, so on a phone or in a crowd it may cover part of a ghost or some chalk.
 - If a zebra stops on the starting spot, the next one starts at the nearest clear place.

@@ -1,5 +1,5 @@
-.caption-box { display: grid; min-height: 3em; margin-top: 0.6rem; font-size: 1rem; line-height: 1.35; text-align: center; text-wrap: balance }
-.caption-box > * { grid-area: 1 / 1; margin: 0 }
+.caption-box { display: grid; min-height: 3em; margin-top: 0.6rem; font-size: 1rem; line-height: 1.35; text-align: center }
+.caption-box > * { grid-area: 1 / 1; margin: 0; text-wrap: balance }
 
 /* The words that show take no room, so only the unseen ones set the height. */
 .caption { contain: size }

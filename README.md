@@ -54,7 +54,7 @@ The page **stays still** under a thumb.
 - Take back keeps its place from the start of a round until the result is shown, unless the player scrolls or the window changes. So a tap where it was takes the flick back or does nothing.
 - A second tap on Take back within **0.6 seconds** changes nothing, even if it strays up to 16 pixels onto the control above or beside it. After that, only the button itself is sure to do nothing. The keys don't wait, so U and then F make the flick again at once.
 - Scrolling never changes the flick that's lined up. A swipe up or down from a slider only scrolls, and a touch on one that stops the page from coasting only stops it. A tap sets a slider as the finger lifts, and a drag along it as the finger moves.
-- While a zebra is waiting, a touch on the board aims and the wheel over it spins, and neither scrolls. But a wheel that has scrolled the board under the mouse goes on scrolling, until the mouse moves or the wheel rests for a second.
+- While a zebra is waiting, a touch on the board aims and the wheel over it spins, and neither scrolls. The touch aims even if it was meant to stop the page coasting. But a wheel that has scrolled the board under the mouse goes on scrolling, until the mouse moves or the wheel rests for a second.
 
 A half-played round is kept. A reload, or a later visit, opens on its gallery with every zebra exactly where it lay, the same peeks and take-back spent, and the same chalk showing. A flick that was still sliding counts as made, and the aim that was being lined up isn't kept.
 

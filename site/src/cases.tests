@@ -1,6 +1,6 @@
 import test_tabs { BrowserTab, becomes_true, css, open_tab, wait }
 import ./flick { Flick }
-import ./gallery { tour }
+import ./tour { tour }
 import ./geometry { Vector }
 import ./svg
 import ./playing {

@@ -1,6 +1,6 @@
 import test_tabs { css, wait }
 import ./flick { Flick }
-import ./gallery { tour }
+import ./tour { tour }
 import ./playing { caption, enter, inspections, make, open_game, placement, play_in, roster, title }
 import ./svg
 
@@ -31,7 +31,7 @@ test "after the eight old galleries comes The Dormitory, where a sleeper that's 
 
 test "in a perfect Midnight the sleepers win the tie, and the tour ends" {
   tab = open_game()
-  _ = play_in(tab, 10, tour[10].solution)
+  _ = play_in(tab, 10, tour[10].puzzle().perfect_flicks)
   tab.click("Skip to the result")
   expect roster(tab) == ["100%", "100%", "100%", "100%", "100%"]
   expect inspections(tab)
@@ -52,7 +52,7 @@ test "Closing Time leads to The Dormitory" {
 
 test "a sleeper looks asleep even after a nudge, lies low for the lion, and wakes if it's caught" {
   tab = open_game()
-  _ = play_in(tab, 10, tour[10].solution[..2])
+  _ = play_in(tab, 10, tour[10].puzzle().perfect_flicks[..2])
   for part in [".snore", ".eyelid"] {
     expect tab.texts(css(".tile:has({part}) .name-tag")) == ["Zuri", "Ziggy"]
     expect tab.texts(css(".roster li:has({part}) .name")) == ["Zuri", "Ziggy"]
@@ -79,7 +79,7 @@ test "the first caption and the help explain sleepers, and a card counts them ev
   expect tab.is_visible("Sleepers")
   tab.click("Close")
 
-  for flick in tour[10].solution { make(tab, flick) }
+  for flick in tour[10].puzzle().perfect_flicks { make(tab, flick) }
   tab.click("Galleries")
   expect tab.texts(css(".picker .sleepers")) == ["1 asleep", "1 asleep", "2 asleep"]
 }

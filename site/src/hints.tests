@@ -1,5 +1,5 @@
 import test_tabs { BrowserTab, css, role, wait }
-import ./gallery { tour }
+import ./tour { tour }
 import ./playing {
   caption, enter, line_up, make, open_game, perfect_flick, placement, play_in, play_with_errors,
   pose_of, roster,
@@ -103,14 +103,14 @@ test "sleepers' spots are chalked for free while aiming, and all the chalk is na
 test "a sleeper has chalk only while it isn't hidden well enough" {
   (error, percent, marks) = each((0, "100%", 0), (30, "72%", 0), (-28, "67%", 1))
   tab = open_game()
-  _ = play_in(tab, 9, [tour[9].solution[0].spun_by(error)])
+  _ = play_in(tab, 9, [tour[9].puzzle().perfect_flicks[0].spun_by(error)])
   expect roster(tab)[0] == percent
   expect tab.count(css(".chalk-mark")) == marks and chalk_names(tab).size == marks
 }
 
 test "a sleeper's chalk comes back when it's knocked out of hiding, and not before" {
   tab = open_game()
-  _ = play_in(tab, 9, tour[9].solution[..1])
+  _ = play_in(tab, 9, tour[9].puzzle().perfect_flicks[..1])
   line_up(tab, Flick { direction: 400, strength: 900 })
   expect tab.count(css(".chalk-mark, .chalk-name")) == 0
   tab.click("Flick")
@@ -121,7 +121,7 @@ test "a sleeper's chalk comes back when it's knocked out of hiding, and not befo
 
 test "of two sleepers, only the one that's nudged home loses its chalk" {
   tab = open_game()
-  round = play_in(tab, 10, tour[10].solution[..2])
+  round = play_in(tab, 10, tour[10].puzzle().perfect_flicks[..2])
   expect chalk_names(tab) == ["Ziggy's"]
   expect placement(tab, ".chalk-mark") == svg.placed_at(round.puzzle.herd[1].home)
 }
@@ -129,7 +129,7 @@ test "of two sleepers, only the one that's nudged home loses its chalk" {
 test "the ring has a mark only for a zebra that nudges, and only once its spot is chalked" {
   tab = open_game()
   enter(tab, "Midnight")
-  for turn, flick in tour[10].solution {
+  for turn, flick in tour[10].puzzle().perfect_flicks {
     expect tab.count(css(".ring-mark")) == 0
     tab.press("p")
     expect tab.count(css(".ring-mark")) == [0, 1, 1][turn]
@@ -154,7 +154,7 @@ test "on the smallest phone, no chalk's name covers the mark for the knob" {
   set_time_limit(2m)
   (stop, turn) = each((8, 0), (9, 0), (10, 1), (10, 2))
   tab = open_game()
-  _ = play_in(tab, stop, tour[stop].solution[..turn])
+  _ = play_in(tab, stop, tour[stop].puzzle().perfect_flicks[..turn])
   tab.press("p")
   tab.resize(320, 540)
   socket = tab.bounding_box(css(".socket"))

@@ -1,5 +1,5 @@
 import test_tabs { BrowserTab, becomes_true, css, role, wait }
-import ./gallery { tour }
+import ./tour { tour }
 import ./geometry { Pose, Vector }
 import ./playing {
   inspections, play_in, numbers_in, open_game, placement, play_with_errors, points_in, pose_of,

@@ -1,6 +1,6 @@
 import test_tabs { BrowserTab, css, role, wait }
 import ./flick { Flick }
-import ./gallery { tour }
+import ./tour { tour }
 import ./playing { enter, line_up, make, open_game, play_in, pose_of, readings, roster }
 
 with test_tabs

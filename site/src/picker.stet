@@ -1,6 +1,7 @@
 // The dialog in which a gallery is chosen.
 import ./floor { bounds }
-import ./gallery { Gallery, tour }
+import ./gallery { Gallery }
+import ./tour { tour }
 import ./placard { Placard }
 import ./play
 import ./report { Stars }

@@ -1,6 +1,6 @@
 import clock { FakeClock }
 import test_tabs { css, open_blank_tab, open_tab, role, wait }
-import ./gallery { of_the_day }
+import ./daily { of_the_day }
 import ./playing { enter, line_up, make, open_game, perfect_flick, play_with_errors, roster, title }
 
 with test_tabs

@@ -3,7 +3,7 @@
 import test_tabs { BrowserTab, becomes_true, css, wait }
 import ./flick { Flick }
 import ./floor { Shade, bounds }
-import ./gallery { tour }
+import ./tour { tour }
 import ./geometry { Area, Pose, Vector }
 import ./helpers { is_inside }
 import ./playing { inspections, line_up, open_game, perfect_flick, play_in, pose_of, roster }

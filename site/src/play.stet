@@ -3,7 +3,8 @@ import time
 import ./aim
 import ./caption
 import ./flick { Flick }
-import ./gallery { Gallery, of_the_day }
+import ./daily { of_the_day }
+import ./gallery { Gallery }
 import ./geometry { Pose }
 import ./hints
 import ./progress { Progress }

@@ -1,7 +1,7 @@
 // Steps that the page tests share.
 import test_tabs { BoundingBox, BrowserTab, css, open_blank_tab, open_tab, wait }
 import ./flick { Flick }
-import ./gallery { tour }
+import ./tour { tour }
 import ./geometry { Pose, Vector }
 import ./round { Round }
 

@@ -2,7 +2,8 @@
 // takes to pick the round up again.
 import json { Json }
 import ./flick { Direction, Flick, Spin, Strength }
-import ./gallery { Gallery, tour }
+import ./gallery { Gallery }
+import ./tour { tour }
 import ./round { Puzzle, Round }
 
 // A Flick's fields have defaults, so one that had lost a field in storage would be read as another.

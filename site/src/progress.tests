@@ -1,4 +1,4 @@
-import ./gallery { of_the_day }
+import ./daily { of_the_day }
 
 const today = of_the_day(2027, 1, 8)
 

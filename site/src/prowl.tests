@@ -1,4 +1,4 @@
-import ./gallery { tour }
+import ./tour { tour }
 
 type Place = Int where 0 <= it <= 20
 

@@ -1,6 +1,7 @@
 // The best that the player has done in each gallery.
 import json { Json }
-import ./gallery { Gallery, tour }
+import ./gallery { Gallery }
+import ./tour { tour }
 import ./lion { Percent }
 import ./round { Round, StarCount, a_round_has_one_ending }
 

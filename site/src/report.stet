@@ -4,6 +4,7 @@ import ./hints
 import ./hunt
 import ./lion { inspections_per_round }
 import ./play
+import ./tour { next_in_tour }
 import ./wording
 
 pub view Report(on.browse) {
@@ -47,10 +48,10 @@ view WhatNext(on.browse) {
       class.primary={@has_star}
       autofocus={@has_star}
       on.click={
-        if play.gallery.next_in_tour() is some(next) { play.enter(next) } else { on.browse() }
+        if next_in_tour(play.gallery) is some(next) { play.enter(next) } else { on.browse() }
       }
     >
-      if play.gallery.next_in_tour() is none { "Pick a gallery" } else { "Next gallery" }
+      if next_in_tour(play.gallery) is none { "Pick a gallery" } else { "Next gallery" }
     </button>
   </div>
   <button class="ghost" on.click={hints.toggle_spots()}>

@@ -1,7 +1,7 @@
 import random
 import test_tabs { BrowserTab, css, open_tab, role, wait }
 import ./flick { Flick }
-import ./gallery { tour }
+import ./tour { tour }
 import ./playing {
   caption, enter, inspections, line_up, make, open_game, placement, readings, roster, title,
 }
@@ -61,7 +61,7 @@ test "a reload keeps a sleeper where it was nudged to, and the same chalk" {
   enter(tab, "The Night Nursery")
   bed = placement(tab, ".tile")
   (error, chalked) = each((0, "Zola's"), (40, "Zuri's Zola's"))
-  make(tab, tour[9].solution[0].spun_by(error))
+  make(tab, tour[9].puzzle().perfect_flicks[0].spun_by(error))
   tab.click("Peek (2 left)")
   before = scene(tab)
   reload(tab)

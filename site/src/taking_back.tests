@@ -1,6 +1,6 @@
 import test_tabs { BrowserTab, becomes_true, css, role, wait }
 import ./flick { Flick }
-import ./gallery { tour }
+import ./tour { tour }
 import ./playing {
   Hand, caption, enter, inspections, line_up, make, middle_of, open_game, open_touch_screen,
   perfect_flick, scroll_to_end, river_flicks, placement, play_in, play_with_errors, readings,
@@ -82,7 +82,7 @@ test "a sleeper that was knocked goes back to bed, and the round can still win t
   expect roster(tab)[0] == "51%" and roster(tab)[2] == "up now"
   expect caption(tab) == "Zola's flick was taken back."
 
-  for flick in tour[10].solution { make(tab, flick) }
+  for flick in tour[10].puzzle().perfect_flicks { make(tab, flick) }
   tab.click("Skip to the result")
   expect roster(tab) == List.filled(5, "100%") and tab.is_visible(role(:img, "3 of 3 stars"))
   tab.click("Try again")

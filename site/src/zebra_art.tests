@@ -1,5 +1,5 @@
 import test_tabs { BrowserTab, css }
-import ./gallery { tour }
+import ./tour { tour }
 import ./geometry { Pose, Vector }
 import ./helpers { is_inside }
 import ./playing { enter, make, numbers_in, open_game, perfect_flick, placement, roster }

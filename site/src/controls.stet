@@ -85,7 +85,7 @@ view TakeBack() {
 view CloseUp() {
   live zebra = min(play.round.poses.size, play.puzzle.herd.size - 1)
   live pose = play.poses.get(@zebra) else aim.ghost
-  live shows_floor = play.gallery.guide != :outline or play.waiting is none
+  live shows_floor = play.gallery.guide.has_previews or play.waiting is none
 
   <svg
     class="close-up"

@@ -8,9 +8,13 @@ import ./room { Room }
 import ./round { Puzzle, Sleeper, Zebra }
 import ./search { find_perfect_flicks }
 
-// How much the player is shown while aiming: the ghost and its hiding spot, the ghost alone, or
-// just the ghost's outline.
-pub type Guide = chalk | ghost | outline
+// How much the player is shown while aiming. A preview is whatever tells how well a flick would
+// hide a zebra: the ghost's stripes, the floor in the close-up, and the labels.
+pub table Guide | chalks_every_spot: Bool | has_previews: Bool {
+  chalk | true | true
+  ghost | false | true
+  outline | false | false
+}
 
 // There's a zebra for each inspection, and a name for each zebra.
 pub type HerdSize = Int where 3 <= it <= 5

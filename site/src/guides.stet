@@ -120,7 +120,7 @@ pub view Forecast(zebra: Int) {
 
 view Ghost(zebra: Int, pose: Pose) {
   <g class="ghost-tile" class.movable={play.waiting == zebra} transform={svg.placed_at(pose)}>
-    if play.gallery.guide != :outline { <Coat zebra={zebra}/> }
+    if play.gallery.guide.has_previews { <Coat zebra={zebra}/> }
     <Edge ink={:aim}/>
   </g>
 }

@@ -7,7 +7,7 @@ import ./nudge { Nudge }
 import ./play
 import ./rows { Row }
 
-live nudges: List<Nudge> = if play.waiting is not none and play.gallery.guide != :outline {
+live nudges: List<Nudge> = if play.waiting is not none and play.gallery.guide.has_previews {
   nudge.all_in(aim.forecast, play.round)
 } else {
   []

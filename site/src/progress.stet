@@ -61,7 +61,7 @@ pub fn Progress.add_flick(edit self, flick: Flick) {
 
 // Whether the next zebra's hiding spot is chalked on the floor.
 pub fn Progress.has_chalk(self, gallery: Gallery) -> Bool {
-  gallery.guide == :chalk or @peeked.has(@aims.size)
+  gallery.guide.chalks_every_spot or @peeked.has(@aims.size)
 }
 
 // Whether the gallery has a zebra for the next turn, and for each turn that has a peek.

@@ -25,7 +25,7 @@ pub live target = @flick.target(@start)
 pub live forecast = play.round.foresee(@flick)
 
 // Where the waiting zebra would stop, after any bumps.
-pub live ghost = @forecast.rest[play.round.poses.size]
+pub live ghost = @forecast.landing()
 
 pub fn set(chosen: Flick) {
   if play.waiting is none { return }

@@ -83,7 +83,7 @@ view TakeBack() {
 
 // Shows the ghost without its outline, as the lion would see it, and follows it as it slides.
 view CloseUp() {
-  live zebra = min(play.round.poses.size, play.puzzle.herd.size - 1)
+  live zebra = play.round.next_zebra() else (play.puzzle.herd.size - 1)
   live pose = play.poses.get(@zebra) else aim.ghost
   live shows_floor = play.gallery.guide.has_previews or play.waiting is none
 

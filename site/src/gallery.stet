@@ -11,9 +11,9 @@ import ./search { find_perfect_flicks }
 // How much the player is shown while aiming. A preview is whatever tells how well a flick would
 // hide a zebra: the ghost's stripes, the floor in the close-up, and the labels.
 pub table Guide | chalks_every_spot: Bool | has_previews: Bool {
-  chalk | true | true
-  ghost | false | true
-  outline | false | false
+  chalk         | true                    | true
+  ghost         | false                   | true
+  outline       | false                   | false
 }
 
 // There's a zebra for each inspection, and a name for each zebra.

@@ -67,7 +67,7 @@ pub fn to_mark(round: Round) -> Flick? {
 
   zebra = try round.next_zebra()
   sleeper = try round.puzzle.sleepers.find_where(it => it.nudger == zebra)
-  flick = round.puzzle.perfect_flicks[zebra - round.puzzle.sleepers.size]
+  flick = round.puzzle.perfect_flick(round.puzzle.turn_of(zebra))
   after = once_made(flick, round)
   if after.is_hidden(sleeper) and after.is_hidden(zebra) { flick } else { none }
 }

@@ -109,7 +109,7 @@ pub action launch(flick: Flick) {
   }
 
   await show(slide)
-  sound.landing(after.is_hidden(@round.poses.size))
+  sound.landing(after.is_hidden(after.last_flicked()))
   @sliding = none
   @news = wording.news(@round, after)
   @round = after

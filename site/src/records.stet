@@ -7,8 +7,8 @@ import ./round { Round, StarCount, a_round_has_one_ending }
 
 pub data Score { stars: StarCount, percent_hidden: Percent }
 
-// Once the last zebra is flicked, nothing can change what the lion will find. So a round has its
-// score from then on, whether or not the player stays to watch.
+// Where the zebras lie settles what the lion will find. So a round has its score at the last flick,
+// whether or not the player stays to watch. Taking that flick back leaves it without one again.
 pub fn Score.of_round(round: Round) -> Score? {
   claim (result is none) == (round.poses.size < round.puzzle.herd.size)
   claim if result is some(score) {

@@ -22,7 +22,7 @@ pub view Report(on.browse) {
       }
     </h3>
     <ol>
-      for turn in 0..inspections_per_round { <Inspection turn={turn}/> }
+      for index in 0..inspections_per_round { <Inspection index={index}/> }
     </ol>
     if play.stage == :over {
       <WhatNext on.browse={on.browse()}/>
@@ -59,16 +59,16 @@ view WhatNext(on.browse) {
   </button>
 }
 
-view Inspection(turn: Int) {
+view Inspection(index: Int) {
   <li>
-    if play.round.inspected.get(turn) is some(zebra) {
+    if play.round.inspected.get(index) is some(zebra) {
       <strong>{play.puzzle.herd[zebra].name}</strong>
       if play.round.is_caught(zebra) {
         <span class="caught">" was spotted"</span>
       } else {
         <span class="fooled">" fooled the lion"</span>
       }
-    } else if turn == play.round.inspected.size and hunt.suspect == play.round.suspect() {
+    } else if index == play.round.inspected.size and hunt.suspect == play.round.suspect() {
       <span>"On the scent…"</span>
     } else {
       <span class="muted">"Still to come"</span>

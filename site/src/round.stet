@@ -1,4 +1,6 @@
-// A round: each zebra is flicked once, and then the lion makes its inspections.
+// A round: the zebras that are awake are flicked in turn, and then the lion makes its inspections.
+//
+// A zebra goes by its place in the herd, which begins with the sleepers.
 import ./contact
 import ./flick { Flick }
 import ./floor { bounds }
@@ -22,10 +24,13 @@ fn beds_of(sleepers: [Sleeper]) -> List<Pose> { sleepers.map(sleeper => sleeper.
 // There's a different zebra for each inspection.
 pub type Herd = List<Zebra> where it.size >= inspections_per_round
 
+// A turn is one flick, counted from 0. A sleeper has none, so a turn isn't a place in the herd.
+pub type Turn = distinct Int
+
 pub type StarCount = Int where 0 <= it <= inspections_per_round
 
-// A zebra fools the lion if at least `needed` percent of its outline is hidden. The herd begins
-// with its sleepers, and each of the others has a perfect flick.
+// A zebra fools the lion if at least `needed` percent of its outline is hidden. There's a perfect
+// flick for each turn.
 pub data Puzzle {
   room: Room,
   herd: Herd,
@@ -36,8 +41,15 @@ pub data Puzzle {
 
 pub fn Puzzle.is_sleeper(self, zebra: Int) -> Bool { zebra < @sleepers.size }
 
-// A zebra goes by its place in the herd. `poses` has the sleepers, and those that have been
-// flicked.
+pub fn Puzzle.turn_of(self, zebra: Int) -> Turn {
+  require not @is_sleeper(zebra)
+
+  Turn(zebra - @sleepers.size)
+}
+
+pub fn Puzzle.perfect_flick(self, turn: Turn) -> Flick { @perfect_flicks[Int(turn)] }
+
+// `poses` has the zebras that are on the floor: the sleepers, and those that have been flicked.
 pub type Round {
   pub readonly puzzle: Puzzle,
   pub readonly poses: List<Pose>,
@@ -49,19 +61,19 @@ pub type Round {
   claim @inspected.is_empty() or @poses.size == @puzzle.herd.size
   claim @inspected.size <= 3
   // Each inspection is of a new zebra, and none that's still unchecked has a worse mismatch.
-  claim every turn, suspect in @inspected {
-    0 <= suspect < @poses.size and not @inspected[..turn].has(suspect)
+  claim every i, suspect in @inspected {
+    0 <= suspect < @poses.size and not @inspected[..i].has(suspect)
   }
-  claim every turn, suspect in @inspected {
+  claim every i, suspect in @inspected {
     every other in 0..@poses.size {
-      @inspected[..turn].has(other)
+      @inspected[..i].has(other)
         or mismatch(@puzzle, @poses, other) <= mismatch(@puzzle, @poses, suspect)
     }
   }
   // A tie goes to the zebra that was flicked first, and sleepers count as that.
-  claim every turn, suspect in @inspected {
+  claim every i, suspect in @inspected {
     every earlier in 0..suspect {
-      @inspected[..turn].has(earlier)
+      @inspected[..i].has(earlier)
         or mismatch(@puzzle, @poses, earlier) < mismatch(@puzzle, @poses, suspect)
     }
   }
@@ -82,8 +94,15 @@ pub fn Round.new(take puzzle: Puzzle) -> Round {
   Round { poses: beds_of(puzzle.sleepers), puzzle, inspected: [] }
 }
 
+// Returns the zebra that's up, or none once the whole herd is down.
 pub fn Round.next_zebra(self) -> Int? {
   if @poses.size < @puzzle.herd.size { @poses.size } else { none }
+}
+
+pub fn Round.last_flicked(self) -> Int {
+  require @poses.size > @puzzle.sleepers.size
+
+  @poses.size - 1
 }
 
 pub fn Round.start(self) -> Pose {
@@ -363,30 +382,7 @@ pub fn Puzzle.perfect_round(self) -> Round {
 
   claim if @is_winnable() { result.stars() == 3 }
 
-  var round = Round(self)
-  for i, flick in @perfect_flicks {
-    invariant identical(round.puzzle, self)
-      and round.poses.size == @sleepers.size + i
-      and round.inspected.is_empty()
-    invariant if @is_winnable() {
-      identical(
-        round.poses,
-        rest_after.given(@room.planters, @sleepers, @perfect_flicks).after(i).poses,
-      )
-    }
-
-    _ = round.flick(flick)
-  }
-
-  spec poses = round.poses
-
-  for turn in 0..inspections_per_round {
-    invariant identical(round.puzzle, self)
-      and identical(round.poses, poses)
-      and round.inspected.size == turn
-
-    round.inspect()
-  }
-
+  var round = Round.after(self, @perfect_flicks)
+  round.finish()
   round
 }

@@ -48,6 +48,9 @@ pub fn simulate_flick(planters: [Disc], resting: [Pose], start: Pose, flick: Fli
   Slide { frames, rest: bodies.map(body => body.pose), bumps }
 }
 
+// Returns where the tile that was flicked stops.
+pub fn Slide.landing(self) -> Pose { @rest[@rest.size - 1] }
+
 pub fn Slide.seconds(self) -> F64 { F64(@frames.size) / frames_per_second }
 
 pub fn Slide.poses_at(self, seconds: F64) -> List<Pose> {

@@ -59,9 +59,10 @@ test "each nudge can be made by hand, since every aim that's near it hides both 
   puzzle = each(sleepy).puzzle()
   sleeper = each(0..puzzle.sleepers.size)
   nudger = puzzle.sleepers[sleeper].nudger
-  turn = nudger - puzzle.sleepers.size
-  (before, perfect) =
-    (Round.after(puzzle, puzzle.perfect_flicks[..turn]), puzzle.perfect_flicks[turn])
+  turn = puzzle.turn_of(nudger)
+  before = Round.after(puzzle, puzzle.perfect_flicks[..Int(turn)])
+  perfect = puzzle.perfect_flick(turn)
+  expect before.next_zebra() == nudger
   ring = perfect.target(before.start())
   expect bounds.has(ring.position) and bounds.has(ring.place(Vector { x: 140.0 }))
   expect perfect.spin.abs() < 180

@@ -33,7 +33,7 @@ pub fn sleepers(puzzle: Puzzle) -> Text {
 
 // Says where a flick left its own zebra, and what it did to each of the others that it moved.
 pub fn news(before: Round, after: Round) -> Text {
-  flicked = before.poses.size
+  flicked = after.last_flicked()
   var sentences: List<Text> = ["{after.puzzle.herd[flicked].name} {landing(after, flicked)}"]
   for zebra, pose in before.poses {
     if after.poses[zebra] == pose { continue }
@@ -53,7 +53,8 @@ pub fn longest_news(puzzle: Puzzle) -> Text {
 
 // The zebra whose flick it was is the one that's up again.
 pub fn taken_back(round: Round) -> Text {
-  "{round.puzzle.herd[round.poses.size].name}'s flick was taken back."
+  zebra = round.next_zebra() else panic("no flick has been taken back")
+  "{round.puzzle.herd[zebra].name}'s flick was taken back."
 }
 
 fn landing(round: Round, zebra: Int) -> Text {

@@ -5,7 +5,7 @@ import ./furnishing { furnish }
 import ./lion { Percent }
 import ./marbling { Style, marble }
 import ./room { Room }
-import ./round { Puzzle, Sleeper, Zebra }
+import ./round { Puzzle, Sleeper, Turn, Zebra }
 import ./search { find_perfect_flicks }
 
 // How much the player is shown while aiming. A preview is whatever tells how well a flick would
@@ -42,6 +42,8 @@ pub data Gallery {
   }
 
 pub fn Gallery.flick_count(self) -> Int { @zebras - @sleepers.size }
+
+pub fn Gallery.has_turn(self, turn: Turn) -> Bool { Int(turn) < @flick_count() }
 
 const names: List<Text> = ["Zuri", "Ziggy", "Zola", "Zeb", "Zinnia"]
 

@@ -4,26 +4,26 @@ import json { Json }
 import ./flick { Direction, Flick, Spin, Strength }
 import ./gallery { Gallery }
 import ./tour { tour }
-import ./round { Puzzle, Round }
+import ./round { Puzzle, Round, Turn }
 
 // A Flick's fields have defaults, so one that had lost a field in storage would be read as another.
 type Aim = (Direction, Strength, Spin)
 
 // `peeked` has the turns in which a hiding spot was paid for, and `taken_back` the turn whose flick
-// was undone. A sleeper has no turn.
+// was undone.
 pub type Progress {
   pub readonly gallery_id: Text,
   aims: List<Aim>,
-  pub readonly peeked: List<Int>,
-  taken_back: Int? = none,
+  pub readonly peeked: List<Turn>,
+  taken_back: Turn? = none,
 }
   // A zebra is peeked for just once, in its own turn. A take-back can put that turn ahead again.
   claim every i, turn in @peeked {
     0 <= turn
-      and (turn <= @aims.size or @taken_back == turn - 1)
+      and (turn <= Turn(@aims.size) or @taken_back == turn - 1)
       and (i == 0 or @peeked[i - 1] < turn)
   }
-  claim if @taken_back is some(turn) { 0 <= turn <= @aims.size }
+  claim if @taken_back is some(turn) { 0 <= turn <= Turn(@aims.size) }
 
 pub Progress is Json
 
@@ -41,6 +41,9 @@ pub fn Progress.new(gallery: Gallery) -> Progress {
 pub fn Progress.flicks(self) -> List<Flick> {
   @aims.map(((direction, strength, spin)) => Flick { direction, strength, spin })
 }
+
+// The turn of the zebra that's up.
+fn Progress.turn(self) -> Turn { Turn(@aims.size) }
 
 pub fn Progress.add_flick(edit self, flick: Flick) {
   claim @flicks() == old @flicks() + [flick]
@@ -61,12 +64,12 @@ pub fn Progress.add_flick(edit self, flick: Flick) {
 
 // Whether the next zebra's hiding spot is chalked on the floor.
 pub fn Progress.has_chalk(self, gallery: Gallery) -> Bool {
-  gallery.guide.chalks_every_spot or @peeked.has(@aims.size)
+  gallery.guide.chalks_every_spot or @peeked.has(@turn())
 }
 
 // Whether the gallery has a zebra for the next turn, and for each turn that has a peek.
 fn Progress.has_turns_in(self, gallery: Gallery) -> Bool {
-  @aims.size < gallery.flick_count() and @peeked.all(turn => turn < gallery.flick_count())
+  gallery.has_turn(@turn()) and @peeked.all(turn => gallery.has_turn(turn))
 }
 
 pub fn Progress.can_peek(self, gallery: Gallery) -> Bool {
@@ -78,10 +81,10 @@ pub fn Progress.add_peek(edit self, gallery: Gallery) {
 
   // The turns stay in order, so this one goes last unless the next was peeked in before a
   // take-back.
-  claim if old @peeked.has(@aims.size + 1) {
-    @peeked == (old @peeked)[..@peeked.size - 2] + [@aims.size, @aims.size + 1]
+  claim if old @peeked.has(@turn() + 1) {
+    @peeked == (old @peeked)[..@peeked.size - 2] + [@turn(), @turn() + 1]
   } else {
-    @peeked == old @peeked + [@aims.size]
+    @peeked == old @peeked + [@turn()]
   }
 
   claim @gallery_id == old @gallery_id and @flicks() == old @flicks()
@@ -90,7 +93,7 @@ pub fn Progress.add_peek(edit self, gallery: Gallery) {
   // No peek that's allowed can keep the round from being picked up.
   claim if @gallery_id == gallery.id { @is_half_played_in(gallery) }
 
-  turn = @aims.size
+  turn = @turn()
   @peeked.insert(@peeked.find(turn + 1) else @peeked.size, turn)
 }
 
@@ -99,7 +102,7 @@ pub fn Progress.take_backs_left(self) -> Int {
 }
 
 // Whether the zebra that's up is the one whose flick was taken back.
-pub fn Progress.is_retrying(self) -> Bool { @taken_back == @aims.size }
+pub fn Progress.is_retrying(self) -> Bool { @taken_back == @turn() }
 
 // A round has exactly three inspections, so the first of them makes its last flick final.
 pub fn Progress.can_take_back(self, round: Round) -> Bool {
@@ -124,14 +127,14 @@ pub fn Progress.take_back(edit self, edit round: Round) -> Flick {
     if gallery.id == @gallery_id
         and old @flicks().size <= gallery.flick_count()
         and @peeked.size <= gallery.peeks
-        and @peeked.all(turn => turn < gallery.flick_count()) {
+        and @peeked.all(turn => Int(turn) < gallery.flick_count()) {
       @is_half_played_in(gallery)
     }
   }
 
-  turn = @aims.size - 1
-  flick = @flicks()[turn]
-  @aims.truncate(turn)
+  turn = @turn() - 1
+  flick = @flicks()[Int(turn)]
+  @aims.truncate(Int(turn))
   @taken_back = turn
   round = Round.after(round.puzzle, @flicks())
   flick

@@ -45,16 +45,16 @@ test "any round reads back as it was played, and opens from its first move until
   }
 }
 
-type Turn = Int where 0 <= it < 5
+type FlickCount = Int where 1 <= it <= 5
 
 test "any flick that's taken back leaves the round as it was, and ends the same way again" (
   stop: Stop,
   flicks: [Flick; 5],
-  last: Turn,
+  count: FlickCount,
 ) {
   gallery = tour.get(stop) else today
   var progress = Progress(gallery), round = Round(gallery.puzzle()), before = copy round.poses
-  for flick in flicks[..min(last + 1, gallery.flick_count())] {
+  for flick in flicks[..min(count, gallery.flick_count())] {
     before = round.poses
     progress.add_flick(flick)
     _ = round.flick(flick)

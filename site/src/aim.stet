@@ -4,6 +4,8 @@ import ./geometry { Vector }
 import ./gesture { Gesture }
 import ./play
 
+pub fn pixel_of(event: PointerEvent) -> Vector { Vector { x: event.client_x, y: event.client_y } }
+
 // Turns the window's pixels into points of the floor. `origin` is at the window's top left corner.
 pub data Projection { origin: Vector, scale: F64 }
 

@@ -1,7 +1,7 @@
 // Hide the Zebra. README.md says how the files fit together.
 import icons { Icon }
 import widgets/tooltips { Tooltips }
-import ./board { Board, scroll_with_wheel }
+import ./board { Board }
 import ./caption { Caption }
 import ./controls { Controls }
 import ./help { Help }
@@ -11,13 +11,14 @@ import ./picker { Picker }
 import ./play
 import ./report { Report }
 import ./saved
+import ./wheel
 
 type Popup = galleries | help
 
 var popup: Popup? = none
 
 view Page() {
-  <div class="game dark" on.keydown={keys.press(event)} on.wheel={scroll_with_wheel(event)}>
+  <div class="game dark" on.keydown={keys.press(event)} on.wheel={wheel.turn_over_page(event)}>
     <header>
       <h1>"Hide the " <span class="striped">"Zebra"</span></h1>
       <hgroup>

@@ -9,6 +9,7 @@ import ./scenery
 import ./slider { Slider }
 import ./svg
 import ./tile
+import ./timing { countdown }
 import ./wording
 import ./zebra_art { Coat, Edge, Eye }
 
@@ -57,23 +58,17 @@ pub view Controls() {
   </section>
 }
 
-const double_tap_time = 600ms
-
 // While this runs, Take back also takes the presses that stray just off it.
-action expect_another_tap() {
-  restart if running
-
-  await sleep(double_tap_time)
-}
+live double_tap = countdown(600ms)
 
 view TakeBack() {
   <button
     class="take-back"
-    class.just-tapped={expect_another_tap.running}
+    class.just-tapped={@double_tap.is_running}
     aria-disabled={not play.can_take_back}
-    on.pointerdown={expect_another_tap()}
+    on.pointerdown={@double_tap.start()}
     on.click={
-      expect_another_tap()
+      @double_tap.start()
       play.take_back()
     }
   >

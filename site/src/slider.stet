@@ -2,26 +2,24 @@
 //
 // A browser sets a slider as soon as a finger lands on it, before it knows whether the finger is
 // going to scroll. So a touch's first value is held back until the finger lifts, or slides on.
+import ./timing { countdown }
+
 type Touch = landed(held_back: Int?) | sliding | scrolling
 
 // This runs while the page is moving. Not every browser says when it has stopped.
-action coast() {
-  restart if running
-
-  await sleep(150ms)
-}
+live coasting = countdown(150ms)
 
 task hear_scrolls {
   loop {
     await Window.wait_for(["scroll"])
-    coast()
+    @coasting.start()
   }
 }
 
 task hear_stops {
   loop {
     await Window.wait_for(["scrollend"])
-    coast.stop()
+    @coasting.stop()
   }
 }
 
@@ -58,7 +56,7 @@ pub view Slider(label: Str, reading: Str, amount: Int, least: Int, most: Int, on
       on.pointerdown={
         @touch = if event.touch or event.pen { :landed(none) } else { none }
         @before_touch = amount
-        @is_braking = coast.running
+        @is_braking = @coasting.is_running
       }
       // While another finger is scrolling, this one has no pointer events.
       on.touchstart={if @touch is none { @touch = :scrolling }}

@@ -15,3 +15,16 @@ pub fn animate(duration: F64, draw: fn(F64)) {
 
 // Turns steady progress from 0 to 1 into progress that starts and ends gently.
 pub fn eased(share: F64) -> F64 { share * share * (3.0 - 2.0 * share) }
+
+// Tells whether something happened lately. It runs for this long after it was last started.
+pub helper countdown(duration: Duration) {
+  pub live is_running = start.running
+
+  pub action start() {
+    restart if running
+
+    await sleep(duration)
+  }
+
+  pub fn stop() { start.stop() }
+}

@@ -1,10 +1,6 @@
-// A slider that a finger can scroll the page from.
-//
-// A browser sets a slider as soon as a finger lands on it, before it knows whether the finger is
-// going to scroll. So a touch's first value is held back until the finger lifts, or slides on.
+// A slider that a finger can scroll the page from. `touch` has the rules.
 import ./timing { countdown }
-
-type Touch = landed(held_back: Int?) | sliding | scrolling
+import ./touch { Signal, Touch }
 
 // This runs while the page is moving. Not every browser says when it has stopped.
 live coasting = countdown(150ms)
@@ -24,22 +20,12 @@ task hear_stops {
 }
 
 pub view Slider(label: Str, reading: Str, amount: Int, least: Int, most: Int, on.slide: Int) {
-  var touch: Touch? = none
-  var before_touch = amount
+  var touch = Touch.idle
 
-  // A touch that stops the page from coasting isn't a tap.
-  var is_braking = false
-
-  fn offer(value: Int) {
-    match @touch {
-      none => on.slide(value)
-      some(:landed(none)) => @touch = :landed(value)
-      some(:landed(_)) | some(:sliding) => {
-        @touch = :sliding
-        on.slide(value)
-      }
-      some(:scrolling) => {}
-    }
+  fn hear(signal: Signal) {
+    (next, new_amount) = @touch.after(signal)
+    @touch = next
+    if new_amount is some(value) { on.slide(value) }
   }
 
   <label class="slider">
@@ -52,26 +38,16 @@ pub view Slider(label: Str, reading: Str, amount: Int, least: Int, most: Int, on
       min={least}
       max={most}
       value={amount}
-      on.input={offer(value)}
-      on.pointerdown={
-        @touch = if event.touch or event.pen { :landed(none) } else { none }
-        @before_touch = amount
-        @is_braking = @coasting.is_running
-      }
-      // While another finger is scrolling, this one has no pointer events.
-      on.touchstart={if @touch is none { @touch = :scrolling }}
-      on.pointerup={
-        if @touch is some(:landed(some(held_back))) and not @is_braking { on.slide(held_back) }
-        @touch = none
-      }
-      // The browser has taken the touch to scroll with, though it may go on sliding too.
-      on.pointercancel={
-        if @touch == :sliding { on.slide(@before_touch) }
-        @touch = :scrolling
-      }
-      on.touchend={@touch = none}
+      on.input={hear(:input(value))}
+      on.pointerdown={hear(
+        if event.touch or event.pen { :land(amount, @coasting.is_running) } else { :clear }
+      )}
+      on.touchstart={hear(:touch_start)}
+      on.pointerup={hear(:lift)}
+      on.pointercancel={hear(:cancel)}
+      on.touchend={hear(:clear)}
       on.keydown={
-        @touch = none
+        hear(:clear)
 
         // A slider that has the focus keeps the arrow keys for itself.
         if event.key.starts_with("Arrow") { event.stop_propagation() }

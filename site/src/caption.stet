@@ -6,27 +6,30 @@ import ./wording
 
 const pull_advice = "Let go to flick, or bring the zebra back to the middle to call it off."
 
-// The caption keeps room for all that it has said in this round. If it got shorter, so would the
-// page, and one that's scrolled to its end would move under the player's hand.
-var said: List<Text> = []
 live saying = words()
-
-// More room can move the board too, so it waits for a drag to end.
-task remember {
-  run while aim.hold is none and not @said.has(@saying)
-
-  @said.push(@saying)
-}
-
-pub fn reset() { @said.clear() }
 
 pub view Caption() {
   <div class="caption-box">
     <p class="caption" role="status">{@saying}</p>
     <span data-room-for={pull_advice}></span>
     <span class="longest" data-room-for={with_hush(wording.longest_news(play.puzzle))}></span>
-    for text in @said { <span data-room-for={text}></span> }
+    <RoomForAllSaid key={play.rounds_begun}/>
   </div>
+}
+
+// The caption keeps room for all that it has said in this round. If it got shorter, so would the
+// page, and one that's scrolled to its end would move under the player's hand.
+view RoomForAllSaid() {
+  var said: List<Text> = []
+
+  // More room can move the board too, so it waits for a drag to end.
+  task remember {
+    run while aim.hold is none and not @said.has(@saying)
+
+    @said.push(@saying)
+  }
+
+  for text in @said { <span data-room-for={text}></span> }
 }
 
 fn words() -> Text {

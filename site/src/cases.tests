@@ -153,3 +153,13 @@ test "a round that's kept with a peek ahead of its take-back opens, and is kept 
   expect tab.stored(:local, "hide-the-zebra.round")
     == `{"gallery_id":"river","aims":[[139,593,-179],[-300,600,0]],"peeked":[2],"taken_back":1}`
 }
+
+test "the caption keeps room for all that it has said, until a new round begins" {
+  tab = open_game()
+  room_for_news = css("[data-room-for='Zuri has vanished completely!']")
+  _ = play_in(tab, 1, river_flicks[..2])
+  expect tab.count(room_for_news) == 1 and caption(tab).starts_with("Ziggy")
+  tab.click("Start over")
+  expect tab.count(room_for_news) == 0
+  expect tab.count(css(`[data-room-for="` + advice_without_chalk + `"]`)) == 1
+}

@@ -1,7 +1,6 @@
 // The round that's being played.
 import time
 import ./aim
-import ./caption
 import ./flick { Flick }
 import ./daily { of_the_day }
 import ./gallery { Gallery }
@@ -40,6 +39,9 @@ pub var progress = match saved.kept_round {
 
 pub var round = Round.after(@puzzle, @progress.flicks())
 
+// A view that has this as its key starts afresh with each round.
+pub var rounds_begun = 1
+
 // The round takes a flick's outcome only once it has been shown. Until then, the tiles are here.
 var sliding: List<Pose>? = none
 var has_lion_left = false
@@ -75,8 +77,8 @@ pub fn enter(chosen: Gallery) {
   launch.stop()
   aim.reset()
   hints.reset()
-  caption.reset()
   saved.forget_round(@progress)
+  @rounds_begun += 1
   @gallery = chosen
   @progress = Progress(chosen)
   @round = Round(@puzzle)

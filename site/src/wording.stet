@@ -44,11 +44,14 @@ pub fn news(before: Round, after: Round) -> Text {
   sentences.join(" ")
 }
 
+// A zebra that sticks out is under 100% hidden, and no digit takes more room than an 8.
+const widest_percent = 88
+
 // No news is longer than that of a last zebra that sticks out, and has nudged all the others.
 pub fn longest_news(puzzle: Puzzle) -> Text {
   names = puzzle.herd.map(zebra => zebra.name)
   nudges = names[..names.size - 1].map(name => "{name} {nudge_words(true, true)}")
-  "{names[names.size - 1]} {sticks_out(88)} {nudges.join(" ")}"
+  "{names[names.size - 1]} {sticks_out(widest_percent)} {nudges.join(" ")}"
 }
 
 // The zebra whose flick it was is the one that's up again.

@@ -16,13 +16,17 @@ li { margin: 0.2rem 0 }
 .choices { display: grid; grid-template-columns: 1fr 1fr; gap: 0.5rem }
 .choices button { min-height: 2.75rem }
 
-/* During the visit, it lies over the close-up and the sliders, and takes no room of its own. */
-.covering { position: absolute; grid-row: 1 / 3; inset: 0; align-content: space-evenly; gap: 0; padding-block: 0.25rem }
+/* During the visit it has to fit in what it covers. */
+.covering { container-type: size }
+.covering > .report { height: 100%; align-content: space-evenly; gap: 0; padding-block: 0.25rem }
 
-/* Where those are side by side it's short, and Skip goes at the top, well away from Take back. */
-@media (max-width: 50rem), (orientation: portrait), (max-height: 30rem) {
-  .covering { grid-row: 1 / 2; grid-template-columns: 1fr auto; align-items: center; padding: 0.1rem 0.6rem }
-  .covering > .stars { justify-content: start; font-size: 1.4rem }
+/*
+That's 16rem or more where the close-up is above the sliders, and about 11rem at most anywhere else.
+There the report is smaller, and Skip goes at its top, well away from Take back.
+*/
+@container (height < 14rem) {
+  .covering > .report { grid-template-columns: 1fr auto; align-items: center; padding: 0.1rem 0.6rem }
+  .covering .stars { justify-content: start; font-size: 1.4rem }
   .covering h3 { grid-row: 2; font-size: 1rem; text-align: left }
   .covering button { grid-area: 1 / 2 / 3; max-width: 6.5rem; padding: 0.2rem 0.5rem; line-height: 1.15; white-space: normal }
   .covering ol { grid-column: 1 / -1; margin: 0; font-size: 0.9rem }

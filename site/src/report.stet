@@ -8,28 +8,26 @@ import ./tour { next_in_tour }
 import ./wording
 
 pub view Report(on.browse) {
-  <section
-    class="report"
-    class.covering={play.stage == :inspecting}
-    aria-label="The lion's inspections"
-  >
-    <Stars count={play.round.stars()}/>
-    <h3>
+  <div class="report-box" class.covering={play.stage == :inspecting}>
+    <section class="report" aria-label="The lion's inspections">
+      <Stars count={play.round.stars()}/>
+      <h3>
+        if play.stage == :over {
+          {wording.headline(play.round.stars())}
+        } else {
+          "The lion inspects…"
+        }
+      </h3>
+      <ol>
+        for index in 0..inspections_per_round { <Inspection index={index}/> }
+      </ol>
       if play.stage == :over {
-        {wording.headline(play.round.stars())}
+        <WhatNext on.browse={on.browse()}/>
       } else {
-        "The lion inspects…"
+        <button on.click={play.finish()}>"Skip to the result"</button>
       }
-    </h3>
-    <ol>
-      for index in 0..inspections_per_round { <Inspection index={index}/> }
-    </ol>
-    if play.stage == :over {
-      <WhatNext on.browse={on.browse()}/>
-    } else {
-      <button on.click={play.finish()}>"Skip to the result"</button>
-    }
-  </section>
+    </section>
+  </div>
 }
 
 // With a star, the way forward is the next gallery, and without one it's another try.

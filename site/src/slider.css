@@ -1,5 +1,5 @@
-.slider { container-type: inline-size; display: grid; grid-template-columns: auto 1fr; align-items: center; gap: 0; margin: 0; font-size: 0.875rem }
-.slider input { grid-column: 1 / -1; width: 100%; height: 1.4rem; min-height: 0; margin: 0 }
+.slider { container-type: inline-size; display: grid; grid-template-columns: auto 1fr; align-items: center; gap: 0; margin: 0; font-size: var(--slider-text-size) }
+.slider input { grid-column: 1 / -1; width: 100%; height: var(--slider-height); min-height: 0; margin: 0 }
 
 /* A second line would move the buttons, so a reading that's short of room gets smaller. */
 .reading {
@@ -11,9 +11,4 @@
   text-align: right;
   text-overflow: ellipsis;
   white-space: nowrap;
-}
-
-@media (max-width: 50rem), (orientation: portrait), (max-height: 30rem) {
-  .slider { font-size: 0.8rem }
-  .slider input { height: 1.8rem }
 }

@@ -1,11 +1,11 @@
 import random
 import test_tabs { BrowserTab, css, open_tab, wait }
 import ./flick { Flick }
-import ./tour { tour }
 import ./playing {
   caption, enter, inspections, line_up, make, open_game, open_touch_screen, play_with_errors,
   readings,
 }
+import ./tour { tour }
 
 with test_tabs
 

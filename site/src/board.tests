@@ -1,13 +1,13 @@
 import random
 import test_tabs { BrowserTab, css, wait }
 import ./flick { Flick }
-import ./tile
-import ./wording
 import ./helpers { is_inside }
 import ./playing {
   enter, line_up, make, numbers_in, open_game, open_touch_screen, placement, pose_of, readings,
   roster,
 }
+import ./tile
+import ./wording
 
 with test_tabs
 

@@ -1,12 +1,12 @@
-import test_tabs { BrowserTab, becomes_true, css, open_tab, wait }
+import test_tabs { becomes_true, css, wait }
 import ./flick { Flick }
-import ./tour { tour }
 import ./geometry { Vector }
-import ./svg
 import ./playing {
   Hand, caption, enter, inspections, line_up, make, middle_of, open_game, placement, play_in,
   readings, river_flicks, roster, scroll, scroll_to_end, scrolled, title,
 }
+import ./svg
+import ./tour { river_room }
 
 with test_tabs
 
@@ -87,7 +87,7 @@ test "a wheel goes on scrolling if the mouse only slips, and spins at once if th
 
 test "while the lion is on its way, Flick and Peek show and do nothing" {
   tab = open_game()
-  _ = play_in(tab, 1, river_flicks)
+  _ = play_in(tab, river_room, river_flicks)
   for (button, key) in [("Flick", "f"), ("Peek (2 left)", "p")] {
     expect tab.is_visible(button) and tab.is_disabled(button)
     tab.press_in(button, "enter")
@@ -107,7 +107,7 @@ test "the report covers the sliders, and the close-up unless that's beside the b
     (Hand.mouse, 1280, 800, false),
   )
   tab = hand.open(width, height)
-  _ = play_in(tab, 1, river_flicks[..2])
+  _ = play_in(tab, river_room, river_flicks[..2])
   expect tab.is_visible(css(".slider")) and tab.is_visible(css(".close-up"))
   make(tab, river_flicks[2])
   expect not tab.is_visible(css(".slider")) and tab.is_visible(css(".close-up")) == shows_close_up
@@ -122,7 +122,7 @@ test "a tap on Flick, just above Take back, does nothing until a tap on Take bac
   set_time_limit(2m)
   (pause, zuri) = each((300ms, "up now"), (1s, "100%"))
   tab = Hand.finger.open(390, 844)
-  _ = play_in(tab, 1, river_flicks[..1])
+  _ = play_in(tab, river_room, river_flicks[..1])
   top = Vector {
     x: middle_of(tab.bounding_box("Flick")).x,
     y: tab.bounding_box(css(".take-back")).y,
@@ -148,7 +148,7 @@ test "a round that's kept with a peek ahead of its take-back opens, and is kept 
   expect tab.texts(css(".buttons button")) == ["Flick", "Peek (1 left)", "Take back (0 left)"]
 
   make(tab, river_flicks[1])
-  expect placement(tab, ".chalk-mark") == svg.placed_at(tour[1].puzzle().herd[2].home)
+  expect placement(tab, ".chalk-mark") == svg.placed_at(river_room.puzzle().herd[2].home)
   expect tab.is_visible("Peek (1 left)")
   expect tab.stored(:local, "hide-the-zebra.round")
     == `{"gallery_id":"river","aims":[[139,593,-179],[-300,600,0]],"peeked":[2],"taken_back":1}`
@@ -157,7 +157,7 @@ test "a round that's kept with a peek ahead of its take-back opens, and is kept 
 test "the caption keeps room for all that it has said, until a new round begins" {
   tab = open_game()
   room_for_news = css("[data-room-for='Zuri has vanished completely!']")
-  _ = play_in(tab, 1, river_flicks[..2])
+  _ = play_in(tab, river_room, river_flicks[..2])
   expect tab.count(room_for_news) == 1 and caption(tab).starts_with("Ziggy")
   tab.click("Start over")
   expect tab.count(room_for_news) == 0

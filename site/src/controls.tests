@@ -2,9 +2,10 @@ import random
 import test_tabs { BrowserTab, css, wait }
 import ./geometry { Vector }
 import ./playing {
-  Hand, enter, line_up, make, middle_of, open_game, perfect_flick, placement, points_in, pose_of,
+  Hand, enter, line_up, make, middle_of, open_game, perfect_flicks, placement, points_in, pose_of,
   readings, river_flicks, roster, scroll, scrolled,
 }
+import ./tour { foyer }
 
 with test_tabs
 
@@ -25,7 +26,7 @@ test "the sliders move the ghost, and the zebra stops just where the ghost was" 
 
 test "nothing can be flicked during a slide, and the roster waits for it to end" {
   tab = open_game()
-  line_up(tab, perfect_flick(0))
+  line_up(tab, perfect_flicks(foyer)[0])
   tab.click("Flick")
   wait(500ms)
   expect tab.is_disabled("Flick") and tab.is_disabled("Spin")

@@ -3,7 +3,7 @@ import ./floor
 import ./helpers { expect_no_overlaps }
 import ./round { Round }
 import ./search { has_upright_stripes, spare_flicks }
-import ./tour { tour }
+import ./tour { foyer, palm_court, thumbprint, tour, whirlpools }
 
 fn expect_a_perfect_round(gallery: Gallery) {
   round = gallery.puzzle().perfect_round()
@@ -26,7 +26,7 @@ fn expect_a_full_gallery(gallery: Gallery) {
 }
 
 test "every gallery of the tour is complete, and can be played perfectly" {
-  gallery = tour[each(0..tour.size)]
+  gallery = each(tour)
   expect_a_full_gallery(gallery)
   expect_a_perfect_round(gallery)
 }
@@ -40,14 +40,14 @@ test "so is any day's" (year: u16, month: Month, day: Day) {
 }
 
 test "a floor that no pretty coat can be copied from still gets a herd, which can be hidden" {
-  gallery = Gallery { ..tour[6], style: Style { band_width: 400.0 } }
+  gallery = Gallery { ..thumbprint, style: Style { band_width: 400.0 } }
   expect gallery.puzzle().perfect_flicks == spare_flicks
   expect_a_perfect_round(gallery)
 }
 
 test "furniture that there's no space for is left out, and a floor of no width is still laid" {
-  expect 2 <= Gallery { ..tour[0], benches: 50 }.room().benches.size <= 12
-  expect Gallery { ..tour[0], style: Style { band_width: 0.0 } }.room().floor.edges.size == 1000
+  expect 2 <= Gallery { ..foyer, benches: 50 }.room().benches.size <= 12
+  expect Gallery { ..foyer, style: Style { band_width: 0.0 } }.room().floor.edges.size == 1000
 }
 
 // Saved scores and each day's players rely on these staying as they are.
@@ -69,10 +69,11 @@ test "a gallery is the same each time, and each day has its own" {
   expect of_the_day(2027, 1, 8).room() != of_the_day(2027, 1, 9).room()
 }
 
-const five_among_planters = Puzzle { ..tour[5].puzzle(), room: tour[4].room() }
+// The Palm Court has the most planters, but only four zebras of its own.
+const five_in_the_palm_court = Puzzle { ..whirlpools.puzzle(), room: palm_court.room() }
 
 test "five wild flicks among the planters leave nothing overlapping" (flicks: [Flick; 5]) {
-  var round = Round(five_among_planters)
+  var round = Round(five_in_the_palm_court)
   for flick in flicks { _ = round.flick(flick) }
-  expect_no_overlaps(round.poses, five_among_planters.room.planters)
+  expect_no_overlaps(round.poses, five_in_the_palm_court.room.planters)
 }

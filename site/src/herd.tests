@@ -1,14 +1,16 @@
 import test_tabs { css, wait }
 import ./flick { Flick }
-import ./tour { tour }
-import ./playing { caption, enter, inspections, make, open_game, placement, play_in, roster, title }
+import ./playing {
+  caption, enter, inspections, make, open_game, perfect_flicks, placement, play_in, roster, title,
+}
 import ./svg
+import ./tour { closing_time, dormitory, midnight, tour }
 
 with test_tabs
 
 const zuri = ".tile:has([href='#coat-0'])"
 
-test "after the eight old galleries comes The Dormitory, where a sleeper that's left is caught" {
+test "after the first eight galleries comes The Dormitory, where a sleeper that's left is caught" {
   tab = open_game()
   scores = tour[..8].map(gallery => `"` + gallery.id + `":{"stars":1,"percent_hidden":61}`)
   tab.store(:local, "hide-the-zebra.records", `{"best":{` + scores.join(",") + "}}")
@@ -17,7 +19,7 @@ test "after the eight old galleries comes The Dormitory, where a sleeper that's 
   expect title(tab) == "The Dormitory"
   expect tab.texts(css(".roster .name")) == ["Zuri", "Ziggy", "Zola"]
   expect roster(tab) == ["47%", "up now", "waiting"]
-  expect placement(tab, ".chalk-mark.for-sleeper") == svg.placed_at(tour[8].puzzle().herd[0].home)
+  expect placement(tab, ".chalk-mark.for-sleeper") == svg.placed_at(dormitory.puzzle().herd[0].home)
   bed = placement(tab, zuri)
 
   for strength in [600, 300] { make(tab, Flick { strength }) }
@@ -31,7 +33,7 @@ test "after the eight old galleries comes The Dormitory, where a sleeper that's 
 
 test "in a perfect Midnight the sleepers win the tie, and the tour ends" {
   tab = open_game()
-  _ = play_in(tab, 10, tour[10].puzzle().perfect_flicks)
+  _ = play_in(tab, midnight, perfect_flicks(midnight))
   tab.click("Skip to the result")
   expect roster(tab) == ["100%", "100%", "100%", "100%", "100%"]
   expect inspections(tab)
@@ -44,7 +46,7 @@ test "in a perfect Midnight the sleepers win the tie, and the tour ends" {
 
 test "Closing Time leads to The Dormitory" {
   tab = open_game()
-  _ = play_in(tab, 7, tour[7].puzzle().perfect_flicks)
+  _ = play_in(tab, closing_time, perfect_flicks(closing_time))
   tab.click("Skip to the result")
   tab.click("Next gallery")
   expect title(tab) == "The Dormitory" and tab.count(css(".tile")) == 1
@@ -52,7 +54,7 @@ test "Closing Time leads to The Dormitory" {
 
 test "a sleeper looks asleep even after a nudge, lies low for the lion, and wakes if it's caught" {
   tab = open_game()
-  _ = play_in(tab, 10, tour[10].puzzle().perfect_flicks[..2])
+  _ = play_in(tab, midnight, perfect_flicks(midnight)[..2])
   for part in [".snore", ".eyelid"] {
     expect tab.texts(css(".tile:has({part}) .name-tag")) == ["Zuri", "Ziggy"]
     expect tab.texts(css(".roster li:has({part}) .name")) == ["Zuri", "Ziggy"]
@@ -66,7 +68,7 @@ test "a sleeper looks asleep even after a nudge, lies low for the lion, and wake
   tab.click("Show the perfect spots")
   wait(2s)
   expect placement(tab, ".tile:has([href='#coat-1'])")
-    == svg.placed_at(tour[10].puzzle().herd[1].home)
+    == svg.placed_at(midnight.puzzle().herd[1].home)
 }
 
 test "the first caption and the help explain sleepers, and a card counts them even with a score" {
@@ -79,7 +81,7 @@ test "the first caption and the help explain sleepers, and a card counts them ev
   expect tab.is_visible("Sleepers")
   tab.click("Close")
 
-  for flick in tour[10].puzzle().perfect_flicks { make(tab, flick) }
+  for flick in perfect_flicks(midnight) { make(tab, flick) }
   tab.click("Galleries")
   expect tab.texts(css(".picker .sleepers")) == ["1 asleep", "1 asleep", "2 asleep"]
 }

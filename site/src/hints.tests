@@ -1,22 +1,21 @@
 import test_tabs { BrowserTab, css, role, wait }
-import ./tour { tour }
+import ./geometry { Vector }
 import ./playing {
-  caption, enter, line_up, make, open_game, perfect_flick, placement, play_in, play_with_errors,
+  caption, enter, line_up, make, open_game, perfect_flicks, placement, play_in, play_with_errors,
   pose_of, roster,
 }
 import ./svg
-import ./flick { Flick }
-import ./geometry { Vector }
+import ./tour { dormitory, foyer, midnight, night_nursery, river_room }
 
 with test_tabs
 
-const herd = tour[0].puzzle().herd
+const herd = foyer.puzzle().herd
 
 test "the first gallery chalks each zebra's own spot, and its perfect flick stops there" {
   tab = open_game()
   for zebra in 0..2 {
     chalked = placement(tab, ".chalk-mark")
-    make(tab, perfect_flick(zebra))
+    make(tab, perfect_flicks(foyer)[zebra])
     expect placement(tab, ".tile:has([href='#coat-{zebra}'])") == chalked
     expect caption(tab) == "{herd[zebra].name} has vanished completely!"
   }
@@ -55,12 +54,12 @@ test "a peek chalks one zebra's spot, is paid for once, and comes back with a ne
   tab.click("Peek (2 left)")
   tab.press("p")
   expect tab.is_disabled("Peek (1 left)")
-  expect placement(tab, ".chalk-mark") == svg.placed_at(tour[1].puzzle().herd[0].home)
+  expect placement(tab, ".chalk-mark") == svg.placed_at(river_room.puzzle().herd[0].home)
 
-  make(tab, perfect_flick(0, gallery: 1))
+  make(tab, perfect_flicks(river_room)[0])
   expect tab.count(css(".chalk-mark")) == 0
   tab.press("p")
-  make(tab, perfect_flick(1, gallery: 1))
+  make(tab, perfect_flicks(river_room)[1])
   tab.press("p")
   expect tab.count(css(".chalk-mark")) == 0 and tab.is_disabled("Peek (0 left)")
 
@@ -86,7 +85,7 @@ test "sleepers' spots are chalked for free while aiming, and all the chalk is na
   expect chalk_names(tab) == ["Zuri's", "Ziggy's"] and tab.count(css(".chalk-mark")) == 2
   tab.click("Peek (3 left)")
   expect chalk_names(tab) == ["Zuri's", "Ziggy's", "Zola's"]
-  for i, zebra in tour[10].puzzle().herd[..3] {
+  for i, zebra in midnight.puzzle().herd[..3] {
     expect tab.count(css(".chalk-mark[transform='{svg.placed_at(zebra.home)}']")) == 1
     expect tab.texts(css(".chalk-name[transform='{svg.moved_to(zebra.home.position)}']"))
       == [chalk_names(tab)[i]]
@@ -103,25 +102,25 @@ test "sleepers' spots are chalked for free while aiming, and all the chalk is na
 test "a sleeper has chalk only while it isn't hidden well enough" {
   (error, percent, marks) = each((0, "100%", 0), (30, "72%", 0), (-28, "67%", 1))
   tab = open_game()
-  _ = play_in(tab, 9, [tour[9].puzzle().perfect_flicks[0].spun_by(error)])
+  _ = play_in(tab, night_nursery, [perfect_flicks(night_nursery)[0].spun_by(error)])
   expect roster(tab)[0] == percent
   expect tab.count(css(".chalk-mark")) == marks and chalk_names(tab).size == marks
 }
 
 test "a sleeper's chalk comes back when it's knocked out of hiding, and not before" {
   tab = open_game()
-  _ = play_in(tab, 9, tour[9].puzzle().perfect_flicks[..1])
+  _ = play_in(tab, night_nursery, perfect_flicks(night_nursery)[..1])
   line_up(tab, Flick { direction: 400, strength: 900 })
   expect tab.count(css(".chalk-mark, .chalk-name")) == 0
   tab.click("Flick")
   wait(3s)
   expect roster(tab)[0] == "48%" and chalk_names(tab) == ["Zuri's"]
-  expect placement(tab, ".chalk-mark") == svg.placed_at(tour[9].puzzle().herd[0].home)
+  expect placement(tab, ".chalk-mark") == svg.placed_at(night_nursery.puzzle().herd[0].home)
 }
 
 test "of two sleepers, only the one that's nudged home loses its chalk" {
   tab = open_game()
-  round = play_in(tab, 10, tour[10].puzzle().perfect_flicks[..2])
+  round = play_in(tab, midnight, perfect_flicks(midnight)[..2])
   expect chalk_names(tab) == ["Ziggy's"]
   expect placement(tab, ".chalk-mark") == svg.placed_at(round.puzzle.herd[1].home)
 }
@@ -129,7 +128,7 @@ test "of two sleepers, only the one that's nudged home loses its chalk" {
 test "the ring has a mark only for a zebra that nudges, and only once its spot is chalked" {
   tab = open_game()
   enter(tab, "Midnight")
-  for turn, flick in tour[10].puzzle().perfect_flicks {
+  for turn, flick in perfect_flicks(midnight) {
     expect tab.count(css(".ring-mark")) == 0
     tab.press("p")
     expect tab.count(css(".ring-mark")) == [0, 1, 1][turn]
@@ -143,8 +142,8 @@ test "the ring has a mark only for a zebra that nudges, and only once its spot i
 
 test "if its sleeper has been knocked away, a peek chalks the zebra's spot but marks no ring" {
   tab = open_game()
-  round = play_in(tab, 10, [Flick { direction: 400, strength: 900 }])
-  expect round.poses[0].position.distance_to(tour[10].sleepers[0].bed.position) > 150.0
+  round = play_in(tab, midnight, [Flick { direction: 400, strength: 900 }])
+  expect round.poses[0].position.distance_to(midnight.sleepers[0].bed.position) > 150.0
   tab.click("Peek (3 left)")
   expect tab.is_disabled("Peek (2 left)") and tab.count(css(".ring-mark")) == 0
   expect placement(tab, ".chalk-mark:not(.for-sleeper)") == svg.placed_at(round.puzzle.herd[3].home)
@@ -152,9 +151,9 @@ test "if its sleeper has been knocked away, a peek chalks the zebra's spot but m
 
 test "on the smallest phone, no chalk's name covers the mark for the knob" {
   set_time_limit(2m)
-  (stop, turn) = each((8, 0), (9, 0), (10, 1), (10, 2))
+  (gallery, turn) = each((dormitory, 0), (night_nursery, 0), (midnight, 1), (midnight, 2))
   tab = open_game()
-  _ = play_in(tab, stop, tour[stop].puzzle().perfect_flicks[..turn])
+  _ = play_in(tab, gallery, perfect_flicks(gallery)[..turn])
   tab.press("p")
   tab.resize(320, 540)
   socket = tab.bounding_box(css(".socket"))

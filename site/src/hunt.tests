@@ -1,14 +1,14 @@
-import test_tabs { BrowserTab, becomes_true, css, role, wait }
-import ./tour { tour }
-import ./geometry { Pose, Vector }
-import ./playing {
-  inspections, play_in, numbers_in, open_game, placement, play_with_errors, points_in, pose_of,
-  roster,
-}
+import test_tabs { becomes_true, css, role, wait }
 import ./flick { Flick }
 import ./floor { bounds }
+import ./geometry { Vector }
+import ./playing {
+  inspections, numbers_in, open_game, placement, play_in, play_with_errors, points_in, pose_of,
+  roster,
+}
 import ./svg
 import ./tile { rim }
+import ./tour { closing_time, foyer }
 
 with test_tabs
 
@@ -18,7 +18,7 @@ test "the lion walks to the worst zebra first, and leaves after three inspection
   expect inspections(tab)[2] == "Still to come"
   for (zebra, remark) in [(1, "ROAR!"), (0, "Just floor."), (2, "Just floor.")] {
     expect becomes_true(10s, () => tab.is_visible("sniff sniff…"))
-    expect pose_of(tab, ".lion").position.distance_to(tour[0].puzzle().herd[zebra].home.position)
+    expect pose_of(tab, ".lion").position.distance_to(foyer.puzzle().herd[zebra].home.position)
       < 175.0
     expect becomes_true(2s, () => tab.is_visible(remark))
   }
@@ -93,7 +93,7 @@ fn middle_of_longest_run(breaks: [Bool]) -> Int {
 
 test "beside a planter, a bench and a wall, the nose and the red marks are on real mismatches" {
   tab = open_game()
-  round = play_in(tab, 7, awkward_flicks)
+  round = play_in(tab, closing_time, awkward_flicks)
   room = round.puzzle.room
   for zebra in [2, 3, 1] {
     expect becomes_true(10s, () => tab.is_visible("sniff sniff…"))

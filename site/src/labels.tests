@@ -1,7 +1,7 @@
 import test_tabs { BrowserTab, css, role, wait }
 import ./flick { Flick }
-import ./tour { tour }
-import ./playing { enter, line_up, make, open_game, play_in, pose_of, readings, roster }
+import ./playing { enter, line_up, make, open_game, play_in, pose_of, roster }
+import ./tour { river_room, tour, whirlpools }
 
 with test_tabs
 
@@ -9,7 +9,7 @@ fn labels(tab: BrowserTab) -> List<Text> { tab.texts(css(".labels li")) }
 
 test "a label gives a nudge's outcome, follows the aim, and goes when the flick is made" {
   tab = open_game()
-  _ = play_in(tab, 1, [Flick { direction: 130, strength: 570, spin: -180 }])
+  _ = play_in(tab, river_room, [Flick { direction: 130, strength: 570, spin: -180 }])
   line_up(tab, Flick { direction: 70, strength: 600, spin: 80 })
   expect labels(tab) == ["Zuri 49% → 29%"] and tab.is_visible(role(:img, "not hidden"))
 
@@ -81,7 +81,7 @@ test "four labels are on the board, apart, readable and near their ghosts, at an
   tab = open_game()
   _ = play_in(
     tab,
-    5,
+    whirlpools,
     [(390, 800), (490, 800), (420, 600), (480, 400)].map(((direction, strength)) => Flick {
       direction,
       strength,
@@ -96,7 +96,7 @@ test "four labels are on the board, apart, readable and near their ghosts, at an
 
 test "a press on a label goes through to the board" {
   tab = open_game()
-  _ = play_in(tab, 1, two_in_line)
+  _ = play_in(tab, river_room, two_in_line)
   line_up(tab, Flick { direction: 140, strength: 600 })
   (board, box) = (tab.bounding_box(css(".board")), tab.bounding_box(css(".labels li:first-child")))
   scale = 1248.0 / board.width

@@ -1,7 +1,10 @@
 import clock { FakeClock }
 import test_tabs { css, open_blank_tab, open_tab, role, wait }
 import ./daily { of_the_day }
-import ./playing { enter, line_up, make, open_game, perfect_flick, play_with_errors, roster, title }
+import ./playing {
+  enter, line_up, make, open_game, perfect_flicks, play_in, play_with_errors, roster, title,
+}
+import ./tour { foyer, river_room, rotunda }
 
 with test_tabs
 
@@ -37,7 +40,7 @@ test "once the last zebra is flicked, no way of leaving at any moment loses the 
   tab = open_game()
   tab.set_frame_rate(10)
   play_with_errors(tab, [3, 90])
-  line_up(tab, perfect_flick(2))
+  line_up(tab, perfect_flicks(foyer)[2])
   tab.click("Flick")
   wait(each(0s, 2s, 6s, 11s))
   match each(Exit.all) {
@@ -54,8 +57,7 @@ test "once the last zebra is flicked, no way of leaving at any moment loses the 
 
 test "a larger herd still gets just three inspections, and the tour goes on" {
   tab = open_game()
-  enter(tab, "The Rotunda")
-  for zebra in 0..4 { make(tab, perfect_flick(zebra, gallery: 2)) }
+  _ = play_in(tab, rotunda, perfect_flicks(rotunda))
   tab.click("Skip to the result")
   expect tab.count(css(".report .fooled")) == 3
   expect tab.is_visible("4 of 4 zebras got away. On average, the herd was 100% hidden.")
@@ -66,7 +68,7 @@ test "a larger herd still gets just three inspections, and the tour goes on" {
 
 test "choosing the gallery that's being played goes back to the round" {
   tab = open_game()
-  make(tab, perfect_flick(0))
+  make(tab, perfect_flicks(foyer)[0])
   tab.click("Galleries")
   tab.press("enter")
   expect tab.count(css(".picker")) == 0 and roster(tab) == ["100%", "up now", "waiting"]
@@ -78,7 +80,7 @@ test "at any stage, a look at a dialog leaves the round as it was" {
   tab.set_frame_rate(10)
   enter(tab, "The River Room")
   tab.click("Peek (2 left)")
-  for zebra in 0..each(0, 2, 3) { make(tab, perfect_flick(zebra, gallery: 1)) }
+  for flick in perfect_flicks(river_room)[..each(0, 2, 3)] { make(tab, flick) }
   before = (roster(tab), tab.texts(css(".buttons button")), tab.count(css(".lion")))
   tab.click(each("Galleries", "How to play"))
   tab.press(each("enter", "escape"))
@@ -149,7 +151,7 @@ test "the day turns over at the player's own midnight" {
 test "today's score isn't shown for tomorrow's gallery" {
   tab = open_game()
   enter(tab, "Today's Exhibition")
-  for flick in of_the_day(2027, 3, 1).puzzle().perfect_flicks { make(tab, flick) }
+  for flick in perfect_flicks(of_the_day(2027, 3, 1)) { make(tab, flick) }
   tab.click("Skip to the result")
   tab.click("Pick a gallery")
   expect tab.texts(css(".best small"))[11] == "100% hidden"
@@ -173,7 +175,7 @@ test "the last four days of January have four floors, and none shows another's s
     expect tab.count(role(:img, "0 of 3 stars")) == 12
     tab.click(css(".picker strong", text: "Today's Exhibition"))
     floors.add(tab.attribute(css("#floor path"), "d"))
-    for flick in of_the_day(2027, 1, day).puzzle().perfect_flicks { make(tab, flick) }
+    for flick in perfect_flicks(of_the_day(2027, 1, day)) { make(tab, flick) }
     tab.click("Skip to the result")
     tab.click("Pick a gallery")
     expect tab.texts(css(".best small"))[11] == "100% hidden"
@@ -247,8 +249,8 @@ test "two tabs that are played side by side keep each other's scores" {
   second.set_frame_rate(20)
   enter(second, "The River Room")
   for zebra in 0..3 {
-    make(first, perfect_flick(zebra))
-    make(second, perfect_flick(zebra, gallery: 1))
+    make(first, perfect_flicks(foyer)[zebra])
+    make(second, perfect_flicks(river_room)[zebra])
   }
 
   for tab in [first, second] { tab.click("Skip to the result") }

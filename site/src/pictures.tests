@@ -3,13 +3,14 @@
 import test_tabs { BrowserTab, becomes_true, css, wait }
 import ./flick { Flick }
 import ./floor { Shade, bounds }
-import ./tour { tour }
+import ./gallery { Gallery }
 import ./geometry { Area, Pose, Vector }
 import ./helpers { is_inside }
-import ./playing { inspections, line_up, open_game, perfect_flick, play_in, pose_of, roster }
+import ./playing { flicks_with_errors, inspections, line_up, open_game, play_in, pose_of, roster }
 import ./room { Room }
 import ./round { Round }
 import ./tile
+import ./tour { long_benches, rotunda, thumbprint }
 
 with test_tabs
 
@@ -113,23 +114,22 @@ fn open_wide() -> BrowserTab {
 }
 
 // Until the lion arrives, the zebras lie low, and the board has nothing on it but what it judges.
-fn lions_view(gallery: Int, flicks: [Flick]) -> Text {
+fn lions_view(gallery: Gallery, flicks: [Flick]) -> Text {
   tab = open_wide()
   round = play_in(tab, gallery, flicks)
   tiles =
     List.filled_by(flicks.size, i => Tile { home: round.puzzle.herd[i].home, pose: round.poses[i] })
   frame = Frame { selector: "#room", area: bounds.grown_by(24.0), spacing: 5 }
-  take_picture(tab, tour[gallery].id, frame, Scene { room: round.puzzle.room, tiles })
+  take_picture(tab, gallery.id, frame, Scene { room: round.puzzle.room, tiles })
 }
 
 // Two zebras are perfect, one is a little out, and one is far out and partly under a bench.
 pub fn among_benches() -> Text {
-  errors = [0, 8, 70, 0]
-  lions_view(3, List.filled_by(4, i => perfect_flick(i, gallery: 3).spun_by(errors[i])))
+  lions_view(long_benches, flicks_with_errors(long_benches, [0, 8, 70, 0]))
 }
 
 pub fn among_rings_and_a_planter() -> Text {
-  lions_view(6, [-500, 500, -250, 250, 0].map(direction => Flick {
+  lions_view(thumbprint, [-500, 500, -250, 250, 0].map(direction => Flick {
     direction,
     strength: 700,
     spin: 100,
@@ -139,7 +139,7 @@ pub fn among_rings_and_a_planter() -> Text {
 // The second zebra would bump the first, and stop partly under a bench.
 pub fn close_up_after_a_bump() -> Text {
   tab = open_wide()
-  round = play_in(tab, 3, [Flick { strength: 500 }])
+  round = play_in(tab, long_benches, [Flick { strength: 500 }])
   flick = Flick { strength: 560, spin: 40 }
   pose = round.foresee(flick).rest[1]
   expect pose.position.distance_to(flick.target(round.start()).position) > 50.0
@@ -149,7 +149,7 @@ pub fn close_up_after_a_bump() -> Text {
 // The zebra would stop with its feet to the far wall, and the close-up sees past the board's edge.
 pub fn close_up_beside_a_wall() -> Text {
   tab = open_wide()
-  round = play_in(tab, 6, [])
+  round = play_in(tab, thumbprint, [])
   close_up(tab, "close-up-wall", round, Flick { direction: 290, strength: 820, spin: 180 })
 }
 
@@ -202,7 +202,7 @@ fn skip_to_the_result(tab: BrowserTab) {
 
 pub fn outline_of_a_caught_zebra() -> Text {
   tab = open_large()
-  round = play_in(tab, 6, near_misses)
+  round = play_in(tab, thumbprint, near_misses)
   skip_to_the_result(tab)
   expect inspections(tab)[0] == "Zola was spotted" and roster(tab)[2] == "74%"
   take_samples(tab, "caught", tile.rim.map(point => (Verdict.either, round.poses[2].place(point))))
@@ -228,7 +228,7 @@ fn verdicts(round: Round, zebras: [Int]) -> List<(Verdict, Vector)> {
 
 pub fn outlines_while_aiming() -> Text {
   tab = open_large()
-  round = play_in(tab, 6, near_misses[..4])
+  round = play_in(tab, thumbprint, near_misses[..4])
 
   // This keeps the ghost and its ring out of the way.
   line_up(tab, Flick { strength: 0 })
@@ -239,7 +239,7 @@ pub fn outlines_while_aiming() -> Text {
 // The lion's head covers some of the zebra.
 pub fn outline_under_the_nose() -> Text {
   tab = open_large()
-  round = play_in(tab, 6, near_misses)
+  round = play_in(tab, thumbprint, near_misses)
   expect becomes_true(10s, () => tab.is_visible("sniff sniff…"))
   head = pose_of(tab, ".lion").position
   take_samples(
@@ -251,7 +251,7 @@ pub fn outline_under_the_nose() -> Text {
 
 pub fn outlines_in_the_result() -> Text {
   tab = open_large()
-  round = play_in(tab, 6, near_misses)
+  round = play_in(tab, thumbprint, near_misses)
   skip_to_the_result(tab)
   take_samples(tab, "outlines-result", verdicts(round, [0, 1, 2, 3, 4]))
 }
@@ -259,7 +259,7 @@ pub fn outlines_in_the_result() -> Text {
 // Each zebra nudges the one before, so they end up touching, and three are caught.
 pub fn outlines_in_a_crowd() -> Text {
   tab = open_large()
-  round = play_in(tab, 2, [600, 480, 360, 240].map(strength => Flick { strength, spin: 25 }))
+  round = play_in(tab, rotunda, [600, 480, 360, 240].map(strength => Flick { strength, spin: 25 }))
   skip_to_the_result(tab)
   take_samples(tab, "outlines-crowd", verdicts(round, [0, 1, 2, 3]))
 }

@@ -1,9 +1,10 @@
 // Steps that the page tests share.
 import test_tabs { BoundingBox, BrowserTab, css, open_blank_tab, open_tab, wait }
 import ./flick { Flick }
-import ./tour { tour }
+import ./gallery { Gallery }
 import ./geometry { Pose, Vector }
 import ./round { Round }
+import ./tour { foyer }
 
 // Sound needs a real browser, which is slow, so most tests play without it.
 pub fn open_game() -> BrowserTab {
@@ -20,8 +21,12 @@ pub fn open_touch_screen() -> BrowserTab {
   tab
 }
 
-pub fn perfect_flick(turn: Int, gallery: Int = 0) -> Flick {
-  tour[gallery].puzzle().perfect_flicks[turn]
+pub fn perfect_flicks(gallery: Gallery) -> List<Flick> { gallery.puzzle().perfect_flicks }
+
+// Returns a gallery's first few perfect flicks, each with its spin out by so many degrees.
+pub fn flicks_with_errors(gallery: Gallery, errors: [Int]) -> List<Flick> {
+  perfect = perfect_flicks(gallery)
+  List.filled_by(errors.size, turn => perfect[turn].spun_by(errors[turn]))
 }
 
 // In The River Room, these leave Zuri 100% hidden, Ziggy 54% and Zola 40%.
@@ -55,9 +60,9 @@ pub fn pose_of(tab: BrowserTab, selector: Str) -> Pose {
   Pose { position: Vector { x, y }, angle: degrees.to_radians() }
 }
 
-// Plays the first gallery with each zebra's spin out by so many degrees.
+// Makes such flicks in The Foyer, where a first visit begins.
 pub fn play_with_errors(tab: BrowserTab, errors: [Int]) {
-  for zebra, error in errors { make(tab, perfect_flick(zebra).spun_by(error)) }
+  for flick in flicks_with_errors(foyer, errors) { make(tab, flick) }
 }
 
 pub fn inspections(tab: BrowserTab) -> List<Text> { tab.texts(css(".report li")) }
@@ -69,10 +74,10 @@ pub fn enter(tab: BrowserTab, title: Str) {
   tab.click(css(".picker strong", text: title))
 }
 
-// Makes these flicks in a gallery of the tour, and returns the round that the rules give for them.
-pub fn play_in(tab: BrowserTab, gallery: Int, flicks: [Flick]) -> Round {
-  enter(tab, tour[gallery].title)
-  var round = Round(tour[gallery].puzzle())
+// Makes these flicks in a gallery, and returns the round that the rules give for them.
+pub fn play_in(tab: BrowserTab, gallery: Gallery, flicks: [Flick]) -> Round {
+  enter(tab, gallery.title)
+  var round = Round(gallery.puzzle())
   for flick in flicks {
     make(tab, flick)
     _ = round.flick(flick)

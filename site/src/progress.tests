@@ -1,4 +1,5 @@
 import ./daily { of_the_day }
+import ./tour { foyer }
 
 const today = of_the_day(2027, 1, 8)
 
@@ -69,9 +70,9 @@ test "any flick that's taken back leaves the round as it was, and ends the same 
 }
 
 test "the last flick can be taken back until the first inspection" {
-  var progress = Progress(tour[0])
+  var progress = Progress(foyer)
   for _ in 0..3 { progress.add_flick(Flick {}) }
-  var round = Round.after(tour[0].puzzle(), progress.flicks())
+  var round = Round.after(foyer.puzzle(), progress.flicks())
   expect progress.can_take_back(round)
   for _ in 0..3 {
     round.inspect()

@@ -1,4 +1,4 @@
-import ./tour { tour }
+import ./tour { closing_time, midnight, palm_court, thumbprint }
 
 type Place = Int where 0 <= it <= 20
 
@@ -25,7 +25,7 @@ test "with room to spare, the lion faces the zebra" {
 
 // The spots reach the walls and the corners, and each walk starts where the last one ended.
 test "from any stance, the lion ends in the room and off the planters, with its nose on the spot" {
-  planters = tour[each(4, 6, 7, 10)].room().planters
+  planters = each(palm_court, thumbprint, closing_time, midnight).room().planters
   var lion = entrance
   for across in 0..=20 {
     for down in 0..=20 {

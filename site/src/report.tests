@@ -1,12 +1,13 @@
 import test_tabs { BrowserTab, becomes_true, css, role }
-import ./playing { caption, inspections, open_game, perfect_flick, play_in, roster }
+import ./playing { caption, flicks_with_errors, inspections, open_game, play_in, roster }
+import ./tour { whirlpools }
 
 with test_tabs
 
 // The Whirlpools has five zebras, and asks for 78%. Each one's spin is out by so many degrees.
 fn play_the_whirlpools(errors: [Int]) -> BrowserTab {
   tab = open_game()
-  _ = play_in(tab, 5, List.filled_by(5, i => perfect_flick(i, gallery: 5).spun_by(errors[i])))
+  _ = play_in(tab, whirlpools, flicks_with_errors(whirlpools, errors))
   tab
 }
 

@@ -1,11 +1,12 @@
 import random
 import test_tabs { BrowserTab, css, open_tab, role, wait }
 import ./flick { Flick }
-import ./tour { tour }
 import ./playing {
-  caption, enter, inspections, line_up, make, open_game, placement, readings, roster, title,
+  caption, enter, inspections, line_up, make, open_game, perfect_flicks, placement, readings,
+  roster, title,
 }
 import ./svg
+import ./tour { night_nursery, river_room, tour }
 
 with test_tabs
 
@@ -48,7 +49,7 @@ test "a reload keeps a nudge, a peek and its chalk, but not the aim, until Start
   reload(tab)
   expect scene(tab) == before and title(tab) == "The River Room"
   expect roster(tab) == ["47%", "50%", "up now"] and tab.is_visible("Peek (1 left)")
-  expect placement(tab, ".chalk-mark") == svg.placed_at(tour[1].puzzle().herd[2].home)
+  expect placement(tab, ".chalk-mark") == svg.placed_at(river_room.puzzle().herd[2].home)
   expect readings(tab) == ["straight ahead", "30.0%", "none"]
 
   tab.click("Start over")
@@ -61,7 +62,7 @@ test "a reload keeps a sleeper where it was nudged to, and the same chalk" {
   enter(tab, "The Night Nursery")
   bed = placement(tab, ".tile")
   (error, chalked) = each((0, "Zola's"), (40, "Zuri's Zola's"))
-  make(tab, tour[9].puzzle().perfect_flicks[0].spun_by(error))
+  make(tab, perfect_flicks(night_nursery)[0].spun_by(error))
   tab.click("Peek (2 left)")
   before = scene(tab)
   reload(tab)
@@ -199,18 +200,19 @@ fn stop_and_score(tab: BrowserTab) -> (List<Text>, List<Text>, Text?) {
 test "a round that's reloaded at every turn plays on, and scores, as one that's never left" {
   set_time_limit(2m)
   stop = each(0..tour.size)
+  gallery = tour[stop]
   var rng = random.new(stop)
   (steady, restless) = (open_tab("/", browser: "steady"), open_tab("/", browser: "restless"))
   for tab in [steady, restless] {
     tab.click("Turn the sound off")
     tab.set_frame_rate(10)
-    enter(tab, tour[stop].title)
+    enter(tab, gallery.title)
   }
 
-  for turn in 0..tour[stop].flick_count() {
+  for turn in 0..gallery.flick_count() {
     if rng.chance(0.7) {
       for tab in [steady, restless] { tab.press("p") }
-      if turn > 0 or tour[stop].peeks > 0 { reload(restless) }
+      if turn > 0 or gallery.peeks > 0 { reload(restless) }
       expect scene(restless) == scene(steady)
     }
 
@@ -226,7 +228,7 @@ test "a round that's reloaded at every turn plays on, and scores, as one that's 
     }
 
     wait(100ms * rng.between(0, 20))
-    if turn < tour[stop].flick_count() - 1 { reload(restless) }
+    if turn < gallery.flick_count() - 1 { reload(restless) }
     wait(3s)
     expect scene(restless) == scene(steady)
   }

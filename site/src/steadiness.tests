@@ -4,7 +4,7 @@ import test_tabs { BoundingBox, BrowserTab, becomes_true, css, wait }
 import ./flick { Flick }
 import ./geometry { Vector }
 import ./playing {
-  Hand, caption, enter, inspections, line_up, middle_of, open_touch_screen, make, readings, scroll,
+  Hand, caption, enter, inspections, line_up, make, middle_of, open_touch_screen, readings, scroll,
   scroll_to_end, scrolled,
 }
 

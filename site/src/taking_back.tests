@@ -1,11 +1,11 @@
 import test_tabs { BrowserTab, becomes_true, css, role, wait }
 import ./flick { Flick }
-import ./tour { tour }
 import ./playing {
   Hand, caption, enter, inspections, line_up, make, middle_of, open_game, open_touch_screen,
-  perfect_flick, scroll_to_end, river_flicks, placement, play_in, play_with_errors, readings,
-  roster,
+  perfect_flicks, placement, play_in, play_with_errors, readings, river_flicks, roster,
+  scroll_to_end,
 }
+import ./tour { dormitory, foyer, midnight, river_room, tour }
 
 with test_tabs
 
@@ -19,7 +19,7 @@ fn tiles(tab: BrowserTab) -> List<Text> {
 
 test "a flick is taken back and lined up again, and a second can't be until Start over" {
   tab = open_game()
-  _ = play_in(tab, 1, [Flick { strength: 500 }])
+  _ = play_in(tab, river_room, [Flick { strength: 500 }])
   expect roster(tab) == ["61%", "up now", "waiting"] and tab.is_enabled(fresh)
   tab.click(fresh)
   expect tiles(tab).is_empty() and roster(tab) == ["up now", "waiting", "waiting"]
@@ -38,7 +38,7 @@ test "a flick is taken back and lined up again, and a second can't be until Star
 
 test "U undoes a nudge, and F makes it again" {
   tab = open_game()
-  _ = play_in(tab, 1, [Flick { direction: 130, strength: 570, spin: -180 }])
+  _ = play_in(tab, river_room, [Flick { direction: 130, strength: 570, spin: -180 }])
   before = tiles(tab)
   make(tab, Flick { direction: 70, strength: 460, spin: 80 })
   after = tiles(tab)
@@ -82,7 +82,7 @@ test "a sleeper that was knocked goes back to bed, and the round can still win t
   expect roster(tab)[0] == "51%" and roster(tab)[2] == "up now"
   expect caption(tab) == "Zola's flick was taken back."
 
-  for flick in tour[10].puzzle().perfect_flicks { make(tab, flick) }
+  for flick in perfect_flicks(midnight) { make(tab, flick) }
   tab.click("Skip to the result")
   expect roster(tab) == List.filled(5, "100%") and tab.is_visible(role(:img, "3 of 3 stars"))
   tab.click("Try again")
@@ -91,7 +91,7 @@ test "a sleeper that was knocked goes back to bed, and the round can still win t
 
 test "a sleeper's chalk and the ring's mark come back with the nudge that hid it" {
   tab = open_game()
-  _ = play_in(tab, 8, [Flick { direction: -424, strength: 635, spin: 103 }])
+  _ = play_in(tab, dormitory, [Flick { direction: -424, strength: 635, spin: 103 }])
   expect roster(tab)[0] == "100%" and tab.texts(css(".chalk-name")) == ["Zola's"]
   expect tab.count(css(".chalk-mark")) == 1 and tab.count(css(".for-sleeper, .ring-mark")) == 0
   tab.click(fresh)
@@ -161,7 +161,7 @@ test "a take-back calls the lion off, even as it sniffs, and it then makes just 
   expect roster(tab)[2] == "up now" and caption(tab) == "Zola's flick was taken back."
   expect tab.count(css(".lion, .spotlight, .snare, .report")) == 0
 
-  make(tab, perfect_flick(2))
+  make(tab, perfect_flicks(foyer)[2])
   expect inspections(tab) == ["Still to come", "Still to come", "Still to come"]
   expect placement(tab, ".lion") == "translate(600 -110) rotate(90)"
   expect becomes_true(30s, () => tab.is_visible("Not a zebra in sight"))
@@ -175,7 +175,7 @@ const zolas_flick: List<Text> = ["30.0° right", "50.0%", "none"]
 // Makes all but the last of The River Room's flicks, and lines that one up.
 fn before_the_last_flick(width: Int, height: Int) -> BrowserTab {
   tab = Hand.finger.open(width, height)
-  _ = play_in(tab, 1, river_flicks[..2])
+  _ = play_in(tab, river_room, river_flicks[..2])
   line_up(tab, river_flicks[2])
   tab
 }
@@ -238,7 +238,7 @@ test "taking the last flick back costs no star that it had put on the record" {
   tab = open_game()
   play_with_errors(tab, [0, 0, 0])
   tab.press("u")
-  make(tab, perfect_flick(2).spun_by(90))
+  make(tab, perfect_flicks(foyer)[2].spun_by(90))
   tab.click("Skip to the result")
   expect tab.is_visible(role(:img, "2 of 3 stars"))
   expect tab.stored(:local, records_key) == `{"best":{"foyer":{"stars":3,"percent_hidden":100}}}`
@@ -246,7 +246,7 @@ test "taking the last flick back costs no star that it had put on the record" {
 
 test "a peek isn't given back, and its chalk is there when that zebra is up again" {
   tab = open_game()
-  _ = play_in(tab, 1, [Flick { strength: 500 }])
+  _ = play_in(tab, river_room, [Flick { strength: 500 }])
   tab.click("Peek (2 left)")
   ziggys = placement(tab, ".chalk-mark")
   tab.press("u")

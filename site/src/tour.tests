@@ -7,7 +7,7 @@ import ./tile
 expect Set.of(tour.map(gallery => gallery.id)).size == tour.size
 
 test "no gallery of the tour is won by leaving the herd near the start" {
-  var round = Round(tour[each(0..tour.size)].puzzle())
+  var round = Round(each(tour).puzzle())
   while round.flick(Flick {}) is not none {}
   for _ in 0..3 { round.inspect() }
   expect round.stars() == 0

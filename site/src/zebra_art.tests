@@ -1,8 +1,8 @@
 import test_tabs { BrowserTab, css }
-import ./tour { tour }
 import ./geometry { Pose, Vector }
 import ./helpers { is_inside }
-import ./playing { enter, make, numbers_in, open_game, perfect_flick, placement, roster }
+import ./playing { enter, make, numbers_in, open_game, perfect_flicks, placement, roster }
+import ./tour { long_benches }
 
 with test_tabs
 
@@ -25,7 +25,7 @@ fn percent_that_looks_hidden(tab: BrowserTab) -> F64 {
   [lift_degrees, lift_x, lift_y] =
     numbers_in(placement(tab, "#coat-0 path")) else panic("nor is the coat")
   pose = Pose { position: Vector { x, y }, angle: degrees.to_radians() }
-  benches = tour[3].room().benches
+  benches = long_benches.room().benches
   matches = tile.rim.count(point => {
     in_coat = point.turned(-lift_degrees.to_radians()) - Vector { x: lift_x, y: lift_y }
     on_floor = pose.place(point)
@@ -39,7 +39,7 @@ fn percent_that_looks_hidden(tab: BrowserTab) -> F64 {
 test "the figure in the roster agrees with the stripes that are drawn" {
   tab = open_game()
   enter(tab, "The Long Benches")
-  make(tab, perfect_flick(0, gallery: 3).spun_by(each(0, 6, 70)))
+  make(tab, perfect_flicks(long_benches)[0].spun_by(each(0, 6, 70)))
   shown = numbers_in(roster(tab)[0].replace("%", ""))[0]
   expect shown.is_near(percent_that_looks_hidden(tab), 1.5)
   expect numbers_in(style_of(tab, ".meter .fill")) == [shown]

@@ -2,10 +2,9 @@ import random
 import test_tabs { BrowserTab, css, open_tab, wait }
 import ./flick { Flick }
 import ./playing {
-  caption, enter, inspections, line_up, make, open_game, open_touch_screen, play_with_errors,
-  readings,
+  caption, crowd_in, enter, every_title, inspections, line_up, make, open_game, open_touch_screen,
+  play_with_errors, readings, reload, skip_to_result, visit_game,
 }
-import ./tour { tour }
 
 with test_tabs
 
@@ -19,7 +18,7 @@ test "the page opens on the first gallery, with a zebra waiting" {
 test "the sound stays off after a reload" {
   tab = open_tab("/")
   tab.click("Turn the sound off")
-  tab.reload()
+  reload(tab)
   tab.click("Turn the sound on")
   expect tab.is_visible("Turn the sound off")
 }
@@ -37,15 +36,13 @@ test "keys that are pressed while the help is open don't reach the game" {
 
 test "clicking and typing at random breaks nothing" {
   set_time_limit(2m)
-  tab = open_tab("/")
-  tab.set_frame_rate(10)
+  tab = visit_game()
   tab.run_random_steps(60)
 }
 
 test "a round with bumps and a roar plays through with the sound on" {
   set_time_limit(2m)
-  tab = open_tab("/")
-  tab.set_frame_rate(10)
+  tab = visit_game()
   for _ in 0..3 { make(tab, Flick { strength: 600 }) }
   wait(7s)
   expect inspections(tab)[0].ends_with("was spotted") and tab.browser_messages().is_empty()
@@ -81,7 +78,7 @@ fn expect_in_view(tab: BrowserTab, width: Int, height: Int) {
 test "on a small screen, the board, the close-up, Flick and Take back are in view, in each gallery" {
   set_time_limit(2m)
   tab = open_game()
-  enter(tab, each(tour.map(gallery => gallery.title) + ["Today's Exhibition"]))
+  enter(tab, each(every_title))
   for _ in 0..2 {
     for (width, height) in [
       (320, 540), (320, 568), (568, 320), (800, 500), (800, 600), (375, 553),
@@ -131,12 +128,8 @@ test "in any window that's large enough they're in view, and an upright one has 
   set_time_limit(5m)
   (title, flicks) = each(("The Foyer", 0), ("The Whirlpools", 4))
   tab = if each(false, true) { open_touch_screen() } else { open_game() }
-  tab.set_frame_rate(20)
   enter(tab, title)
-  for _ in 0..flicks {
-    for key in ["shift+up", "shift+up", "f"] { tab.press(key) }
-    wait(2s)
-  }
+  for _ in 0..flicks { crowd_in(tab) }
 
   expect flicks == 0 or caption(tab).split_text("nudged").list().size == 4
   for (width, height) in windows() {
@@ -151,12 +144,8 @@ test "in any window that's large enough they're in view, and an upright one has 
 test "while the lion is on its way, Take back is in view and large enough for a finger" {
   set_time_limit(2m)
   tab = open_touch_screen()
-  tab.set_frame_rate(10)
   enter(tab, "The Whirlpools")
-  for _ in 0..5 {
-    for key in ["shift+up", "shift+up", "f"] { tab.press(key) }
-    wait(2s)
-  }
+  for _ in 0..5 { crowd_in(tab) }
 
   for (width, height) in [(320, 540), (567, 540), (568, 320), (390, 760), (540, 900), (800, 500)] {
     tab.resize(width, height)
@@ -174,7 +163,7 @@ test "they're in view again when a round begins from a result that was scrolled 
   tab = open_game()
   tab.resize(width, height)
   play_with_errors(tab, [0, 0, 0])
-  tab.click("Skip to the result")
+  skip_to_result(tab)
   tab.click("Show the perfect spots")
   tab.click(each("Try again", "Next gallery"))
   expect_in_view(tab, width, height)

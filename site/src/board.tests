@@ -1,10 +1,10 @@
 import random
 import test_tabs { BrowserTab, css, wait }
 import ./flick { Flick }
-import ./helpers { is_inside }
+import ./helpers { is_inside, random_flick }
 import ./playing {
-  enter, line_up, make, numbers_in, open_game, open_touch_screen, placement, pose_of, readings,
-  roster,
+  enter, ghost_of, line_up, make, numbers_in, open_game, open_touch_screen, placement, pose_of,
+  readings, roster,
 }
 import ./tile
 import ./wording
@@ -94,20 +94,16 @@ const ghost_parts = [(0.0, 0.0), (92.0, -26.0), (71.0, -81.0), (-87.0, 20.0), (-
 
 expect ghost_parts.all(part => is_inside(part, [tile.outline]))
 
-fn drawn_flick(seed: Int) -> Flick {
+fn flick_from(seed: Int) -> Flick {
   var rng = random.new(seed)
-  Flick {
-    direction: rng.between(-900, 900),
-    strength: rng.between(0, 1000),
-    spin: rng.between(-360, 360),
-  }
+  random_flick(edit rng)
 }
 
 // With planters and a zebra in the way, most flicks bump something. Each takes seconds in Chromium,
 // so this draws only a few, and gesture.tests draws many more.
 test "wherever a flick leaves the ghost, any part of it can be held, and moves the aim with the hand" {
   set_time_limit(2m)
-  flick = each([Flick { strength: 490 }] + List.filled_by(11, drawn_flick))
+  flick = each([Flick { strength: 490 }] + List.filled_by(11, flick_from))
   tab = open_game()
   enter(tab, "The Palm Court")
   make(tab, Flick { strength: 450 })
@@ -115,7 +111,7 @@ test "wherever a flick leaves the ghost, any part of it can be held, and moves t
   hand = tuned.travel() - flick.travel()
   for part in ghost_parts {
     line_up(tab, flick)
-    point = pose_of(tab, ".ghost-tile:has([href='#coat-1'])").place(part)
+    point = pose_of(tab, ghost_of(1)).place(part)
     if is_covered(tab, point, flick) { continue }
     press_at(tab, point.x, point.y)
     expect readings(tab) == readings_of(flick)

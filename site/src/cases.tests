@@ -3,7 +3,8 @@ import ./flick { Flick }
 import ./geometry { Vector }
 import ./playing {
   Hand, caption, enter, inspections, line_up, make, middle_of, open_game, placement, play_in,
-  readings, river_flicks, roster, scroll, scroll_to_end, scrolled, title,
+  readings, reload_with, river_flicks, roster, round_key, scroll, scroll_to_end, scrolled,
+  skip_to_result, title,
 }
 import ./svg
 import ./tour { river_room }
@@ -49,7 +50,7 @@ test "the caption explains a pull while it's held, and the perfect spots while t
   tab.pointer_up()
 
   for flick in river_flicks { make(tab, flick) }
-  tab.click("Skip to the result")
+  skip_to_result(tab)
   tab.click("Show the perfect spots")
   expect caption(tab) == "This is where each coat was copied from."
 }
@@ -137,12 +138,11 @@ test "a tap on Flick, just above Take back, does nothing until a tap on Take bac
 
 test "a round that's kept with a peek ahead of its take-back opens, and is kept again as it goes on" {
   tab = open_game()
-  tab.store(
-    :local,
-    "hide-the-zebra.round",
+  reload_with(
+    tab,
+    round_key,
     `{"gallery_id":"river","aims":[[139,593,-179]],"peeked":[2],"taken_back":1}`,
   )
-  tab.reload()
   expect title(tab) == "The River Room" and roster(tab) == ["100%", "up now", "waiting"]
   expect caption(tab) == "Ziggy's flick was taken back." and tab.count(css(".chalk-mark")) == 0
   expect tab.texts(css(".buttons button")) == ["Flick", "Peek (1 left)", "Take back (0 left)"]
@@ -150,7 +150,7 @@ test "a round that's kept with a peek ahead of its take-back opens, and is kept 
   make(tab, river_flicks[1])
   expect placement(tab, ".chalk-mark") == svg.placed_at(river_room.puzzle().herd[2].home)
   expect tab.is_visible("Peek (1 left)")
-  expect tab.stored(:local, "hide-the-zebra.round")
+  expect tab.stored(:local, round_key)
     == `{"gallery_id":"river","aims":[[139,593,-179],[-300,600,0]],"peeked":[2],"taken_back":1}`
 }
 

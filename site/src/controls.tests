@@ -2,8 +2,8 @@ import random
 import test_tabs { BrowserTab, css, wait }
 import ./geometry { Vector }
 import ./playing {
-  Hand, enter, line_up, make, middle_of, open_game, perfect_flicks, placement, points_in, pose_of,
-  readings, river_flicks, roster, scroll, scrolled,
+  Hand, enter, ghost_of, line_up, make, middle_of, open_game, perfect_flicks, placement, points_in,
+  pose_of, readings, river_flicks, roster, scroll, scrolled, tile_of,
 }
 import ./tour { foyer }
 
@@ -45,14 +45,14 @@ test "the forecast shows a nudge, and the nudge comes true" {
   line_up(tab, Flick { strength: 400 })
   expect tab.count(css(".ghost-tile")) == 2 and tab.count(css(".bump")) > 0
   trail = points_in(tab.attribute(css(".trail.casing"), "d") else "")
-  ghost = pose_of(tab, ".ghost-tile:has([href='#coat-1'])")
+  ghost = pose_of(tab, ghost_of(1))
   expect trail[0] == Vector { x: 600.0, y: 780.0 }
   expect trail[trail.size - 1].distance_to(ghost.position) < 0.5
-  foreseen = placement(tab, ".ghost-tile:has([href='#coat-0'])")
+  foreseen = placement(tab, ghost_of(0))
   expect foreseen != placement(tab, ".tile")
   tab.click("Flick")
   wait(2s)
-  expect placement(tab, ".tile:has([href='#coat-0'])") == foreseen
+  expect placement(tab, tile_of(0)) == foreseen
 }
 
 test "a flick with no strength leaves the zebra on the start, and the next starts beside it" {
@@ -191,4 +191,16 @@ test "a slider follows a finger or a mouse as it's dragged along, even if it wan
     hand.lift(tab)
     expect readings(tab)[i] == ["90.0° left", "0.0%", "360° counterclockwise"][i]
   }
+}
+
+// Other tests have 10 frames a second.
+test "a slide takes as long at any frame rate" {
+  tab = open_game()
+  tab.set_frame_rate(each(10, 20, 60))
+  line_up(tab, Flick { strength: 280 })
+  tab.click("Flick")
+  wait(900ms)
+  expect roster(tab)[0] == "up now"
+  wait(400ms)
+  expect roster(tab)[1] == "up now"
 }

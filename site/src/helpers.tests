@@ -1,3 +1,5 @@
+import random { Rng }
+import ./flick { Flick }
 import ./floor { Floor, bounds }
 import ./geometry { Disc, Polygon, Pose, Vector }
 import ./room { Room }
@@ -19,6 +21,15 @@ pub fn is_inside(point: Vector, polygons: [Polygon]) -> Bool {
 }
 
 pub fn at(x: F64, y: F64) -> Pose { Pose { position: Vector { x, y } } }
+
+// `widest` is the most that its direction can be to either side.
+pub fn random_flick(edit rng: Rng, widest: Int = 900) -> Flick {
+  Flick {
+    direction: rng.between(-widest, widest),
+    strength: rng.between(0, 1000),
+    spin: rng.between(-360, 360),
+  }
+}
 
 // A bare room with upright stripes, each 20 wide.
 pub const striped = Room {

@@ -2,7 +2,7 @@ import test_tabs { BrowserTab, css, role, wait }
 import ./geometry { Vector }
 import ./playing {
   caption, enter, line_up, make, open_game, perfect_flicks, placement, play_in, play_with_errors,
-  pose_of, roster,
+  pose_of, roster, skip_to_result, tile_of,
 }
 import ./svg
 import ./tour { dormitory, foyer, midnight, night_nursery, river_room }
@@ -16,7 +16,7 @@ test "the first gallery chalks each zebra's own spot, and its perfect flick stop
   for zebra in 0..2 {
     chalked = placement(tab, ".chalk-mark")
     make(tab, perfect_flicks(foyer)[zebra])
-    expect placement(tab, ".tile:has([href='#coat-{zebra}'])") == chalked
+    expect placement(tab, tile_of(zebra)) == chalked
     expect caption(tab) == "{herd[zebra].name} has vanished completely!"
   }
 }
@@ -24,8 +24,8 @@ test "the first gallery chalks each zebra's own spot, and its perfect flick stop
 test "after a round, the zebras glide to their perfect spots and back" {
   tab = open_game()
   play_with_errors(tab, [90, 0, 0])
-  tab.click("Skip to the result")
-  zuri = ".tile:has([href='#coat-0'])"
+  skip_to_result(tab)
+  zuri = tile_of(0)
   stopped_at = placement(tab, zuri)
   tab.click("Show the perfect spots")
   wait(2s)
@@ -39,7 +39,7 @@ test "after a round, the zebras glide to their perfect spots and back" {
 test "a new round that's begun in the middle of that glide isn't moved by it" {
   tab = open_game()
   play_with_errors(tab, [90, 0, 0])
-  tab.click("Skip to the result")
+  skip_to_result(tab)
   tab.click("Show the perfect spots")
   wait(500ms)
   tab.click("Try again")
@@ -184,6 +184,6 @@ test "The Dormitory is won by a mouse that follows the mark and the chalk, even 
     wait(2200ms)
   }
 
-  tab.click("Skip to the result")
+  skip_to_result(tab)
   expect tab.is_visible(role(:img, "3 of 3 stars"))
 }

@@ -4,7 +4,7 @@ import ./floor { bounds }
 import ./geometry { Vector }
 import ./playing {
   inspections, numbers_in, open_game, placement, play_in, play_with_errors, points_in, pose_of,
-  roster,
+  roster, skip_to_result, tile_of,
 }
 import ./svg
 import ./tile { rim }
@@ -34,7 +34,7 @@ test "a perfect herd vanishes while the lion is about, and comes out afterward" 
   tab = open_game()
   play_with_errors(tab, [0, 0, 0])
   expect tab.count(css(".tile .edge.unseen")) == 3 and tab.count(css(".tile .eye.shut")) == 3
-  tab.click("Skip to the result")
+  skip_to_result(tab)
   expect tab.count(css(".tile .edge.good")) == 3 and tab.is_visible("Not a zebra in sight")
   expect roster(tab) == ["100%", "100%", "100%"] and tab.count(css(".veil, .snare")) == 0
 }
@@ -43,7 +43,7 @@ test "skipping at any moment gives the same three inspections" {
   tab = open_game()
   play_with_errors(tab, [3, 90, 0])
   wait(each(0s, 3s, 6s, 9s))
-  tab.click("Skip to the result")
+  skip_to_result(tab)
   wait(20s)
   expect inspections(tab) == ["Ziggy was spotted", "Zuri fooled the lion", "Zola fooled the lion"]
 }
@@ -52,7 +52,7 @@ test "trying again clears the floor, and the lion starts afresh" {
   tab = open_game()
   play_with_errors(tab, [90, 90, 90])
   wait(5s)
-  tab.click("Skip to the result")
+  skip_to_result(tab)
   expect tab.is_visible("A feast for the lion")
   tab.click("Try again")
   expect tab.count(css(".tile")) == 0 and roster(tab) == ["up now", "waiting", "waiting"]
@@ -113,7 +113,7 @@ test "beside a planter, a bench and a wall, the nose and the red marks are on re
     }
 
     expect placement(tab, ".spotlight") == svg.moved_to(pose.position)
-    marks = points_in(tab.attribute(css(".tile:has([href='#coat-{zebra}']) .seams"), "d") else "")
+    marks = points_in(tab.attribute(css("{tile_of(zebra)} .seams"), "d") else "")
     expect rim.map(point => marks.any(mark => mark.distance_to(point) < 0.01)) == breaks
     expect becomes_true(2s, () => tab.is_visible("ROAR!"))
   }

@@ -1,7 +1,9 @@
 import test_tabs { BrowserTab, css, role, wait }
 import ./flick { Flick }
-import ./playing { enter, line_up, make, open_game, play_in, pose_of, roster }
-import ./tour { river_room, tour, whirlpools }
+import ./playing {
+  enter, every_title, ghost_of, line_up, make, open_game, play_in, pose_of, roster,
+}
+import ./tour { river_room, whirlpools }
 
 with test_tabs
 
@@ -47,7 +49,7 @@ test "a zebra that's moved at second hand has a label too, and one that isn't mo
 
 test "every gallery but Closing Time has labels, and that one still has the ghost" {
   set_time_limit(2m)
-  title = each(tour.map(gallery => gallery.title) + ["Today's Exhibition"])
+  title = each(every_title)
   tab = open_game()
   enter(tab, title)
   make(tab, Flick { direction: 300, strength: 400 })
@@ -68,7 +70,7 @@ fn expect_readable(tab: BrowserTab, count: Int) {
     // That's a line of type that's 12 pixels tall.
     expect box.height >= 19.0
 
-    ghost = pose_of(tab, ".ghost-tile:has([href='#coat-{i}'])").position
+    ghost = pose_of(tab, ghost_of(i)).position
     scale = board.width / 1248.0
     expect box.x <= board.x + (ghost.x + 24.0) * scale <= box.x + box.width
     expect (box.y + box.height / 2.0).is_near(board.y + (ghost.y + 24.0) * scale, 260.0 * scale)

@@ -2,7 +2,8 @@ import clock { FakeClock }
 import test_tabs { css, open_blank_tab, open_tab, role, wait }
 import ./daily { of_the_day }
 import ./playing {
-  enter, line_up, make, open_game, perfect_flicks, play_in, play_with_errors, roster, title,
+  cards, enter, line_up, make, open_game, perfect_flicks, play_in, play_with_errors, records_key,
+  reload, reload_with, roster, saved_records, skip_to_result, title, visit_game,
 }
 import ./tour { foyer, river_room, rotunda }
 
@@ -11,15 +12,15 @@ with test_tabs
 test "the best score is kept, and the next visit carries on from there" {
   tab = open_game()
   play_with_errors(tab, [0, 0, 0])
-  tab.click("Skip to the result")
+  skip_to_result(tab)
   tab.click("Try again")
   play_with_errors(tab, [90, 0, 0])
-  tab.click("Skip to the result")
+  skip_to_result(tab)
 
-  tab.reload()
+  reload(tab)
   expect title(tab) == "The River Room"
   tab.click("Galleries")
-  expect tab.texts(css(".best small"))[..3] == ["100% hidden", "3 zebras", "4 zebras"]
+  expect cards(tab)[..3] == ["100% hidden", "3 zebras", "4 zebras"]
   expect tab.count(role(:img, "3 of 3 stars")) == 1 and tab.count(role(:img, "0 of 3 stars")) == 11
 }
 
@@ -28,7 +29,7 @@ test "a perfect round keeps its stars if the page is reloaded while the lion is 
   play_with_errors(tab, [0, 0, 0])
   wait(6s)
   expect tab.count(css(".lion")) == 1 and tab.count(css(".earned")) == 1
-  tab.reload()
+  reload(tab)
   tab.click("Galleries")
   expect tab.count(role(:img, "3 of 3 stars")) == 1
 }
@@ -38,27 +39,25 @@ type Exit = reload | close | start_over | other_gallery | hide
 test "once the last zebra is flicked, no way of leaving at any moment loses the score" {
   set_time_limit(2m)
   tab = open_game()
-  tab.set_frame_rate(10)
   play_with_errors(tab, [3, 90])
   line_up(tab, perfect_flicks(foyer)[2])
   tab.click("Flick")
   wait(each(0s, 2s, 6s, 11s))
   match each(Exit.all) {
-    :reload => tab.reload()
+    :reload => reload(tab)
     :close => tab.close()
     :start_over => tab.click("Start over")
     :other_gallery => enter(tab, "The Rotunda")
     :hide => tab.hide()
   }
 
-  expect open_tab("/").stored(:local, "hide-the-zebra.records")
-    == `{"best":{"foyer":{"stars":2,"percent_hidden":80}}}`
+  expect saved_records(open_tab("/")) == `{"best":{"foyer":{"stars":2,"percent_hidden":80}}}`
 }
 
 test "a larger herd still gets just three inspections, and the tour goes on" {
   tab = open_game()
   _ = play_in(tab, rotunda, perfect_flicks(rotunda))
-  tab.click("Skip to the result")
+  skip_to_result(tab)
   expect tab.count(css(".report .fooled")) == 3
   expect tab.is_visible("4 of 4 zebras got away. On average, the herd was 100% hidden.")
   expect tab.is_focused("Next gallery")
@@ -77,7 +76,6 @@ test "choosing the gallery that's being played goes back to the round" {
 test "at any stage, a look at a dialog leaves the round as it was" {
   set_time_limit(2m)
   tab = open_game()
-  tab.set_frame_rate(10)
   enter(tab, "The River Room")
   tab.click("Peek (2 left)")
   for flick in perfect_flicks(river_room)[..each(0, 2, 3)] { make(tab, flick) }
@@ -91,7 +89,7 @@ test "at any stage, a look at a dialog leaves the round as it was" {
 test "once its result is shown, choosing the same gallery plays it again" {
   tab = open_game()
   play_with_errors(tab, [0, 0, 0])
-  tab.click("Skip to the result")
+  skip_to_result(tab)
   enter(tab, "The Foyer")
   expect roster(tab) == ["up now", "waiting", "waiting"]
 }
@@ -114,7 +112,7 @@ test "starting over while the lion is about sends it away, and keeps the score" 
   tab.click("Start over")
   wait(30s)
   expect tab.count(css(".lion")) == 0 and roster(tab) == ["up now", "waiting", "waiting"]
-  tab.reload()
+  reload(tab)
   expect title(tab) == "The River Room"
 }
 
@@ -122,14 +120,14 @@ test "a round that's left before its last flick scores nothing" {
   tab = open_game()
   play_with_errors(tab, [0, 0])
   tab.click("Start over")
-  expect tab.stored(:local, "hide-the-zebra.records") is none
+  expect saved_records(tab) is none
 }
 
 test "today's floor lasts the day, and tomorrow has another" {
   tab = open_game()
   enter(tab, "Today's Exhibition")
   floor = tab.attribute(css("#floor path"), "d")
-  tab.reload()
+  reload(tab)
   enter(tab, "Today's Exhibition")
   expect tab.attribute(css("#floor path"), "d") == floor
   wait(24h)
@@ -152,9 +150,9 @@ test "today's score isn't shown for tomorrow's gallery" {
   tab = open_game()
   enter(tab, "Today's Exhibition")
   for flick in perfect_flicks(of_the_day(2027, 3, 1)) { make(tab, flick) }
-  tab.click("Skip to the result")
+  skip_to_result(tab)
   tab.click("Pick a gallery")
-  expect tab.texts(css(".best small"))[11] == "100% hidden"
+  expect cards(tab)[11] == "100% hidden"
   tab.click("Close")
   wait(24h)
   tab.click("Galleries")
@@ -168,7 +166,6 @@ test "the last four days of January have four floors, and none shows another's s
     with Clock = FakeClock { ms: late_january_ms } {
   set_time_limit(2m)
   tab = open_game()
-  tab.set_frame_rate(10)
   var floors = Set<Text?>()
   for day in 28..=31 {
     tab.click("Galleries")
@@ -176,9 +173,9 @@ test "the last four days of January have four floors, and none shows another's s
     tab.click(css(".picker strong", text: "Today's Exhibition"))
     floors.add(tab.attribute(css("#floor path"), "d"))
     for flick in perfect_flicks(of_the_day(2027, 1, day)) { make(tab, flick) }
-    tab.click("Skip to the result")
+    skip_to_result(tab)
     tab.click("Pick a gallery")
-    expect tab.texts(css(".best small"))[11] == "100% hidden"
+    expect cards(tab)[11] == "100% hidden"
     tab.click("Close")
     wait(24h)
   }
@@ -188,40 +185,37 @@ test "the last four days of January have four floors, and none shows another's s
 
 test "records that can't be read don't stop the game" {
   tab = open_game()
-  tab.store(:local, "hide-the-zebra.records", "nonsense")
-  tab.reload()
+  reload_with(tab, records_key, "nonsense")
   expect title(tab) == "The Foyer"
 }
 
 test "an impossible score isn't shown, gives way to a real one, and spoils no other" {
   tab = open_game()
-  tab.store(
-    :local,
-    "hide-the-zebra.records",
+  reload_with(
+    tab,
+    records_key,
     `{"best":{"foyer":{"stars":99,"percent_hidden":-4},"river":{"stars":1,"percent_hidden":61}}}`,
   )
-  tab.reload()
   tab.click("Galleries")
-  expect tab.texts(css(".best small"))[..2] == ["3 zebras", "61% hidden"]
+  expect cards(tab)[..2] == ["3 zebras", "61% hidden"]
   expect tab.count(role(:img, "1 of 3 stars")) == 1 and tab.count(role(:img, "0 of 3 stars")) == 11
   tab.click("Close")
 
   play_with_errors(tab, [0, 0, 0])
-  tab.click("Skip to the result")
-  expect tab.stored(:local, "hide-the-zebra.records")
+  skip_to_result(tab)
+  expect saved_records(tab)
     == `{"best":{"foyer":{"stars":3,"percent_hidden":100},"river":{"stars":1,"percent_hidden":61}}}`
 }
 
 test "a saved score that's too large to read costs no other gallery its stars" {
   tab = open_game()
-  tab.store(
-    :local,
-    "hide-the-zebra.records",
+  reload_with(
+    tab,
+    records_key,
     `{"best":{"foyer":{"stars":3,"percent_hidden":100},"river":{"stars":1e30,"percent_hidden":61}}}`,
   )
-  tab.reload()
   tab.click("Galleries")
-  expect tab.texts(css(".best small"))[..2] == ["100% hidden", "3 zebras"]
+  expect cards(tab)[..2] == ["100% hidden", "3 zebras"]
 }
 
 test "whatever JSON one gallery's entry holds, the others are shown, and outlast a save" {
@@ -230,30 +224,26 @@ test "whatever JSON one gallery's entry holds, the others are shown, and outlast
   entry = each(junk, `{"stars":` + junk + `,"percent_hidden":61}`)
   others = `"river":{"stars":1,"percent_hidden":61},"palms":{"stars":3,"percent_hidden":90}`
   tab = open_game()
-  tab.store(:local, "hide-the-zebra.records", `{"best":{"foyer":` + entry + "," + others + "}}")
-  tab.reload()
-  tab.set_frame_rate(10)
+  reload_with(tab, records_key, `{"best":{"foyer":` + entry + "," + others + "}}")
   tab.click("Galleries")
-  expect tab.texts(css(".best small"))[..5]
-    == ["3 zebras", "61% hidden", "4 zebras", "4 zebras", "90% hidden"]
+  expect cards(tab)[..5] == ["3 zebras", "61% hidden", "4 zebras", "4 zebras", "90% hidden"]
   tab.click("Close")
 
   play_with_errors(tab, [0, 0, 0])
-  saved = tab.stored(:local, "hide-the-zebra.records") else ""
+  saved = saved_records(tab) else ""
   expect saved.contains(others) and saved.contains(`"foyer":{"stars":3,"percent_hidden":100}`)
 }
 
 test "two tabs that are played side by side keep each other's scores" {
   first = open_game()
-  second = open_tab("/")
-  second.set_frame_rate(20)
+  second = visit_game()
   enter(second, "The River Room")
   for zebra in 0..3 {
     make(first, perfect_flicks(foyer)[zebra])
     make(second, perfect_flicks(river_room)[zebra])
   }
 
-  for tab in [first, second] { tab.click("Skip to the result") }
+  for tab in [first, second] { skip_to_result(tab) }
   first.click("Galleries")
-  expect first.texts(css(".best small"))[..3] == ["100% hidden", "100% hidden", "4 zebras"]
+  expect cards(first)[..3] == ["100% hidden", "100% hidden", "4 zebras"]
 }

@@ -6,7 +6,9 @@ import ./floor { Shade, bounds }
 import ./gallery { Gallery }
 import ./geometry { Area, Pose, Vector }
 import ./helpers { is_inside }
-import ./playing { flicks_with_errors, inspections, line_up, open_game, play_in, pose_of, roster }
+import ./playing {
+  flicks_with_errors, inspections, line_up, open_game, play_in, pose_of, roster, skip_to_result,
+}
 import ./room { Room }
 import ./round { Round }
 import ./tile
@@ -195,15 +197,16 @@ const near_misses = [
   Flick { direction: 750, strength: 438, spin: 17 },
 ]
 
-fn skip_to_the_result(tab: BrowserTab) {
-  tab.click("Skip to the result")
+// The outlines and the names take a moment to fade in.
+fn show_settled_result(tab: BrowserTab) {
+  skip_to_result(tab)
   wait(2s)
 }
 
 pub fn outline_of_a_caught_zebra() -> Text {
   tab = open_large()
   round = play_in(tab, thumbprint, near_misses)
-  skip_to_the_result(tab)
+  show_settled_result(tab)
   expect inspections(tab)[0] == "Zola was spotted" and roster(tab)[2] == "74%"
   take_samples(tab, "caught", tile.rim.map(point => (Verdict.either, round.poses[2].place(point))))
 }
@@ -252,7 +255,7 @@ pub fn outline_under_the_nose() -> Text {
 pub fn outlines_in_the_result() -> Text {
   tab = open_large()
   round = play_in(tab, thumbprint, near_misses)
-  skip_to_the_result(tab)
+  show_settled_result(tab)
   take_samples(tab, "outlines-result", verdicts(round, [0, 1, 2, 3, 4]))
 }
 
@@ -260,6 +263,6 @@ pub fn outlines_in_the_result() -> Text {
 pub fn outlines_in_a_crowd() -> Text {
   tab = open_large()
   round = play_in(tab, rotunda, [600, 480, 360, 240].map(strength => Flick { strength, spin: 25 }))
-  skip_to_the_result(tab)
+  show_settled_result(tab)
   take_samples(tab, "outlines-crowd", verdicts(round, [0, 1, 2, 3]))
 }

@@ -4,13 +4,22 @@ import ./flick { Flick }
 import ./gallery { Gallery }
 import ./geometry { Pose, Vector }
 import ./round { Round }
-import ./tour { foyer }
+import ./tour { foyer, tour }
+
+// Every frame of a slide has to run, so a test is much quicker with few of them.
+fn thin_out_frames(tab: BrowserTab) { tab.set_frame_rate(10) }
+
+// Opens a tab, and leaves the sound as that browser has it.
+pub fn visit_game(browser: Str = "tab") -> BrowserTab {
+  tab = open_tab("/", browser: browser)
+  thin_out_frames(tab)
+  tab
+}
 
 // Sound needs a real browser, which is slow, so most tests play without it.
-pub fn open_game() -> BrowserTab {
-  tab = open_tab("/")
+pub fn open_game(browser: Str = "tab") -> BrowserTab {
+  tab = visit_game(browser: browser)
   tab.click("Turn the sound off")
-  tab.set_frame_rate(20)
   tab
 }
 
@@ -18,8 +27,27 @@ pub fn open_touch_screen() -> BrowserTab {
   tab = open_blank_tab()
   tab.add_touch_screen()
   tab.visit("/")
+  thin_out_frames(tab)
   tab
 }
+
+pub fn reload(tab: BrowserTab) {
+  tab.reload()
+  thin_out_frames(tab)
+}
+
+// Players' browsers have these keys already, so they're written out, and not taken from `saved`.
+pub const records_key = "hide-the-zebra.records"
+pub const round_key = "hide-the-zebra.round"
+
+pub fn saved_records(tab: BrowserTab) -> Text? { tab.stored(:local, records_key) }
+
+pub fn reload_with(tab: BrowserTab, key: Str, text: Str) {
+  tab.store(:local, key, text)
+  reload(tab)
+}
+
+pub const every_title: List<Text> = tour.map(gallery => gallery.title) + ["Today's Exhibition"]
 
 pub fn perfect_flicks(gallery: Gallery) -> List<Flick> { gallery.puzzle().perfect_flicks }
 
@@ -48,11 +76,28 @@ pub fn make(tab: BrowserTab, flick: Flick) {
   wait(2200ms)
 }
 
+// Sends the next zebra into the others, so that the captions grow long with nudges.
+pub fn crowd_in(tab: BrowserTab) {
+  for key in ["shift+up", "shift+up", "f"] { tab.press(key) }
+  wait(2s)
+}
+
+pub fn skip_to_result(tab: BrowserTab) { tab.click("Skip to the result") }
+
+// These are selectors.
+pub fn tile_of(zebra: Int) -> Text { ".tile:has([href='#coat-{zebra}'])" }
+pub fn ghost_of(zebra: Int) -> Text { ".ghost-tile:has([href='#coat-{zebra}'])" }
+
 pub fn readings(tab: BrowserTab) -> List<Text> { tab.texts(css(".reading")) }
 pub fn roster(tab: BrowserTab) -> List<Text> { tab.texts(css(".roster .state")) }
 
 pub fn placement(tab: BrowserTab, selector: Str) -> Text {
   tab.attribute(css(selector), "transform") else panic("it has no transform")
+}
+
+// Returns the placement of each zebra that's on the floor.
+pub fn tiles(tab: BrowserTab) -> List<Text> {
+  List.filled_by(tab.count(css(".tile")), zebra => placement(tab, tile_of(zebra)))
 }
 
 pub fn pose_of(tab: BrowserTab, selector: Str) -> Pose {
@@ -68,6 +113,9 @@ pub fn play_with_errors(tab: BrowserTab, errors: [Int]) {
 pub fn inspections(tab: BrowserTab) -> List<Text> { tab.texts(css(".report li")) }
 pub fn title(tab: BrowserTab) -> Text { tab.texts(css("hgroup h2"))[0] }
 pub fn caption(tab: BrowserTab) -> Text { tab.texts(css(".caption"))[0] }
+
+// Returns the line at the foot of each gallery's card, while those are shown.
+pub fn cards(tab: BrowserTab) -> List<Text> { tab.texts(css(".best small")) }
 
 pub fn enter(tab: BrowserTab, title: Str) {
   tab.click("Galleries")
@@ -150,7 +198,6 @@ pub fn Hand.tap(self, tab: BrowserTab, point: Vector) {
 
 pub fn Hand.open(self, width: Int, height: Int) -> BrowserTab {
   tab = if self == :finger { open_touch_screen() } else { open_game() }
-  tab.set_frame_rate(10)
   tab.resize(width, height)
   tab
 }

@@ -1,5 +1,8 @@
 import test_tabs { BrowserTab, becomes_true, css, role }
-import ./playing { caption, flicks_with_errors, inspections, open_game, play_in, roster }
+import ./playing {
+  caption, flicks_with_errors, inspections, open_game, play_in, roster, saved_records,
+  skip_to_result, tile_of,
+}
 import ./tour { whirlpools }
 
 with test_tabs
@@ -13,9 +16,7 @@ fn play_the_whirlpools(errors: [Int]) -> BrowserTab {
 
 // Returns the zebras whose tile has a part, or is one, that matches the selector.
 fn tiles_with(tab: BrowserTab, selector: Str) -> List<Int> {
-  [0, 1, 2, 3, 4].filter(
-    zebra => tab.count(css(".tile:has([href='#coat-{zebra}']){selector}")) == 1
-  )
+  [0, 1, 2, 3, 4].filter(zebra => tab.count(css("{tile_of(zebra)}{selector}")) == 1)
 }
 
 test "each verdict, figure and mark of a mixed round is shown, and its score is saved" {
@@ -35,20 +36,19 @@ test "each verdict, figure and mark of a mixed round is shown, and its score is 
   expect tab.texts(css(".state.safe")) == ["82%", "100%", "93%"]
   expect tiles_with(tab, ".caught") == [1, 3] and tiles_with(tab, " .edge.good") == [0, 2, 4]
   expect caption(tab) == "3 of 5 zebras got away. On average, the herd was 74% hidden."
-  expect tab.stored(:local, "hide-the-zebra.records")
-    == `{"best":{"whirlpools":{"stars":1,"percent_hidden":74}}}`
+  expect saved_records(tab) == `{"best":{"whirlpools":{"stars":1,"percent_hidden":74}}}`
 }
 
 test "a zebra that shows but is never inspected is marked in red, and isn't caught" {
   tab = play_the_whirlpools([20, 90, 0, 40, 14])
-  tab.click("Skip to the result")
+  skip_to_result(tab)
   expect roster(tab) == ["50%", "45%", "100%", "53%", "48%"]
   expect inspections(tab) == ["Ziggy was spotted", "Zinnia was spotted", "Zuri was spotted"]
   expect tiles_with(tab, ".caught") == [0, 1, 4] and tiles_with(tab, " .edge.bad") == [0, 1, 3, 4]
   expect caption(tab) == "2 of 5 zebras got away. On average, the herd was 59% hidden."
 
   for zebra, name in ["Zuri", "Ziggy", "Zola", "Zeb", "Zinnia"] {
-    expect tab.texts(css(".tile:has([href='#coat-{zebra}']) .name-tag")) == [name]
+    expect tab.texts(css("{tile_of(zebra)} .name-tag")) == [name]
     expect tab.texts(css(".roster li:has([href='#coat-{zebra}']) .name")) == [name]
   }
 }

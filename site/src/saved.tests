@@ -1,16 +1,16 @@
 import random
 import test_tabs { BrowserTab, css, open_tab, role, wait }
 import ./flick { Flick }
+import ./helpers { random_flick }
 import ./playing {
-  caption, enter, inspections, line_up, make, open_game, perfect_flicks, placement, readings,
-  roster, title,
+  caption, cards, enter, inspections, line_up, make, open_game, perfect_flicks, placement, readings,
+  records_key, reload, reload_with, roster, saved_records, skip_to_result, tiles, title, visit_game,
 }
 import ./svg
 import ./tour { night_nursery, river_room, tour }
 
 with test_tabs
 
-const records_key = "hide-the-zebra.records"
 const one_star = `{"best":{"foyer":{"stars":1,"percent_hidden":61}}}`
 
 fn is_clear(tab: BrowserTab, gallery: Str) -> Bool {
@@ -19,18 +19,11 @@ fn is_clear(tab: BrowserTab, gallery: Str) -> Bool {
 
 // This is all that the page shows of a round, apart from the aim.
 fn scene(tab: BrowserTab) -> List<Text> {
-  tiles =
-    List.filled_by(tab.count(css(".tile")), i => placement(tab, ".tile:has([href='#coat-{i}'])"))
   chalk = List.filled_by(tab.count(css(".chalk-mark")), i => {
     placement(tab, ":nth-child({i + 1} of .chalk-mark)")
   })
 
-  [title(tab), caption(tab)] + tiles + chalk + roster(tab) + tab.texts(css(".buttons button"))
-}
-
-fn reload(tab: BrowserTab) {
-  tab.reload()
-  tab.set_frame_rate(10)
+  [title(tab), caption(tab)] + tiles(tab) + chalk + roster(tab) + tab.texts(css(".buttons button"))
 }
 
 fn open_river() -> BrowserTab {
@@ -72,12 +65,11 @@ test "a reload keeps a sleeper where it was nudged to, and the same chalk" {
 
 test "a round that was kept before there were sleepers opens as that version showed it" {
   tab = open_game()
-  tab.store(
-    :local,
+  reload_with(
+    tab,
     round_key,
     `{"gallery_id":"river","aims":[[130,570,-180],[70,460,80]],"peeked":[2]}`,
   )
-  reload(tab)
   expect scene(tab) == [
     "The River Room",
     "Ziggy sticks out, at only 43% hidden. Zuri was nudged into hiding!",
@@ -108,7 +100,7 @@ test "a flick that's still sliding counts as made, and the last one forgets the 
   reload(tab)
   expect is_clear(tab, "The Foyer")
   tab.click("Galleries")
-  expect tab.texts(css(".best small"))[1] == "53% hidden"
+  expect cards(tab)[1] == "53% hidden"
   expect tab.count(role(:img, "0 of 3 stars")) == 12
 }
 
@@ -130,7 +122,7 @@ test "a daily round opens only on its own date, and one that's spoiled costs no 
   }
 
   reload(later)
-  expect is_clear(later, "The River Room") and later.stored(:local, records_key) == one_star
+  expect is_clear(later, "The River Room") and saved_records(later) == one_star
   make(later, Flick { strength: 500 })
   reload(later)
   expect roster(later) == ["61%", "up now", "waiting"]
@@ -192,8 +184,8 @@ test "a flick from before a reload can be taken back, and a peek made after it s
 }
 
 fn stop_and_score(tab: BrowserTab) -> (List<Text>, List<Text>, Text?) {
-  tab.click("Skip to the result")
-  (scene(tab), inspections(tab), tab.stored(:local, records_key))
+  skip_to_result(tab)
+  (scene(tab), inspections(tab), saved_records(tab))
 }
 
 // The first flick is feeble, so the later zebras start from other places.
@@ -202,12 +194,8 @@ test "a round that's reloaded at every turn plays on, and scores, as one that's 
   stop = each(0..tour.size)
   gallery = tour[stop]
   var rng = random.new(stop)
-  (steady, restless) = (open_tab("/", browser: "steady"), open_tab("/", browser: "restless"))
-  for tab in [steady, restless] {
-    tab.click("Turn the sound off")
-    tab.set_frame_rate(10)
-    enter(tab, gallery.title)
-  }
+  (steady, restless) = (open_game(browser: "steady"), open_game(browser: "restless"))
+  for tab in [steady, restless] { enter(tab, gallery.title) }
 
   for turn in 0..gallery.flick_count() {
     if rng.chance(0.7) {
@@ -216,12 +204,8 @@ test "a round that's reloaded at every turn plays on, and scores, as one that's 
       expect scene(restless) == scene(steady)
     }
 
-    flick = Flick {
-      direction: rng.between(-300, 300),
-      strength: if turn == 0 { 60 } else { rng.between(0, 1000) },
-      spin: rng.between(-360, 360),
-    }
-
+    var flick = random_flick(edit rng, widest: 300)
+    if turn == 0 { flick.strength = 60 }
     for tab in [steady, restless] {
       line_up(tab, flick)
       tab.click("Flick")
@@ -238,8 +222,7 @@ test "a round that's reloaded at every turn plays on, and scores, as one that's 
 
 // Each tab is in a gallery of its own, and the second has made the latest move.
 fn two_rounds() -> (BrowserTab, BrowserTab) {
-  (first, second) = (open_river(), open_tab("/"))
-  second.set_frame_rate(10)
+  (first, second) = (open_river(), visit_game())
   enter(second, "The Rotunda")
   make(first, Flick { strength: 500 })
   make(first, Flick {})

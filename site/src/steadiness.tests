@@ -3,9 +3,10 @@ import random
 import test_tabs { BoundingBox, BrowserTab, becomes_true, css, wait }
 import ./flick { Flick }
 import ./geometry { Vector }
+import ./helpers { random_flick }
 import ./playing {
-  Hand, caption, enter, inspections, line_up, make, middle_of, open_touch_screen, readings, scroll,
-  scroll_to_end, scrolled,
+  Hand, caption, crowd_in, enter, inspections, line_up, make, middle_of, open_touch_screen,
+  readings, scroll, scroll_to_end, scrolled,
 }
 
 with test_tabs
@@ -23,12 +24,7 @@ fn layout(tab: BrowserTab) -> List<BoundingBox> {
 // The first two have the longest readings.
 fn aims() -> List<Flick> {
   var rng = random.new(1)
-  drawn = List.filled_by(4, _ => Flick {
-    direction: rng.between(-900, 900),
-    strength: rng.between(0, 1000),
-    spin: rng.between(-360, 360),
-  })
-
+  drawn = List.filled_by(4, _ => random_flick(edit rng))
   [-1, 1].map(way => Flick { direction: 900 * way, strength: 1000, spin: 360 * way }) + drawn
 }
 
@@ -198,12 +194,6 @@ fn expect_still(tab: BrowserTab, steps: fn()) {
   scroll(tab, 2000.0)
   before = tab.bounding_box(css(".take-back"))
   always(() => tab.bounding_box(css(".take-back")) == before, steps)
-}
-
-// Each zebra is sent into the others, so the captions grow long with nudges.
-fn crowd_in(tab: BrowserTab) {
-  for key in ["shift+up", "shift+up", "f"] { tab.press(key) }
-  wait(2s)
 }
 
 test "Take back never moves, from a round's first flick to the lion's first inspection and past it" {

@@ -1,21 +1,16 @@
 import test_tabs { BrowserTab, becomes_true, css, role, wait }
 import ./flick { Flick }
 import ./playing {
-  Hand, caption, enter, inspections, line_up, make, middle_of, open_game, open_touch_screen,
-  perfect_flicks, placement, play_in, play_with_errors, readings, river_flicks, roster,
-  scroll_to_end,
+  Hand, caption, enter, every_title, inspections, line_up, make, middle_of, open_game,
+  open_touch_screen, perfect_flicks, placement, play_in, play_with_errors, readings, river_flicks,
+  roster, saved_records, scroll_to_end, skip_to_result, tiles,
 }
-import ./tour { dormitory, foyer, midnight, river_room, tour }
+import ./tour { dormitory, foyer, midnight, river_room }
 
 with test_tabs
 
 const fresh = "Take back (1 left)"
 const spent = "Take back (0 left)"
-const records_key = "hide-the-zebra.records"
-
-fn tiles(tab: BrowserTab) -> List<Text> {
-  List.filled_by(tab.count(css(".tile")), i => placement(tab, ".tile:has([href='#coat-{i}'])"))
-}
 
 test "a flick is taken back and lined up again, and a second can't be until Start over" {
   tab = open_game()
@@ -83,7 +78,7 @@ test "a sleeper that was knocked goes back to bed, and the round can still win t
   expect caption(tab) == "Zola's flick was taken back."
 
   for flick in perfect_flicks(midnight) { make(tab, flick) }
-  tab.click("Skip to the result")
+  skip_to_result(tab)
   expect roster(tab) == List.filled(5, "100%") and tab.is_visible(role(:img, "3 of 3 stars"))
   tab.click("Try again")
   expect tab.is_visible(fresh)
@@ -103,7 +98,6 @@ test "a sleeper's chalk and the ring's mark come back with the nudge that hid it
 test "on the smallest phone, a flick that was made by pulling back is lined up again" {
   set_time_limit(2m)
   tab = open_touch_screen()
-  tab.set_frame_rate(10)
   tab.resize(320, 540)
   enter(tab, "The Rotunda")
   tab.finger_down(css("#room"), 600.0, 780.0)
@@ -132,8 +126,7 @@ test "U calls off a pull, so letting go flicks nothing" {
 test "in every gallery, the herd's last flick can be taken back and made again" {
   set_time_limit(2m)
   tab = open_game()
-  tab.set_frame_rate(10)
-  enter(tab, each(tour.map(gallery => gallery.title) + ["Today's Exhibition"]))
+  enter(tab, each(every_title))
   var before = List<Text>()
   while tab.is_enabled("Flick") {
     before = tiles(tab) + roster(tab)
@@ -167,7 +160,7 @@ test "a take-back calls the lion off, even as it sniffs, and it then makes just 
   expect becomes_true(30s, () => tab.is_visible("Not a zebra in sight"))
   expect inspections(tab)
     == ["Zuri fooled the lion", "Ziggy fooled the lion", "Zola fooled the lion"]
-  expect tab.stored(:local, records_key)?.contains(`"stars":3`) == true
+  expect saved_records(tab)?.contains(`"stars":3`) == true
 }
 
 const zolas_flick: List<Text> = ["30.0° right", "50.0%", "none"]
@@ -228,7 +221,7 @@ test "once the lion has made an inspection, the last flick is final" {
   expect tab.is_disabled(fresh)
   tab.press_in(fresh, "enter")
   tab.press("u")
-  tab.click("Skip to the result")
+  skip_to_result(tab)
   tab.press("u")
   expect tiles(tab) == lying and not tab.is_visible(fresh)
   expect inspections(tab) == ["Zola was spotted", "Zuri fooled the lion", "Ziggy fooled the lion"]
@@ -239,9 +232,9 @@ test "taking the last flick back costs no star that it had put on the record" {
   play_with_errors(tab, [0, 0, 0])
   tab.press("u")
   make(tab, perfect_flicks(foyer)[2].spun_by(90))
-  tab.click("Skip to the result")
+  skip_to_result(tab)
   expect tab.is_visible(role(:img, "2 of 3 stars"))
-  expect tab.stored(:local, records_key) == `{"best":{"foyer":{"stars":3,"percent_hidden":100}}}`
+  expect saved_records(tab) == `{"best":{"foyer":{"stars":3,"percent_hidden":100}}}`
 }
 
 test "a peek isn't given back, and its chalk is there when that zebra is up again" {

@@ -1,6 +1,7 @@
 import random
 import test_tabs { BrowserTab, css, wait }
 import ./flick { Flick }
+import ./hands { Hand, floor_at }
 import ./helpers { is_inside, random_flick }
 import ./playing {
   enter, ghost_of, line_up, make, numbers_in, open_game, open_touch_screen, placement, pose_of,
@@ -13,25 +14,12 @@ with test_tabs
 
 const untouched: List<Text> = ["straight ahead", "30.0%", "none"]
 
-fn press_at(tab: BrowserTab, x: F64, y: F64) {
-  tab.point_at(css("#room"), x, y)
-  tab.pointer_down()
-}
-
-fn pull_back(tab: BrowserTab) {
-  press_at(tab, 600.0, 780.0)
-  tab.point_at(css("#room"), 600.0, 860.0)
-}
-
 test "a click on the floor moves the ghost there, and the ring spins it" {
   tab = open_game()
-  press_at(tab, 900.0, 380.0)
-  tab.pointer_up()
+  Hand.mouse.tap(tab, floor_at(900.0, 380.0))
   expect readings(tab) == ["36.9° right", "50.0%", "none"]
 
-  press_at(tab, 1040.2, 380.2)
-  tab.point_at(css("#room"), 900.2, 520.2)
-  tab.pointer_up()
+  Hand.mouse.drag(tab, floor_at(1040.2, 380.2), floor_at(900.2, 520.2))
   expect readings(tab) == ["36.9° right", "50.0%", "90° clockwise"]
   expect tab.count(css(".tile")) == 0
 }
@@ -40,9 +28,7 @@ test "the ring's knob spins the ghost, even where it lies over the waiting zebra
   tab = open_game()
   tab.type("Strength", "200")
   tab.type("Spin", "90")
-  press_at(tab, 600.0, 720.0)
-  tab.point_at(css("#room"), 460.0, 720.0)
-  tab.pointer_up()
+  Hand.mouse.drag(tab, floor_at(600.0, 720.0), floor_at(460.0, 720.0))
   expect tab.count(css(".tile")) == 0
   expect readings(tab) == ["straight ahead", "20.0%", "135° clockwise"]
 }
@@ -52,14 +38,7 @@ test "a press on a ghost that has bounced leaves the aim as it was, by mouse or 
   enter(tab, "The River Room")
   line_up(tab, Flick { strength: 1000 })
   middle = pose_of(tab, ".ghost-tile").position
-  if each(false, true) {
-    tab.finger_down(css("#room"), middle.x, middle.y)
-    tab.finger_up()
-  } else {
-    press_at(tab, middle.x, middle.y)
-    tab.pointer_up()
-  }
-
+  each(Hand.mouse, Hand.finger).tap(tab, :floor(middle))
   expect readings(tab) == ["straight ahead", "100.0%", "none"] and tab.count(css(".tile")) == 0
 }
 
@@ -68,9 +47,7 @@ test "dragging a ghost that has bounced moves the aim by the hand's movement" {
   enter(tab, "The River Room")
   line_up(tab, Flick { direction: 500, strength: 900 })
   middle = pose_of(tab, ".ghost-tile").position
-  press_at(tab, middle.x, middle.y)
-  tab.point_at(css("#room"), middle.x - 20.0, middle.y)
-  tab.pointer_up()
+  Hand.mouse.drag(tab, :floor(middle), :floor(middle - Vector { x: 20.0 }))
   expect readings(tab) == ["49.2° right", "88.5%", "none"]
 }
 
@@ -108,43 +85,43 @@ test "wherever a flick leaves the ghost, any part of it can be held, and moves t
   enter(tab, "The Palm Court")
   make(tab, Flick { strength: 450 })
   tuned = flick.adjusted(direction: -12, strength: 15)
-  hand = tuned.travel() - flick.travel()
+  movement = tuned.travel() - flick.travel()
   for part in ghost_parts {
     line_up(tab, flick)
     point = pose_of(tab, ghost_of(1)).place(part)
     if is_covered(tab, point, flick) { continue }
-    press_at(tab, point.x, point.y)
+    Hand.mouse.press(tab, :floor(point))
     expect readings(tab) == readings_of(flick)
-    tab.point_at(css("#room"), point.x + hand.x, point.y + hand.y)
-    tab.pointer_up()
+    Hand.mouse.move_to(tab, :floor(point + movement))
+    Hand.mouse.lift(tab)
     expect readings(tab) == readings_of(tuned)
   }
 }
 
 test "pulling the zebra back and letting go flicks it" {
   tab = open_game()
-  pull_back(tab)
+  Hand.mouse.pull_back(tab)
   expect tab.count(css(".elastic")) == 1
-  tab.pointer_up()
+  Hand.mouse.lift(tab)
   wait(2s)
   expect placement(tab, ".tile") == "translate(600 300) rotate(0)"
 }
 
 test "Escape calls off a pull, and puts the aim back" {
   tab = open_game()
-  pull_back(tab)
+  Hand.mouse.pull_back(tab)
   tab.press("escape")
-  tab.pointer_up()
+  Hand.mouse.lift(tab)
   wait(2s)
   expect tab.count(css(".tile")) == 0 and readings(tab) == untouched
 }
 
 test "a flick by key in the middle of a pull doesn't also flick the next zebra" {
   tab = open_game()
-  pull_back(tab)
+  Hand.mouse.pull_back(tab)
   tab.press("f")
   wait(2s)
-  tab.pointer_up()
+  Hand.mouse.lift(tab)
   wait(2s)
   expect tab.count(css(".tile")) == 1 and readings(tab) == untouched
 }
@@ -152,17 +129,17 @@ test "a flick by key in the middle of a pull doesn't also flick the next zebra" 
 test "the floor can't be aimed at during a slide" {
   tab = open_game()
   tab.click("Flick")
-  press_at(tab, 200.0, 200.0)
+  Hand.mouse.press(tab, floor_at(200.0, 200.0))
   tab.press("e")
   tab.press("f")
   wait(2s)
-  tab.pointer_up()
+  Hand.mouse.lift(tab)
   expect tab.count(css(".tile")) == 1 and readings(tab) == untouched
 }
 
 test "a second finger is ignored, and a touch that's taken away changes nothing" {
   tab = open_touch_screen()
-  tab.finger_down(css("#room"), 900.0, 380.0)
+  Hand.finger.press(tab, floor_at(900.0, 380.0))
   tab.finger_down(css("#room"), 200.0, 200.0, finger: 2)
   tab.finger_up(finger: 2)
   expect readings(tab) == ["36.9° right", "50.0%", "none"]
@@ -172,10 +149,10 @@ test "a second finger is ignored, and a touch that's taken away changes nothing"
 
 test "a pull with the mouse goes on when a stray touch is taken away" {
   tab = open_touch_screen()
-  pull_back(tab)
-  tab.finger_down(css("#room"), 200.0, 200.0)
+  Hand.mouse.pull_back(tab)
+  Hand.finger.press(tab, floor_at(200.0, 200.0))
   tab.cancel_touch()
-  tab.pointer_up()
+  Hand.mouse.lift(tab)
   expect tab.count(css(".tile")) == 1
 }
 
@@ -184,8 +161,8 @@ test "a pull with the mouse goes on when a stray touch is taken away" {
 test "nothing that another pointer does changes a drag, or ends it" {
   tab = open_touch_screen()
   (x, y) = each((600.0, 780.0), (600.0, 480.0), (740.0, 480.0), (200.0, 200.0))
-  tab.finger_down(css("#room"), x, y)
-  tab.finger_move(css("#room"), x + 30.0, y + 40.0)
+  Hand.finger.press(tab, floor_at(x, y))
+  Hand.finger.move_to(tab, floor_at(x + 30.0, y + 40.0))
   aimed = readings(tab)
   for event in ["pointerdown", "pointermove", "pointerup", "pointercancel"] {
     tab.fire_event(css("#room"), event)
@@ -200,10 +177,10 @@ test "the wheel spins the ghost, even in the middle of a drag" {
   tab.scroll_by(css("#room"), 0.0, 120.0)
   expect readings(tab) == untouched
   tab.scroll_by(css("#room"), 0.0, -120.0)
-  press_at(tab, 200.0, 200.0)
+  Hand.mouse.press(tab, floor_at(200.0, 200.0))
   tab.press("shift+e")
-  tab.point_at(css("#room"), 900.0, 380.0)
-  tab.pointer_up()
+  Hand.mouse.move_to(tab, floor_at(900.0, 380.0))
+  Hand.mouse.lift(tab)
   expect readings(tab) == ["36.9° right", "50.0%", "11° clockwise"]
 }
 
@@ -228,9 +205,9 @@ test "an arrow key on a slider moves only that slider" {
 
 test "leaving for another tab calls off a pull" {
   tab = open_game()
-  pull_back(tab)
+  Hand.mouse.pull_back(tab)
   tab.hide()
   tab.show()
-  tab.pointer_up()
+  Hand.mouse.lift(tab)
   expect tab.count(css(".tile")) == 0 and readings(tab) == untouched
 }

@@ -1,10 +1,10 @@
 import test_tabs { becomes_true, css, wait }
 import ./flick { Flick }
 import ./geometry { Vector }
+import ./hands { Hand, middle_of, scroll, scroll_to_end, scrolled }
 import ./playing {
-  Hand, caption, enter, inspections, line_up, make, middle_of, open_game, placement, play_in,
-  readings, reload_with, river_flicks, roster, round_key, scroll, scroll_to_end, scrolled,
-  skip_to_result, title,
+  caption, enter, inspections, line_up, make, open_game, placement, play_in, readings, reload_with,
+  river_flicks, roster, round_key, skip_to_result, title,
 }
 import ./svg
 import ./tour { river_room }
@@ -41,13 +41,11 @@ test "the caption explains a pull while it's held, and the perfect spots while t
   set_time_limit(2m)
   tab = open_game()
   enter(tab, "The River Room")
-  tab.point_at(css("#room"), 600.0, 780.0)
-  tab.pointer_down()
-  tab.point_at(css("#room"), 600.0, 860.0)
+  Hand.mouse.pull_back(tab)
   expect caption(tab) == "Let go to flick, or bring the zebra back to the middle to call it off."
   tab.press("escape")
   expect caption(tab) == advice_without_chalk
-  tab.pointer_up()
+  Hand.mouse.lift(tab)
 
   for flick in river_flicks { make(tab, flick) }
   skip_to_result(tab)
@@ -129,9 +127,9 @@ test "a tap on Flick, just above Take back, does nothing until a tap on Take bac
     y: tab.bounding_box(css(".take-back")).y,
   }
 
-  Hand.finger.tap(tab, top + Vector { y: 2.0 })
+  Hand.finger.tap(tab, :window(top + Vector { y: 2.0 }))
   wait(pause)
-  Hand.finger.tap(tab, top - Vector { y: 14.0 })
+  Hand.finger.tap(tab, :window(top - Vector { y: 14.0 }))
   wait(3s)
   expect roster(tab)[0] == zuri and tab.is_visible("Take back (0 left)")
 }

@@ -1,9 +1,10 @@
 import random
 import test_tabs { BrowserTab, css, wait }
 import ./geometry { Vector }
+import ./hands { Hand, middle_of, scroll, scrolled }
 import ./playing {
-  Hand, enter, ghost_of, line_up, make, middle_of, open_game, perfect_flicks, placement, points_in,
-  pose_of, readings, river_flicks, roster, scroll, scrolled, tile_of,
+  enter, ghost_of, line_up, make, open_game, perfect_flicks, placement, points_in, pose_of,
+  readings, river_flicks, roster, tile_of,
 }
 import ./tour { foyer }
 
@@ -97,12 +98,6 @@ fn along(tab: BrowserTab, slider: Str, share: F64) -> Vector {
   Vector { x: box.x + box.width * share, y: box.y + box.height / 2.0 }
 }
 
-fn swipe(tab: BrowserTab, hand: Hand, from: Vector, to: Vector) {
-  hand.press(tab, from)
-  hand.move_to(tab, to)
-  hand.lift(tab)
-}
-
 test "a swipe up from a slider only scrolls, and a tap or a drag along it still sets it" {
   set_time_limit(2m)
   (width, height) = each((390, 750), (844, 390))
@@ -111,7 +106,7 @@ test "a swipe up from a slider only scrolls, and a tap or a drag along it still 
   line_up(tab, river_flicks[0])
   for slider in sliders {
     from = along(tab, slider, 0.8)
-    swipe(tab, :finger, from, from - Vector { y: 60.0 })
+    Hand.finger.drag(tab, :window(from), :window(from - Vector { y: 60.0 }))
     expect scrolled(tab) > 0.0
     expect readings(tab) == ["13.9° right", "59.3%", "179° counterclockwise"]
     scroll(tab, -2000.0)
@@ -120,9 +115,10 @@ test "a swipe up from a slider only scrolls, and a tap or a drag along it still 
   tab.tap("Flick")
   wait(2200ms)
   expect roster(tab)[0] == "100%"
-  Hand.finger.tap(tab, along(tab, "Direction", 0.8))
+  (right, left) = (along(tab, "Direction", 0.8), along(tab, "Direction", 0.0))
+  Hand.finger.tap(tab, :window(right))
   expect readings(tab)[0].ends_with("° right")
-  swipe(tab, :finger, along(tab, "Direction", 0.8), along(tab, "Direction", 0.0))
+  Hand.finger.drag(tab, :window(right), :window(left))
   expect readings(tab)[0] == "90.0° left"
 }
 
@@ -145,9 +141,9 @@ test "a swipe up or down from anywhere off the board leaves the flick as it was,
       box = tab.bounding_box(target)
       from = middle_of(box) + Vector { x: box.width * (rng.float() - 0.5) * 0.5 }
       rise = if rng.below(2) == 0 { min(64.0, from.y - 1.0) } else { -24.0 }
-      Hand.finger.press(tab, from)
+      Hand.finger.press(tab, :window(from))
       expect lined_up(tab) == before
-      Hand.finger.move_to(tab, from + Vector { x: rise * slope, y: -rise })
+      Hand.finger.move_to(tab, :window(from + Vector { x: rise * slope, y: -rise }))
       expect lined_up(tab) == before
       Hand.finger.lift(tab)
       expect lined_up(tab) == before and scrolled(tab) != 25.0
@@ -162,7 +158,7 @@ test "a swipe from a slider that's exactly diagonal scrolls or slides, and never
   set_time_limit(2m)
   tab = Hand.finger.open(390, 750)
   (before, from) = (lined_up(tab), along(tab, "Direction", 0.8))
-  swipe(tab, :finger, from, from - Vector { x: 64.0, y: 64.0 })
+  Hand.finger.drag(tab, :window(from), :window(from - Vector { x: 64.0, y: 64.0 }))
   expect (scrolled(tab) > 0.0) == (lined_up(tab) == before)
 }
 
@@ -170,8 +166,8 @@ test "a second finger that lands on a slider while the first scrolls doesn't set
   set_time_limit(2m)
   tab = Hand.finger.open(390, 750)
   (before, from) = (lined_up(tab), middle_of(tab.bounding_box(css(".caption"))))
-  Hand.finger.press(tab, from)
-  Hand.finger.move_to(tab, from - Vector { y: 60.0 })
+  Hand.finger.press(tab, :window(from))
+  Hand.finger.move_to(tab, :window(from - Vector { y: 60.0 }))
   wait(1s)
   tab.finger_down("Strength", 300.0, 14.0, finger: 2)
   tab.finger_up(finger: 2)
@@ -184,10 +180,10 @@ test "a slider follows a finger or a mouse as it's dragged along, even if it wan
   hand = each(Hand.finger, Hand.mouse)
   tab = hand.open(390, 844)
   for i, slider in sliders {
-    hand.press(tab, along(tab, slider, 0.3))
-    hand.move_to(tab, along(tab, slider, 1.0))
+    hand.press(tab, :window(along(tab, slider, 0.3)))
+    hand.move_to(tab, :window(along(tab, slider, 1.0)))
     expect readings(tab)[i] == ["90.0° right", "100.0%", "360° clockwise"][i]
-    hand.move_to(tab, along(tab, slider, 0.0) + Vector { y: -40.0 })
+    hand.move_to(tab, :window(along(tab, slider, 0.0) + Vector { y: -40.0 }))
     hand.lift(tab)
     expect readings(tab)[i] == ["90.0° left", "0.0%", "360° counterclockwise"][i]
   }

@@ -1,5 +1,6 @@
 import test_tabs { BrowserTab, css, role, wait }
 import ./geometry { Vector }
+import ./hands { Hand, middle_of }
 import ./playing {
   caption, enter, line_up, make, open_game, perfect_flicks, placement, play_in, play_with_errors,
   pose_of, roster, skip_to_result, tile_of,
@@ -156,19 +157,11 @@ test "on the smallest phone, no chalk's name covers the mark for the knob" {
   _ = play_in(tab, gallery, perfect_flicks(gallery)[..turn])
   tab.press("p")
   tab.resize(320, 540)
-  socket = tab.bounding_box(css(".socket"))
-  (x, y) = (socket.x + socket.width / 2.0, socket.y + socket.height / 2.0)
+  Vector { x, y } = middle_of(tab.bounding_box(css(".socket")))
   for name in chalk_names(tab) {
     box = tab.bounding_box(css(".chalk-name", text: name))
     expect not (box.x <= x <= box.x + box.width and box.y <= y <= box.y + box.height)
   }
-}
-
-fn drag(tab: BrowserTab, from: Vector, to: Vector) {
-  tab.point_at(css("#room"), from.x, from.y)
-  tab.pointer_down()
-  tab.point_at(css("#room"), to.x, to.y)
-  tab.pointer_up()
 }
 
 test "The Dormitory is won by a mouse that follows the mark and the chalk, even a little shakily" {
@@ -178,8 +171,8 @@ test "The Dormitory is won by a mouse that follows the mark and the chalk, even 
   (slip, knob) = (Vector { x: 1.5, y: 1.5 } * each(0.0, 1.0, -1.0), Vector { x: 140.0 })
   for guide in [".ring-mark", ".chalk-mark:not(.for-sleeper)"] {
     goal = pose_of(tab, guide)
-    drag(tab, pose_of(tab, ".movable").position, goal.position + slip)
-    drag(tab, goal.position + slip + knob, goal.place(knob))
+    Hand.mouse.drag(tab, :floor(pose_of(tab, ".movable").position), :floor(goal.position + slip))
+    Hand.mouse.drag(tab, :floor(goal.position + slip + knob), :floor(goal.place(knob)))
     tab.click("Flick")
     wait(2200ms)
   }

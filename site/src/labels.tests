@@ -1,5 +1,7 @@
 import test_tabs { BrowserTab, css, role, wait }
 import ./flick { Flick }
+import ./geometry { Vector }
+import ./hands { Hand, board_lens, middle_of }
 import ./playing {
   enter, every_title, ghost_of, line_up, make, open_game, play_in, pose_of, roster,
 }
@@ -60,7 +62,7 @@ test "every gallery but Closing Time has labels, and that one still has the ghos
 
 fn expect_readable(tab: BrowserTab, count: Int) {
   expect labels(tab).size == count
-  board = tab.bounding_box(css(".board"))
+  (board, lens) = (tab.bounding_box(css(".board")), board_lens(tab))
   boxes = List.filled_by(count, i => tab.bounding_box(css(".labels li:nth-child({i + 1})")))
   for i, box in boxes {
     expect board.x <= box.x and box.x + box.width <= board.x + board.width
@@ -70,10 +72,9 @@ fn expect_readable(tab: BrowserTab, count: Int) {
     // That's a line of type that's 12 pixels tall.
     expect box.height >= 19.0
 
-    ghost = pose_of(tab, ghost_of(i)).position
-    scale = board.width / 1248.0
-    expect box.x <= board.x + (ghost.x + 24.0) * scale <= box.x + box.width
-    expect (box.y + box.height / 2.0).is_near(board.y + (ghost.y + 24.0) * scale, 260.0 * scale)
+    ghost = lens.pixel_of(pose_of(tab, ghost_of(i)).position)
+    expect box.x <= ghost.x <= box.x + box.width
+    expect middle_of(box).y.is_near(ghost.y, 260.0 / lens.scale)
   }
 }
 
@@ -100,13 +101,7 @@ test "a press on a label goes through to the board" {
   tab = open_game()
   _ = play_in(tab, river_room, two_in_line)
   line_up(tab, Flick { direction: 140, strength: 600 })
-  (board, box) = (tab.bounding_box(css(".board")), tab.bounding_box(css(".labels li:first-child")))
-  scale = 1248.0 / board.width
-  tab.point_at(
-    css("#room"),
-    (box.x + 9.0 - board.x) * scale - 24.0,
-    (box.y + 9.0 - board.y) * scale - 24.0,
-  )
-  tab.pointer_down()
+  box = tab.bounding_box(css(".labels li:first-child"))
+  Hand.mouse.press(tab, :window(Vector { x: box.x + 9.0, y: box.y + 9.0 }))
   expect tab.count(css("#room.dragging")) == 1
 }

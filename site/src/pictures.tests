@@ -1,13 +1,14 @@
 // Takes pictures of the page, and says what the rules would have in each part of them. A page test
 // can't read pixels, so test/pictures.mjs runs this and compares the two.
-import test_tabs { BrowserTab, becomes_true, css, wait }
+import test_tabs { BrowserTab, becomes_true, wait }
 import ./flick { Flick }
 import ./floor { Shade, bounds }
 import ./gallery { Gallery }
 import ./geometry { Area, Pose, Vector }
+import ./hands { Hand, Lens, board_lens, lens_of }
 import ./helpers { is_inside }
 import ./playing {
-  flicks_with_errors, inspections, line_up, open_game, play_in, pose_of, roster, skip_to_result,
+  flicks_with_errors, inspections, line_up, play_in, pose_of, roster, skip_to_result,
 }
 import ./room { Room }
 import ./round { Round }
@@ -75,15 +76,13 @@ fn Scene.paint_around(self, point: Vector, margin: F64) -> Paint {
   if is_plain { paint } else { :unknown }
 }
 
-// An element that shows an area of the room inside its border. Every `spacing`th pixel is compared.
-data Frame { selector: Text, area: Area, spacing: Int, border: F64 = 0.0, is_round: Bool = false }
+// What a picture is of. Every `spacing`th pixel is compared.
+data Frame { lens: Lens, spacing: Int, is_round: Bool = false }
 
 // Returns the picture's name, its grid's corner and spacing, and a word for each row of the grid.
 fn take_picture(tab: BrowserTab, name: Str, frame: Frame, scene: Scene) -> Text {
   tab.screenshot(name)
-  box = tab.bounding_box(css(frame.selector))
-  scale = frame.area.width() / (box.width - 2.0 * frame.border)
-  middle = Vector { x: box.x + box.width / 2.0, y: box.y + box.height / 2.0 }
+  Lens { box, area, scale } = frame.lens
   [left, top, right, bottom] = [box.x, box.y, box.x + box.width, box.y + box.height].map(
     edge => edge.to_int_clamped(0, 9999)
   ) else panic("a box has four edges")
@@ -91,15 +90,10 @@ fn take_picture(tab: BrowserTab, name: Str, frame: Frame, scene: Scene) -> Text 
   for y in top..bottom by frame.spacing {
     var row = ""
     for x in left..right by frame.spacing {
-      offset = (Vector { x: F64(x) + 0.5, y: F64(y) + 0.5 } - middle) * scale
-      is_cut_off = not frame.area.grown_by(-blur * scale).has(frame.area.center() + offset)
-        or (frame.is_round and offset.length() > frame.area.width() / 2.0 - blur * scale)
-      paint = if is_cut_off {
-        Paint.unknown
-      } else {
-        scene.paint_around(frame.area.center() + offset, blur * scale)
-      }
-
+      point = frame.lens.point_at(Vector { x: F64(x) + 0.5, y: F64(y) + 0.5 })
+      is_cut_off = not area.grown_by(-blur * scale).has(point)
+        or (frame.is_round and point.distance_to(area.center()) > area.width() / 2.0 - blur * scale)
+      paint = if is_cut_off { Paint.unknown } else { scene.paint_around(point, blur * scale) }
       row.add(paint.name[..1])
     }
 
@@ -109,11 +103,7 @@ fn take_picture(tab: BrowserTab, name: Str, frame: Frame, scene: Scene) -> Text 
   words.join(" ")
 }
 
-fn open_wide() -> BrowserTab {
-  tab = open_game()
-  tab.resize(1400, 1000)
-  tab
-}
+fn open_wide() -> BrowserTab { Hand.mouse.open(1400, 1000) }
 
 // Until the lion arrives, the zebras lie low, and the board has nothing on it but what it judges.
 fn lions_view(gallery: Gallery, flicks: [Flick]) -> Text {
@@ -121,7 +111,7 @@ fn lions_view(gallery: Gallery, flicks: [Flick]) -> Text {
   round = play_in(tab, gallery, flicks)
   tiles =
     List.filled_by(flicks.size, i => Tile { home: round.puzzle.herd[i].home, pose: round.poses[i] })
-  frame = Frame { selector: "#room", area: bounds.grown_by(24.0), spacing: 5 }
+  frame = Frame { lens: board_lens(tab), spacing: 5 }
   take_picture(tab, gallery.id, frame, Scene { room: round.puzzle.room, tiles })
 }
 
@@ -160,17 +150,13 @@ fn close_up(tab: BrowserTab, name: Str, round: Round, flick: Flick) -> Text {
   zebra = round.poses.size
   pose = round.foresee(flick).rest[zebra]
   area = Area.around(pose.position, tile.reach)
-  frame = Frame { selector: ".close-up", area, spacing: 2, border: 4.0, is_round: true }
+  frame = Frame { lens: lens_of(tab, ".close-up", area, border: 4.0), spacing: 2, is_round: true }
   tiles = [Tile { home: round.puzzle.herd[zebra].home, pose }]
   take_picture(tab, name, frame, Scene { room: round.puzzle.room, tiles })
 }
 
 // A mark can be as short as one place of the outline, so these pictures are large.
-fn open_large() -> BrowserTab {
-  tab = open_game()
-  tab.resize(2000, 1500)
-  tab
-}
+fn open_large() -> BrowserTab { Hand.mouse.open(2000, 1500) }
 
 // What a place of an outline should show. The script knows these by their first letters too.
 type Verdict = marked | unmarked | either
@@ -178,10 +164,9 @@ type Verdict = marked | unmarked | either
 // Returns the picture's name, and a letter and a pixel for each of these points of the floor.
 fn take_samples(tab: BrowserTab, name: Str, samples: [(Verdict, Vector)]) -> Text {
   tab.screenshot(name)
-  (box, area) = (tab.bounding_box(css("#room")), bounds.grown_by(24.0))
+  lens = board_lens(tab)
   words = samples.map(((verdict, point)) => {
-    pixel = Vector { x: box.x, y: box.y }
-      + (point - Vector { x: area.left, y: area.top }) * (box.width / area.width())
+    pixel = lens.pixel_of(point)
     "{verdict.name[..1]}_{pixel.x.to_int_clamped(0, 9999)}_{pixel.y.to_int_clamped(0, 9999)}"
   })
 

@@ -1,5 +1,5 @@
-// Steps that the page tests share.
-import test_tabs { BoundingBox, BrowserTab, css, open_blank_tab, open_tab, wait }
+// Steps that the page tests share. `hands` has those of the mouse and the fingers.
+import test_tabs { BrowserTab, css, open_blank_tab, open_tab, wait }
 import ./flick { Flick }
 import ./gallery { Gallery }
 import ./geometry { Pose, Vector }
@@ -147,57 +147,4 @@ pub fn numbers_in(text: Str) -> List<F64> {
 pub fn points_in(path: Str) -> List<Vector> {
   numbers = numbers_in(path)
   List.filled_by(numbers.size / 2, i => Vector { x: numbers[2 * i], y: numbers[2 * i + 1] })
-}
-
-pub fn middle_of(box: BoundingBox) -> Vector {
-  Vector { x: box.x + box.width / 2.0, y: box.y + box.height / 2.0 }
-}
-
-pub fn scrolled(tab: BrowserTab) -> F64 { -tab.bounding_box(css("html")).y }
-
-// A negative distance is toward the top.
-pub fn scroll(tab: BrowserTab, distance: F64) {
-  tab.scroll_by(css(".roster li:first-child"), 0.0, distance)
-}
-
-pub fn scroll_to_end(tab: BrowserTab) {
-  scroll(tab, 2000.0)
-  expect scrolled(tab) > 0.0
-}
-
-// A hand goes to a point of the window, whatever is there. The tab's own steps go to an element,
-// and so would follow one that had moved.
-pub type Hand = finger | mouse
-
-pub fn Hand.press(self, tab: BrowserTab, point: Vector) {
-  if self == :finger {
-    tab.finger_down(css("html"), point.x, point.y + scrolled(tab))
-  } else {
-    @move_to(tab, point)
-    tab.pointer_down()
-  }
-}
-
-pub fn Hand.move_to(self, tab: BrowserTab, point: Vector) {
-  y = point.y + scrolled(tab)
-  if self == :finger {
-    tab.finger_move(css("html"), point.x, y)
-  } else {
-    tab.point_at(css("html"), point.x, y)
-  }
-}
-
-pub fn Hand.lift(self, tab: BrowserTab) {
-  if self == :finger { tab.finger_up() } else { tab.pointer_up() }
-}
-
-pub fn Hand.tap(self, tab: BrowserTab, point: Vector) {
-  @press(tab, point)
-  @lift(tab)
-}
-
-pub fn Hand.open(self, width: Int, height: Int) -> BrowserTab {
-  tab = if self == :finger { open_touch_screen() } else { open_game() }
-  tab.resize(width, height)
-  tab
 }

@@ -3,10 +3,10 @@ import random
 import test_tabs { BoundingBox, BrowserTab, becomes_true, css, wait }
 import ./flick { Flick }
 import ./geometry { Vector }
+import ./hands { Hand, board_lens, middle_of, scroll, scroll_to_end, scrolled }
 import ./helpers { random_flick }
 import ./playing {
-  Hand, caption, crowd_in, enter, inspections, line_up, make, middle_of, open_touch_screen,
-  readings, scroll, scroll_to_end, scrolled,
+  caption, crowd_in, enter, inspections, line_up, make, open_touch_screen, readings,
 }
 
 with test_tabs
@@ -45,12 +45,13 @@ test "no aim moves anything, or has a reading that's cut short" {
   }
 }
 
-// Pulls the zebra back in twelve even moves. Returns the flick, which a take-back lines up.
-fn pull(tab: BrowserTab, hand: Hand, distance: Vector) -> List<Text> {
+// Pulls the zebra back by so many pixels, in twelve even moves, none of which may move the board.
+// Returns the flick that's made, which a take-back lines up.
+fn flick_from_pull(tab: BrowserTab, hand: Hand, distance: Vector) -> List<Text> {
   (board, from) = (tab.bounding_box(css(".board")), middle_of(tab.bounding_box(css(".mat"))))
-  hand.press(tab, from)
+  hand.press(tab, :window(from))
   for move in 1..=12 {
-    hand.move_to(tab, from + distance * (F64(move) / 12.0))
+    hand.move_to(tab, :window(from + distance * (F64(move) / 12.0)))
     expect tab.bounding_box(css(".board")) == board
   }
 
@@ -68,10 +69,10 @@ test "on a phone that's scrolled to the end, a pull flicks the way that it point
   tab = Hand.finger.open(360, 780)
   enter(tab, "The Dormitory")
   scroll_to_end(tab)
-  expect pull(tab, :finger, toward_the_sleeper) == ["42.4° left", "67.0%", "none"]
+  expect flick_from_pull(tab, :finger, toward_the_sleeper) == ["42.4° left", "67.0%", "none"]
   tab.click("Start over")
   scroll_to_end(tab)
-  expect pull(tab, :finger, Vector { y: 30.0 }) == ["straight ahead", "64.6%", "none"]
+  expect flick_from_pull(tab, :finger, Vector { y: 30.0 }) == ["straight ahead", "64.6%", "none"]
 }
 
 test "a pull makes the same flick at the end of the page as at its top" {
@@ -85,17 +86,11 @@ test "a pull makes the same flick at the end of the page as at its top" {
   tab = hand.open(width, height)
   enter(tab, title)
   tab.press("p")
-  at_the_top = pull(tab, hand, toward_the_sleeper)
+  at_the_top = flick_from_pull(tab, hand, toward_the_sleeper)
   tab.click("Start over")
   tab.press("p")
   scroll_to_end(tab)
-  expect pull(tab, hand, toward_the_sleeper) == at_the_top
-}
-
-// Returns where a point of the floor is in the window.
-fn on_screen(tab: BrowserTab, point: Vector) -> Vector {
-  board = tab.bounding_box(css(".board"))
-  Vector { x: board.x, y: board.y } + (point + Vector { x: 24.0, y: 24.0 }) * (board.width / 1248.0)
+  expect flick_from_pull(tab, hand, toward_the_sleeper) == at_the_top
 }
 
 // With the opening aim, these hold the zebra, the ghost, the ring and the floor.
@@ -105,10 +100,10 @@ const holds =
 // Drags from a point of the floor by each of these distances, and calls the drag off. Returns the
 // readings along the way.
 fn wander(tab: BrowserTab, hand: Hand, hold: Vector, distances: [Vector]) -> List<List<Text>> {
-  (before, from) = (layout(tab), on_screen(tab, hold))
-  hand.press(tab, from)
+  (before, from) = (layout(tab), board_lens(tab).pixel_of(hold))
+  hand.press(tab, :window(from))
   seen = distances.map(distance => {
-    hand.move_to(tab, from + distance)
+    hand.move_to(tab, :window(from + distance))
     expect layout(tab) == before
     readings(tab)
   })
@@ -136,7 +131,7 @@ test "no drag moves anything, and it aims the same however far the page is scrol
       })
 
       scroll(tab, -2000.0)
-      room = on_screen(tab, hold).y - 30.0
+      room = board_lens(tab).pixel_of(hold).y - 30.0
       at_the_top = wander(tab, hand, hold, distances)
       scroll(tab, room)
       if scrolled(tab) > 0.0 { expect wander(tab, hand, hold, distances) == at_the_top }
@@ -150,7 +145,7 @@ test "a peek in the middle of a drag moves nothing, though it makes the caption 
   enter(tab, "The Night Nursery")
   scroll_to_end(tab)
   (before, advice) = (layout(tab), caption(tab))
-  Hand.mouse.press(tab, on_screen(tab, holds[1]))
+  Hand.mouse.press(tab, :window(board_lens(tab).pixel_of(holds[1])))
   tab.press("p")
   expect layout(tab) == before and caption(tab).size > advice.size
 }
@@ -158,9 +153,9 @@ test "a peek in the middle of a drag moves nothing, though it makes the caption 
 // A strong pull takes the mouse off the foot of the board, where the wheel would scroll.
 fn pull_off_the_board() -> (BrowserTab, Vector) {
   tab = Hand.finger.open(375, 667)
-  from = on_screen(tab, holds[0])
-  Hand.mouse.press(tab, from)
-  Hand.mouse.move_to(tab, from + Vector { x: 10.0, y: 45.0 })
+  from = board_lens(tab).pixel_of(holds[0])
+  Hand.mouse.press(tab, :window(from))
+  Hand.mouse.move_to(tab, :window(from + Vector { x: 10.0, y: 45.0 }))
   (tab, from + Vector { x: 10.0, y: 45.0 })
 }
 
@@ -182,10 +177,8 @@ test "if another hand scrolls the page in the middle of a drag, the aim stays as
   (tab, held_at) = pull_off_the_board()
   aimed = readings(tab)
   from = middle_of(tab.bounding_box(css(".caption")))
-  Hand.finger.press(tab, from)
-  Hand.finger.move_to(tab, from - Vector { y: 60.0 })
-  Hand.finger.lift(tab)
-  Hand.mouse.move_to(tab, held_at)
+  Hand.finger.drag(tab, :window(from), :window(from - Vector { y: 60.0 }))
+  Hand.mouse.move_to(tab, :window(held_at))
   expect scrolled(tab) > 0.0 and readings(tab) == aimed
 }
 
@@ -250,12 +243,12 @@ test "another tap on Take back, or just off its edge, changes nothing" {
       )
     }
 
-    Hand.finger.tap(tab, first)
+    Hand.finger.tap(tab, :window(first))
     screen = tab.screen()
     expect tab.is_visible("Take back (0 left)")
     for spot in [first, first + stray] {
       wait(1ms * rng.between(400, 590))
-      Hand.finger.press(tab, spot)
+      Hand.finger.press(tab, :window(spot))
       wait(100ms)
       Hand.finger.lift(tab)
       expect (width, height, tab.screen()) == (width, height, screen)

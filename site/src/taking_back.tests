@@ -1,9 +1,9 @@
 import test_tabs { BrowserTab, becomes_true, css, role, wait }
 import ./flick { Flick }
+import ./hands { Hand, middle_of, scroll_to_end }
 import ./playing {
-  Hand, caption, enter, every_title, inspections, line_up, make, middle_of, open_game,
-  open_touch_screen, perfect_flicks, placement, play_in, play_with_errors, readings, river_flicks,
-  roster, saved_records, scroll_to_end, skip_to_result, tiles,
+  caption, enter, every_title, inspections, line_up, make, open_game, perfect_flicks, placement,
+  play_in, play_with_errors, readings, river_flicks, roster, saved_records, skip_to_result, tiles,
 }
 import ./tour { dormitory, foyer, midnight, river_room }
 
@@ -97,12 +97,10 @@ test "a sleeper's chalk and the ring's mark come back with the nudge that hid it
 
 test "on the smallest phone, a flick that was made by pulling back is lined up again" {
   set_time_limit(2m)
-  tab = open_touch_screen()
-  tab.resize(320, 540)
+  tab = Hand.finger.open(320, 540)
   enter(tab, "The Rotunda")
-  tab.finger_down(css("#room"), 600.0, 780.0)
-  tab.finger_move(css("#room"), 571.0, 863.0)
-  tab.finger_up()
+  Hand.finger.pull_back(tab, x: -29.0, y: 83.0)
+  Hand.finger.lift(tab)
   wait(3s)
   stopped_at = placement(tab, ".tile")
   tab.tap(fresh)
@@ -115,11 +113,9 @@ test "on the smallest phone, a flick that was made by pulling back is lined up a
 test "U calls off a pull, so letting go flicks nothing" {
   tab = open_game()
   make(tab, Flick { strength: 500 })
-  tab.point_at(css("#room"), 600.0, 780.0)
-  tab.pointer_down()
-  tab.point_at(css("#room"), 630.0, 860.0)
+  Hand.mouse.pull_back(tab, x: 30.0)
   tab.press("u")
-  tab.pointer_up()
+  Hand.mouse.lift(tab)
   expect tiles(tab).is_empty() and readings(tab) == ["straight ahead", "50.0%", "none"]
 }
 
@@ -187,7 +183,7 @@ test "on a phone that's sideways and scrolled, Take back stays in reach as the l
   flick_zola(tab)
   box = tab.bounding_box(fresh)
   expect 0.0 <= box.y <= F64(height) - box.height
-  Hand.finger.tap(tab, was_at)
+  Hand.finger.tap(tab, :window(was_at))
   expect roster(tab)[2] == "up now" and readings(tab) == zolas_flick
 
   flick_zola(tab)
@@ -201,9 +197,9 @@ test "a double tap on Take back keeps the flick that it lines up" {
   tab = before_the_last_flick(width, height)
   flick_zola(tab)
   spot = middle_of(tab.bounding_box(fresh))
-  Hand.finger.tap(tab, spot)
+  Hand.finger.tap(tab, :window(spot))
   wait(each(200ms, 500ms))
-  Hand.finger.tap(tab, spot)
+  Hand.finger.tap(tab, :window(spot))
   wait(1s)
   expect roster(tab)[2] == "up now" and readings(tab) == zolas_flick
   expect tab.is_visible("Peek (2 left)")

@@ -3,8 +3,8 @@ import ./flick { Flick }
 import ./geometry { Vector }
 import ./hands { Hand, middle_of, scroll, scroll_to_end, scrolled }
 import ./playing {
-  caption, enter, inspections, line_up, make, open_game, placement, play_in, readings, reload_with,
-  river_flicks, roster, round_key, skip_to_result, title,
+  caption, enter, inspections, line_up, make, open_game, play_in, readings, river_flicks, roster,
+  skip_to_result,
 }
 import ./svg
 import ./tour { river_room }
@@ -132,24 +132,6 @@ test "a tap on Flick, just above Take back, does nothing until a tap on Take bac
   Hand.finger.tap(tab, :window(top - Vector { y: 14.0 }))
   wait(3s)
   expect roster(tab)[0] == zuri and tab.is_visible("Take back (0 left)")
-}
-
-test "a round that's kept with a peek ahead of its take-back opens, and is kept again as it goes on" {
-  tab = open_game()
-  reload_with(
-    tab,
-    round_key,
-    `{"gallery_id":"river","aims":[[139,593,-179]],"peeked":[2],"taken_back":1}`,
-  )
-  expect title(tab) == "The River Room" and roster(tab) == ["100%", "up now", "waiting"]
-  expect caption(tab) == "Ziggy's flick was taken back." and tab.count(css(".chalk-mark")) == 0
-  expect tab.texts(css(".buttons button")) == ["Flick", "Peek (1 left)", "Take back (0 left)"]
-
-  make(tab, river_flicks[1])
-  expect placement(tab, ".chalk-mark") == svg.placed_at(river_room.puzzle().herd[2].home)
-  expect tab.is_visible("Peek (1 left)")
-  expect tab.stored(:local, round_key)
-    == `{"gallery_id":"river","aims":[[139,593,-179],[-300,600,0]],"peeked":[2],"taken_back":1}`
 }
 
 test "the caption keeps room for all that it has said, until a new round begins" {

@@ -1,9 +1,9 @@
 import test_tabs { BrowserTab, becomes_true, css, role }
 import ./playing {
-  caption, flicks_with_errors, inspections, open_game, play_in, roster, saved_records,
-  skip_to_result, tile_of,
+  caption, flicks_with_errors, inspections, open_game, perfect_flicks, play_in, roster,
+  saved_records, skip_to_result, tile_of, title,
 }
-import ./tour { whirlpools }
+import ./tour { rotunda, whirlpools }
 
 with test_tabs
 
@@ -51,4 +51,15 @@ test "a zebra that shows but is never inspected is marked in red, and isn't caug
     expect tab.texts(css("{tile_of(zebra)} .name-tag")) == [name]
     expect tab.texts(css(".roster li:has([href='#coat-{zebra}']) .name")) == [name]
   }
+}
+
+test "a larger herd still gets just three inspections, and the tour goes on" {
+  tab = open_game()
+  _ = play_in(tab, rotunda, perfect_flicks(rotunda))
+  skip_to_result(tab)
+  expect tab.count(css(".report .fooled")) == 3
+  expect tab.is_visible("4 of 4 zebras got away. On average, the herd was 100% hidden.")
+  expect tab.is_focused("Next gallery")
+  tab.click("Next gallery")
+  expect title(tab) == "The Long Benches" and tab.count(css("#room .bench")) == 3
 }

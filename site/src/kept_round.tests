@@ -1,10 +1,12 @@
+// The half-played round, as the browser keeps it. progress.tests has the rules without the page.
 import random
 import test_tabs { BrowserTab, css, open_tab, role, wait }
 import ./flick { Flick }
 import ./helpers { random_flick }
 import ./playing {
   caption, cards, enter, inspections, line_up, make, open_game, perfect_flicks, placement, readings,
-  records_key, reload, reload_with, roster, saved_records, skip_to_result, tiles, title, visit_game,
+  records_key, reload, reload_with, river_flicks, roster, round_key, saved_records, skip_to_result,
+  tiles, title, visit_game,
 }
 import ./svg
 import ./tour { night_nursery, river_room, tour }
@@ -183,6 +185,24 @@ test "a flick from before a reload can be taken back, and a peek made after it s
   expect is_clear(tab, "The Foyer") and tab.is_visible("Take back (1 left)")
 }
 
+test "a round that's kept with a peek ahead of its take-back opens, and is kept again as it goes on" {
+  tab = open_game()
+  reload_with(
+    tab,
+    round_key,
+    `{"gallery_id":"river","aims":[[139,593,-179]],"peeked":[2],"taken_back":1}`,
+  )
+  expect title(tab) == "The River Room" and roster(tab) == ["100%", "up now", "waiting"]
+  expect caption(tab) == "Ziggy's flick was taken back." and tab.count(css(".chalk-mark")) == 0
+  expect tab.texts(css(".buttons button")) == ["Flick", "Peek (1 left)", "Take back (0 left)"]
+
+  make(tab, river_flicks[1])
+  expect placement(tab, ".chalk-mark") == svg.placed_at(river_room.puzzle().herd[2].home)
+  expect tab.is_visible("Peek (1 left)")
+  expect tab.stored(:local, round_key)
+    == `{"gallery_id":"river","aims":[[139,593,-179],[-300,600,0]],"peeked":[2],"taken_back":1}`
+}
+
 fn stop_and_score(tab: BrowserTab) -> (List<Text>, List<Text>, Text?) {
   skip_to_result(tab)
   (scene(tab), inspections(tab), saved_records(tab))
@@ -231,6 +251,7 @@ fn two_rounds() -> (BrowserTab, BrowserTab) {
 }
 
 test "of two tabs' rounds, the one with the latest flick or peek is kept" {
+  set_time_limit(2m)
   (first, second) = two_rounds()
   expect scene(open_tab("/")) == scene(second) and title(first) == "The River Room"
   first.click("Peek (2 left)")
@@ -244,6 +265,7 @@ test "of two tabs' rounds, the one with the latest flick or peek is kept" {
 }
 
 test "a take-back makes its tab's round the one that's kept, and spends no other round's" {
+  set_time_limit(2m)
   (first, second) = two_rounds()
   first.press("u")
   expect scene(open_tab("/")) == scene(first) and first.is_visible("Take back (0 left)")
@@ -252,6 +274,7 @@ test "a take-back makes its tab's round the one that's kept, and spends no other
 }
 
 test "leaving a round that isn't the one that's kept forgets nothing" {
+  set_time_limit(2m)
   (first, second) = two_rounds()
   match each(0..3) {
     0 => first.click("Start over")

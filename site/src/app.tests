@@ -1,5 +1,5 @@
 import random
-import test_tabs { BrowserTab, css, open_tab, wait }
+import test_tabs { BrowserTab, becomes_true, css, open_tab, wait }
 import ./flick { Flick }
 import ./playing {
   caption, crowd_in, enter, every_title, inspections, line_up, make, open_game, open_touch_screen,
@@ -13,6 +13,19 @@ test "the page opens on the first gallery, with a zebra waiting" {
   expect tab.title() == "Hide the Zebra" and tab.is_visible("The Foyer")
   expect tab.attribute(css(".waiting"), "transform") == "translate(600 780) rotate(0)"
   expect tab.attribute(css(".waiting .coat"), "href") == "#coat-0"
+}
+
+test "README.md's first round wins three stars in The Foyer" {
+  tab = open_game()
+  make(tab, Flick { direction: -290, strength: 580, spin: 32 })
+  expect caption(tab) == "Zuri blends in, at 85% hidden."
+  make(tab, Flick { direction: 180, strength: 650, spin: 64 })
+  make(tab, Flick { direction: -260, strength: 330, spin: 5 })
+  expect caption(tab) == "Zola blends in, at 92% hidden. Hush! Here comes the lion."
+  expect becomes_true(30s, () => tab.is_visible("Not a zebra in sight"))
+  expect inspections(tab)
+    == ["Zuri fooled the lion", "Zola fooled the lion", "Ziggy fooled the lion"]
+  expect caption(tab) == "3 of 3 zebras got away. On average, the herd was 90% hidden."
 }
 
 test "the sound stays off after a reload" {

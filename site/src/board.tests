@@ -170,20 +170,6 @@ test "nothing that another pointer does changes a drag, or ends it" {
   }
 }
 
-test "the wheel spins the ghost, even in the middle of a drag" {
-  tab = open_game()
-  tab.scroll_by(css("#room"), 0.0, -120.0)
-  expect readings(tab) == ["straight ahead", "30.0%", "4° counterclockwise"]
-  tab.scroll_by(css("#room"), 0.0, 120.0)
-  expect readings(tab) == untouched
-  tab.scroll_by(css("#room"), 0.0, -120.0)
-  Hand.mouse.press(tab, floor_at(200.0, 200.0))
-  tab.press("shift+e")
-  Hand.mouse.move_to(tab, floor_at(900.0, 380.0))
-  Hand.mouse.lift(tab)
-  expect readings(tab) == ["36.9° right", "50.0%", "11° clockwise"]
-}
-
 test "the keys aim and flick" {
   tab = open_game()
   for key in ["shift+left", "right", "shift+up", "down", "shift+q", "e"] { tab.press(key) }

@@ -56,6 +56,12 @@ fn Spot.target_in(self, tab: BrowserTab) -> (Text, Vector) {
 
 pub type Hand = finger | mouse
 
+// These have each of the page's layouts, at its tightest and with room to spare.
+pub const tight_windows = [
+  (320, 540), (375, 667), (700, 600), (320, 760), (360, 780), (412, 915), (768, 1024), (568, 320),
+  (640, 320), (844, 390), (750, 560), (810, 500), (1280, 650),
+]
+
 pub fn Hand.open(self, width: Int, height: Int) -> BrowserTab {
   tab = if self == :finger { open_touch_screen() } else { open_game() }
   tab.resize(width, height)

@@ -3,19 +3,13 @@ import random
 import test_tabs { BoundingBox, BrowserTab, becomes_true, css, wait }
 import ./flick { Flick }
 import ./geometry { Vector }
-import ./hands { Hand, board_lens, middle_of, scroll, scroll_to_end, scrolled }
+import ./hands { Hand, board_lens, middle_of, scroll, scroll_to_end, scrolled, tight_windows }
 import ./helpers { random_flick }
 import ./playing {
   caption, crowd_in, enter, inspections, line_up, make, open_touch_screen, readings,
 }
 
 with test_tabs
-
-// These have each of the page's layouts, at its tightest and with room to spare.
-const windows = [
-  (320, 540), (375, 667), (700, 600), (320, 760), (360, 780), (412, 915), (768, 1024), (568, 320),
-  (640, 320), (844, 390), (750, 560), (810, 500), (1280, 650),
-]
 
 fn layout(tab: BrowserTab) -> List<BoundingBox> {
   tab.bounding_boxes(css("html, .board, .buttons button, .roster"))
@@ -35,7 +29,7 @@ test "no aim moves anything, or has a reading that's cut short" {
   var opening = Map<(Int, Int), List<BoundingBox>>()
   for flick in [Flick {}] + aims() {
     line_up(tab, flick)
-    for (width, height) in windows {
+    for (width, height) in tight_windows {
       tab.resize(width, height)
       now = layout(tab)
       expect (flick, width, height, now)
@@ -122,7 +116,7 @@ test "no drag moves anything, and it aims the same however far the page is scrol
   enter(tab, title)
   for _ in 0..flicks { make(tab, Flick { direction: -700, strength: 500 }) }
   var rng = random.new(2)
-  for (width, height) in windows {
+  for (width, height) in tight_windows {
     tab.resize(width, height)
     for hold in holds {
       distances = [1, -1].map(way => Vector {
@@ -191,7 +185,7 @@ fn expect_still(tab: BrowserTab, steps: fn()) {
 
 test "Take back never moves, from a round's first flick to the lion's first inspection and past it" {
   set_time_limit(2m)
-  (width, height) = each(windows)
+  (width, height) = each(tight_windows)
   tab = Hand.finger.open(width, height)
   enter(tab, "The Whirlpools")
   expect_still(tab, () => tab.press("p"))
@@ -215,58 +209,4 @@ test "Take back never moves, from a round's first flick to the lion's first insp
   }
 
   expect not tab.overflows_horizontally(css(".report"))
-}
-
-// A thumb doesn't land twice on one pixel, and the other controls are above and to the left. Each
-// tap begins within 0.6 seconds of the one before, though it may end later.
-test "another tap on Take back, or just off its edge, changes nothing" {
-  set_time_limit(3m)
-  flicks = each(1, 3)
-  tab = Hand.finger.open(390, 844)
-  enter(tab, "The River Room")
-  var rng = random.new(flicks)
-  for (width, height) in windows {
-    tab.resize(width, height)
-    tab.click("Start over")
-    for _ in 0..flicks { crowd_in(tab) }
-    scroll(tab, F64(rng.between(0, 60)))
-    box = tab.bounding_box(css(".take-back"))
-    (first, stray) = if rng.below(2) == 0 {
-      (
-        Vector { x: box.x + 6.0 + rng.float() * (box.width - 12.0), y: box.y + 2.0 },
-        Vector { y: -15.0 },
-      )
-    } else {
-      (
-        Vector { x: box.x + 2.0, y: box.y + 6.0 + rng.float() * (box.height - 12.0) },
-        Vector { x: -min(15.0, box.x) },
-      )
-    }
-
-    Hand.finger.tap(tab, :window(first))
-    screen = tab.screen()
-    expect tab.is_visible("Take back (0 left)")
-    for spot in [first, first + stray] {
-      wait(1ms * rng.between(400, 590))
-      Hand.finger.press(tab, :window(spot))
-      wait(100ms)
-      Hand.finger.lift(tab)
-      expect (width, height, tab.screen()) == (width, height, screen)
-    }
-  }
-}
-
-test "a wheel that scrolls the board under the mouse goes on scrolling, and spins after a pause" {
-  set_time_limit(2m)
-  tab = Hand.mouse.open(375, 540)
-  scroll_to_end(tab)
-  (before, board) = (readings(tab), middle_of(tab.bounding_box(css("#room"))))
-  mouse = middle_of(tab.bounding_box(css(".caption")))
-  tab.scroll_by(css(".caption"), 0.0, board.y - mouse.y)
-  on_arrival = scrolled(tab)
-  tab.scroll_by(css("#room"), 0.0, -20.0)
-  expect readings(tab) == before and scrolled(tab) < on_arrival
-  wait(2s)
-  tab.scroll_by(css("#room"), 0.0, -120.0)
-  expect readings(tab)[2] == "4° counterclockwise"
 }

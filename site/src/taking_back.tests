@@ -1,9 +1,12 @@
+import random
 import test_tabs { BrowserTab, becomes_true, css, role, wait }
 import ./flick { Flick }
-import ./hands { Hand, middle_of, scroll_to_end }
+import ./geometry { Vector }
+import ./hands { Hand, middle_of, scroll, scroll_to_end, tight_windows }
 import ./playing {
-  caption, enter, every_title, inspections, line_up, make, open_game, perfect_flicks, placement,
-  play_in, play_with_errors, readings, river_flicks, roster, saved_records, skip_to_result, tiles,
+  caption, crowd_in, enter, every_title, inspections, line_up, make, open_game, perfect_flicks,
+  placement, play_in, play_with_errors, readings, river_flicks, roster, saved_records,
+  skip_to_result, tiles,
 }
 import ./tour { dormitory, foyer, midnight, river_room }
 
@@ -205,6 +208,62 @@ test "a double tap on Take back keeps the flick that it lines up" {
   expect tab.is_visible("Peek (2 left)")
   tab.tap("Flick")
   expect becomes_true(3s, () => roster(tab) == ["100%", "54%", "40%"])
+}
+
+// A thumb doesn't land twice on one pixel, and the other controls are above and to the left. Each
+// tap begins within 0.6 seconds of the one before, though it may end later.
+test "another tap on Take back, or just off its edge, changes nothing" {
+  set_time_limit(3m)
+  flicks = each(1, 3)
+  tab = Hand.finger.open(390, 844)
+  enter(tab, "The River Room")
+  var rng = random.new(flicks)
+  for (width, height) in tight_windows {
+    tab.resize(width, height)
+    tab.click("Start over")
+    for _ in 0..flicks { crowd_in(tab) }
+    scroll(tab, F64(rng.between(0, 60)))
+    box = tab.bounding_box(css(".take-back"))
+    (first, stray) = if rng.below(2) == 0 {
+      (
+        Vector { x: box.x + 6.0 + rng.float() * (box.width - 12.0), y: box.y + 2.0 },
+        Vector { y: -15.0 },
+      )
+    } else {
+      (
+        Vector { x: box.x + 2.0, y: box.y + 6.0 + rng.float() * (box.height - 12.0) },
+        Vector { x: -min(15.0, box.x) },
+      )
+    }
+
+    Hand.finger.tap(tab, :window(first))
+    screen = tab.screen()
+    expect tab.is_visible("Take back (0 left)")
+    for spot in [first, first + stray] {
+      wait(1ms * rng.between(400, 590))
+      Hand.finger.press(tab, :window(spot))
+      wait(100ms)
+      Hand.finger.lift(tab)
+      expect (width, height, tab.screen()) == (width, height, screen)
+    }
+  }
+}
+
+test "a tap on Flick, just above Take back, does nothing until a tap on Take back is well past" {
+  set_time_limit(2m)
+  (pause, zuri) = each((300ms, "up now"), (1s, "100%"))
+  tab = Hand.finger.open(390, 844)
+  _ = play_in(tab, river_room, river_flicks[..1])
+  top = Vector {
+    x: middle_of(tab.bounding_box("Flick")).x,
+    y: tab.bounding_box(css(".take-back")).y,
+  }
+
+  Hand.finger.tap(tab, :window(top + Vector { y: 2.0 }))
+  wait(pause)
+  Hand.finger.tap(tab, :window(top - Vector { y: 14.0 }))
+  wait(3s)
+  expect roster(tab)[0] == zuri and tab.is_visible("Take back (0 left)")
 }
 
 test "once the lion has made an inspection, the last flick is final" {

@@ -28,6 +28,11 @@ pub fn Lens.point_at(self, pixel: Vector) -> Vector {
   @area.center() + (pixel - middle_of(@box)) * @scale
 }
 
+// Returns where the page, the board, the buttons and the roster are.
+pub fn part_boxes(tab: BrowserTab) -> List<BoundingBox> {
+  tab.bounding_boxes(css("html, .board, .buttons button, .roster"))
+}
+
 pub fn scrolled(tab: BrowserTab) -> F64 { -tab.bounding_box(css("html")).y }
 
 // A negative distance is toward the top.

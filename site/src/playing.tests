@@ -1,10 +1,10 @@
 // Steps that the page tests share. `hands` has those of the mouse and the fingers.
-import test_tabs { BrowserTab, css, open_blank_tab, open_tab, wait }
+import test_tabs { BrowserTab, becomes_true, css, open_blank_tab, open_tab, wait }
 import ./flick { Flick }
 import ./gallery { Gallery }
 import ./geometry { Pose, Vector }
 import ./round { Round }
-import ./tour { foyer, tour }
+import ./tour { foyer, river_room, tour }
 
 // Every frame of a slide has to run, so a test is much quicker with few of them.
 fn thin_out_frames(tab: BrowserTab) { tab.set_frame_rate(10) }
@@ -132,6 +132,19 @@ pub fn play_in(tab: BrowserTab, gallery: Gallery, flicks: [Flick]) -> Round {
   }
 
   round
+}
+
+pub const zolas_flick: List<Text> = ["30.0° right", "50.0%", "none"]
+
+// Makes all but the last of The River Room's flicks, and lines that one up.
+pub fn line_up_zola(tab: BrowserTab) {
+  _ = play_in(tab, river_room, river_flicks[..2])
+  line_up(tab, river_flicks[2])
+}
+
+pub fn flick_zola(tab: BrowserTab) {
+  tab.press("f")
+  expect becomes_true(3s, () => roster(tab) == ["100%", "54%", "40%"])
 }
 
 pub fn numbers_in(text: Str) -> List<F64> {

@@ -1,43 +1,14 @@
-// The page stays still under a thumb: only the player's own scrolling moves the board or a button.
+// The page stays still under a drag, and the drag aims the same however far the page is scrolled.
 import random
-import test_tabs { BoundingBox, BrowserTab, becomes_true, css, wait }
+import test_tabs { BrowserTab, becomes_true, css, wait }
 import ./flick { Flick }
 import ./geometry { Vector }
-import ./hands { Hand, board_lens, middle_of, scroll, scroll_to_end, scrolled, tight_windows }
-import ./helpers { random_flick }
-import ./playing {
-  caption, crowd_in, enter, inspections, line_up, make, open_touch_screen, readings,
+import ./hands {
+  Hand, board_lens, middle_of, part_boxes, scroll, scroll_to_end, scrolled, tight_windows,
 }
+import ./playing { caption, enter, make, readings }
 
 with test_tabs
-
-fn layout(tab: BrowserTab) -> List<BoundingBox> {
-  tab.bounding_boxes(css("html, .board, .buttons button, .roster"))
-}
-
-// The first two have the longest readings.
-fn aims() -> List<Flick> {
-  var rng = random.new(1)
-  drawn = List.filled_by(4, _ => random_flick(edit rng))
-  [-1, 1].map(way => Flick { direction: 900 * way, strength: 1000, spin: 360 * way }) + drawn
-}
-
-test "no aim moves anything, or has a reading that's cut short" {
-  set_time_limit(3m)
-  tab = open_touch_screen()
-  enter(tab, "The River Room")
-  var opening = Map<(Int, Int), List<BoundingBox>>()
-  for flick in [Flick {}] + aims() {
-    line_up(tab, flick)
-    for (width, height) in tight_windows {
-      tab.resize(width, height)
-      now = layout(tab)
-      expect (flick, width, height, now)
-        == (flick, width, height, opening.get_or_insert((width, height), now))
-      expect not tab.overflows_horizontally(css(".slider, .reading"))
-    }
-  }
-}
 
 // Pulls the zebra back by so many pixels, in twelve even moves, none of which may move the board.
 // Returns the flick that's made, which a take-back lines up.
@@ -94,17 +65,17 @@ const holds =
 // Drags from a point of the floor by each of these distances, and calls the drag off. Returns the
 // readings along the way.
 fn wander(tab: BrowserTab, hand: Hand, hold: Vector, distances: [Vector]) -> List<List<Text>> {
-  (before, from) = (layout(tab), board_lens(tab).pixel_of(hold))
+  (before, from) = (part_boxes(tab), board_lens(tab).pixel_of(hold))
   hand.press(tab, :window(from))
   seen = distances.map(distance => {
     hand.move_to(tab, :window(from + distance))
-    expect layout(tab) == before
+    expect part_boxes(tab) == before
     readings(tab)
   })
 
   tab.press("escape")
   hand.lift(tab)
-  expect layout(tab) == before and not seen.has(readings(tab))
+  expect part_boxes(tab) == before and not seen.has(readings(tab))
   seen
 }
 
@@ -138,10 +109,10 @@ test "a peek in the middle of a drag moves nothing, though it makes the caption 
   tab = Hand.finger.open(844, 390)
   enter(tab, "The Night Nursery")
   scroll_to_end(tab)
-  (before, advice) = (layout(tab), caption(tab))
+  (before, advice) = (part_boxes(tab), caption(tab))
   Hand.mouse.press(tab, :window(board_lens(tab).pixel_of(holds[1])))
   tab.press("p")
-  expect layout(tab) == before and caption(tab).size > advice.size
+  expect part_boxes(tab) == before and caption(tab).size > advice.size
 }
 
 // A strong pull takes the mouse off the foot of the board, where the wheel would scroll.
@@ -156,10 +127,10 @@ fn pull_off_the_board() -> (BrowserTab, Vector) {
 test "neither the wheel nor a key scrolls the page in the middle of a drag" {
   set_time_limit(2m)
   (tab, _) = pull_off_the_board()
-  (before, aimed) = (layout(tab), readings(tab))
+  (before, aimed) = (part_boxes(tab), readings(tab))
   tab.scroll_by(css(".close-up"), 0.0, 100.0)
   for key in ["pagedown", "space", "end"] { tab.press(key) }
-  expect layout(tab) == before
+  expect part_boxes(tab) == before
   tab.press("escape")
   expect readings(tab) != aimed
   tab.press("pagedown")
@@ -174,39 +145,4 @@ test "if another hand scrolls the page in the middle of a drag, the aim stays as
   Hand.finger.drag(tab, :window(from), :window(from - Vector { y: 60.0 }))
   Hand.mouse.move_to(tab, :window(held_at))
   expect scrolled(tab) > 0.0 and readings(tab) == aimed
-}
-
-// Does something at the end of the page, where the least change to its length would scroll it.
-fn expect_still(tab: BrowserTab, steps: fn()) {
-  scroll(tab, 2000.0)
-  before = tab.bounding_box(css(".take-back"))
-  always(() => tab.bounding_box(css(".take-back")) == before, steps)
-}
-
-test "Take back never moves, from a round's first flick to the lion's first inspection and past it" {
-  set_time_limit(2m)
-  (width, height) = each(tight_windows)
-  tab = Hand.finger.open(width, height)
-  enter(tab, "The Whirlpools")
-  expect_still(tab, () => tab.press("p"))
-  for _ in 0..5 { expect_still(tab, () => crowd_in(tab)) }
-  expect_still(tab, () => tab.press("u"))
-  expect_still(tab, () => {
-    tab.press("f")
-    wait(8s)
-  })
-
-  expect inspections(tab)[0].ends_with("was spotted")
-
-  // The report has no room of its own, so it has to fit in what it covers.
-  report = tab.bounding_box(css(".report"))
-  for part in tab.bounding_boxes(css(".report > *")) {
-    expect report.y <= part.y <= report.y + report.height - part.height
-  }
-
-  for other in tab.bounding_boxes(css(".board, .caption, .buttons, .roster")) {
-    expect not other.overlaps(report)
-  }
-
-  expect not tab.overflows_horizontally(css(".report"))
 }

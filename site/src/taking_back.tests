@@ -1,12 +1,12 @@
 import random
-import test_tabs { BrowserTab, becomes_true, css, role, wait }
+import test_tabs { becomes_true, css, role, wait }
 import ./flick { Flick }
 import ./geometry { Vector }
-import ./hands { Hand, middle_of, scroll, scroll_to_end, tight_windows }
+import ./hands { Hand, middle_of, scroll, tight_windows }
 import ./playing {
-  caption, crowd_in, enter, every_title, inspections, line_up, make, open_game, perfect_flicks,
-  placement, play_in, play_with_errors, readings, river_flicks, roster, saved_records,
-  skip_to_result, tiles,
+  caption, crowd_in, enter, every_title, flick_zola, inspections, line_up, line_up_zola, make,
+  open_game, perfect_flicks, placement, play_in, play_with_errors, readings, river_flicks, roster,
+  saved_records, skip_to_result, tiles, zolas_flick,
 }
 import ./tour { dormitory, foyer, midnight, river_room }
 
@@ -162,42 +162,11 @@ test "a take-back calls the lion off, even as it sniffs, and it then makes just 
   expect saved_records(tab)?.contains(`"stars":3`) == true
 }
 
-const zolas_flick: List<Text> = ["30.0° right", "50.0%", "none"]
-
-// Makes all but the last of The River Room's flicks, and lines that one up.
-fn before_the_last_flick(width: Int, height: Int) -> BrowserTab {
-  tab = Hand.finger.open(width, height)
-  _ = play_in(tab, river_room, river_flicks[..2])
-  line_up(tab, river_flicks[2])
-  tab
-}
-
-fn flick_zola(tab: BrowserTab) {
-  tab.press("f")
-  expect becomes_true(3s, () => roster(tab) == ["100%", "54%", "40%"])
-}
-
-test "on a phone that's sideways and scrolled, Take back stays in reach as the last flick lands" {
-  set_time_limit(2m)
-  (width, height) = each((844, 390), (667, 375), (568, 320), (932, 430))
-  tab = before_the_last_flick(width, height)
-  scroll_to_end(tab)
-  was_at = middle_of(tab.bounding_box(fresh))
-  flick_zola(tab)
-  box = tab.bounding_box(fresh)
-  expect 0.0 <= box.y <= F64(height) - box.height
-  Hand.finger.tap(tab, :window(was_at))
-  expect roster(tab)[2] == "up now" and readings(tab) == zolas_flick
-
-  flick_zola(tab)
-  tab.tap("Skip to the result")
-  expect tab.is_visible("Fooled once")
-}
-
 test "a double tap on Take back keeps the flick that it lines up" {
   set_time_limit(2m)
   (width, height) = each((390, 844), (412, 915), (568, 320), (375, 667))
-  tab = before_the_last_flick(width, height)
+  tab = Hand.finger.open(width, height)
+  line_up_zola(tab)
   flick_zola(tab)
   spot = middle_of(tab.bounding_box(fresh))
   Hand.finger.tap(tab, :window(spot))

@@ -104,7 +104,7 @@ It also keeps one half-played round. A move is a flick, a peek or a take-back, a
 
 These are proved for every floor and every position. The proofs are about the rules and not the page, and none covers a round in which the game panics.
 
-- **The verdict.** Mismatches, percentages, catches and stars are counted just as the rules above say. A zebra on its perfect spot has no mismatch, and is never caught. A round ends with three stars just when the whole herd is hidden well enough.
+- **The verdict.** Mismatches, percentages, catches and stars are counted just as the rules above say. A zebra on its perfect spot is never caught. A round ends with three stars just when the whole herd is hidden well enough.
 - **The inspections.** The lion waits for the last flick, and then makes exactly three, in the order above. An inspection moves nothing, and is never undone. No zebra is caught while one with more mismatches goes free. If a zebra has any mismatch, the lion aims its nose at the middle of a longest run.
 - **Flicks.** A flick leaves every tile just where the game worked out that it would while you aimed. A press on the ghost leaves the aim as it was.
 - **Labels.** Each zebra on the floor that a flick would move gets one, and no other zebra does. Its two figures and its tick are right, and no two labels are put at the same height.
@@ -120,15 +120,13 @@ One rule is **checked on every call**, which is that the next zebra has a clear 
 
 Everything else is only tested. That includes all that the page does as it draws, reads a press, saves and loads.
 
-- **The pictures.** What you see is what the lion judges. test/pictures.mjs compares the pixels of two boards and two close-ups with the rules' floor, coats, walls and furniture. It leaves out the eyes, the skirting, the corners, the planters' shadows, and a pixel or two at each change of color. It also checks at four moments that, even in gray, the mismatches are marked and the rest of an outline isn't. There it leaves out places that are under a name, the furniture or the lion, or right beside a mark.
-- **The floor and the tiles.** Tests cover the floor's color at a point, where the 300 places are, and how tiles turn, slide and touch. A tile stops where its ghost was drawn, inside the room, and never on a planter or another tile.
-- **The galleries.** No search reaches its limit, so a gallery has all its furniture, and coats whose stripes run down the body. That's tried for the tour and a sample of dates. That the page asks for the right date, and that the floors really differ, is tried for every day of forty years.
-- **The sleepers.** Each of the four is checked where it starts, and each nudge for all 245 aims within its margins. Hundreds of hits and near misses show that a sleeper lies exactly still until a tile reaches it. When its chalk shows, and that the ring has a mark when it should, are tested too.
-- **The labels.** Four in a corner, at five sizes of window, are on the board, apart, near their ghosts and at least 19 pixels tall. Presses go through them, and Closing Time has none. They have names and roles for a screen reader, but none has been tried.
-- **The lion's visit.** The page plays the inspections out in order, and its figures, stars, marks and sentences agree with the round. The lion's nose reaches its spot, even beside a planter, a bench or a wall.
-- **The take-back on the page.** It's tried after a peek, during a slide, during the lion's visit and after a reload, and on the last flick of every gallery.
-- **Saving.** In each gallery of the tour, a round that's reloaded at every turn plays on, and scores, as one that's never left. Saving is tried from one tab and from two.
-- **The screen.** What's in view is tried at over 200 sizes, and at six while the lion is on its way. That the page stays still is tried in 13 windows, which have every layout, and swipes from the sliders in three. Drags, the keys and interruptions are tested too. All of the touch is Chromium's emulation, and no real phone has been tried.
+- **The pictures.** test/pictures.mjs compares the pixels of two boards and two close-ups with what the lion judges. It leaves out the eyes, the skirting, the corners, the planters' shadows, and a pixel or two at each change of color. It also checks that the marks show in gray, except under a name, the furniture or the lion, or right beside another mark.
+- **The floor and the tiles.** Tests cover the floor's color at a point, where the 300 places are, and how tiles turn, slide and touch. A tile stops on its ghost, inside the room, and never on a planter or another tile.
+- **The galleries.** The tour and a sample of dates have all their furniture, and coats whose stripes run down the body. Every day of forty years gets the right date and a different floor.
+- **The sleepers.** Each start is checked, and each nudge for all 245 aims within its margins. Hundreds of hits and near misses show that a sleeper lies still until a tile reaches it. Tests also cover when its chalk and the ring's mark show.
+- **The labels.** Four in a corner, at five sizes of window, are in their places and at least 19 pixels tall. They have names and roles for a screen reader, but none has been tried.
+- **A round on the page.** Its figures, marks and sentences agree with the rules, and the lion's nose reaches its spot. In each gallery of the tour, the last flick is taken back and made again, and a round that's reloaded at every turn plays as one that's never left. Tests also cover a take-back after a peek or during a slide, and saving from two tabs.
+- **The screen.** What's in view is tried at over 200 sizes, and at six while the lion is on its way. Staying still is tried in 13 windows, which have every layout, and swipes from the sliders in three. All of the touch is Chromium's emulation, and no real phone has been tried.
 
 The tests play the sounds, but don't check what they sound like.
 
@@ -144,6 +142,6 @@ The program is in site/src, and `app` is the page.
 | The views | `board` draws the room from `scenery`, `herd`, `guides`, `labels` and `inspection`, with `zebra_art` and `lion_art`, and `caption` goes under it. `controls`, `slider` and `report` are the panel. `picker` and `help` are the dialogs, each on a `placard`. |
 | The styles | site/layout.css has the four layouts, and says which window gets which. site/style.css has the colors and the title, and a view's own sheet is beside it. |
 | The tests | A module's tests are beside it. `layout`, `steadiness`, `taking_back`, `saved_scores`, `kept_round` and `pictures` test the page as a whole. Their shared steps are in `playing`, `hands` and `helpers`. |
-| The scripts, in test/ | These do what a page test can't. pictures.mjs reads pixels, coasting.mjs touches a page that's coasting, and wheel.mjs turns the wheel with Ctrl held. The last two drive the browser through chromium.mjs. |
+| The scripts, in test/ | These do what a page test can't. pictures.mjs reads pixels, coasting.mjs touches a page that's coasting, and wheel.mjs turns the wheel with Ctrl held. The last two share chromium.mjs. |
 
 The page uses Stet's look, icons, dialog, tooltips and shortcuts. It leaves extra/data_table, since the roster is a short list with nothing to sort, and extra/zoomable and extra/gestures, since a drag on the board aims a zebra and doesn't pan or zoom. It leaves widgets/range_slider, which has two thumbs. The labels don't use widgets/floating or tooltips, which keep one box in the window, and not several apart on a board.
